@@ -1,0 +1,14 @@
+# Notes
+
+## Open questions about the spec
+- **Does work that a batch consumes count as "still held" for the work that the same batch creates?** We say yes, since otherwise a stage couldn't turn its last input into output in one step. Work that a batch creates never vouches for other work in that batch.
+- **May a batch create an item at a complete time if it consumes it too?** We say no. The counts would come out the same, but the caller has reported work at a time that it was told was finished.
+- **Which items are "responsible" for a time?** We say every item that could arrive at or before it, and not just the earliest, since the time stays open until all of them are gone.
+
+## Rules that must always hold
+1. I'm never told that a time is complete at a stage while an outstanding item could still arrive there at or before it.
+2. I'm never kept waiting: once no outstanding item could arrive at or before a time, it's complete.
+3. A time that was complete stays complete.
+4. A batch is taken whole, or refused and changes nothing. It's refused if it would make a count negative, or if it creates work that doesn't follow from work still held.
+5. The counts are exactly what I reported, and none is negative.
+6. The items that are blamed for holding a stage back are exactly those that could arrive in time to do so.
