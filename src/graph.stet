@@ -1,0 +1,57 @@
+// The stages, and the connections between them.
+
+import ./timestamp { Timestamp }
+
+// Stages are numbered from 0 in the order that they were added, so a caller can keep its own data
+// about them in a list. Use a Stage only with the graph that it came from.
+pub type Stage { pub readonly index: Size }
+
+Stage is Equal
+
+pub data Connection<T: Timestamp> { to: Size, step: T.Step }
+
+pub type Graph<T: Timestamp> {
+  names: List<Text>,
+  internal readonly outgoing: List<List<Connection<T>>>,
+}
+
+pub fn Graph.new() -> Graph<T> { Graph { names: [], outgoing: [] } }
+
+// The name is only for reports, and needn't be unique.
+pub fn Graph.add_stage(edit self, take name: Text) -> Stage {
+  stage = Stage { index: @names.size }
+  @names.push(name)
+  @outgoing.push([])
+  stage
+}
+
+// Lets work at `from` lead to work at `to`, at a time that's advanced by `step`. Two stages may
+// have several connections, and a stage may have one to itself.
+pub fn Graph.connect(edit self, from: Stage, to: Stage, take step: T.Step) {
+  require @has(from), @has(to)
+
+  @outgoing[from.index].push(Connection { to: to.index, step })
+}
+
+pub fn Graph.has(self, stage: Stage) -> Bool { stage.index < @outgoing.size }
+
+pub fn Graph.stages(self) -> List<Stage> {
+  List.filled_by(@outgoing.size, index => stage_at(index))
+}
+
+pub fn Graph.name_of(self, stage: Stage) -> Str {
+  require @has(stage)
+
+  @names[stage.index]
+}
+
+internal fn stage_at(index: Size) -> Stage { Stage { index } }
+
+// Returns when work that enters the connection at `time` comes out, if it ever does.
+internal fn Connection.arrival(self, time: T) -> T? {
+  arrival = try time.advance(@step)
+
+  // Carrying on could give wrong answers, or follow a loop back in time forever.
+  if not time.is_at_or_before(arrival) { panic("a connection turned time back") }
+  arrival
+}
