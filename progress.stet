@@ -3,11 +3,30 @@
 
 pub module
 
+import ./src/counts
 import ./src/graph
 import ./src/timestamp
+import ./src/tracker
 
 pub trait Timestamp = timestamp.Timestamp
 pub type Delay = timestamp.Delay
 
 pub type Graph<T: Timestamp> = graph.Graph<T>
 pub type Stage = graph.Stage
+pub type Tracker<T: Timestamp> = tracker.Tracker<T>
+
+pub type Change<T: Timestamp> = counts.Change<T>
+pub type Work<T: Timestamp> = counts.Work<T>
+pub type Refusal = counts.Refusal
+pub type Reason = counts.Reason
+
+// A number of items. It may be 0, and then the change does nothing.
+pub type Count = Int where it >= 0
+
+pub fn created<T: Timestamp>(stage: Stage, take time: T, count: Count = 1) -> Change<T> {
+  Change { stage, time, delta: count }
+}
+
+pub fn consumed<T: Timestamp>(stage: Stage, take time: T, count: Count = 1) -> Change<T> {
+  Change { stage, time, delta: -count }
+}

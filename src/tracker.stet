@@ -1,0 +1,74 @@
+// Ties the counts of outstanding work to the frontiers that follow from them.
+
+import ./agenda { Agenda }
+import ./counts { Change, Counts, Refusal, Totals, Work }
+import ./frontiers { Frontiers }
+import ./graph { Graph, Stage }
+import ./timestamp { Timestamp }
+
+pub type Tracker<T: Timestamp> {
+  pub readonly graph: Graph<T>,
+  held: Counts<T>,
+  frontiers: Frontiers<T>,
+}
+
+// Starts tracking. The first batch may create work anywhere, and all later work has to follow from
+// it. So give each source an item at the first time that it may produce.
+pub fn Tracker.start(take graph: Graph<T>, initial: [Change<T>]) -> Tracker<T> fails Refusal {
+  require every change in initial { graph.has(change.stage) }
+
+  held = Counts<T>.new(graph.outgoing.size)
+  totals = held.totals_after(initial)
+  for position, Change { stage, time, delta } in initial {
+    if counts.count_problem(delta, totals[(stage.index, time)]) is some(reason) {
+      fail Refusal { position, reason }
+    }
+  }
+
+  frontiers = Frontiers<T>.new(graph.outgoing.size)
+  var tracker = Tracker { graph, held, frontiers }
+  _ = tracker.commit(totals)
+  tracker
+}
+
+// Whether the stage has finished with `time`: no outstanding item could arrive there at or before
+// it. An item that the stage itself holds counts as arriving at its own time.
+pub fn Tracker.is_complete(self, stage: Stage, time: T) -> Bool {
+  require @graph.has(stage)
+
+  not @frontiers.covers(stage.index, time)
+}
+
+// Returns the earliest times that may still reach the stage, in no particular order. None of them
+// is before another. If there are none, the stage has finished with every time.
+pub fn Tracker.frontier(self, stage: Stage) -> List<T> {
+  require @graph.has(stage)
+
+  @frontiers.earliest(stage.index)
+}
+
+// Returns the number of items that the stage holds at exactly this time.
+pub fn Tracker.count(self, stage: Stage, time: T) -> Int {
+  require @graph.has(stage)
+
+  @held.get(stage.index, time)
+}
+
+// Returns all that the stage holds, in no particular order.
+pub fn Tracker.work_at(self, stage: Stage) -> List<Work<T>> {
+  require @graph.has(stage)
+
+  @held.work_at(stage)
+}
+
+// Stores counts that have been checked, and returns the stages whose frontiers were touched.
+fn Tracker.commit(edit self, totals: Totals<T>) -> Set<Size> {
+  var agenda = Agenda<T>.new()
+  for (stage, time), total in totals {
+    // A frontier only depends on whether there's work, and not on how much.
+    agenda.add(stage, time, Int(total > 0) - Int(@held.get(stage, time) > 0))
+    @held.set(stage, time, Int(total))
+  }
+
+  @frontiers.settle(@graph, agenda)
+}
