@@ -31,6 +31,30 @@ pub fn Tracker.start(take graph: Graph<T>, initial: [Change<T>]) -> Tracker<T> f
   tracker
 }
 
+// Takes a batch of changes whole, or refuses it and changes nothing. Their order doesn't matter.
+//
+// Each item that's created has to follow from work that was held before the batch, which includes
+// the work that the batch consumes. So report an input and its outputs together, or the outputs
+// first.
+//
+// Returns the stages whose frontiers moved, once each and in no particular order.
+pub fn Tracker.apply(edit self, batch: [Change<T>]) -> ignorable List<Stage> fails Refusal {
+  require every change in batch { @graph.has(change.stage) }
+
+  totals = @held.totals_after(batch)
+  for position, Change { stage, time, delta } in batch {
+    if delta > 0 and @is_complete(stage, time) {
+      fail Refusal { position, reason: :already_complete }
+    }
+
+    if counts.count_problem(delta, totals[(stage.index, time)]) is some(reason) {
+      fail Refusal { position, reason }
+    }
+  }
+
+  @commit(totals).map(index => graph.stage_at(index))
+}
+
 // Whether the stage has finished with `time`: no outstanding item could arrive there at or before
 // it. An item that the stage itself holds counts as arriving at its own time.
 pub fn Tracker.is_complete(self, stage: Stage, time: T) -> Bool {

@@ -1,0 +1,82 @@
+import progress { Graph, Refusal, Stage, Tracker, consumed, created }
+
+// A gate that leads to a probe, 3 ticks later. The gate holds 2 items at time 10.
+fn gate_and_probe() -> (Tracker<Int>, Stage, Stage) {
+  var graph = Graph<Int>.new()
+  gate = graph.add_stage("gate")
+  probe = graph.add_stage("probe")
+  graph.connect(gate, probe, 3)
+  (Tracker.start(graph, [created(gate, 10, 2)]), gate, probe)
+}
+
+test "a time is complete when the last item that could reach it is consumed" {
+  var (tracker, gate, probe) = gate_and_probe()
+  expect tracker.apply([consumed(gate, 10)]).is_empty()
+  expect tracker.apply([consumed(gate, 10), created(probe, 13)]) == [gate]
+  expect not tracker.is_complete(probe, 13)
+  expect tracker.apply([consumed(probe, 13)]) == [probe]
+  expect tracker.is_complete(probe, 13)
+}
+
+test "new work can't arrive sooner than the connections allow, or go against them" {
+  var (tracker, gate, probe) = gate_and_probe()
+  expect tracker.apply([created(probe, 12)]) fails Refusal {
+    position: 0,
+    reason: :already_complete,
+  }
+
+  tracker.apply([consumed(gate, 10, 2), created(probe, 13)])
+  expect tracker.apply([created(gate, 99)]) fails Refusal { position: 0, reason: :already_complete }
+}
+
+test "work in a batch can't vouch for other work in it, or be hidden by consuming it" {
+  var (tracker, gate, probe) = gate_and_probe()
+  expect tracker.apply([created(probe, 3), created(gate, 0)]) fails Refusal {
+    position: 0,
+    reason: :already_complete,
+  }
+
+  expect tracker.apply([consumed(gate, 0), created(gate, 0)]) fails Refusal {
+    position: 1,
+    reason: :already_complete,
+  }
+}
+
+test "the good changes in a refused batch aren't made" {
+  var (tracker, gate, probe) = gate_and_probe()
+  expect tracker.apply([
+    created(probe, 13),
+    consumed(gate, 10, 2),
+    consumed(gate, 10),
+  ]) fails Refusal { position: 1, reason: :negative_count }
+  expect tracker.count(gate, 10) == 2 and tracker.count(probe, 13) == 0
+  expect tracker.frontier(gate) == [10] and tracker.frontier(probe) == [13]
+}
+
+test "an item may be consumed before it's created, within one batch" {
+  var (tracker, _, probe) = gate_and_probe()
+  expect tracker.apply([consumed(probe, 20), created(probe, 20)]).is_empty()
+  expect tracker.work_at(probe).is_empty()
+}
+
+test "an empty batch, or a change of no items, does nothing" {
+  var (tracker, gate, _) = gate_and_probe()
+  expect tracker.apply([]).is_empty()
+  expect tracker.apply([created(gate, 0, 0), consumed(gate, 1, 0)]).is_empty()
+  expect tracker.frontier(gate) == [10]
+}
+
+test "only a count that ends up too large is refused" {
+  var (tracker, gate, _) = gate_and_probe()
+  most = Int.max_value()
+  expect tracker.apply([created(gate, 10, most - 1)]) fails Refusal {
+    position: 0,
+    reason: :count_too_large,
+  }
+
+  tracker.apply([created(gate, 10, most), created(gate, 10, most - 2), consumed(gate, 10, most)])
+  expect tracker.count(gate, 10) == most
+}
+
+expect "{Refusal { position: 2, reason: :negative_count }}"
+  == "the batch was refused: change 2 consumes more items than there are"
