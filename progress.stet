@@ -17,6 +17,7 @@ pub type Tracker<T: Timestamp> = tracker.Tracker<T>
 
 pub type Change<T: Timestamp> = counts.Change<T>
 pub type Work<T: Timestamp> = counts.Work<T>
+pub type Holdup<T: Timestamp> = tracker.Holdup<T>
 pub type Refusal = counts.Refusal
 pub type Reason = counts.Reason
 

@@ -13,15 +13,17 @@ pub data Connection<T: Timestamp> { to: Size, step: T.Step }
 pub type Graph<T: Timestamp> {
   names: List<Text>,
   internal readonly outgoing: List<List<Connection<T>>>,
+  internal readonly sources: List<List<Size>>,  // The stages with a connection to each one.
 }
 
-pub fn Graph.new() -> Graph<T> { Graph { names: [], outgoing: [] } }
+pub fn Graph.new() -> Graph<T> { Graph { names: [], outgoing: [], sources: [] } }
 
 // The name is only for reports, and needn't be unique.
 pub fn Graph.add_stage(edit self, take name: Text) -> Stage {
   stage = Stage { index: @names.size }
   @names.push(name)
   @outgoing.push([])
+  @sources.push([])
   stage
 }
 
@@ -31,6 +33,7 @@ pub fn Graph.connect(edit self, from: Stage, to: Stage, take step: T.Step) {
   require @has(from), @has(to)
 
   @outgoing[from.index].push(Connection { to: to.index, step })
+  @sources[to.index].push(from.index)
 }
 
 pub fn Graph.has(self, stage: Stage) -> Bool { stage.index < @outgoing.size }

@@ -1,9 +1,10 @@
 // Ties the counts of outstanding work to the frontiers that follow from them.
 
 import ./agenda { Agenda }
+import ./blame
 import ./counts { Change, Counts, Refusal, Totals, Work }
 import ./frontiers { Frontiers }
-import ./graph { Graph, Stage }
+import ./graph { Graph, Stage, stage_at }
 import ./timestamp { Timestamp }
 
 pub type Tracker<T: Timestamp> {
@@ -11,6 +12,9 @@ pub type Tracker<T: Timestamp> {
   held: Counts<T>,
   frontiers: Frontiers<T>,
 }
+
+// One of the times in a stage's frontier, and the work that could arrive there at that time.
+pub data Holdup<T: Timestamp> { time: T, work: List<Work<T>> }
 
 // Starts tracking. The first batch may create work anywhere, and all later work has to follow from
 // it. So give each source an item at the first time that it may produce.
@@ -52,7 +56,7 @@ pub fn Tracker.apply(edit self, batch: [Change<T>]) -> ignorable List<Stage> fai
     }
   }
 
-  @commit(totals).map(index => graph.stage_at(index))
+  @commit(totals).map(index => stage_at(index))
 }
 
 // Whether the stage has finished with `time`: no outstanding item could arrive there at or before
@@ -69,6 +73,21 @@ pub fn Tracker.frontier(self, stage: Stage) -> List<T> {
   require @graph.has(stage)
 
   @frontiers.earliest(stage.index)
+}
+
+// Returns all the work that could arrive at the stage at or before `time`, from the nearest stages
+// first. The time will be complete when that work, and what follows from it, has gone or moved on.
+pub fn Tracker.blockers(self, stage: Stage, time: T) -> List<Work<T>> {
+  require @graph.has(stage)
+
+  blame.blockers(@graph, @held, @frontiers, stage.index, time)
+}
+
+// Says what holds the stage back: each time in its frontier, with the work that's responsible.
+pub fn Tracker.holdups(self, stage: Stage) -> List<Holdup<T>> {
+  require @graph.has(stage)
+
+  @frontier(stage).map(time => Holdup { time, work: @blockers(stage, time) })
 }
 
 // Returns the number of items that the stage holds at exactly this time.

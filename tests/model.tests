@@ -39,6 +39,10 @@ pub fn Model.frontier(self, stage: Int) -> Set<Pair> {
   Set.of(all.filter(time => all.all(other => other == time or not other.is_at_or_before(time))))
 }
 
+pub fn Model.blockers(self, stage: Int, time: Pair) -> List<Item> {
+  @items.filter(item => @arrivals(item, stage).any(arrival => arrival.is_at_or_before(time)))
+}
+
 // Returns false if the batch is refused.
 pub fn Model.apply(edit self, created: [Item], consumed: [Item]) -> Bool {
   if created.any(item => @is_complete(item.stage, item.time)) { return false }

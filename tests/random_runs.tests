@@ -1,6 +1,6 @@
 // Runs random batches on random graphs, and compares the tracker with the model after each one.
 
-import progress { Change, Graph, Stage, Tracker, consumed, created }
+import progress { Change, Graph, Stage, Tracker, Work, consumed, created }
 import random { Rng }
 import ./model { Item, Link, Model }
 import ./pairs { Move, Pair, pair }
@@ -40,10 +40,28 @@ fn batch_of(stages: [Stage], new_items: [Item], old_items: [Item]) -> List<Chang
     + old_items.map(item => consumed(stages[item.stage], item.time))
 }
 
+fn is_same_work(found: [Work<Pair>], expected: [Item]) -> Bool {
+  items = found.flat_map(work => List.filled(work.count, Item {
+    stage: work.stage.index,
+    time: work.time,
+  }))
+
+  in_order(items) == in_order(expected)
+}
+
+fn in_order(items: [Item]) -> List<Item> {
+  items.sorted_by(item => (item.stage, item.time.x, item.time.y))
+}
+
 fn check_stage(tracker: Tracker<Pair>, model: Model, stage: Stage, probe: Pair) {
   frontier = tracker.frontier(stage)
   expect Set.of(frontier) == model.frontier(stage.index) and Set.of(frontier).size == frontier.size
   expect tracker.is_complete(stage, probe) == model.is_complete(stage.index, probe)
+
+  expect is_same_work(tracker.blockers(stage, probe), model.blockers(stage.index, probe))
+  holdups = tracker.holdups(stage)
+  expect holdups.map(holdup => holdup.time) == frontier
+  expect holdups.all(holdup => is_same_work(holdup.work, model.blockers(stage.index, holdup.time)))
 
   held = model.items.filter(item => item.stage == stage.index)
   expect tracker.count(stage, probe) == held.count(item => item.time == probe)

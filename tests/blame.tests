@@ -1,0 +1,42 @@
+import progress { Graph, Holdup, Tracker, Work, created }
+import ./pairs { Pair, pair }
+
+test "work is blamed if it could arrive in time, however near it is" {
+  var graph = Graph<Int>.new()
+  far = graph.add_stage("far")
+  near = graph.add_stage("near")
+  sink = graph.add_stage("sink")
+  aside = graph.add_stage("aside")
+  graph.connect(far, near, 2)
+  graph.connect(near, sink, 3)
+  graph.connect(near, aside, 0)
+
+  tracker = Tracker.start(graph, [created(far, 0, 4), created(near, 6), created(aside, 0)])
+  far_work = Work { stage: far, time: 0, count: 4 }
+  expect tracker.holdups(sink) == [Holdup { time: 5, work: [far_work] }]
+  expect tracker.blockers(sink, 4).is_empty() and tracker.blockers(sink, 8) == [far_work]
+  expect tracker.blockers(sink, 9) == [Work { stage: near, time: 6, count: 1 }, far_work]
+}
+
+test "work that's hidden at its own stage is blamed, if a step merges it with the earliest" {
+  var graph = Graph<Pair>.new()
+  body = graph.add_stage("body")
+  exit = graph.add_stage("exit")
+  graph.connect(body, exit, :raise_y(9))
+
+  tracker =
+    Tracker.start(graph, [pair(0, 3), pair(0, 4), pair(1, 4)].map(time => created(body, time)))
+  expect tracker.frontier(body) == [pair(0, 3)]
+  expect tracker.holdups(exit)[0].work.map(work => work.time) == [pair(0, 3), pair(0, 4)]
+}
+
+test "a search doesn't go round a loop until a distant deadline" {
+  var graph = Graph<Int>.new()
+  clock = graph.add_stage("clock")
+  sink = graph.add_stage("sink")
+  graph.connect(clock, clock, 1)
+  graph.connect(clock, sink, 1 << 61)
+
+  tracker = Tracker.start(graph, [created(clock, 0), created(sink, 0)])
+  expect tracker.blockers(sink, 1 << 60).map(work => work.stage) == [sink]
+}
