@@ -5,6 +5,7 @@ pub module
 
 import ./src/counts
 import ./src/graph
+import ./src/loops
 import ./src/timestamp
 import ./src/tracker
 
@@ -20,6 +21,7 @@ pub type Work<T: Timestamp> = counts.Work<T>
 pub type Holdup<T: Timestamp> = tracker.Holdup<T>
 pub type Refusal = counts.Refusal
 pub type Reason = counts.Reason
+pub type StalledLoop = loops.StalledLoop
 
 // A number of items. It may be 0, and then the change does nothing.
 pub type Count = Int where it >= 0

@@ -5,6 +5,7 @@ import ./blame
 import ./counts { Change, Counts, Refusal, Totals, Work }
 import ./frontiers { Frontiers }
 import ./graph { Graph, Stage, stage_at }
+import ./loops { StalledLoop }
 import ./timestamp { Timestamp }
 
 pub type Tracker<T: Timestamp> {
@@ -18,7 +19,8 @@ pub data Holdup<T: Timestamp> { time: T, work: List<Work<T>> }
 
 // Starts tracking. The first batch may create work anywhere, and all later work has to follow from
 // it. So give each source an item at the first time that it may produce.
-pub fn Tracker.start(take graph: Graph<T>, initial: [Change<T>]) -> Tracker<T> fails Refusal {
+pub fn Tracker.start(take graph: Graph<T>, initial: [Change<T>]) -> Tracker<T>
+    fails Refusal | StalledLoop {
   require every change in initial { graph.has(change.stage) }
 
   held = Counts<T>.new(graph.outgoing.size)
@@ -32,6 +34,7 @@ pub fn Tracker.start(take graph: Graph<T>, initial: [Change<T>]) -> Tracker<T> f
   frontiers = Frontiers<T>.new(graph.outgoing.size)
   var tracker = Tracker { graph, held, frontiers }
   _ = tracker.commit(totals)
+  loops.check(tracker.graph, tracker.frontiers)
   tracker
 }
 
