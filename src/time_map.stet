@@ -24,14 +24,14 @@ pub fn TimeMap.covers(self, time: T) -> Bool { @roots.any(root => root.time.is_a
 // Adds a key that isn't in the map.
 pub fn TimeMap.insert(edit self, time: T, take value: V) {
   @entries[time] = value
-  forest.link(edit @roots, Node { time })
+  forest.link(edit @roots, Node(time))
 }
 
 pub fn TimeMap.remove(edit self, time: T) {
   _ = @entries.swap_remove(time)
   if @roots.find_where(root => root.time == time) is some(at) {
-    root = @roots.swap_remove(at)
-    forest.link_all(edit @roots, live_trees(take root.later, @entries))
+    orphans = forest.live_trees(@roots.swap_remove(at), @entries)
+    forest.link_all(edit @roots, orphans)
   } else {
     @stale += 1
   }
@@ -39,20 +39,7 @@ pub fn TimeMap.remove(edit self, time: T) {
   // Without this, a time that stayed put would keep every later one that came and went.
   if @stale > @entries.size {
     @roots.clear()
-    forest.link_all(edit @roots, @entries.map((key, _) => Node { time: key }))
+    forest.link_all(edit @roots, @entries.map((key, _) => Node(key)))
     @stale = 0
   }
-}
-
-// Replaces each tree whose top is no longer a key with the trees under it.
-fn live_trees<T: Timestamp, V: Owned>(
-  take nodes: List<Node<T>>,
-  entries: Map<T, V>,
-) -> List<Node<T>> {
-  var unchecked = take nodes, live = List<Node<T>>()
-  while unchecked.pop() is some(node) {
-    if entries.has(node.time) { live.push(node) } else { unchecked.append(take node.later) }
-  }
-
-  live
 }

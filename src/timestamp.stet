@@ -21,3 +21,16 @@ pub Int is Timestamp {
   fn is_at_or_before(self, other: Int) -> Bool { self <= other }
   fn advance(self, step: Delay) -> Int? { @checked_add(step) }
 }
+
+// What the package assumes of `is_at_or_before`.
+pub spec fn is_partial_order<T: Timestamp>() -> Bool {
+  every a: T {
+    a.is_at_or_before(a) and every b: T {
+      if a.is_at_or_before(b) {
+        (a == b or not b.is_at_or_before(a)) and every c: T {
+          if b.is_at_or_before(c) { a.is_at_or_before(c) }
+        }
+      }
+    }
+  }
+}
