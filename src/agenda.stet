@@ -5,16 +5,30 @@ import ./timestamp { Timestamp }
 
 pub data Update<T: Timestamp> { stage: Size, time: T, delta: Int }
 
-// The net change for each stage at one time. A stage is in at most one of the two maps.
+// The net change for each stage at one time.
 type Deltas { gains: Map<Size, Int> = Map(), losses: Map<Size, Int> = Map() }
+  claim every stage, delta in @gains { delta > 0 and not @losses.has(stage) }
+  claim every _, delta in @losses { delta < 0 }
 
 pub type Agenda<T: Timestamp> { by_time: TimeMap<T, Deltas> }
 
-pub fn Agenda.new() -> Agenda<T> { Agenda { by_time: TimeMap.new() } }
+pub fn Agenda.new() -> Agenda<T> {
+  claim every stage: Size {
+    every time: T { result.pending(stage, time) == 0 }
+  }
+
+  Agenda { by_time: TimeMap.new() }
+}
 
 // Changes for the same stage and time are added up. That's what stops the echo of work that has
 // gone from chasing its own removal around a loop forever.
 pub fn Agenda.add(edit self, stage: Size, time: T, delta: Int) {
+  claim every s: Size {
+    every t: T {
+      @pending(s, t) == (old self).pending(s, t) + if s == stage and t == time { delta } else { 0 }
+    }
+  }
+
   if edit @by_time.get(time) is some(deltas) {
     deltas.add(stage, delta)
     return
@@ -28,7 +42,20 @@ pub fn Agenda.add(edit self, stage: Size, time: T, delta: Int) {
 // Removes an update that has no other at an earlier time. At each time the gains come first, so a
 // count that ends up positive doesn't touch 0 on the way.
 pub fn Agenda.next(edit self) -> Update<T>? {
+  claim if result is some(update) { update.delta != 0 }
+  claim every s: Size {
+    every t: T {
+      (result is not none or @pending(s, t) == 0)
+        and @pending(s, t)
+          == (old self).pending(s, t) - if result is some(update) { update.at(s, t) } else { 0 }
+    }
+  }
+
   while @by_time.first() is some(time) {
+    invariant every s: Size {
+      every t: T { @pending(s, t) == (old self).pending(s, t) }
+    }
+
     edit deltas = @by_time.get(time) else panic("an earliest key is a key")
     if deltas.pop() is some((stage, delta)) { return Update { stage, time, delta } }
     @by_time.remove(time)
@@ -38,15 +65,43 @@ pub fn Agenda.next(edit self) -> Update<T>? {
 }
 
 fn Deltas.add(edit self, stage: Size, delta: Int) {
+  claim every s: Size {
+    @net(s) == (old self).net(s) + if s == stage { delta } else { 0 }
+  }
+
   net = (@gains.swap_remove(stage) else 0) + (@losses.swap_remove(stage) else 0) + delta
   if net > 0 { @gains[stage] = net } else if net < 0 { @losses[stage] = net }
 }
 
-fn Deltas.pop(edit self) -> (Size, Int)? { pop_entry(edit @gains) else pop_entry(edit @losses) }
+fn Deltas.pop(edit self) -> (Size, Int)? {
+  claim if result is some((stage, delta)) {
+    delta != 0 and every s: Size {
+      @net(s) == (old self).net(s) - if s == stage { delta } else { 0 }
+    }
+  } else {
+    every s: Size { @net(s) == 0 and (old self).net(s) == 0 }
+  }
+
+  pop_entry(edit @gains) else pop_entry(edit @losses)
+}
 
 fn pop_entry(edit deltas: Map<Size, Int>) -> (Size, Int)? {
   if deltas.is_empty() { return none }
   entry = (deltas.key_at(0), deltas.value_at(0))
   _ = deltas.swap_remove(entry.0)
   entry
+}
+
+// The net change that's waiting for a stage and time.
+pub spec fn Agenda.pending(self, stage: Size, time: T) -> Int {
+  if @by_time.get(time) is some(deltas) { deltas.net(stage) } else { 0 }
+}
+
+// What the update adds to the count for a stage and time.
+pub spec fn Update.at(self, stage: Size, time: T) -> Int {
+  if @stage == stage and @time == time { @delta } else { 0 }
+}
+
+spec fn Deltas.net(self, stage: Size) -> Int {
+  (@gains.get(stage) else 0) + (@losses.get(stage) else 0)
 }

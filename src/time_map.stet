@@ -1,33 +1,68 @@
 // A map whose keys are times, and which always knows the earliest of them.
 
 import ./forest { Node }
-import ./timestamp { Timestamp }
+import ./timestamp { Timestamp, is_partial_order }
 
-// Every key is in the forest, and every root is a key. Other nodes can't be found by their time, so
-// when a key is removed, its node stays until it comes to the top or the forest is rebuilt. `stale`
-// counts the nodes that have been left like that since the last rebuild.
+// Only a root can be found by its time, so when another key is removed, its node stays until it
+// comes to the top or the forest is rebuilt. `stale` counts the nodes that have been left like that
+// since the last rebuild.
 pub type TimeMap<T: Timestamp, V: Owned> { entries: Map<T, V>, roots: List<Node<T>>, stale: Size }
+  claim every time: T {
+    if @entries.has(time) { forest.holds(@roots, time) }
+  }
+  claim if is_partial_order<T>() {
+    every root in @roots { @entries.has(root.time) }
+  }
+  claim forest.are_incomparable(@roots)
 
-pub fn TimeMap.new() -> TimeMap<T, V> { TimeMap { entries: Map(), roots: [], stale: 0 } }
+pub fn TimeMap.new() -> TimeMap<T, V> {
+  claim result.frontier().is_empty() and every time: T { result.get(time) is none }
+
+  TimeMap { entries: Map(), roots: [], stale: 0 }
+}
 
 pub fn TimeMap.get(self, time: T) -> edit V? { @entries.get(time) }
 
 // Returns the keys that have no other key before them, in no particular order.
-pub fn TimeMap.earliest(self) -> List<T> { @roots.map(root => root.time) }
+pub fn TimeMap.earliest(self) -> List<T> {
+  claim result == @frontier()
+
+  @roots.map(root => root.time)
+}
 
 // Returns one of the earliest keys.
-pub fn TimeMap.first(self) -> T? { @roots.first()?.time }
+pub fn TimeMap.first(self) -> T? {
+  claim if result is none {
+    every time: T { not @has(time) }
+  }
+
+  @roots.first()?.time
+}
 
 // Whether some key is at or before `time`.
-pub fn TimeMap.covers(self, time: T) -> Bool { @roots.any(root => root.time.is_at_or_before(time)) }
+pub fn TimeMap.covers(self, time: T) -> Bool {
+  claim result == has_at_or_before(@frontier(), time)
+
+  @roots.any(root => root.time.is_at_or_before(time))
+}
 
 // Adds a key that isn't in the map.
 pub fn TimeMap.insert(edit self, time: T, take value: V) {
+  claim identical(@get(time), some(old value))
+  claim every other: T {
+    other == time or identical(@get(other), (old self).get(other))
+  }
+
   @entries[time] = value
   forest.link(edit @roots, Node(time))
 }
 
 pub fn TimeMap.remove(edit self, time: T) {
+  claim not @has(time)
+  claim every other: T {
+    other == time or identical(@get(other), (old self).get(other))
+  }
+
   _ = @entries.swap_remove(time)
   if @roots.find_where(root => root.time == time) is some(at) {
     orphans = forest.live_trees(@roots.swap_remove(at), @entries)
@@ -41,5 +76,34 @@ pub fn TimeMap.remove(edit self, time: T) {
     @roots.clear()
     forest.link_all(edit @roots, @entries.map((key, _) => Node(key)))
     @stale = 0
+  }
+}
+
+pub spec fn TimeMap.has(self, time: T) -> Bool { @entries.has(time) }
+
+pub spec fn TimeMap.frontier(self) -> [T] { @roots.map(root => root.time) }
+
+pub spec fn has_at_or_before<T: Timestamp>(times: [T], time: T) -> Bool {
+  any earlier in times { earlier.is_at_or_before(time) }
+}
+
+pub spec fn is_antichain<T: Timestamp>(times: [T]) -> Bool {
+  every i in 0..times.size {
+    every j in 0..times.size { i == j or not times[i].is_at_or_before(times[j]) }
+  }
+}
+
+// The frontier is exactly the earliest keys, once each.
+pub proof fn frontier_is_earliest<T: Timestamp, V: Owned>(map: TimeMap<T, V>) {
+  require is_partial_order<T>()
+  claim is_antichain(map.frontier())
+  claim every time in map.frontier() { map.has(time) }
+  claim every time: T {
+    if map.has(time) { has_at_or_before(map.frontier(), time) }
+  } by {
+    if map.roots.find_where(root => root.has(time)) is some(at) {
+      forest.top_is_earliest(map.roots[at], time)
+      prove map.frontier()[at].is_at_or_before(time)
+    }
   }
 }
