@@ -8,14 +8,24 @@
 // Counting is enough in spite of loops, because every loop advances time. So no time can be its own
 // reason.
 
+part proofs/frontiers
+
 import ./agenda { Agenda, Update }
 import ./graph { Connection, Graph }
-import ./time_map { TimeMap }
-import ./timestamp { Timestamp }
+import ./time_map { TimeMap, has_at_or_before, is_antichain }
+import ./timestamp { Timestamp, is_partial_order }
 
 pub type Frontiers<T: Timestamp> { reasons: List<TimeMap<T, Int>> }
+  claim every stage_reasons in @reasons { has_no_zeros(stage_reasons) }
 
 pub fn Frontiers.new(stage_count: Size) -> Frontiers<T> {
+  claim result.stage_count() == stage_count
+  claim every graph: Graph<T> {
+    every s in 0..stage_count {
+      every t: T { result.own_reasons(graph, s, t) == 0 }
+    }
+  }
+
   Frontiers { reasons: List.filled_by(stage_count, _ => TimeMap<T, Int>.new()) }
 }
 
@@ -27,11 +37,34 @@ pub fn Frontiers.covers(self, stage: Size, time: T) -> Bool { @reasons[stage].co
 // Makes the agenda's updates and all that follow from them. Returns the stages whose frontiers were
 // touched.
 pub fn Frontiers.settle(edit self, graph: Graph<T>, take updates: Agenda<T>) -> Set<Size> {
+  claim @stage_count() == (old self).stage_count()
+  claim if is_partial_order<T>() {
+    every s in 0..@stage_count() {
+      every t: T {
+        @own_reasons(graph, s, t)
+          == (old self).own_reasons(graph, s, t) + (old updates).pending(s, t)
+      }
+    }
+  }
+
   var agenda = take updates, moved = Set<Size>()
   while agenda.next() is some(update) {
+    invariant @stage_count() == (old self).stage_count()
+    invariant if is_partial_order<T>() {
+      every s in 0..@stage_count() {
+        every t: T {
+          @own_reasons(graph, s, t) + agenda.pending(s, t)
+            == (old self).own_reasons(graph, s, t) + (old updates).pending(s, t)
+        }
+      }
+    }
+
+    spec before = @reasons
     if count(edit @reasons[update.stage], update, graph.outgoing[update.stage], edit agenda) {
       moved.add(update.stage)
     }
+
+    proof one_stage_changed(graph, before, @reasons, update.stage)
   }
 
   moved
@@ -45,16 +78,34 @@ fn count<T: Timestamp>(
   outgoing: [Connection<T>],
   edit agenda: Agenda<T>,
 ) -> Bool {
+  claim if has_no_zeros(old reasons) and update.delta != 0 { has_no_zeros(reasons) }
+  claim every t: T {
+    stored(reasons, t) == stored(old reasons, t) + update.at(update.stage, t)
+  }
+
+  // The neighbors are told exactly how the frontier changed.
+  claim if is_partial_order<T>() {
+    every s: Size {
+      every t: T {
+        agenda.pending(s, t) - (old agenda).pending(s, t)
+          == sent(reasons.frontier(), outgoing, s, t)
+            - sent((old reasons).frontier(), outgoing, s, t)
+      }
+    }
+  }
+
   Update { time, delta, .. } = update
   if edit reasons.get(time) is some(total) {
     total += delta
     if total != 0 { return false }
     reasons.remove(time)
+    proof one_key_more(reasons, old reasons, time, outgoing)
     return announce(reasons, time, -1, outgoing, edit agenda)
   }
 
   has_moved = announce(reasons, time, 1, outgoing, edit agenda)
   reasons.insert(time, delta)
+  proof one_key_more(old reasons, reasons, time, outgoing)
   has_moved
 }
 
@@ -67,9 +118,26 @@ fn announce<T: Timestamp>(
   outgoing: [Connection<T>],
   edit agenda: Agenda<T>,
 ) -> Bool {
+  claim every s: Size {
+    every t: T {
+      agenda.pending(s, t)
+        == (old agenda).pending(s, t) + delta * extra_sent(others.frontier(), time, outgoing, s, t)
+    }
+  }
+
   if others.covers(time) { return false }
   send(time, delta, outgoing, edit agenda)
-  for other in others.earliest() {
+  for done, other in others.earliest() {
+    invariant every s: Size {
+      every t: T {
+        agenda.pending(s, t)
+          == (old agenda).pending(s, t) + delta * (
+            ways(time, outgoing, s, t)
+              - hidden_sent(others.frontier()[..done], time, outgoing, s, t)
+          )
+      }
+    }
+
     if time.is_at_or_before(other) { send(other, -delta, outgoing, edit agenda) }
   }
 
@@ -77,7 +145,30 @@ fn announce<T: Timestamp>(
 }
 
 fn send<T: Timestamp>(time: T, delta: Int, outgoing: [Connection<T>], edit agenda: Agenda<T>) {
-  for connection in outgoing {
+  claim every s: Size {
+    every t: T {
+      agenda.pending(s, t) == (old agenda).pending(s, t) + delta * ways(time, outgoing, s, t)
+    }
+  }
+
+  for done, connection in outgoing {
+    invariant every s: Size {
+      every t: T {
+        agenda.pending(s, t)
+          == (old agenda).pending(s, t) + delta * ways(time, outgoing[..done], s, t)
+      }
+    }
+
     if connection.arrival(time) is some(arrival) { agenda.add(connection.to, arrival, delta) }
   }
+}
+
+pub spec fn Frontiers.stage_count(self) -> Int { @reasons.size }
+
+pub spec fn Frontiers.at(self, stage: Int) -> [T] { frontier_of(@reasons, stage) }
+
+// A stage's reasons to expect a time, apart from those that its neighbors' frontiers give it.
+pub spec fn Frontiers.own_reasons(self, graph: Graph<T>, stage: Size, time: T) -> Int {
+  (if @reasons.get(stage) is some(reasons) { stored(reasons, time) } else { 0 })
+    - received(graph, @reasons, stage, time)
 }

@@ -58,3 +58,7 @@ internal fn Connection.arrival(self, time: T) -> T? {
   if not time.is_at_or_before(arrival) { panic("a connection turned time back") }
   arrival
 }
+
+internal spec fn Graph.connections_from(self, stage: Int) -> [Connection<T>] {
+  if 0 <= stage < @outgoing.size { @outgoing[stage] } else { [] }
+}

@@ -1,0 +1,167 @@
+// Why counting reasons keeps the frontiers right.
+
+part of frontiers
+
+spec fn stored<T: Timestamp>(reasons: TimeMap<T, Int>, time: T) -> Int { reasons.get(time) else 0 }
+
+spec fn has_no_zeros<T: Timestamp>(reasons: TimeMap<T, Int>) -> Bool {
+  every time: T { reasons.get(time) != 0 }
+}
+
+spec fn frontier_of<T: Timestamp>(reasons: [TimeMap<T, Int>], stage: Int) -> [T] {
+  if 0 <= stage < reasons.size { reasons[stage].frontier() } else { [] }
+}
+
+// The number of connections that turn `time` into `arrival` at the stage `to`.
+spec fn ways<T: Timestamp>(time: T, outgoing: [Connection<T>], to: Size, arrival: T) -> Int {
+  outgoing.count(connection => connection.to == to and time.advance(connection.step) == arrival)
+}
+
+// The reasons that one stage's frontier gives the stage `to` to expect `arrival`.
+spec fn sent<T: Timestamp>(frontier: [T], outgoing: [Connection<T>], to: Size, arrival: T) -> Int {
+  frontier.sum(time => ways(time, outgoing, to, arrival))
+}
+
+// The same, from all the stages.
+spec fn received<T: Timestamp>(
+  graph: Graph<T>,
+  reasons: [TimeMap<T, Int>],
+  to: Size,
+  arrival: T,
+) -> Int {
+  range_list(0, reasons.size)
+    .sum(from => sent(frontier_of(reasons, from), graph.connections_from(from), to, arrival))
+}
+
+// The part of `sent` that comes from times that `time` would hide.
+spec fn hidden_sent<T: Timestamp>(
+  frontier: [T],
+  time: T,
+  outgoing: [Connection<T>],
+  to: Size,
+  arrival: T,
+) -> Int {
+  frontier.sum(other => if time.is_at_or_before(other) {
+    ways(other, outgoing, to, arrival)
+  } else {
+    0
+  })
+}
+
+// How much `sent` grows when the stage gets a reason to expect `time`.
+spec fn extra_sent<T: Timestamp>(
+  frontier: [T],
+  time: T,
+  outgoing: [Connection<T>],
+  to: Size,
+  arrival: T,
+) -> Int {
+  if has_at_or_before(frontier, time) { return 0 }
+  ways(time, outgoing, to, arrival) - hidden_sent(frontier, time, outgoing, to, arrival)
+}
+
+spec fn with_time<T: Timestamp>(frontier: [T], time: T) -> [T] {
+  if has_at_or_before(frontier, time) { return frontier }
+  frontier.filter(other => not time.is_at_or_before(other)) + [time]
+}
+
+proof fn antichain_has_no_repeats<T: Timestamp>(times: [T], time: T) {
+  require is_partial_order<T>(), is_antichain(times)
+  claim times.count_of(time) == Int(times.has(time))
+
+  if times.size > 0 { antichain_has_no_repeats(times[..times.size - 1], time) }
+}
+
+spec fn is_earliest<T: Timestamp>(map: TimeMap<T, Int>, time: T) -> Bool {
+  map.has(time) and every other: T {
+    if map.has(other) and other.is_at_or_before(time) { other == time }
+  }
+}
+
+proof fn count_in_frontier<T: Timestamp>(map: TimeMap<T, Int>, time: T) {
+  require is_partial_order<T>()
+  claim map.frontier().count_of(time) == Int(is_earliest(map, time))
+
+  time_map.frontier_is_earliest(map)
+  antichain_has_no_repeats(map.frontier(), time)
+}
+
+proof fn frontier_with_key<T: Timestamp>(
+  without: TimeMap<T, Int>,
+  including: TimeMap<T, Int>,
+  time: T,
+  x: T,
+) {
+  require is_partial_order<T>(), not without.has(time)
+  require every t: T { including.has(t) == (t == time or without.has(t)) }
+  claim including.frontier().count_of(x) == with_time(without.frontier(), time).count_of(x)
+
+  count_in_frontier(without, x)
+  count_in_frontier(including, x)
+  prove has_at_or_before(without.frontier(), time)
+      == any t: T { without.has(t) and t.is_at_or_before(time) } by {
+    time_map.frontier_is_earliest(without)
+  }
+}
+
+proof fn sent_with_time<T: Timestamp>(
+  frontier: [T],
+  time: T,
+  outgoing: [Connection<T>],
+  s: Size,
+  t: T,
+) {
+  claim sent(with_time(frontier, time), outgoing, s, t)
+    == sent(frontier, outgoing, s, t) + extra_sent(frontier, time, outgoing, s, t)
+}
+
+proof fn one_key_more<T: Timestamp>(
+  without: TimeMap<T, Int>,
+  including: TimeMap<T, Int>,
+  time: T,
+  outgoing: [Connection<T>],
+) {
+  require not without.has(time), every t: T { including.has(t) == (t == time or without.has(t)) }
+  claim every s: Size {
+    every t: T {
+      if is_partial_order<T>() {
+        sent(including.frontier(), outgoing, s, t)
+          == sent(without.frontier(), outgoing, s, t)
+            + extra_sent(without.frontier(), time, outgoing, s, t)
+      }
+    }
+  } by {
+    grown = with_time(without.frontier(), time)
+    prove every x: T { including.frontier().count_of(x) == grown.count_of(x) } by {
+      frontier_with_key(without, including, time, x)
+    }
+
+    prove is_permutation(including.frontier(), grown)
+    sent_with_time(without.frontier(), time, outgoing, s, t)
+    permutation_sum(including.frontier(), grown, other => ways(other, outgoing, s, t))
+  }
+}
+
+proof fn one_stage_changed<T: Timestamp>(
+  graph: Graph<T>,
+  before: [TimeMap<T, Int>],
+  after: [TimeMap<T, Int>],
+  stage: Int,
+) {
+  require 0 <= stage < before.size, after.size == before.size
+  require every other in 0..before.size { other == stage or identical(before[other], after[other]) }
+  claim every s: Size {
+    every t: T {
+      received(graph, after, s, t) - received(graph, before, s, t)
+        == sent(after[stage].frontier(), graph.connections_from(stage), s, t)
+          - sent(before[stage].frontier(), graph.connections_from(stage), s, t)
+    }
+  } by {
+    sum_differs_at(
+      range_list(0, before.size),
+      stage,
+      from => sent(frontier_of(after, from), graph.connections_from(from), s, t),
+      from => sent(frontier_of(before, from), graph.connections_from(from), s, t),
+    )
+  }
+}
