@@ -8,7 +8,9 @@ data Pair { x: Int, y: Int }
 Pair is Timestamp {
   Step = Pair
   fn is_at_or_before(self, other: Pair) -> Bool { @x <= other.x and @y <= other.y }
-  fn advance(self, step: Pair) -> Pair? { Pair { x: @x + step.x, y: @y + step.y } }
+  fn advance(self, step: Pair) -> Pair? {
+    Pair { x: try @x.checked_add(step.x), y: try @y.checked_add(step.y) }
+  }
 }
 
 fn check(holds: Bool) {

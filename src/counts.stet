@@ -28,16 +28,31 @@ Refusal is Shown {
 // enough to overflow an i128, so the order of its changes never matters.
 pub type Totals<T: Timestamp> = Map<(Size, T), i128>
 
-// Only positive counts are stored.
 pub type Counts<T: Timestamp> { by_stage: List<Map<T, Int>> }
+  claim every counts in @by_stage {
+    every _, count in counts { count > 0 }
+  }
 
 pub fn Counts.new(stage_count: Size) -> Counts<T> {
+  claim result.stage_count() == stage_count
+  claim every s: Size {
+    every t: T { result.at(s, t) == 0 }
+  }
+
   Counts { by_stage: List.filled_by(stage_count, _ => Map<T, Int>()) }
 }
 
 pub fn Counts.get(self, stage: Size, time: T) -> Int { @by_stage[stage].get(time) else 0 }
 
 pub fn Counts.set(edit self, stage: Size, time: T, count: Int) {
+  proved require count >= 0
+  claim @stage_count() == (old self).stage_count()
+  claim every s: Size {
+    every t: T {
+      @at(s, t) == if s == stage and t == time { count } else { (old self).at(s, t) }
+    }
+  }
+
   if count > 0 { @by_stage[stage][time] = count } else { _ = @by_stage[stage].swap_remove(time) }
 }
 
@@ -46,8 +61,12 @@ pub fn Counts.work_at(self, stage: Stage) -> List<Work<T>> {
 }
 
 pub fn Counts.totals_after(self, batch: [Change<T>]) -> Totals<T> {
+  claim @are_totals_after(batch, result)
+
   var totals = Map<(Size, T), i128>()
-  for Change { stage, time, delta } in batch {
+  for done, Change { stage, time, delta } in batch {
+    invariant @are_totals_after(batch[..done], totals)
+
     totals.get_or_insert((stage.index, time), @get(stage.index, time)) += delta
   }
 
@@ -59,4 +78,42 @@ pub fn count_problem(delta: Int, total: i128) -> Reason? {
   if delta < 0 and total < 0 { return :negative_count }
   if delta > 0 and total > Int.max_value() { return :count_too_large }
   none
+}
+
+pub spec fn Counts.stage_count(self) -> Int { @by_stage.size }
+
+pub spec fn Counts.at(self, stage: Size, time: T) -> Int {
+  if stage < @by_stage.size { @by_stage[stage].get(time) else 0 } else { 0 }
+}
+
+// What the batch adds to the count for a stage and time.
+pub spec fn net_change<T: Timestamp>(batch: [Change<T>], stage: Size, time: T) -> Int {
+  batch.sum(change => if change.stage.index == stage and change.time == time {
+    change.delta
+  } else {
+    0
+  })
+}
+
+pub spec fn Counts.are_totals_after(self, batch: [Change<T>], totals: Totals<T>) -> Bool {
+  (every change in batch { totals.has((change.stage.index, change.time)) }) and every s: Size {
+    every t: T {
+      (totals.get((s, t)) else @at(s, t)) == @at(s, t) + net_change(batch, s, t)
+    }
+  }
+}
+
+// A count can only fall if the batch consumes something there, and rise if it creates something.
+pub proof fn net_change_has_a_cause<T: Timestamp>(batch: [Change<T>], stage: Size, time: T) {
+  claim if net_change(batch, stage, time) < 0 {
+    any change in batch {
+      change.stage.index == stage and change.time == time and change.delta < 0
+    }
+  }
+
+  claim if net_change(batch, stage, time) > 0 {
+    any change in batch {
+      change.stage.index == stage and change.time == time and change.delta > 0
+    }
+  }
 }

@@ -15,6 +15,9 @@ pub type Graph<T: Timestamp> {
   internal readonly outgoing: List<List<Connection<T>>>,
   internal readonly sources: List<List<Size>>,  // The stages with a connection to each one.
 }
+  claim every connections in @outgoing {
+    every connection in connections { connection.to < @outgoing.size }
+  }
 
 pub fn Graph.new() -> Graph<T> { Graph { names: [], outgoing: [], sources: [] } }
 

@@ -2,17 +2,20 @@
 
 import ./agenda { Agenda }
 import ./blame
-import ./counts { Change, Counts, Refusal, Totals, Work }
+import ./counts { Change, Counts, Refusal, Totals, Work, net_change }
 import ./frontiers { Frontiers }
 import ./graph { Graph, Stage, stage_at }
 import ./loops { StalledLoop }
-import ./timestamp { Timestamp }
+import ./timestamp { Timestamp, is_partial_order }
 
 pub type Tracker<T: Timestamp> {
   pub readonly graph: Graph<T>,
   held: Counts<T>,
   frontiers: Frontiers<T>,
 }
+  claim @held.stage_count() == @graph.outgoing.size
+    and @frontiers.stage_count() == @graph.outgoing.size
+  claim if is_partial_order<T>() { is_settled(@graph, @held, @frontiers) }
 
 // One of the times in a stage's frontier, and the work that could arrive there at that time.
 pub data Holdup<T: Timestamp> { time: T, work: List<Work<T>> }
@@ -22,6 +25,14 @@ pub data Holdup<T: Timestamp> { time: T, work: List<Work<T>> }
 pub fn Tracker.start(take graph: Graph<T>, initial: [Change<T>]) -> Tracker<T>
     fails Refusal | StalledLoop {
   require every change in initial { graph.has(change.stage) }
+  claim if succeeds { identical(result.graph, old graph) }
+  claim if succeeds {
+    every stage: Stage {
+      every time: T {
+        result.held.at(stage.index, time) == net_change(initial, stage.index, time)
+      }
+    }
+  }
 
   held = Counts<T>.new(graph.outgoing.size)
   totals = held.totals_after(initial)
@@ -29,6 +40,12 @@ pub fn Tracker.start(take graph: Graph<T>, initial: [Change<T>]) -> Tracker<T>
     if counts.count_problem(delta, totals[(stage.index, time)]) is some(reason) {
       fail Refusal { position, reason }
     }
+  }
+
+  prove every s: Size {
+    every t: T { (totals.get((s, t)) else 0) >= 0 }
+  } by {
+    counts.net_change_has_a_cause(initial, s, t)
   }
 
   frontiers = Frontiers<T>.new(graph.outgoing.size)
@@ -48,6 +65,27 @@ pub fn Tracker.start(take graph: Graph<T>, initial: [Change<T>]) -> Tracker<T>
 pub fn Tracker.apply(edit self, batch: [Change<T>]) -> ignorable List<Stage> fails Refusal {
   require every change in batch { @graph.has(change.stage) }
 
+  // A batch is refused exactly if it creates work at a complete time, or puts a count out of range.
+  claim fails == any change in batch {
+    (change.delta > 0 and (old self).is_complete(change.stage, change.time))
+      or not 0
+        <= (old self).count(change.stage, change.time)
+          + net_change(batch, change.stage.index, change.time)
+        <= Int.max_value()
+  }
+
+  // It's taken whole, or not at all.
+  claim if fails { identical(self, old self) }
+  claim identical(@graph, old @graph)
+  claim if succeeds {
+    every stage: Stage {
+      every time: T {
+        @held.at(stage.index, time)
+          == (old @held).at(stage.index, time) + net_change(batch, stage.index, time)
+      }
+    }
+  }
+
   totals = @held.totals_after(batch)
   for position, Change { stage, time, delta } in batch {
     if delta > 0 and @is_complete(stage, time) {
@@ -57,6 +95,12 @@ pub fn Tracker.apply(edit self, batch: [Change<T>]) -> ignorable List<Stage> fai
     if counts.count_problem(delta, totals[(stage.index, time)]) is some(reason) {
       fail Refusal { position, reason }
     }
+  }
+
+  prove every s: Size {
+    every t: T { (totals.get((s, t)) else 0) >= 0 }
+  } by {
+    counts.net_change_has_a_cause(batch, s, t)
   }
 
   @commit(totals).map(index => stage_at(index))
@@ -109,12 +153,49 @@ pub fn Tracker.work_at(self, stage: Stage) -> List<Work<T>> {
 
 // Stores counts that have been checked, and returns the stages whose frontiers were touched.
 fn Tracker.commit(edit self, totals: Totals<T>) -> Set<Size> {
+  proved require every s: Size {
+    every t: T { (totals.get((s, t)) else 0) >= 0 }
+  }
+
+  claim identical(@graph, old @graph)
+  claim every s: Size {
+    every t: T {
+      @held.at(s, t) == (totals.get((s, t)) else (old @held).at(s, t))
+    }
+  }
+
   var agenda = Agenda<T>.new()
   for (stage, time), total in totals {
+    invariant @held.stage_count() == (old @held).stage_count()
+    invariant every s: Size {
+      every t: T {
+        @held.at(s, t)
+            == (if _rest.has((s, t)) {
+              (old @held).at(s, t)
+            } else {
+              totals.get((s, t)) else (old @held).at(s, t)
+            })
+          and agenda.pending(s, t) == Int(@held.at(s, t) > 0) - Int((old @held).at(s, t) > 0)
+      }
+    }
+
     // A frontier only depends on whether there's work, and not on how much.
     agenda.add(stage, time, Int(total > 0) - Int(@held.get(stage, time) > 0))
     @held.set(stage, time, Int(total))
   }
 
   @frontiers.settle(@graph, agenda)
+}
+
+// Apart from its neighbors' frontiers, a stage's one reason to expect a time is that it holds work.
+spec fn is_settled<T: Timestamp>(
+  graph: Graph<T>,
+  held: Counts<T>,
+  frontiers: Frontiers<T>,
+) -> Bool {
+  every stage in 0..graph.outgoing.size {
+    every time: T {
+      frontiers.own_reasons(graph, stage, time) == Int(held.at(stage, time) > 0)
+    }
+  }
 }
