@@ -12,6 +12,7 @@ part proofs/frontiers
 
 import ./agenda { Agenda, Update }
 import ./graph { Connection, Graph }
+import ./paths { Place, leads }
 import ./time_map { TimeMap, has_at_or_before, is_antichain }
 import ./timestamp { Timestamp, is_partial_order }
 

@@ -1,11 +1,18 @@
 // Ties the counts of outstanding work to the frontiers that follow from them.
 
+part proofs/tracker
+
 import ./agenda { Agenda }
 import ./blame
 import ./counts { Change, Counts, Refusal, Totals, Work, net_change }
-import ./frontiers { Frontiers }
+import ./frontiers { Frontiers, frontier_follows_reasons }
 import ./graph { Graph, Stage, stage_at }
 import ./loops { StalledLoop }
+import ./paths {
+  Place, Route, brings_work, could_arrive, is_path, leads, loops_advance, meets_assumptions,
+  preserves_order,
+}
+import ./time_map { has_at_or_before, is_antichain }
 import ./timestamp { Timestamp, is_partial_order }
 
 pub type Tracker<T: Timestamp> {
@@ -110,6 +117,11 @@ pub fn Tracker.apply(edit self, batch: [Change<T>]) -> ignorable List<Stage> fai
 // it. An item that the stage itself holds counts as arriving at its own time.
 pub fn Tracker.is_complete(self, stage: Stage, time: T) -> Bool {
   require @graph.has(stage)
+  claim if meets_assumptions(@graph) {
+    result == not could_arrive(@graph, @held, stage.index, time)
+  } by {
+    frontier_is_exact(self, stage.index, time)
+  }
 
   not @frontiers.covers(stage.index, time)
 }
@@ -118,6 +130,14 @@ pub fn Tracker.is_complete(self, stage: Stage, time: T) -> Bool {
 // is before another. If there are none, the stage has finished with every time.
 pub fn Tracker.frontier(self, stage: Stage) -> List<T> {
   require @graph.has(stage)
+  claim if is_partial_order<T>() { is_antichain(result) }
+  claim every time: T {
+    if meets_assumptions(@graph) {
+      has_at_or_before(result, time) == could_arrive(@graph, @held, stage.index, time)
+    }
+  } by {
+    frontier_is_exact(self, stage.index, time)
+  }
 
   @frontiers.earliest(stage.index)
 }
@@ -185,17 +205,4 @@ fn Tracker.commit(edit self, totals: Totals<T>) -> Set<Size> {
   }
 
   @frontiers.settle(@graph, agenda)
-}
-
-// Apart from its neighbors' frontiers, a stage's one reason to expect a time is that it holds work.
-spec fn is_settled<T: Timestamp>(
-  graph: Graph<T>,
-  held: Counts<T>,
-  frontiers: Frontiers<T>,
-) -> Bool {
-  every stage in 0..graph.outgoing.size {
-    every time: T {
-      frontiers.own_reasons(graph, stage, time) == Int(held.at(stage, time) > 0)
-    }
-  }
 }

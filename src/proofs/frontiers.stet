@@ -165,3 +165,65 @@ proof fn one_stage_changed<T: Timestamp>(
     )
   }
 }
+
+// Whether a time in the frontier of some stage leads straight to this place.
+pub spec fn Frontiers.feeds(self, graph: Graph<T>, place: Place<T>) -> Bool {
+  any from in 0..@stage_count() {
+    any time in @at(from) { leads(graph, Place { stage: from, time }, place) }
+  }
+}
+
+proof fn sent_means_a_way<T: Timestamp>(
+  graph: Graph<T>,
+  frontier: [T],
+  from: Size,
+  place: Place<T>,
+) {
+  spec total = sent(frontier, graph.connections_from(from), place.stage, place.time)
+
+  claim total >= 0
+  claim (total > 0) == any time in frontier { leads(graph, Place { stage: from, time }, place) }
+
+  if frontier.size > 0 {
+    sent_means_a_way(graph, frontier[..frontier.size - 1], from, place)
+  }
+}
+
+proof fn received_means_fed<T: Timestamp>(
+  frontiers: Frontiers<T>,
+  graph: Graph<T>,
+  place: Place<T>,
+) {
+  spec total = received(graph, frontiers.reasons, place.stage, place.time)
+
+  claim total >= 0 and (total > 0) == frontiers.feeds(graph, place)
+
+  prove every from in 0..frontiers.stage_count() {
+    sent(frontiers.at(from), graph.connections_from(from), place.stage, place.time) >= 0
+      and (sent(frontiers.at(from), graph.connections_from(from), place.stage, place.time) > 0)
+        == any time in frontiers.at(from) { leads(graph, Place { stage: from, time }, place) }
+  } by {
+    sent_means_a_way(graph, frontiers.at(from), from, place)
+  }
+}
+
+// A frontier covers each time that has a reason, and each time in it has one.
+pub proof fn frontier_follows_reasons<T: Timestamp>(
+  frontiers: Frontiers<T>,
+  graph: Graph<T>,
+  place: Place<T>,
+) {
+  spec own = frontiers.own_reasons(graph, place.stage, place.time)
+
+  require is_partial_order<T>(), place.stage < frontiers.stage_count(), own >= 0
+
+  claim if own > 0 or frontiers.feeds(graph, place) {
+    has_at_or_before(frontiers.at(place.stage), place.time)
+  }
+
+  claim if frontiers.at(place.stage).has(place.time) { own > 0 or frontiers.feeds(graph, place) }
+  claim is_antichain(frontiers.at(place.stage))
+
+  received_means_fed(frontiers, graph, place)
+  time_map.frontier_is_earliest(frontiers.reasons[place.stage])
+}

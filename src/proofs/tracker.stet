@@ -1,0 +1,174 @@
+// Why frontiers that only agree with their neighbors also agree with a search of every path.
+
+part of tracker
+
+// Apart from its neighbors' frontiers, a stage's one reason to expect a time is that it holds work.
+spec fn is_settled<T: Timestamp>(
+  graph: Graph<T>,
+  held: Counts<T>,
+  frontiers: Frontiers<T>,
+) -> Bool {
+  every stage in 0..graph.outgoing.size {
+    every time: T {
+      frontiers.own_reasons(graph, stage, time) == Int(held.at(stage, time) > 0)
+    }
+  }
+}
+
+spec fn Tracker.covers(self, place: Place<T>) -> Bool {
+  has_at_or_before(@frontiers.at(place.stage), place.time)
+}
+
+spec fn Tracker.is_in_frontier(self, place: Place<T>) -> Bool {
+  @frontiers.at(place.stage).has(place.time)
+}
+
+proof fn covered_after_one_connection<T: Timestamp>(
+  tracker: Tracker<T>,
+  from: Place<T>,
+  to: Place<T>,
+) {
+  require is_partial_order<T>(), preserves_order(tracker.graph)
+  require tracker.covers(from), leads(tracker.graph, from, to)
+  claim tracker.covers(to)
+
+  if tracker.frontiers.at(from.stage).first_where(time => time.is_at_or_before(from.time))
+        is some(early)
+      and tracker.graph.connections_from(from.stage)
+          .first_where(c => c.to == to.stage and from.time.advance(c.step) == to.time)
+        is some(connection)
+      and early.advance(connection.step) is some(arrival) {
+    sooner = Place { stage: to.stage, time: arrival }
+    prove leads(tracker.graph, Place { stage: from.stage, time: early }, sooner)
+    frontier_follows_reasons(tracker.frontiers, tracker.graph, sooner)
+  }
+}
+
+proof fn covered_along_path<T: Timestamp>(tracker: Tracker<T>, places: [Place<T>]) {
+  require is_partial_order<T>(), preserves_order(tracker.graph)
+  require is_path(tracker.graph, places), tracker.covers(places[0])
+  claim tracker.covers(places[places.size - 1])
+
+  if places.size > 1 {
+    covered_along_path(tracker, places[..places.size - 1])
+    covered_after_one_connection(tracker, places[places.size - 2], places[places.size - 1])
+  }
+}
+
+proof fn held_work_is_covered<T: Timestamp>(tracker: Tracker<T>, place: Place<T>) {
+  require is_partial_order<T>(), tracker.held.at(place.stage, place.time) > 0
+  claim tracker.covers(place)
+
+  frontier_follows_reasons(tracker.frontiers, tracker.graph, place)
+}
+
+// If `tracker` covers all the work in `held`, it covers wherever that work could go.
+proof fn arrivals_are_covered<T: Timestamp>(
+  tracker: Tracker<T>,
+  held: Counts<T>,
+  stage: Size,
+  time: T,
+) {
+  require is_partial_order<T>(), preserves_order(tracker.graph)
+  require every place: Place<T> {
+    if held.at(place.stage, place.time) > 0 { tracker.covers(place) }
+  }
+
+  claim if could_arrive(tracker.graph, held, stage, time) { tracker.covers(Place { stage, time }) }
+
+  prove every route: Route<T> {
+    if brings_work(tracker.graph, held, route.places, stage, time) {
+      tracker.covers(Place { stage, time })
+    }
+  } by {
+    covered_along_path(tracker, route.places)
+  }
+}
+
+// Follows a frontier time's reasons backward. No place comes up twice, since loops advance time, so
+// this has to end at work that's held.
+proof fn traced_back<T: Timestamp>(
+  tracker: Tracker<T>,
+  places: [Place<T>],
+  unseen: [Place<T>],
+  stage: Size,
+  time: T,
+) {
+  require is_partial_order<T>(), loops_advance(tracker.graph)
+  require is_path(tracker.graph, places), tracker.is_in_frontier(places[0])
+  require places[places.size - 1].stage == stage, places[places.size - 1].time.is_at_or_before(time)
+  require every place: Place<T> {
+    if tracker.is_in_frontier(place) { places.has(place) or unseen.has(place) }
+  }
+
+  decreases unseen.size
+  claim could_arrive(tracker.graph, tracker.held, stage, time)
+
+  first = places[0]
+  if tracker.held.at(first.stage, first.time) > 0 {
+    prove brings_work(tracker.graph, tracker.held, Route { places }.places, stage, time)
+    return
+  }
+
+  frontier_follows_reasons(tracker.frontiers, tracker.graph, first)
+  prove any source: Place<T> {
+    tracker.is_in_frontier(source) and leads(tracker.graph, source, first)
+  }
+
+  prove every source in places { not leads(tracker.graph, source, first) } by {
+    no_way_back(tracker.graph, places, source)
+  }
+
+  if unseen.find_where(
+    source => tracker.is_in_frontier(source) and leads(tracker.graph, source, first)
+  ) is some(at) {
+    traced_back(tracker, [unseen[at]] + places, unseen.without(at), stage, time)
+  }
+}
+
+proof fn no_way_back<T: Timestamp>(graph: Graph<T>, places: [Place<T>], place: Place<T>) {
+  require loops_advance(graph), is_path(graph, places), places.has(place)
+  claim not leads(graph, place, places[0])
+
+  if places.find(place) is some(at) and leads(graph, place, places[0]) {
+    circle = Route { places: places[..at + 1] + [places[0]] }
+    prove is_path(graph, circle.places)
+  }
+}
+
+// The times in the frontiers of the first `count` stages.
+spec fn frontier_places<T: Timestamp>(frontiers: Frontiers<T>, count: Size) -> [Place<T>] {
+  claim every place: Place<T> {
+    if place.stage < count and frontiers.at(place.stage).has(place.time) { result.has(place) }
+  }
+
+  if count == 0 { return [] }
+  frontier_places(frontiers, count - 1)
+    + frontiers.at(count - 1).map(time => Place { stage: count - 1, time })
+}
+
+proof fn covered_time_could_arrive<T: Timestamp>(tracker: Tracker<T>, stage: Size, time: T) {
+  require is_partial_order<T>(), loops_advance(tracker.graph), tracker.covers(Place { stage, time })
+  claim could_arrive(tracker.graph, tracker.held, stage, time)
+
+  if tracker.frontiers.at(stage).first_where(early => early.is_at_or_before(time)) is some(early) {
+    all = frontier_places(tracker.frontiers, tracker.graph.outgoing.size)
+    traced_back(tracker, [Place { stage, time: early }], all, stage, time)
+  }
+}
+
+proof fn frontier_is_exact<T: Timestamp>(tracker: Tracker<T>, stage: Size, time: T) {
+  claim if meets_assumptions(tracker.graph) {
+    tracker.covers(Place { stage, time }) == could_arrive(tracker.graph, tracker.held, stage, time)
+  }
+
+  if not meets_assumptions(tracker.graph) { return }
+  prove every place: Place<T> {
+    if tracker.held.at(place.stage, place.time) > 0 { tracker.covers(place) }
+  } by {
+    held_work_is_covered(tracker, place)
+  }
+
+  arrivals_are_covered(tracker, tracker.held, stage, time)
+  if tracker.covers(Place { stage, time }) { covered_time_could_arrive(tracker, stage, time) }
+}
