@@ -93,6 +93,15 @@ pub fn Tracker.apply(edit self, batch: [Change<T>]) -> ignorable List<Stage> fai
     }
   }
 
+  // A time that was complete stays complete.
+  claim if meets_assumptions(@graph) {
+    every stage: Stage {
+      every time: T {
+        if @graph.has(stage) and (old self).is_complete(stage, time) { @is_complete(stage, time) }
+      }
+    }
+  }
+
   totals = @held.totals_after(batch)
   for position, Change { stage, time, delta } in batch {
     if delta > 0 and @is_complete(stage, time) {
@@ -110,7 +119,9 @@ pub fn Tracker.apply(edit self, batch: [Change<T>]) -> ignorable List<Stage> fai
     counts.net_change_has_a_cause(batch, s, t)
   }
 
-  @commit(totals).map(index => stage_at(index))
+  moved = @commit(totals)
+  proof nothing_reopens(old self, self, batch)
+  moved.map(index => stage_at(index))
 }
 
 // Whether the stage has finished with `time`: no outstanding item could arrive there at or before
@@ -160,6 +171,7 @@ pub fn Tracker.holdups(self, stage: Stage) -> List<Holdup<T>> {
 // Returns the number of items that the stage holds at exactly this time.
 pub fn Tracker.count(self, stage: Stage, time: T) -> Int {
   require @graph.has(stage)
+  claim result == @held.at(stage.index, time) and result >= 0
 
   @held.get(stage.index, time)
 }

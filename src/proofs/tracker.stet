@@ -172,3 +172,36 @@ proof fn frontier_is_exact<T: Timestamp>(tracker: Tracker<T>, stage: Size, time:
   arrivals_are_covered(tracker, tracker.held, stage, time)
   if tracker.covers(Place { stage, time }) { covered_time_could_arrive(tracker, stage, time) }
 }
+
+proof fn nothing_reopens<T: Timestamp>(before: Tracker<T>, after: Tracker<T>, batch: [Change<T>]) {
+  require identical(before.graph, after.graph)
+  require every change in batch {
+    if change.delta > 0 {
+      before.covers(Place { stage: change.stage.index, time: change.time })
+    }
+  }
+
+  require every s: Size {
+    every t: T {
+      after.held.at(s, t) == before.held.at(s, t) + net_change(batch, s, t)
+    }
+  }
+
+  claim every stage: Size {
+    every time: T {
+      if meets_assumptions(before.graph) and after.covers(Place { stage, time }) {
+        before.covers(Place { stage, time })
+      }
+    }
+  } by {
+    prove every place: Place<T> {
+      if after.held.at(place.stage, place.time) > 0 { before.covers(place) }
+    } by {
+      counts.net_change_has_a_cause(batch, place.stage, place.time)
+      if before.held.at(place.stage, place.time) > 0 { held_work_is_covered(before, place) }
+    }
+
+    covered_time_could_arrive(after, stage, time)
+    arrivals_are_covered(before, after.held, stage, time)
+  }
+}
