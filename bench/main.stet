@@ -42,6 +42,12 @@ fn drain_in_order(times: [Int]) {
   }
 }
 
+fn consume_at_once(length: Size, times: [Int]) {
+  (graph, stages) = pipeline<Int>(length, 0)
+  var tracker = Tracker.start(graph, times.map(time => created(stages[0], time)))
+  check(tracker.apply(times.map(time => consumed(stages[0], time))).size == length)
+}
+
 // Each gate drives three others, chosen at random, so there are loops everywhere.
 fn circuit(gate_count: Size, event_count: Size) -> (Tracker<Int>, List<Change<Int>>) {
   var graph = Graph<Int>.new(), rng = random.new(1)
@@ -107,6 +113,7 @@ fn main() {
   timed("create and consume 1,000,000 rising times", () => drain_in_order(rising))
   timed("the same, created falling", () => drain_in_order(rising.reversed()))
   timed("the same, created shuffled", () => drain_in_order(shuffled))
+  timed("consume them in one batch, ahead of 100 stages", () => consume_at_once(100, rising))
   timed(
     "consume 100,000 events in a circuit of 100,000 gates",
     () => drain_circuit(100_000, 100_000),

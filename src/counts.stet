@@ -1,5 +1,6 @@
 // The outstanding work, and the batches that change it.
 
+import ./agenda { Update }
 import ./graph { Stage }
 import ./timestamp { Timestamp }
 
@@ -44,16 +45,34 @@ pub fn Counts.new(stage_count: Size) -> Counts<T> {
 
 pub fn Counts.get(self, stage: Size, time: T) -> Int { @by_stage[stage].get(time) else 0 }
 
-pub fn Counts.set(edit self, stage: Size, time: T, count: Int) {
-  proved require count >= 0
+// Stores counts that have been checked. A frontier only depends on whether there's work, and not on
+// how much, so this returns 1 for each count that has left 0, and -1 for each that has reached it.
+pub fn Counts.store(edit self, totals: Totals<T>) -> List<Update<T>> {
+  proved require has_no_negatives(totals)
   claim @stage_count() == (old self).stage_count()
   claim every s: Size {
-    every t: T {
-      @at(s, t) == if s == stage and t == time { count } else { (old self).at(s, t) }
-    }
+    every t: T { @at(s, t) == (old self).at_after(totals, s, t) }
   }
 
-  if count > 0 { @by_stage[stage][time] = count } else { _ = @by_stage[stage].swap_remove(time) }
+  claim @differs_by(old self, result)
+
+  var updates = List<Update<T>>()
+  for (stage, time), total in totals {
+    invariant @stage_count() == (old self).stage_count() and @differs_by(old self, updates)
+    invariant every s: Size {
+      every t: T {
+        @at(s, t)
+          == if _rest.has((s, t)) { (old self).at(s, t) } else { (old self).at_after(totals, s, t) }
+      }
+    }
+
+    edit counts = @by_stage[stage]
+    previous = if total > 0 { counts.put(time, Int(total)) } else { counts.swap_remove(time) }
+    delta = Int(total > 0) - Int(previous is not none)
+    if delta != 0 { updates.push(Update { stage, time, delta }) }
+  }
+
+  updates
 }
 
 pub fn Counts.work_at(self, stage: Stage) -> List<Work<T>> {
@@ -95,10 +114,29 @@ pub spec fn net_change<T: Timestamp>(batch: [Change<T>], stage: Size, time: T) -
   })
 }
 
+pub spec fn Counts.at_after(self, totals: Totals<T>, stage: Size, time: T) -> Int {
+  totals.get((stage, time)) else @at(stage, time)
+}
+
+pub spec fn has_no_negatives<T: Timestamp>(totals: Totals<T>) -> Bool {
+  every s: Size {
+    every t: T { (totals.get((s, t)) else 0) >= 0 }
+  }
+}
+
+// Whether the updates say just where work has appeared and disappeared.
+pub spec fn Counts.differs_by(self, before: Counts<T>, updates: [Update<T>]) -> Bool {
+  (every update in updates { update.delta != 0 }) and every s: Size {
+    every t: T {
+      updates.sum(update => update.at(s, t)) == Int(@at(s, t) > 0) - Int(before.at(s, t) > 0)
+    }
+  }
+}
+
 pub spec fn Counts.are_totals_after(self, batch: [Change<T>], totals: Totals<T>) -> Bool {
   (every change in batch { totals.has((change.stage.index, change.time)) }) and every s: Size {
     every t: T {
-      (totals.get((s, t)) else @at(s, t)) == @at(s, t) + net_change(batch, s, t)
+      @at_after(totals, s, t) == @at(s, t) + net_change(batch, s, t)
     }
   }
 }

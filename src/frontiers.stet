@@ -35,40 +35,48 @@ pub fn Frontiers.earliest(self, stage: Size) -> List<T> { @reasons[stage].earlie
 // Whether a time in the stage's frontier is at or before `time`.
 pub fn Frontiers.covers(self, stage: Size, time: T) -> Bool { @reasons[stage].covers(time) }
 
-// Makes the agenda's updates and all that follow from them. Returns the stages whose frontiers were
-// touched.
-pub fn Frontiers.settle(edit self, graph: Graph<T>, take updates: Agenda<T>) -> Set<Size> {
+// Makes some updates to the stages' own reasons, and all that follow from them. No two may be for
+// the same stage and time. Returns the stages whose frontiers moved.
+pub fn Frontiers.apply(edit self, graph: Graph<T>, updates: [Update<T>]) -> Set<Size> {
+  proved require every update in updates { update.delta != 0 }
+  claim @stage_count() == (old self).stage_count()
+  claim @has_gained(old self, graph, updates, none)
+
+  // These are all made before any is passed on, so that neighbors only hear of their net effect.
+  var agenda = Agenda<T>.new(), moved = Set<Size>()
+  for done, update in updates {
+    invariant @stage_count() == (old self).stage_count()
+    invariant @has_gained(old self, graph, updates[..done], agenda)
+
+    if @make(graph, update, edit agenda) { moved.add(update.stage) }
+  }
+
+  // In this order, a time only leaves a frontier if it's gone for good, so `moved` has no extras.
+  while agenda.next() is some(update) {
+    invariant @stage_count() == (old self).stage_count()
+    invariant @has_gained(old self, graph, updates, agenda)
+
+    if @make(graph, update, edit agenda) { moved.add(update.stage) }
+  }
+
+  moved
+}
+
+fn Frontiers.make(edit self, graph: Graph<T>, update: Update<T>, edit agenda: Agenda<T>) -> Bool {
+  proved require update.delta != 0
   claim @stage_count() == (old self).stage_count()
   claim if is_partial_order<T>() {
     every s in 0..@stage_count() {
       every t: T {
-        @own_reasons(graph, s, t)
-          == (old self).own_reasons(graph, s, t) + (old updates).pending(s, t)
+        @own_reasons(graph, s, t) + agenda.pending(s, t)
+          == (old self).own_reasons(graph, s, t) + (old agenda).pending(s, t) + update.at(s, t)
       }
     }
   }
 
-  var agenda = take updates, moved = Set<Size>()
-  while agenda.next() is some(update) {
-    invariant @stage_count() == (old self).stage_count()
-    invariant if is_partial_order<T>() {
-      every s in 0..@stage_count() {
-        every t: T {
-          @own_reasons(graph, s, t) + agenda.pending(s, t)
-            == (old self).own_reasons(graph, s, t) + (old updates).pending(s, t)
-        }
-      }
-    }
-
-    spec before = @reasons
-    if count(edit @reasons[update.stage], update, graph.outgoing[update.stage], edit agenda) {
-      moved.add(update.stage)
-    }
-
-    proof one_stage_changed(graph, before, @reasons, update.stage)
-  }
-
-  moved
+  has_moved = count(edit @reasons[update.stage], update, graph.outgoing[update.stage], edit agenda)
+  proof one_stage_changed(graph, old @reasons, @reasons, update.stage)
+  has_moved
 }
 
 // Makes one update to a stage's reasons. If that moves its frontier, this puts the effects on its
@@ -172,4 +180,20 @@ pub spec fn Frontiers.at(self, stage: Int) -> [T] { frontier_of(@reasons, stage)
 pub spec fn Frontiers.own_reasons(self, graph: Graph<T>, stage: Size, time: T) -> Int {
   (if @reasons.get(stage) is some(reasons) { stored(reasons, time) } else { 0 })
     - received(graph, @reasons, stage, time)
+}
+
+// Whether the stages' own reasons have changed by just these updates, once the agenda's are made.
+pub spec fn Frontiers.has_gained(
+  self,
+  before: Frontiers<T>,
+  graph: Graph<T>,
+  updates: [Update<T>],
+  agenda: Agenda<T>?,
+) -> Bool {
+  not is_partial_order<T>() or every s in 0..@stage_count() {
+    every t: T {
+      @own_reasons(graph, s, t) + (if agenda is some(waiting) { waiting.pending(s, t) } else { 0 })
+        == before.own_reasons(graph, s, t) + updates.sum(update => update.at(s, t))
+    }
+  }
 }

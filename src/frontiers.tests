@@ -11,9 +11,9 @@ fn update(
   graph: Graph<Int>,
   updates: [(Size, Int, Int)],
 ) -> List<Size> {
-  var agenda = Agenda<Int>.new()
-  for (stage, time, delta) in updates { agenda.add(stage, time, delta) }
-  frontiers.settle(graph, agenda).keys().sorted()
+  frontiers.apply(graph, updates.map(((stage, time, delta)) => Update { stage, time, delta }))
+    .keys()
+    .sorted()
 }
 
 test "the quickest path sets the frontier" {

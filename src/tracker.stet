@@ -2,9 +2,8 @@
 
 part proofs/tracker
 
-import ./agenda { Agenda }
 import ./blame
-import ./counts { Change, Counts, Refusal, Totals, Work, net_change }
+import ./counts { Change, Counts, Refusal, Work, net_change }
 import ./frontiers { Frontiers, frontier_follows_reasons }
 import ./graph { Graph, Stage, stage_at }
 import ./loops { StalledLoop }
@@ -41,7 +40,7 @@ pub fn Tracker.start(take graph: Graph<T>, initial: [Change<T>]) -> Tracker<T>
     }
   }
 
-  held = Counts<T>.new(graph.outgoing.size)
+  var held = Counts<T>.new(graph.outgoing.size)
   totals = held.totals_after(initial)
   for position, Change { stage, time, delta } in initial {
     if counts.count_problem(delta, totals[(stage.index, time)]) is some(reason) {
@@ -55,11 +54,10 @@ pub fn Tracker.start(take graph: Graph<T>, initial: [Change<T>]) -> Tracker<T>
     counts.net_change_has_a_cause(initial, s, t)
   }
 
-  frontiers = Frontiers<T>.new(graph.outgoing.size)
-  var tracker = Tracker { graph, held, frontiers }
-  _ = tracker.commit(totals)
-  loops.check(tracker.graph, tracker.frontiers)
-  tracker
+  var frontiers = Frontiers<T>.new(graph.outgoing.size)
+  _ = frontiers.apply(graph, held.store(totals))
+  loops.check(graph, frontiers)
+  Tracker { graph, held, frontiers }
 }
 
 // Takes a batch of changes whole, or refuses it and changes nothing. Their order doesn't matter.
@@ -119,7 +117,7 @@ pub fn Tracker.apply(edit self, batch: [Change<T>]) -> ignorable List<Stage> fai
     counts.net_change_has_a_cause(batch, s, t)
   }
 
-  moved = @commit(totals)
+  moved = @frontiers.apply(@graph, @held.store(totals))
   proof nothing_reopens(old self, self, batch)
   moved.map(index => stage_at(index))
 }
@@ -181,40 +179,4 @@ pub fn Tracker.work_at(self, stage: Stage) -> List<Work<T>> {
   require @graph.has(stage)
 
   @held.work_at(stage)
-}
-
-// Stores counts that have been checked, and returns the stages whose frontiers were touched.
-fn Tracker.commit(edit self, totals: Totals<T>) -> Set<Size> {
-  proved require every s: Size {
-    every t: T { (totals.get((s, t)) else 0) >= 0 }
-  }
-
-  claim identical(@graph, old @graph)
-  claim every s: Size {
-    every t: T {
-      @held.at(s, t) == (totals.get((s, t)) else (old @held).at(s, t))
-    }
-  }
-
-  var agenda = Agenda<T>.new()
-  for (stage, time), total in totals {
-    invariant @held.stage_count() == (old @held).stage_count()
-    invariant every s: Size {
-      every t: T {
-        @held.at(s, t)
-            == (if _rest.has((s, t)) {
-              (old @held).at(s, t)
-            } else {
-              totals.get((s, t)) else (old @held).at(s, t)
-            })
-          and agenda.pending(s, t) == Int(@held.at(s, t) > 0) - Int((old @held).at(s, t) > 0)
-      }
-    }
-
-    // A frontier only depends on whether there's work, and not on how much.
-    agenda.add(stage, time, Int(total > 0) - Int(@held.get(stage, time) > 0))
-    @held.set(stage, time, Int(total))
-  }
-
-  @frontiers.settle(@graph, agenda)
 }
