@@ -16,7 +16,7 @@ pub table Reason   | explanation: Str {
   count_too_large  | "makes a count too large for an Int"
 }
 
-// `position` is the index in the batch of the first change that's at fault.
+// `position` is the index in the batch of a change that's at fault.
 pub data Refusal { position: Size, reason: Reason }
 
 Refusal is Shown {
@@ -79,7 +79,30 @@ pub fn Counts.work_at(self, stage: Stage) -> List<Work<T>> {
   @by_stage[stage.index].map((time, count) => Work { stage, time, count })
 }
 
-pub fn Counts.totals_after(self, batch: [Change<T>]) -> Totals<T> {
+// Works out what the counts would be after a batch, and refuses it if one would be out of range.
+pub fn Counts.checked_totals(self, batch: [Change<T>]) -> Totals<T> fails Refusal {
+  claim fails == any change in batch { not @stays_in_range(batch, change.stage.index, change.time) }
+  claim if succeeds {
+    @are_totals_after(batch, result) and has_no_negatives(result)
+  }
+
+  totals = @totals_after(batch)
+  for position, Change { stage, time, delta } in batch {
+    total = totals[(stage.index, time)]
+    if delta < 0 and total < 0 { fail Refusal { position, reason: :negative_count } }
+    if delta > 0 and total > Int.max_value() { fail Refusal { position, reason: :count_too_large } }
+  }
+
+  prove every s: Size {
+    every t: T { @stays_in_range(batch, s, t) }
+  } by {
+    net_change_has_a_cause(batch, s, t)
+  }
+
+  totals
+}
+
+fn Counts.totals_after(self, batch: [Change<T>]) -> Totals<T> {
   claim @are_totals_after(batch, result)
 
   var totals = Map<(Size, T), i128>()
@@ -90,13 +113,6 @@ pub fn Counts.totals_after(self, batch: [Change<T>]) -> Totals<T> {
   }
 
   totals
-}
-
-// Says what's wrong with a change that helps to bring a count to `total`, if anything is.
-pub fn count_problem(delta: Int, total: i128) -> Reason? {
-  if delta < 0 and total < 0 { return :negative_count }
-  if delta > 0 and total > Int.max_value() { return :count_too_large }
-  none
 }
 
 pub spec fn Counts.stage_count(self) -> Int { @by_stage.size }
@@ -112,6 +128,10 @@ pub spec fn net_change<T: Timestamp>(batch: [Change<T>], stage: Size, time: T) -
   } else {
     0
   })
+}
+
+pub spec fn Counts.stays_in_range(self, batch: [Change<T>], stage: Size, time: T) -> Bool {
+  0 <= @at(stage, time) + net_change(batch, stage, time) <= Int.max_value()
 }
 
 pub spec fn Counts.at_after(self, totals: Totals<T>, stage: Size, time: T) -> Int {

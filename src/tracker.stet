@@ -40,21 +40,8 @@ pub fn Tracker.start(take graph: Graph<T>, initial: [Change<T>]) -> Tracker<T>
     }
   }
 
-  var held = Counts<T>.new(graph.outgoing.size)
-  totals = held.totals_after(initial)
-  for position, Change { stage, time, delta } in initial {
-    if counts.count_problem(delta, totals[(stage.index, time)]) is some(reason) {
-      fail Refusal { position, reason }
-    }
-  }
-
-  prove every s: Size {
-    every t: T { (totals.get((s, t)) else 0) >= 0 }
-  } by {
-    counts.net_change_has_a_cause(initial, s, t)
-  }
-
-  var frontiers = Frontiers<T>.new(graph.outgoing.size)
+  var held = Counts<T>.new(graph.outgoing.size), frontiers = Frontiers<T>.new(graph.outgoing.size)
+  totals = held.checked_totals(initial)
   _ = frontiers.apply(graph, held.store(totals))
   loops.check(graph, frontiers)
   Tracker { graph, held, frontiers }
@@ -73,10 +60,7 @@ pub fn Tracker.apply(edit self, batch: [Change<T>]) -> ignorable List<Stage> fai
   // A batch is refused exactly if it creates work at a complete time, or puts a count out of range.
   claim fails == any change in batch {
     (change.delta > 0 and (old self).is_complete(change.stage, change.time))
-      or not 0
-        <= (old self).count(change.stage, change.time)
-          + net_change(batch, change.stage.index, change.time)
-        <= Int.max_value()
+      or not (old @held).stays_in_range(batch, change.stage.index, change.time)
   }
 
   // It's taken whole, or not at all.
@@ -100,23 +84,13 @@ pub fn Tracker.apply(edit self, batch: [Change<T>]) -> ignorable List<Stage> fai
     }
   }
 
-  totals = @held.totals_after(batch)
   for position, Change { stage, time, delta } in batch {
     if delta > 0 and @is_complete(stage, time) {
       fail Refusal { position, reason: :already_complete }
     }
-
-    if counts.count_problem(delta, totals[(stage.index, time)]) is some(reason) {
-      fail Refusal { position, reason }
-    }
   }
 
-  prove every s: Size {
-    every t: T { (totals.get((s, t)) else 0) >= 0 }
-  } by {
-    counts.net_change_has_a_cause(batch, s, t)
-  }
-
+  totals = @held.checked_totals(batch)
   moved = @frontiers.apply(@graph, @held.store(totals))
   proof nothing_reopens(old self, self, batch)
   moved.map(index => stage_at(index))
