@@ -19,11 +19,20 @@ pub type Graph<T: Timestamp> {
     every connection in connections { connection.to < @outgoing.size }
   }
 
-pub fn Graph.new() -> Graph<T> { Graph { names: [], outgoing: [], sources: [] } }
+pub fn Graph.new() -> Graph<T> {
+  claim result.outgoing.is_empty()
+
+  Graph { names: [], outgoing: [], sources: [] }
+}
 
 // The name is only for reports, and needn't be unique.
 pub fn Graph.add_stage(edit self, take name: Text) -> Stage {
-  stage = Stage { index: @names.size }
+  claim result.index == old @outgoing.size and @outgoing.size == result.index + 1
+  claim every other: Size {
+    identical(@connections_from(other), (old self).connections_from(other))
+  }
+
+  stage = Stage { index: @outgoing.size }
   @names.push(name)
   @outgoing.push([])
   @sources.push([])
@@ -34,6 +43,14 @@ pub fn Graph.add_stage(edit self, take name: Text) -> Stage {
 // have several connections, and a stage may have one to itself.
 pub fn Graph.connect(edit self, from: Stage, to: Stage, take step: T.Step) {
   require @has(from), @has(to)
+  claim @outgoing.size == old @outgoing.size
+  claim every stage: Size {
+    identical(
+      @connections_from(stage),
+      (old self).connections_from(stage)
+        + if stage == from.index { [Connection<T> { to: to.index, step: old step }] } else { [] },
+    )
+  }
 
   @outgoing[from.index].push(Connection { to: to.index, step })
   @sources[to.index].push(from.index)

@@ -1,5 +1,7 @@
 // The spec's words, for claims to use. Nothing here is compiled, or uses how frontiers are kept.
 
+part proofs/paths
+
 import ./counts { Counts }
 import ./graph { Graph }
 import ./timestamp { Timestamp, is_partial_order }

@@ -1,0 +1,37 @@
+// The tracker's claims only hold for a graph that meets the assumptions. This shows that ordinary
+// graphs do.
+
+part of paths
+
+// Every loop has to go back to a stage that was added no later, so every loop has a delay.
+spec fn delays_going_back(graph: Graph<Int>) -> Bool {
+  every stage: Size {
+    every connection in graph.connections_from(stage) {
+      connection.to > stage or connection.step > 0
+    }
+  }
+}
+
+pub proof fn delays_meet_the_assumptions(graph: Graph<Int>) {
+  require delays_going_back(graph)
+  claim meets_assumptions(graph)
+
+  prove every route: Route<Int> {
+    if is_path(graph, route.places) and route.places.size > 1 {
+      is_further(route.places[route.places.size - 1], route.places[0])
+    }
+  } by {
+    paths_go_further(graph, route.places)
+  }
+}
+
+spec fn is_further(place: Place<Int>, start: Place<Int>) -> Bool {
+  place.time > start.time or (place.time == start.time and place.stage > start.stage)
+}
+
+proof fn paths_go_further(graph: Graph<Int>, places: [Place<Int>]) {
+  require delays_going_back(graph), is_path(graph, places), places.size > 1
+  claim is_further(places[places.size - 1], places[0])
+
+  if places.size > 2 { paths_go_further(graph, places[..places.size - 1]) }
+}
