@@ -1,0 +1,47 @@
+// Sizes that random runs don't reach. bench/main.stet goes further.
+
+import progress { Graph, Timestamp, Tracker, consumed, created }
+
+test "times that are created latest first don't exhaust the stack" {
+  var graph = Graph<Int>.new()
+  stage = graph.add_stage("stage")
+
+  // Each new time goes on top of the last, so the heap is as deep as it is large.
+  var tracker = Tracker.start(graph, List.filled_by(200_000, index => created(stage, -index)))
+  snapshot = copy tracker
+  tracker.apply([consumed(stage, -199_999)])
+  expect tracker.frontier(stage) == [-199_998] and snapshot.frontier(stage) == [-199_999]
+}
+
+// A time that owns memory, with a counter for each of any number of loops.
+data Counters { values: List<Int> }
+
+Counters is Timestamp {
+  Step = Size
+
+  fn is_at_or_before(self, other: Counters) -> Bool {
+    every index, counter in @values { counter <= other.values[index] }
+  }
+
+  fn advance(self, step: Size) -> Counters? {
+    var next = copy self
+    next.values[step] += 1
+    next
+  }
+}
+
+test "a graph with 2^60 paths takes no longer than its frontiers are wide" {
+  var graph = Graph<Counters>.new()
+  stages = List.filled_by(61, index => graph.add_stage("{index}"))
+  for index in 0..60 {
+    graph.connect(stages[index], stages[index + 1], 0)
+    graph.connect(stages[index], stages[index + 1], 1)
+  }
+
+  zero = Counters { values: [0, 0] }
+  var tracker = Tracker.start(graph, [created(stages[0], zero)])
+  expect tracker.frontier(stages[60]).size == 61
+  expect tracker.blockers(stages[60], Counters { values: [30, 30] }).size == 1
+  expect tracker.is_complete(stages[60], Counters { values: [30, 29] })
+  expect tracker.apply([consumed(stages[0], zero)]).size == 61
+}
