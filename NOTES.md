@@ -12,3 +12,13 @@
 4. A batch is taken whole, or refused and changes nothing. It's refused if it would make a count negative, or if it creates work that doesn't follow from work still held.
 5. The counts are exactly what I reported, and none is negative.
 6. The items that are blamed for holding a stage back are exactly those that could arrive in time to do so.
+
+## Other rules
+- The graph can't change once tracking has started.
+- A count is judged on the whole batch, so an item may be consumed earlier in a batch than it's created.
+- A change of no items does nothing, even at a complete time.
+- New work may be at any stage that held work could reach in time, and not just at the next one.
+- If a batch both creates work at a complete time and puts a count out of range, the refusal names the first of those reasons.
+- The first batch is refused, like any other, if it leaves a count negative or too large.
+- With Int times, work that a delay would take past the largest Int never arrives.
+- A Stage is just a number in its own graph. One from another graph is a panic if it's out of range, and otherwise means the stage with the same number.

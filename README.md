@@ -1,2 +1,84 @@
 # progress
-Counts outstanding work in a graph of stages and loops, and works out which times each stage has finished with.
+Counts outstanding work in a graph of stages and loops, and works out which times each stage has finished with. Times need only be partially ordered. A stream processor can use it to close iterative computations, and a circuit simulator to learn when a component's inputs are final.
+
+Add it to your project with `stet add PATH/TO/progress local/progress`, and then:
+
+```stet
+import local/progress { Graph, Tracker, consumed, created }
+
+fn main() {
+  var graph = Graph<Int>.new()
+  gate = graph.add_stage("gate")
+  probe = graph.add_stage("probe")
+  graph.connect(gate, probe, 3)  // Work at the gate reaches the probe 3 ticks later.
+
+  var tracker = Tracker.start(graph, [created(gate, 10)])
+  Console.print("{tracker.frontier(probe)}")  // [13]
+  Console.print("{tracker.is_complete(probe, 12)}")  // true
+  for work in tracker.blockers(probe, 13) {
+    Console.print("{work.count} at {tracker.graph.name_of(work.stage)}")  // 1 at gate
+  }
+
+  // Report an input and its outputs in one batch.
+  tracker.apply([consumed(gate, 10), created(probe, 15)])
+  Console.print("{tracker.is_complete(probe, 14)}")  // true
+}
+```
+
+| Call | What it does |
+|-|-|
+| `Tracker.start(graph, changes)` | Starts with work anywhere. All later work has to follow from it, so give each source an item at the first time that it may produce. |
+| `apply(changes)` | Takes a batch whole, and returns the stages whose frontiers moved. Or it fails with a `Refusal`, which names a change and a reason. |
+| `is_complete(stage, time)` | Says whether no outstanding item could arrive at the stage at or before the time. The stage's own items count. |
+| `frontier(stage)` | Returns the earliest times that may still reach the stage. It's empty if none can. |
+| `blockers(stage, time)` | Returns all the work that could arrive at or before the time. |
+| `holdups(stage)` | Returns each time in the frontier, with its blockers. |
+| `count(stage, time)`, `work_at(stage)` | Say what the stage holds. |
+
+`created` and `consumed` take a count as a third argument. If a component's inputs and outputs finish separately, give each its own stage.
+
+## Your own times
+`Int` comes ready to use, with delays on its connections. For another type, say how it's compared, and what a connection does to it:
+
+```stet
+import local/progress { Timestamp }
+
+data Time { epoch: Int, round: Int }
+type Edge = forward | repeat
+
+Time is Timestamp {
+  Step = Edge
+  fn is_at_or_before(self, other: Time) -> Bool { @epoch <= other.epoch and @round <= other.round }
+  fn advance(self, step: Edge) -> Time? {
+    match step {
+      :forward => self
+      :repeat => Time { epoch: @epoch, round: try @round.checked_add(1) }
+    }
+  }
+}
+```
+
+`advance` returns none if work can't get through. demo/main.stet is a small stream processor with times like these, and shows how to leave a loop. The answers rest on four assumptions:
+
+| Assumption | Whether it's checked |
+|-|-|
+| `is_at_or_before` is a partial order. | No. |
+| Connections preserve order: if a time gets through, so does each earlier one, and it doesn't come out later. | No. |
+| No connection turns time back. | Each time a connection is followed. It's a panic. |
+| Every loop strictly advances time. | `start` fails with `StalledLoop` if a loop brings one of the first frontiers' times back unchanged. That catches a loop with no delay, but not one that only stalls at later times. |
+
+## What's proved
+These are proved of the code itself, for any timestamp type and any graph that meet the assumptions. They cover the calls that return, and suppose that your two functions do.
+- A time is complete at a stage exactly when no path could bring an outstanding item there at or before it. A frontier is exactly the earliest times that a path could bring. src/paths.stet defines those words.
+- A time that was complete stays complete.
+- `apply` refuses a batch exactly when it creates work at a complete time, or would leave a count negative or too large for an Int. A refused batch changes nothing.
+- Each count changes by just the sum of the changes in the batch, and is never negative.
+- A graph of Int delays meets the assumptions if each connection has a delay or goes to a stage that was added later.
+
+## What's only tested
+`blockers`, `holdups`, `work_at`, the stages that `apply` returns, the details of a `Refusal`, when `start` fails, and that calls finish without a panic. Random graphs and batches are compared with a model that searches every path (tests/random_runs.tests).
+
+## Speed
+`apply` only visits the stages that its changes name, those whose frontiers move, and their neighbors. Each visit costs more the wider the frontiers are, so thousands of times that can't be compared with each other are slow. `is_complete` and `frontier` just read the stage's frontier. `blockers` and `holdups` search the graph and the work upstream, so ask them when you want an explanation, and not after every batch.
+
+bench/main.stet times graphs of up to a million stages or times. On one core, moving an item to the next stage takes about a microsecond, and consuming an event in a random circuit of 100,000 gates takes 50 to 90.
