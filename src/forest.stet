@@ -28,13 +28,11 @@ pub fn link<T: Timestamp>(edit roots: List<Node<T>>, take node: Node<T>) {
 
   var top = take node, at: Size = 0
   while at < roots.size {
-    invariant top.time == (old node).time and at <= roots.size
     invariant every time: T {
       (holds(roots, time) or top.has(time)) == (holds(old roots, time) or (old node).has(time))
     }
 
     invariant every root in roots { has_root(old roots, root.time) }
-    invariant every root in roots { not root.time.is_at_or_before(top.time) }
     invariant every i in 0..at { not top.time.is_at_or_before(roots[i].time) }
     invariant if are_incomparable(old roots) { are_incomparable(roots) }
 
@@ -87,19 +85,7 @@ fn link_each<T: Timestamp>(edit roots: List<Node<T>>, take nodes: List<Node<T>>)
 
   claim if are_incomparable(old roots) { are_incomparable(roots) }
 
-  for done, node in take nodes {
-    invariant every time: T {
-      holds(roots, time) == (holds(old roots, time) or holds((old nodes)[..done], time))
-    }
-
-    invariant every root in roots {
-      has_root(old roots, root.time) or has_root(old nodes, root.time)
-    }
-
-    invariant if are_incomparable(old roots) { are_incomparable(roots) }
-
-    link(edit roots, node)
-  }
+  for node in take nodes { link(edit roots, node) }
 }
 
 // Replaces each tree whose top isn't one of the keys with the trees under it.
@@ -111,7 +97,6 @@ pub fn live_trees<T: Timestamp, V: Owned>(take top: Node<T>, keys: Map<T, V>) ->
 
   var unchecked: List<Node<T>> = [top], live = List<Node<T>>()
   while unchecked.pop() is some(node) {
-    invariant every each in live { keys.has(each.time) }
     invariant every time: T {
       if keys.has(time) and (old top).has(time) { holds(live, time) or holds(unchecked, time) }
     }

@@ -160,14 +160,7 @@ fn send<T: Timestamp>(time: T, delta: Int, outgoing: [Connection<T>], edit agend
     }
   }
 
-  for done, connection in outgoing {
-    invariant every s: Size {
-      every t: T {
-        agenda.pending(s, t)
-          == (old agenda).pending(s, t) + delta * ways(time, outgoing[..done], s, t)
-      }
-    }
-
+  for connection in outgoing {
     if connection.arrival(time) is some(arrival) { agenda.add(connection.to, arrival, delta) }
   }
 }

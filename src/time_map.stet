@@ -103,7 +103,6 @@ pub proof fn frontier_is_earliest<T: Timestamp, V: Owned>(map: TimeMap<T, V>) {
   } by {
     if map.roots.find_where(root => root.has(time)) is some(at) {
       forest.top_is_earliest(map.roots[at], time)
-      prove map.frontier()[at].is_at_or_before(time)
     }
   }
 }

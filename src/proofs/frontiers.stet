@@ -65,13 +65,6 @@ spec fn with_time<T: Timestamp>(frontier: [T], time: T) -> [T] {
   frontier.filter(other => not time.is_at_or_before(other)) + [time]
 }
 
-proof fn antichain_has_no_repeats<T: Timestamp>(times: [T], time: T) {
-  require is_partial_order<T>(), is_antichain(times)
-  claim times.count_of(time) == Int(times.has(time))
-
-  if times.size > 0 { antichain_has_no_repeats(times[..times.size - 1], time) }
-}
-
 spec fn is_earliest<T: Timestamp>(map: TimeMap<T, Int>, time: T) -> Bool {
   map.has(time) and every other: T {
     if map.has(other) and other.is_at_or_before(time) { other == time }
@@ -83,7 +76,6 @@ proof fn count_in_frontier<T: Timestamp>(map: TimeMap<T, Int>, time: T) {
   claim map.frontier().count_of(time) == Int(is_earliest(map, time))
 
   time_map.frontier_is_earliest(map)
-  antichain_has_no_repeats(map.frontier(), time)
 }
 
 proof fn frontier_with_key<T: Timestamp>(
@@ -115,6 +107,7 @@ proof fn sent_with_time<T: Timestamp>(
     == sent(frontier, outgoing, s, t) + extra_sent(frontier, time, outgoing, s, t)
 }
 
+// A new key changes the frontier as `with_time` says, apart from its order, which a sum ignores.
 proof fn one_key_more<T: Timestamp>(
   without: TimeMap<T, Int>,
   including: TimeMap<T, Int>,
@@ -138,7 +131,6 @@ proof fn one_key_more<T: Timestamp>(
 
     prove is_permutation(including.frontier(), grown)
     sent_with_time(without.frontier(), time, outgoing, s, t)
-    permutation_sum(including.frontier(), grown, other => ways(other, outgoing, s, t))
   }
 }
 

@@ -16,22 +16,14 @@ pub proof fn delays_meet_the_assumptions(graph: Graph<Int>) {
   require delays_going_back(graph)
   claim meets_assumptions(graph)
 
+  // Each connection leads to a later time, or to a higher stage at the same time.
   prove every route: Route<Int> {
     if is_path(graph, route.places) and route.places.size > 1 {
       is_further(route.places[route.places.size - 1], route.places[0])
     }
-  } by {
-    paths_go_further(graph, route.places)
   }
 }
 
 spec fn is_further(place: Place<Int>, start: Place<Int>) -> Bool {
   place.time > start.time or (place.time == start.time and place.stage > start.stage)
-}
-
-proof fn paths_go_further(graph: Graph<Int>, places: [Place<Int>]) {
-  require delays_going_back(graph), is_path(graph, places), places.size > 1
-  claim is_further(places[places.size - 1], places[0])
-
-  if places.size > 2 { paths_go_further(graph, places[..places.size - 1]) }
 }

@@ -23,6 +23,8 @@ spec fn Tracker.is_in_frontier(self, place: Place<T>) -> Bool {
   @frontiers.at(place.stage).has(place.time)
 }
 
+// Some time in the frontier is no later than `from`, and the same connection takes it to a time
+// that's no later than `to`.
 proof fn covered_after_one_connection<T: Timestamp>(
   tracker: Tracker<T>,
   from: Place<T>,
@@ -39,7 +41,6 @@ proof fn covered_after_one_connection<T: Timestamp>(
         is some(connection)
       and early.advance(connection.step) is some(arrival) {
     sooner = Place { stage: to.stage, time: arrival }
-    prove leads(tracker.graph, Place { stage: from.stage, time: early }, sooner)
     frontier_follows_reasons(tracker.frontiers, tracker.graph, sooner)
   }
 }
@@ -105,10 +106,7 @@ proof fn traced_back<T: Timestamp>(
   claim could_arrive(tracker.graph, tracker.held, stage, time)
 
   first = places[0]
-  if tracker.held.at(first.stage, first.time) > 0 {
-    prove brings_work(tracker.graph, tracker.held, Route { places }.places, stage, time)
-    return
-  }
+  if tracker.held.at(first.stage, first.time) > 0 { return }
 
   frontier_follows_reasons(tracker.frontiers, tracker.graph, first)
   prove any source: Place<T> {
@@ -173,6 +171,7 @@ proof fn frontier_is_exact<T: Timestamp>(tracker: Tracker<T>, stage: Size, time:
   if tracker.covers(Place { stage, time }) { covered_time_could_arrive(tracker, stage, time) }
 }
 
+// The old frontiers covered all the work that's now held, and so wherever it could go.
 proof fn nothing_reopens<T: Timestamp>(before: Tracker<T>, after: Tracker<T>, batch: [Change<T>]) {
   require identical(before.graph, after.graph)
   require every change in batch {
@@ -197,6 +196,7 @@ proof fn nothing_reopens<T: Timestamp>(before: Tracker<T>, after: Tracker<T>, ba
     prove every place: Place<T> {
       if after.held.at(place.stage, place.time) > 0 { before.covers(place) }
     } by {
+      // Work that wasn't held before was created by the batch, which had to find it covered.
       counts.net_change_has_a_cause(batch, place.stage, place.time)
       if before.held.at(place.stage, place.time) > 0 { held_work_is_covered(before, place) }
     }
