@@ -76,7 +76,7 @@ These are proved of the code itself, for any timestamp type and any graph that m
 - A graph of Int delays meets the assumptions if each connection has a delay or goes to a stage that was added later.
 
 ## What's only tested
-`blockers`, `holdups`, `work_at`, the stages that `apply` returns, the details of a `Refusal`, when `start` fails, and that calls finish without a panic. Random graphs and batches are compared with a model that searches every path (tests/random_runs.tests).
+`blockers`, `holdups`, `work_at`, the helpers `created` and `consumed`, the stages that `apply` returns, the details of a `Refusal`, when `start` fails, and that calls finish without a panic. Random graphs and batches are compared with a model that searches every path (tests/random_runs.tests).
 
 ## Speed
 `apply` only visits the stages that its changes name, those whose frontiers move, and their neighbors. Each visit costs more the wider the frontiers are, so thousands of times that can't be compared with each other are slow. `is_complete` and `frontier` just read the stage's frontier. `blockers` and `holdups` search the graph and the work upstream, so ask them when you want an explanation, and not after every batch.

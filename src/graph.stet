@@ -40,7 +40,8 @@ pub fn Graph.add_stage(edit self, take name: Text) -> Stage {
 }
 
 // Lets work at `from` lead to work at `to`, at a time that's advanced by `step`. Two stages may
-// have several connections, and a stage may have one to itself.
+// have several connections, and a stage may have one to itself. Every loop has to strictly
+// advance time.
 pub fn Graph.connect(edit self, from: Stage, to: Stage, take step: T.Step) {
   require @has(from), @has(to)
   claim @outgoing.size == old @outgoing.size
