@@ -18,7 +18,7 @@
 - A count is judged on the whole batch, so an item may be consumed earlier in a batch than it's created.
 - A change of no items does nothing, even at a complete time.
 - New work may be at any stage that held work could reach in time, and not just at the next one.
-- If a batch both creates work at a complete time and puts a count out of range, the refusal names the first of those reasons.
+- If a batch both creates work at a complete time and puts a count out of range, the refusal names the first of those reasons. If several changes are at fault, it names the first one.
 - The first batch is refused, like any other, if it leaves a count negative or too large.
 - With Int times, work that a delay would take past the largest Int never arrives.
 - A Stage is just a number in its own graph. One from another graph is a panic if it's out of range, and otherwise means the stage with the same number.

@@ -1,57 +1,87 @@
 // The spec, as plainly as it can be written. It keeps a list of the items, and searches every path
-// from them to answer each question. It calls none of the package's code.
+// from them to answer each question. It calls none of the package's code, apart from Int's two
+// Timestamp functions.
 
-import ./pairs { Move, Pair }
+import progress { Refusal, Timestamp }
 
-pub data Link { from: Int, to: Int, step: Move }
-pub data Item { stage: Int, time: Pair }
+pub data Link<T: Timestamp> { from: Int, to: Int, step: T.Step }
 
-// An item is listed as many times as it's counted.
-pub data Model { links: List<Link>, items: List<Item> }
+// Some items at one stage and time. In a batch, a negative count stands for consuming them.
+pub data Items<T: Timestamp> { stage: Int, time: T, count: Int }
 
-// The times at which an item could arrive at a stage. A path that visits a stage twice is left out,
+// `held` has one entry for each stage and time that has any items.
+pub data Model<T: Timestamp> { links: List<Link<T>>, held: List<Items<T>> = [] }
+
+// The times at which work could arrive at a stage. A path that visits a stage twice is left out,
 // since it arrives no sooner than it would without its loop.
-pub fn Model.arrivals(self, item: Item, stage: Int, visited: [Int] = []) -> List<Pair> {
-  if item.stage == stage { return [item.time] }
-  path = visited + [item.stage]
-  var found = List<Pair>()
+pub fn Model.arrivals(self, from: Int, time: T, stage: Int, visited: [Int] = []) -> List<T> {
+  if from == stage { return [time] }
+  path = visited + [from]
+  var found = List<T>()
   for link in @links {
-    if link.from == item.stage
-        and not path.has(link.to)
-        and item.time.advance(link.step) is some(time) {
-      found.append(@arrivals(Item { stage: link.to, time }, stage, path))
+    if link.from == from and not path.has(link.to) and time.advance(link.step) is some(arrival) {
+      found.append(@arrivals(link.to, arrival, stage, path))
     }
   }
 
   found
 }
 
-pub fn Model.all_arrivals(self, stage: Int) -> List<Pair> {
-  @items.flat_map(item => @arrivals(item, stage))
+pub fn Model.all_arrivals(self, stage: Int) -> List<T> {
+  @held.flat_map(items => @arrivals(items.stage, items.time, stage))
 }
 
-pub fn Model.is_complete(self, stage: Int, time: Pair) -> Bool {
+pub fn Model.is_complete(self, stage: Int, time: T) -> Bool {
   not @all_arrivals(stage).any(arrival => arrival.is_at_or_before(time))
 }
 
-pub fn Model.frontier(self, stage: Int) -> Set<Pair> {
+pub fn Model.frontier(self, stage: Int) -> Set<T> {
   all = @all_arrivals(stage)
   Set.of(all.filter(time => all.all(other => other == time or not other.is_at_or_before(time))))
 }
 
-pub fn Model.blockers(self, stage: Int, time: Pair) -> List<Item> {
-  @items.filter(item => @arrivals(item, stage).any(arrival => arrival.is_at_or_before(time)))
+pub fn Model.blockers(self, stage: Int, time: T) -> List<Items<T>> {
+  @held.filter(items => {
+    @arrivals(items.stage, items.time, stage).any(arrival => arrival.is_at_or_before(time))
+  })
 }
 
-// Returns false if the batch is refused.
-pub fn Model.apply(edit self, created: [Item], consumed: [Item]) -> Bool {
-  if created.any(item => @is_complete(item.stage, item.time)) { return false }
-  var items = @items + created
-  for item in consumed {
-    at = items.find(item) else return false
-    _ = items.remove(at)
+// Takes the first batch, or says why it's refused.
+pub fn Model.start(edit self, batch: [Items<T>]) -> Refusal? {
+  all = @held + batch
+  for position, change in batch {
+    total = total_at(all, change)
+    if change.count < 0 and total < 0 { return Refusal { position, reason: :negative_count } }
+    if change.count > 0 and total > Int.max_value() {
+      return Refusal { position, reason: :count_too_large }
+    }
   }
 
-  @items = items
-  true
+  @held.clear()
+  for items in all {
+    merged = Items { ..items, count: Int(total_at(all, items)) }
+    if merged.count > 0 { @held.push_unique(merged) }
+  }
+
+  none
+}
+
+// Takes a later batch, or says why it's refused.
+pub fn Model.apply(edit self, batch: [Items<T>]) -> Refusal? {
+  for position, change in batch {
+    if change.count > 0 and @is_complete(change.stage, change.time) {
+      return Refusal { position, reason: :already_complete }
+    }
+  }
+
+  @start(batch)
+}
+
+fn total_at<T: Timestamp>(all: [Items<T>], place: Items<T>) -> i128 {
+  var total: i128 = 0
+  for items in all {
+    if items.stage == place.stage and items.time == place.time { total += items.count }
+  }
+
+  total
 }

@@ -1,59 +1,63 @@
 // Runs random batches on random graphs, and compares the tracker with the model after each one.
 
-import progress { Change, Graph, Stage, Tracker, Work, consumed, created }
+import progress { Change, Graph, Refusal, Stage, Tracker, Work, consumed, created }
 import random { Rng }
-import ./model { Item, Link, Model }
-import ./pairs { Move, Pair, pair }
+import ./drawn { Drawn }
+import ./model { Items, Link, Model }
+import ./pairs { Pair }
 
 // Every loop has a link that doesn't go to a higher stage, so those always advance time.
-fn random_link(edit rng: Rng, stage_count: Int) -> Link {
+fn random_link<T: Drawn>(edit rng: Rng, stage_count: Int) -> Link<T> {
   from = rng.below(stage_count)
   to = rng.below(stage_count)
-  steps: List<Move> = if to <= from {
-    [:add(0, 1), :add(1, 0), :add(1, 2)]
-  } else {
-    [:add(0, 0), :add(0, 0), :add(0, 1), :add(2, 0), :raise_y(3), :only_x_below(3), :level]
-  }
-
+  steps = if to <= from { T.advancing_steps() } else { T.other_steps() }
   Link { from, to, step: steps[rng.below(steps.size)] }
 }
 
-fn random_item(edit rng: Rng, stage_count: Int) -> Item {
-  Item { stage: rng.below(stage_count), time: pair(rng.below(5), rng.below(5)) }
+// Some counts are 0, and some are so large that two of them won't fit in an Int.
+fn random_count(edit rng: Rng) -> Int {
+  match rng.below(16) {
+    0 => 0
+    1 => Int.max_value() - rng.below(3)
+    2..=7 => 2 + rng.below(3)
+    else => 1
+  }
+}
+
+fn random_items<T: Drawn>(edit rng: Rng, stage_count: Int) -> Items<T> {
+  Items { stage: rng.below(stage_count), time: T.draw(edit rng), count: random_count(edit rng) }
 }
 
 // Most of these follow from held work, either just in time or a little later.
-fn random_new_item(edit rng: Rng, model: Model, stage_count: Int) -> Item {
-  item = random_item(edit rng, stage_count)
-  if rng.below(8) == 0 { return item }
-  arrival = rng.choice(model.all_arrivals(item.stage)) else return item
-  Item { ..item, time: pair(arrival.x + rng.below(3) / 2, arrival.y + rng.below(3) / 2) }
+fn random_creation<T: Drawn>(edit rng: Rng, model: Model<T>, stage_count: Int) -> Items<T> {
+  items = random_items<T>(edit rng, stage_count)
+  if rng.below(8) == 0 { return items }
+  arrival = rng.choice(model.all_arrivals(items.stage)) else return items
+  Items { ..items, time: arrival.nudged(edit rng) }
 }
 
-fn random_old_item(edit rng: Rng, model: Model, stage_count: Int) -> Item {
-  item = random_item(edit rng, stage_count)
-  if rng.below(12) == 0 { item } else { rng.choice(model.items) else item }
+// Most of these take all that's held at some stage and time.
+fn random_consumption<T: Drawn>(edit rng: Rng, model: Model<T>, stage_count: Int) -> Items<T> {
+  stray = random_items<T>(edit rng, stage_count)
+  items = if rng.below(12) == 0 { stray } else { rng.choice(model.held) else stray }
+  Items { ..items, count: if rng.below(4) == 0 { -random_count(edit rng) } else { -items.count } }
 }
 
-fn batch_of(stages: [Stage], new_items: [Item], old_items: [Item]) -> List<Change<Pair>> {
-  new_items.map(item => created(stages[item.stage], item.time))
-    + old_items.map(item => consumed(stages[item.stage], item.time))
+fn batch_of<T: Drawn>(stages: [Stage], changes: [Items<T>]) -> List<Change<T>> {
+  changes.map(items => if items.count >= 0 {
+    created(stages[items.stage], items.time, items.count)
+  } else {
+    consumed(stages[items.stage], items.time, -items.count)
+  })
 }
 
-fn is_same_work(found: [Work<Pair>], expected: [Item]) -> Bool {
-  items = found.flat_map(work => List.filled(work.count, Item {
-    stage: work.stage.index,
-    time: work.time,
-  }))
-
-  in_order(items) == in_order(expected)
+// `expected` has no repeats, so `found` can't have any either.
+fn is_same_work<T: Drawn>(found: [Work<T>], expected: [Items<T>]) -> Bool {
+  items = found.map(work => Items { stage: work.stage.index, time: work.time, count: work.count })
+  items.size == expected.size and expected.all(one => items.has(one))
 }
 
-fn in_order(items: [Item]) -> List<Item> {
-  items.sorted_by(item => (item.stage, item.time.x, item.time.y))
-}
-
-fn check_stage(tracker: Tracker<Pair>, model: Model, stage: Stage, probe: Pair) {
+fn check_stage<T: Drawn>(tracker: Tracker<T>, model: Model<T>, stage: Stage, probe: T) {
   frontier = tracker.frontier(stage)
   expect Set.of(frontier) == model.frontier(stage.index) and Set.of(frontier).size == frontier.size
   expect tracker.is_complete(stage, probe) == model.is_complete(stage.index, probe)
@@ -63,60 +67,73 @@ fn check_stage(tracker: Tracker<Pair>, model: Model, stage: Stage, probe: Pair) 
   expect holdups.map(holdup => holdup.time) == frontier
   expect holdups.all(holdup => is_same_work(holdup.work, model.blockers(stage.index, holdup.time)))
 
-  held = model.items.filter(item => item.stage == stage.index)
-  expect tracker.count(stage, probe) == held.count(item => item.time == probe)
-  expect tracker.work_at(stage).sum(work => work.count) == held.size
-  for work in tracker.work_at(stage) {
-    expect work.count > 0 and work.count == held.count(item => item.time == work.time)
-  }
+  held = model.held.filter(items => items.stage == stage.index)
+  expect is_same_work(tracker.work_at(stage), held)
+  expect held.all(items => tracker.count(stage, items.time) == items.count)
+  expect (tracker.count(stage, probe) == 0) == held.all(items => items.time != probe)
 }
 
-fn check_batch(edit rng: Rng, edit tracker: Tracker<Pair>, edit model: Model) {
+fn check_batch<T: Drawn>(edit rng: Rng, edit tracker: Tracker<T>, edit model: Model<T>) {
   stages = tracker.graph.stages()
-  new_items = List.filled_by(rng.below(4), _ => random_new_item(edit rng, model, stages.size))
-  old_items = List.filled_by(rng.below(4), _ => random_old_item(edit rng, model, stages.size))
-  var batch = batch_of(stages, new_items, old_items)
-  rng.shuffle(edit batch)
+  var changes = List.filled_by(rng.below(4), _ => random_creation(edit rng, model, stages.size))
+    + List.filled_by(rng.below(4), _ => random_consumption(edit rng, model, stages.size))
+  rng.shuffle(edit changes)
+  batch = batch_of(stages, changes)
 
   before = copy tracker
-  if model.apply(new_items, old_items) {
+  if model.apply(changes) is some(refusal) {
+    expect tracker.apply(batch) fails refusal
+  } else {
     moved = tracker.apply(batch)
     expect moved.sorted_by(stage => stage.index)
       == stages.filter(stage => Set.of(tracker.frontier(stage)) != Set.of(before.frontier(stage)))
-  } else {
-    expect tracker.apply(batch) fails _
   }
 
   for stage in stages {
-    check_stage(tracker, model, stage, pair(rng.below(7), rng.below(7)))
+    check_stage(tracker, model, stage, T.draw(edit rng).nudged(edit rng).nudged(edit rng))
 
     // No time that was complete has been opened again.
     expect tracker.frontier(stage).all(time => not before.is_complete(stage, time))
   }
 }
 
-fn check_run(seed: u64) {
-  var rng = random.new(seed), graph = Graph<Pair>.new()
+// Draws first batches until one is taken.
+fn random_start<T: Drawn>(edit rng: Rng, graph: Graph<T>, edit model: Model<T>) -> Tracker<T> {
+  stages = graph.stages()
+  loop {
+    var changes = List.filled_by(1 + rng.below(8), _ => random_items<T>(edit rng, stages.size))
+    if rng.below(4) == 0 {
+      changes.push(random_consumption(edit rng, Model { ..model, held: changes }, stages.size))
+      rng.shuffle(edit changes)
+    }
+
+    batch = batch_of(stages, changes)
+    refusal = model.start(changes) else return Tracker.start(graph, batch)
+    expect Tracker.start(graph, batch) fails Refusal {
+      position: refusal.position,
+      reason: refusal.reason,
+    }
+  }
+}
+
+fn check_run<T: Drawn>(seed: u64) {
+  var rng = random.new(seed), graph = Graph<T>.new()
   stages = List.filled_by(1 + rng.below(6), index => graph.add_stage("{index}"))
-  links = List.filled_by(rng.below(12), _ => random_link(edit rng, stages.size))
+  links = List.filled_by(rng.below(12), _ => random_link<T>(edit rng, stages.size))
   for link in links { graph.connect(stages[link.from], stages[link.to], link.step) }
 
-  var model = Model {
-    links,
-    items: List.filled_by(1 + rng.below(8), _ => random_item(edit rng, stages.size)),
-  }
-
-  var tracker = Tracker.start(graph, batch_of(stages, model.items, []))
+  var model = Model { links }
+  var tracker = random_start(edit rng, graph, edit model)
   for _ in 0..25 { check_batch(edit rng, edit tracker, edit model) }
 
   // When the last work goes, nothing is left circling in a loop.
-  tracker.apply(batch_of(stages, [], model.items))
+  tracker.apply(model.held.map(items => consumed(stages[items.stage], items.time, items.count)))
   expect stages.all(stage => tracker.frontier(stage).is_empty())
 }
 
-test "the tracker agrees with a search of every path" (seed: u64) { check_run(seed) }
+test "the tracker agrees with a search of every path" (seed: u64) { check_run<Pair>(seed) }
 
 // A quick test run only generates a few seeds.
 test "it also does for the first 200 seeds" {
-  for seed in 0..200 { check_run(u64(seed)) }
+  for seed in 0..200 { check_run<Pair>(u64(seed)) }
 }
