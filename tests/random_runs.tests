@@ -4,6 +4,7 @@ import progress { Change, Graph, Refusal, Stage, Tracker, Work, consumed, create
 import random { Rng }
 import ./drawn { Drawn }
 import ./model { Items, Link, Model }
+import ./nested { Nested }
 import ./pairs { Pair }
 
 // Every loop has a link that doesn't go to a higher stage, so those always advance time.
@@ -131,9 +132,22 @@ fn check_run<T: Drawn>(seed: u64) {
   expect stages.all(stage => tracker.frontier(stage).is_empty())
 }
 
-test "the tracker agrees with a search of every path" (seed: u64) { check_run<Pair>(seed) }
+type Order = pairs | ints | nested_loops
+
+fn check_order(order: Order, seed: u64) {
+  match order {
+    :pairs => check_run<Pair>(seed)
+    :ints => check_run<Int>(seed)
+    :nested_loops => check_run<Nested>(seed)
+  }
+}
+
+test "the tracker agrees with a search of every path" (seed: u64) {
+  for order in Order.all { check_order(order, seed) }
+}
 
 // A quick test run only generates a few seeds.
 test "it also does for the first 200 seeds" {
-  for seed in 0..200 { check_run<Pair>(u64(seed)) }
+  order = each(Order.all)
+  for seed in 0..200 { check_order(order, u64(seed)) }
 }
