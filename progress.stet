@@ -27,9 +27,13 @@ pub type StalledLoop = loops.StalledLoop
 pub type Count = Int where it >= 0
 
 pub fn created<T: Timestamp>(stage: Stage, take time: T, count: Count = 1) -> Change<T> {
+  claim result.stage == stage and result.time == old time and result.delta == count
+
   Change { stage, time, delta: count }
 }
 
 pub fn consumed<T: Timestamp>(stage: Stage, take time: T, count: Count = 1) -> Change<T> {
+  claim result.stage == stage and result.time == old time and result.delta == -count
+
   Change { stage, time, delta: -count }
 }

@@ -76,6 +76,11 @@ pub fn Counts.store(edit self, totals: Totals<T>) -> List<Update<T>> {
 }
 
 pub fn Counts.work_at(self, stage: Stage) -> List<Work<T>> {
+  claim @are_held(result) and every work in result { work.stage == stage }
+  claim every time: T {
+    if @at(stage.index, time) > 0 { is_listed(result, stage.index, time) }
+  }
+
   @by_stage[stage.index].map((time, count) => Work { stage, time, count })
 }
 
@@ -85,6 +90,8 @@ pub fn Counts.checked_totals(self, batch: [Change<T>]) -> Totals<T> fails Refusa
   claim if succeeds {
     @are_totals_after(batch, result) and has_no_negatives(result)
   }
+
+  claim if fails Refusal { position, reason } { @is_first_out_of_range(batch, position, reason) }
 
   totals = @totals_after(batch)
   for position, Change { stage, time, delta } in batch {
@@ -132,6 +139,42 @@ pub spec fn net_change<T: Timestamp>(batch: [Change<T>], stage: Size, time: T) -
 
 pub spec fn Counts.stays_in_range(self, batch: [Change<T>], stage: Size, time: T) -> Bool {
   0 <= @at(stage, time) + net_change(batch, stage, time) <= Int.max_value()
+}
+
+// Whether the change at `position` is the first that pushes a count the way that it ends up out of
+// range, and `reason` says which way.
+pub spec fn Counts.is_first_out_of_range(
+  self,
+  batch: [Change<T>],
+  position: Int,
+  reason: Reason,
+) -> Bool {
+  0 <= position < batch.size
+    and @fault_of(batch, batch[position]) == reason
+    and every earlier in 0..position { @fault_of(batch, batch[earlier]) is none }
+}
+
+spec fn Counts.fault_of(self, batch: [Change<T>], change: Change<T>) -> Reason? {
+  total = @at(change.stage.index, change.time) + net_change(batch, change.stage.index, change.time)
+  if change.delta < 0 and total < 0 { return :negative_count }
+  if change.delta > 0 and total > Int.max_value() { return :count_too_large }
+  none
+}
+
+// Whether each entry is all the items that are held at its stage and time, and none is repeated.
+pub spec fn Counts.are_held(self, list: [Work<T>]) -> Bool {
+  (every work in list {
+    work.count > 0 and work.count == @at(work.stage.index, work.time)
+  })
+    and every j in 0..list.size {
+      every i in 0..j {
+        list[i].stage != list[j].stage or list[i].time != list[j].time
+      }
+    }
+}
+
+pub spec fn is_listed<T: Timestamp>(list: [Work<T>], stage: Size, time: T) -> Bool {
+  any work in list { work.stage.index == stage and work.time == time }
 }
 
 pub spec fn Counts.at_after(self, totals: Totals<T>, stage: Size, time: T) -> Int {

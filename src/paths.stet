@@ -4,7 +4,7 @@ part proofs/paths
 
 import ./counts { Counts }
 import ./graph { Graph }
-import ./timestamp { Timestamp, is_partial_order }
+import ./timestamp { Delay, Timestamp, is_partial_order }
 
 pub spec data Place<T: Timestamp> { stage: Size, time: T }
 

@@ -3,7 +3,7 @@
 part proofs/tracker
 
 import ./blame
-import ./counts { Change, Counts, Refusal, Work, net_change }
+import ./counts { Change, Counts, Refusal, Work, is_listed, net_change }
 import ./frontiers { Frontiers, frontier_follows_reasons }
 import ./graph { Graph, Stage, stage_at }
 import ./loops { StalledLoop }
@@ -61,6 +61,18 @@ pub fn Tracker.apply(edit self, batch: [Change<T>]) -> ignorable List<Stage> fai
   claim fails == any change in batch {
     (change.delta > 0 and (old self).is_complete(change.stage, change.time))
       or not (old @held).stays_in_range(batch, change.stage.index, change.time)
+  }
+
+  // A refusal names the first change that creates work at a complete time. If there's none, it
+  // names the first that puts a count out of range.
+  claim if fails Refusal { position, reason } {
+    if batch.find_where(
+      change => change.delta > 0 and (old self).is_complete(change.stage, change.time)
+    ) is some(first) {
+      position == first and reason == :already_complete
+    } else {
+      (old @held).is_first_out_of_range(batch, position, reason)
+    }
   }
 
   // It's taken whole, or not at all.
@@ -151,6 +163,10 @@ pub fn Tracker.count(self, stage: Stage, time: T) -> Int {
 // Returns all that the stage holds, in no particular order.
 pub fn Tracker.work_at(self, stage: Stage) -> List<Work<T>> {
   require @graph.has(stage)
+  claim @held.are_held(result) and every work in result { work.stage == stage }
+  claim every time: T {
+    if @held.at(stage.index, time) > 0 { is_listed(result, stage.index, time) }
+  }
 
   @held.work_at(stage)
 }

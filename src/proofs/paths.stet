@@ -3,6 +3,16 @@
 
 part of paths
 
+// The claims share these two functions with the code, so this says what they do for an Int.
+pub proof fn ints_are_ticks(time: Int, other: Int, delay: Delay) {
+  require Int.min_value() <= time <= Int.max_value()
+  claim time.is_at_or_before(other) == (time <= other)
+  claim match time.advance(delay) {
+    some(arrival) => arrival == time + delay
+    none => time + delay > Int.max_value()
+  }
+}
+
 // Every loop has to go back to a stage that was added no later, so every loop has a delay.
 spec fn delays_going_back(graph: Graph<Int>) -> Bool {
   every stage: Size {
