@@ -13,7 +13,7 @@ part proofs/frontiers
 import ./agenda { Agenda, Update }
 import ./graph { Connection, Graph }
 import ./paths { Place, leads }
-import ./time_map { TimeMap, has_at_or_before, is_antichain }
+import ./time_map { TimeMap, has_at_or_before, has_same_times, is_antichain }
 import ./timestamp { Timestamp, is_partial_order }
 
 pub type Frontiers<T: Timestamp> { reasons: List<TimeMap<T, Int>> }
@@ -41,12 +41,14 @@ pub fn Frontiers.apply(edit self, graph: Graph<T>, updates: [Update<T>]) -> Set<
   proved require every update in updates { update.delta != 0 }
   claim @stage_count() == (old self).stage_count()
   claim @has_gained(old self, graph, updates, none)
+  claim @has_only_moved(old self, result)
 
   // These are all made before any is passed on, so that neighbors only hear of their net effect.
   var agenda = Agenda<T>.new(), moved = Set<Size>()
   for done, update in updates {
     invariant @stage_count() == (old self).stage_count()
     invariant @has_gained(old self, graph, updates[..done], agenda)
+    invariant @has_only_moved(old self, moved)
 
     if @make(graph, update, edit agenda) { moved.add(update.stage) }
   }
@@ -55,6 +57,7 @@ pub fn Frontiers.apply(edit self, graph: Graph<T>, updates: [Update<T>]) -> Set<
   while agenda.next() is some(update) {
     invariant @stage_count() == (old self).stage_count()
     invariant @has_gained(old self, graph, updates, agenda)
+    invariant @has_only_moved(old self, moved)
 
     if @make(graph, update, edit agenda) { moved.add(update.stage) }
   }
@@ -74,6 +77,13 @@ fn Frontiers.make(edit self, graph: Graph<T>, update: Update<T>, edit agenda: Ag
     }
   }
 
+  claim update.stage < @stage_count()
+  claim every s in 0..@stage_count() {
+    if is_partial_order<T>() and not (result and s == update.stage) {
+      has_same_times(@at(s), (old self).at(s))
+    }
+  }
+
   has_moved = count(edit @reasons[update.stage], update, graph.outgoing[update.stage], edit agenda)
   proof one_stage_changed(graph, old @reasons, @reasons, update.stage)
   has_moved
@@ -90,6 +100,10 @@ fn count<T: Timestamp>(
   claim if has_no_zeros(old reasons) and update.delta != 0 { has_no_zeros(reasons) }
   claim every t: T {
     stored(reasons, t) == stored(old reasons, t) + update.at(update.stage, t)
+  }
+
+  claim if is_partial_order<T>() and not result {
+    has_same_times(reasons.frontier(), (old reasons).frontier())
   }
 
   // The neighbors are told exactly how the frontier changed.
@@ -127,6 +141,7 @@ fn announce<T: Timestamp>(
   outgoing: [Connection<T>],
   edit agenda: Agenda<T>,
 ) -> Bool {
+  claim result == not has_at_or_before(others.frontier(), time)
   claim every s: Size {
     every t: T {
       agenda.pending(s, t)
@@ -188,5 +203,12 @@ pub spec fn Frontiers.has_gained(
       @own_reasons(graph, s, t) + (if agenda is some(waiting) { waiting.pending(s, t) } else { 0 })
         == before.own_reasons(graph, s, t) + updates.sum(update => update.at(s, t))
     }
+  }
+}
+
+// Whether every stage but these has the frontier that it had before.
+pub spec fn Frontiers.has_only_moved(self, before: Frontiers<T>, moved: Set<Size>) -> Bool {
+  (every s in moved { s < @stage_count() }) and every s in 0..@stage_count() {
+    if is_partial_order<T>() and not moved.has(s) { has_same_times(@at(s), before.at(s)) }
   }
 }

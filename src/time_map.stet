@@ -87,6 +87,14 @@ pub spec fn has_at_or_before<T: Timestamp>(times: [T], time: T) -> Bool {
   any earlier in times { earlier.is_at_or_before(time) }
 }
 
+pub spec fn has_same_times<T: Timestamp>(a: [T], b: [T]) -> Bool {
+  claim if result {
+    every time: T { has_at_or_before(a, time) == has_at_or_before(b, time) }
+  }
+
+  every time: T { a.has(time) == b.has(time) }
+}
+
 pub spec fn is_antichain<T: Timestamp>(times: [T]) -> Bool {
   every i in 0..times.size {
     every j in 0..times.size { i == j or not times[i].is_at_or_before(times[j]) }

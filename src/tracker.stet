@@ -11,7 +11,7 @@ import ./paths {
   Place, Route, brings_work, could_arrive, is_path, leads, loops_advance, meets_assumptions,
   preserves_order,
 }
-import ./time_map { has_at_or_before, is_antichain }
+import ./time_map { has_at_or_before, has_same_times, is_antichain }
 import ./timestamp { Timestamp, is_partial_order }
 
 pub type Tracker<T: Timestamp> {
@@ -96,6 +96,21 @@ pub fn Tracker.apply(edit self, batch: [Change<T>]) -> ignorable List<Stage> fai
     }
   }
 
+  // A caller that only wakes the stages that are returned misses nothing.
+  claim if succeeds and is_partial_order<T>() {
+    every stage: Stage {
+      if @graph.has(stage) and not result.has(stage) {
+        has_same_times(@frontier(stage), (old self).frontier(stage)) and every time: T {
+          @is_complete(stage, time) == (old self).is_complete(stage, time)
+        }
+      }
+    }
+  }
+
+  claim if succeeds {
+    result.all_distinct(stage => stage.index) and every stage in result { @graph.has(stage) }
+  }
+
   for position, Change { stage, time, delta } in batch {
     if delta > 0 and @is_complete(stage, time) {
       fail Refusal { position, reason: :already_complete }
@@ -105,7 +120,9 @@ pub fn Tracker.apply(edit self, batch: [Change<T>]) -> ignorable List<Stage> fai
   totals = @held.checked_totals(batch)
   moved = @frontiers.apply(@graph, @held.store(totals))
   proof nothing_reopens(old self, self, batch)
-  moved.map(index => stage_at(index))
+  stages = moved.map(index => stage_at(index))
+  prove every stage: Stage { stages.has(stage) == moved.has(stage.index) }
+  stages
 }
 
 // Whether the stage has finished with `time`: no outstanding item could arrive there at or before

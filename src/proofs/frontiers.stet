@@ -132,6 +132,14 @@ proof fn one_key_more<T: Timestamp>(
     prove is_permutation(including.frontier(), grown)
     sent_with_time(without.frontier(), time, outgoing, s, t)
   }
+
+  claim every t: T {
+    if is_partial_order<T>() and has_at_or_before(without.frontier(), time) {
+      including.frontier().has(t) == without.frontier().has(t)
+    }
+  } by {
+    frontier_with_key(without, including, time, t)
+  }
 }
 
 proof fn one_stage_changed<T: Timestamp>(
