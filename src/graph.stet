@@ -18,6 +18,10 @@ pub type Graph<T: Timestamp> {
   claim every connections in @outgoing {
     every connection in connections { connection.to < @outgoing.size }
   }
+  claim @names.size == @outgoing.size and @sources.size == @outgoing.size
+  claim every to, sources in @sources {
+    every from: Size { sources.has(from) == connects(@outgoing, from, to) }
+  }
 
 pub fn Graph.new() -> Graph<T> {
   claim result.outgoing.is_empty()
@@ -82,4 +86,12 @@ internal fn Connection.arrival(self, time: T) -> T? {
 
 internal spec fn Graph.connections_from(self, stage: Int) -> [Connection<T>] {
   if 0 <= stage < @outgoing.size { @outgoing[stage] } else { [] }
+}
+
+internal spec fn connects<T: Timestamp>(
+  outgoing: [List<Connection<T>>],
+  from: Int,
+  to: Int,
+) -> Bool {
+  0 <= from < outgoing.size and any connection in outgoing[from] { connection.to == to }
 }
