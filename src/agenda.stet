@@ -42,7 +42,10 @@ pub fn Agenda.add(edit self, stage: Size, time: T, delta: Int) {
 // Removes an update that has no other at an earlier time. At each time the gains come first, so a
 // count that ends up positive doesn't touch 0 on the way.
 pub fn Agenda.next(edit self) -> Update<T>? {
-  claim if result is some(update) { update.delta != 0 }
+  claim if result is some(update) {
+    update.delta != 0 and update.delta == (old self).pending(update.stage, update.time)
+  }
+
   claim every s: Size {
     every t: T {
       (result is not none or @pending(s, t) == 0)
@@ -75,7 +78,7 @@ fn Deltas.add(edit self, stage: Size, delta: Int) {
 
 fn Deltas.pop(edit self) -> (Size, Int)? {
   claim if result is some((stage, delta)) {
-    delta != 0 and every s: Size {
+    delta != 0 and @net(stage) == 0 and every s: Size {
       @net(s) == (old self).net(s) - if s == stage { delta } else { 0 }
     }
   } else {

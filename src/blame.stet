@@ -6,11 +6,11 @@
 // then so is each later one.
 
 import random
-import ./agenda { Agenda }
 import ./counts { Counts, Work }
 import ./frontiers { Frontiers }
 import ./graph { Graph, stage_at }
 import ./timestamp { Timestamp }
+import ./walk { Walk }
 
 // What's known about work at one stage: the latest times that are soon enough, and the earliest
 // that are too late.
@@ -84,32 +84,21 @@ fn Search.verdict(self, stage: Size, time: T) -> Bool? {
 fn Search.can_arrive(edit self, graph: Graph<T>, start: Size, start_time: T) -> Bool {
   if @verdict(start, start_time) is some(verdict) { return verdict }
 
-  var queue = Agenda<T>.new(), visited = Map<Size, List<T>>()
-  var came_from = Map<(Size, T), (Size, T)>()
-  queue.add(start, start_time, 1)
-  while queue.next() is some(visit) {
-    (stage, time) = (visit.stage, visit.time)
-    edit times = visited.get_or_insert(stage, [])
-    if times.any(earlier => earlier.is_at_or_before(time)) { continue }
-    times.push(time)
-
+  var walk = Walk.new(start, start_time)
+  while walk.next() is some((stage, time)) {
     for connection in graph.outgoing[stage] {
       arrival = connection.arrival(time) else continue
-      next = (connection.to, arrival)
       verdict = @verdict(connection.to, arrival)
       if verdict == true {
-        @learn_path(came_from, (stage, time))
+        @learn_path(walk.came_from, (stage, time))
         return true
       }
 
-      if verdict is none and next != (start, start_time) and not came_from.has(next) {
-        came_from[next] = (stage, time)
-        queue.add(connection.to, arrival, 1)
-      }
+      if verdict is none { walk.add((stage, time), (connection.to, arrival)) }
     }
   }
 
-  for stage, times in visited {
+  for stage, times in walk.visited {
     for time in times { @bounds[stage].learn_too_late(time) }
   }
 
