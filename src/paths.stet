@@ -1,6 +1,6 @@
 // The spec's words, for claims to use. Nothing here is compiled, or uses how frontiers are kept.
 
-part proofs/paths
+part proofs/paths, proofs/reaching
 
 import ./counts { Counts }
 import ./graph { Graph }
@@ -44,6 +44,33 @@ pub spec fn could_arrive<T: Timestamp>(
   time: T,
 ) -> Bool {
   any route: Route<T> { brings_work(graph, held, route.places, stage, time) }
+}
+
+// Whether this path takes work from a place to the goal's stage, at or before the goal's time.
+pub spec fn gets_to<T: Timestamp>(
+  graph: Graph<T>,
+  places: [Place<T>],
+  from: Place<T>,
+  goal: Place<T>,
+) -> Bool {
+  is_path(graph, places) and places[0] == from and places[places.size - 1].meets(goal)
+}
+
+pub spec fn Place.meets(self, goal: Place<T>) -> Bool {
+  @stage == goal.stage and @time.is_at_or_before(goal.time)
+}
+
+// Whether any path does.
+pub spec fn could_reach<T: Timestamp>(graph: Graph<T>, from: Place<T>, goal: Place<T>) -> Bool {
+  any route: Route<T> { gets_to(graph, route.places, from, goal) }
+}
+
+pub spec fn never_turns_back<T: Timestamp>(graph: Graph<T>) -> Bool {
+  every from: Place<T> {
+    every to: Place<T> {
+      if leads(graph, from, to) { from.time.is_at_or_before(to.time) }
+    }
+  }
 }
 
 // If a time gets through a connection, so does each earlier one, and it doesn't come out later.
