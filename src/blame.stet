@@ -5,11 +5,17 @@
 // next: if a time at some stage is soon enough then so is each earlier one, and if it's too late
 // then so is each later one.
 
+part proofs/blame
+
 import random
-import ./counts { Counts, Work }
+import ./counts { Counts, Work, has_no_repeats, is_listed }
 import ./frontiers { Frontiers }
-import ./graph { Graph, stage_at }
-import ./timestamp { Timestamp }
+import ./graph { Connection, Graph, connects }
+import ./paths {
+  Place, Route, could_reach, gets_to, is_path, leads, never_turns_back, preserves_order,
+}
+import ./time_map { has_at_or_before }
+import ./timestamp { Timestamp, is_partial_order }
 import ./walk { Walk }
 
 // What's known about work at one stage: the latest times that are soon enough, and the earliest
@@ -17,7 +23,13 @@ import ./walk { Walk }
 type Bounds<T: Timestamp> { soon_enough: List<T> = [], too_late: List<T> = [] }
 
 // `bounds` has just the stages that work could pass through on its way.
-type Search<T: Timestamp> { deadline: T, bounds: Map<Size, Bounds<T>> }
+type Search<T: Timestamp> {
+  deadline: T,
+  bounds: Map<Size, Bounds<T>>,
+  question: ProofOnly<Question<T>>,
+}
+  claim @deadline == @question.goal.time
+  claim if @question.is_fair() { @question.agrees_with(@bounds) }
 
 pub fn blockers<T: Timestamp>(
   graph: Graph<T>,
@@ -26,25 +38,35 @@ pub fn blockers<T: Timestamp>(
   target: Size,
   deadline: T,
 ) -> List<Work<T>> {
+  spec goal = Place { stage: target, time: deadline }
+  spec question = Question { graph, frontiers, goal }
+
+  proved require if question.is_fair() { question.expects(held) }
+  claim if question.is_fair() { are_blockers(graph, held, goal, result) }
+
+  proof in_time_means_open(question)
   if not frontiers.covers(target, deadline) { return [] }
   stages = open_stages_before(graph, frontiers, target, deadline)
-  var search = Search { deadline, bounds: Map.of(stages, stage => (stage, Bounds<T> {})) }
-  search.bounds[target].soon_enough.push(deadline)
+  proof search_stays_in(question, stages)
+  var search = Search.new(stages, target, deadline, proof_only(question))
+  suspects = held.work_in(stages)
+  is_blocker = search.judge(graph, suspects)
 
-  // In rising order, each of a stage's items would be later than all that are known to be soon
-  // enough, and need a search of its own. In a shuffled order, few of them do.
-  suspects = stages.flat_map(stage => held.work_at(stage_at(stage)))
-  var order = List.filled_by(suspects.size, index => index), rng = random.new(0)
-  rng.shuffle(edit order)
+  spec all = suspects
+  found = marked(suspects, is_blocker)
+  proof marked_are_blockers(question, held, stages, all, is_blocker, found)
+  found
+}
 
-  var is_blocker = List.filled(suspects.size, false)
-  for index in order {
-    is_blocker[index] = search.can_arrive(graph, suspects[index].stage.index, suspects[index].time)
-  }
+fn marked<T: Timestamp>(take suspects: List<Work<T>>, marks: [Bool]) -> List<Work<T>> {
+  proved require marks.size == suspects.size
+  claim are_marked(old suspects, marks, result)
 
   var found = List<Work<T>>()
   for index, work in take suspects {
-    if is_blocker[index] { found.push(work) }
+    invariant are_marked((old suspects)[..index], marks, found)
+
+    if marks[index] { found.push(work) }
   }
 
   found
@@ -58,9 +80,36 @@ fn open_stages_before<T: Timestamp>(
   target: Size,
   deadline: T,
 ) -> List<Size> {
+  claim result.has(target) and result.all_distinct(stage => stage)
+  claim every stage in result { has_open_sources(graph, frontiers, deadline, result, stage) }
+
   var stages: List<Size> = [target], seen = Set.of([target]), done = 0
   while done < stages.size {
-    for source in graph.sources[stages[done]] {
+    invariant 0 <= done <= stages.size
+      and stages.has(target)
+      and stages.all_distinct(stage => stage)
+    invariant every stage in stages { seen.has(stage) }
+    invariant every stage in seen {
+      stages.has(stage) or not has_at_or_before(frontiers.at(stage), deadline)
+    }
+
+    invariant every i in 0..done {
+      stages[i] < graph.sources.size
+        and every source in graph.sources[stages[i]] { seen.has(source) }
+    }
+
+    spec before = stages
+    spec seen_before = seen
+    for at, source in graph.sources[stages[done]] {
+      invariant before.is_prefix_of(stages) and stages.all_distinct(stage => stage)
+      invariant every stage in stages { seen.has(stage) }
+      invariant every stage in seen {
+        stages.has(stage) or not has_at_or_before(frontiers.at(stage), deadline)
+      }
+
+      invariant every stage in seen_before { seen.has(stage) }
+      invariant every other in graph.sources[before[done]][..at] { seen.has(other) }
+
       if seen.add(source) and frontiers.covers(source, deadline) { stages.push(source) }
     }
 
@@ -70,8 +119,68 @@ fn open_stages_before<T: Timestamp>(
   stages
 }
 
+fn Search.new(
+  stages: [Size],
+  target: Size,
+  deadline: T,
+  take question: ProofOnly<Question<T>>,
+) -> Search<T> {
+  proved require question.goal == Place { stage: target, time: deadline }
+  proved require if question.is_fair() { question.stays_in(stages) }
+  claim identical(result.question, old question)
+
+  var bounds = Map.of(stages, stage => (stage, Bounds<T> {}))
+  bounds[target].soon_enough.push(deadline)
+  proof paths.reaches_by_staying(question.graph, question.goal, question.goal)
+  Search { deadline, bounds, question }
+}
+
+// Says for each suspect whether it could arrive in time.
+fn Search.judge(edit self, graph: Graph<T>, suspects: [Work<T>]) -> List<Bool> {
+  spec question = old @question
+
+  proved require identical(graph, question.graph)
+  proved require every work in suspects {
+    if question.is_fair() { question.is_open(work.stage.index, work.time) }
+  }
+
+  claim result.size == suspects.size
+  claim every i, work in suspects { question.is_answer(work.stage.index, work.time, result[i]) }
+
+  // In rising order, each of a stage's items would be later than all that are known to be soon
+  // enough, and need a search of its own. In a shuffled order, few of them do.
+  var order = List.filled_by(suspects.size, index => index), rng = random.new(0)
+  rng.shuffle(edit order)
+
+  var is_blocker = List.filled(suspects.size, false)
+  for done, index in order {
+    invariant identical(@question, question) and is_blocker.size == suspects.size
+    invariant every i in order[..done] {
+      0 <= i < suspects.size
+        and question.is_answer(suspects[i].stage.index, suspects[i].time, is_blocker[i])
+    }
+
+    is_blocker[index] = @can_arrive(graph, suspects[index].stage.index, suspects[index].time)
+  }
+
+  is_blocker
+}
+
 // Returns none if it will take a search to tell whether work at this stage and time is soon enough.
 fn Search.verdict(self, stage: Size, time: T) -> Bool? {
+  claim if @question.is_fair() {
+    match result {
+      some(true) => @question.is_in_time(stage, time)
+      some(false) => not (@question.is_open(stage, time) and @question.is_in_time(stage, time))
+      none => not Place { stage, time }.meets(@question.goal)
+    }
+  }
+
+  proof if @question.is_fair() {
+    paths.earlier_reaches_too(@question.graph, @question.goal)
+    paths.later_than_goal_is_too_late(@question.graph, @question.goal)
+  }
+
   bounds = @bounds.get(stage) else return false
   if not time.is_at_or_before(@deadline) { return false }
   if bounds.soon_enough.any(known => time.is_at_or_before(known)) { return true }
@@ -82,24 +191,74 @@ fn Search.verdict(self, stage: Size, time: T) -> Bool? {
 // Follows work from one stage and time, earliest arrivals first, until it's known to be soon enough
 // or has nowhere new to go.
 fn Search.can_arrive(edit self, graph: Graph<T>, start: Size, start_time: T) -> Bool {
+  spec question = old @question
+  spec origin = Place { stage: start, time: start_time }
+
+  proved require identical(graph, question.graph)
+  proved require if question.is_fair() { question.is_open(start, start_time) }
+  claim identical(@question, question)
+  claim question.is_answer(start, start_time, result)
+
   if @verdict(start, start_time) is some(verdict) { return verdict }
 
   var walk = Walk.new(start, start_time)
   while walk.next() is some((stage, time)) {
-    for connection in graph.outgoing[stage] {
-      arrival = connection.arrival(time) else continue
-      verdict = @verdict(connection.to, arrival)
-      if verdict == true {
-        @learn_path(walk.came_from, (stage, time))
-        return true
+    invariant question.is_walk_from(origin, walk)
+    invariant every s: Size {
+      every t: T {
+        if walk.has_visited(s, t) {
+          walk.has_found(s, t) and question.has_followed(walk, t, graph.connections_from(s))
+        }
       }
+    }
 
-      if verdict is none { walk.add((stage, time), (connection.to, arrival)) }
+    if @follow(graph, stage, time, edit walk, proof_only(origin)) {
+      @learn_path(walk.came_from, (stage, time))
+      return true
     }
   }
 
-  for stage, times in walk.visited {
-    for time in times { @bounds[stage].learn_too_late(time) }
+  proof walk_is_dead_end(question, origin, walk)
+  prove every stage, times in walk.visited {
+    every time in times { walk.has_visited(stage, time) }
+  }
+
+  @learn_too_late(walk.visited)
+  false
+}
+
+// Returns true if a connection takes work from here to a place that's known to be soon enough.
+// Otherwise it adds those that need a search to the walk.
+fn Search.follow(
+  self,
+  graph: Graph<T>,
+  stage: Size,
+  time: T,
+  edit walk: Walk<T>,
+  origin: ProofOnly<Place<T>>,
+) -> Bool {
+  proved require identical(graph, @question.graph)
+  proved require @question.is_walk_from(origin, walk) and walk.has_found(stage, time)
+  claim @question.is_walk_from(origin, walk) and walk.extends(old walk)
+  claim if result and @question.is_fair() { @question.is_in_time(stage, time) }
+  claim if not result {
+    @question.has_followed(walk, time, graph.connections_from(stage))
+  }
+
+  for done, connection in graph.outgoing[stage] {
+    invariant @question.is_walk_from(origin, walk) and walk.extends(old walk)
+    invariant @question.has_followed(walk, time, graph.connections_from(stage)[..done])
+
+    arrival = connection.arrival(time) else continue
+    proof paths.reaches_by_way_of(
+      graph,
+      Place { stage, time },
+      Place { stage: connection.to, time: arrival },
+      @question.goal,
+    )
+    verdict = @verdict(connection.to, arrival)
+    if verdict == true { return true }
+    if verdict is none { walk.add((stage, time), (connection.to, arrival)) }
   }
 
   false
@@ -107,19 +266,80 @@ fn Search.can_arrive(edit self, graph: Graph<T>, start: Size, start_time: T) -> 
 
 // Notes that each place on the way to `end` was soon enough.
 fn Search.learn_path(edit self, came_from: Map<(Size, T), (Size, T)>, end: (Size, T)) {
+  spec question = old @question
+
+  proved require are_connected(question.graph, came_from)
+  proved require if question.is_fair() { question.is_in_time(end.0, end.1) }
+  claim identical(@question, question)
+
   var place = copy end
   loop {
+    invariant if question.is_fair() {
+      question.is_in_time(place.0, place.1) and question.agrees_with(@bounds)
+    }
+
     @bounds[place.0].learn_soon_enough(place.1)
-    place = came_from.get(place) else return
+    source = came_from.get(place) else return
+    proof paths.reaches_by_way_of(
+      question.graph,
+      Place { stage: source.0, time: source.1 },
+      Place { stage: place.0, time: place.1 },
+      question.goal,
+    )
+    place = source
+  }
+}
+
+fn Search.learn_too_late(edit self, visited: Map<Size, List<T>>) {
+  spec question = old @question
+
+  proved require every stage, times in visited {
+    every time in times {
+      not (question.is_fair() and question.is_in_time(stage, time))
+    }
+  }
+
+  claim identical(@question, question)
+
+  for stage, times in visited {
+    invariant if question.is_fair() { question.agrees_with(@bounds) }
+
+    for time in times {
+      invariant if question.is_fair() { question.agrees_with(@bounds) }
+
+      @bounds[stage].learn_too_late(time)
+    }
   }
 }
 
 fn Bounds.learn_soon_enough(edit self, time: T) {
+  claim @too_late == old @too_late and @soon_enough.has(time)
+  claim every known in @soon_enough { known == time or (old @soon_enough).has(known) }
+  claim every known in old @soon_enough { known.is_at_or_before(time) or @soon_enough.has(known) }
+
   @soon_enough.retain(known => not known.is_at_or_before(time))
   @soon_enough.push(time)
 }
 
 fn Bounds.learn_too_late(edit self, time: T) {
+  claim @soon_enough == old @soon_enough
+  claim every known in @too_late { known == time or (old @too_late).has(known) }
+
   @too_late.retain(known => not time.is_at_or_before(known))
   @too_late.push(time)
+}
+
+// Whether this lists each outstanding item that could reach the goal, once, and nothing else.
+pub spec fn are_blockers<T: Timestamp>(
+  graph: Graph<T>,
+  held: Counts<T>,
+  goal: Place<T>,
+  list: [Work<T>],
+) -> Bool {
+  held.are_held(list) and every stage: Size {
+    every time: T {
+      is_listed(list, stage, time)
+        == (held.at(stage, time) > 0 and could_reach(graph, Place { stage, time }, goal))
+    }
+  }
 }

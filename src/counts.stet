@@ -1,7 +1,7 @@
 // The outstanding work, and the batches that change it.
 
 import ./agenda { Update }
-import ./graph { Stage }
+import ./graph { Stage, stage_at }
 import ./timestamp { Timestamp }
 
 // Says that items were created, if delta is positive, or consumed, if it's negative.
@@ -82,6 +82,31 @@ pub fn Counts.work_at(self, stage: Stage) -> List<Work<T>> {
   }
 
   @by_stage[stage.index].map((time, count) => Work { stage, time, count })
+}
+
+// Returns all that some stages hold, in the order of the stages.
+pub fn Counts.work_in(self, stages: [Size]) -> List<Work<T>> {
+  proved require stages.all_distinct(stage => stage)
+  claim @are_held(result)
+  claim every stage in stages {
+    every time: T {
+      if @at(stage, time) > 0 { is_listed(result, stage, time) }
+    }
+  }
+
+  var all = List<Work<T>>()
+  for done, stage in stages {
+    invariant @are_held(all) and every work in all { stages[..done].has(work.stage.index) }
+    invariant every s in stages[..done] {
+      every time: T {
+        if @at(s, time) > 0 { is_listed(all, s, time) }
+      }
+    }
+
+    all.append(@work_at(stage_at(stage)))
+  }
+
+  all
 }
 
 // Works out what the counts would be after a batch, and refuses it if one would be out of range.
@@ -165,12 +190,15 @@ spec fn Counts.fault_of(self, batch: [Change<T>], change: Change<T>) -> Reason? 
 pub spec fn Counts.are_held(self, list: [Work<T>]) -> Bool {
   (every work in list {
     work.count > 0 and work.count == @at(work.stage.index, work.time)
-  })
-    and every j in 0..list.size {
-      every i in 0..j {
-        list[i].stage != list[j].stage or list[i].time != list[j].time
-      }
+  }) and has_no_repeats(list)
+}
+
+pub spec fn has_no_repeats<T: Timestamp>(list: [Work<T>]) -> Bool {
+  every j in 0..list.size {
+    every i in 0..j {
+      list[i].stage != list[j].stage or list[i].time != list[j].time
     }
+  }
 }
 
 pub spec fn is_listed<T: Timestamp>(list: [Work<T>], stage: Size, time: T) -> Bool {

@@ -2,14 +2,14 @@
 
 part proofs/tracker
 
-import ./blame
+import ./blame { Question, are_blockers }
 import ./counts { Change, Counts, Refusal, Work, is_listed, net_change }
 import ./frontiers { Frontiers, frontier_follows_reasons }
 import ./graph { Graph, Stage, stage_at }
 import ./loops { StalledLoop }
 import ./paths {
   Place, Route, brings_work, could_arrive, is_path, leads, loops_advance, meets_assumptions,
-  preserves_order,
+  never_turns_back, preserves_order,
 }
 import ./time_map { has_at_or_before, has_same_times, is_antichain }
 import ./timestamp { Timestamp, is_partial_order }
@@ -158,13 +158,23 @@ pub fn Tracker.frontier(self, stage: Stage) -> List<T> {
 // first. The time will be complete when that work, and what follows from it, has gone or moved on.
 pub fn Tracker.blockers(self, stage: Stage, time: T) -> List<Work<T>> {
   require @graph.has(stage)
+  claim if meets_assumptions(@graph) and never_turns_back(@graph) {
+    are_blockers(@graph, @held, Place { stage: stage.index, time }, result)
+  }
 
+  proof question_is_fair(self, Place { stage: stage.index, time })
   blame.blockers(@graph, @held, @frontiers, stage.index, time)
 }
 
 // Says what holds the stage back: each time in its frontier, with the work that's responsible.
 pub fn Tracker.holdups(self, stage: Stage) -> List<Holdup<T>> {
   require @graph.has(stage)
+  claim result.map(holdup => holdup.time) == @frontier(stage)
+  claim every holdup in result {
+    if meets_assumptions(@graph) and never_turns_back(@graph) {
+      are_blockers(@graph, @held, Place { stage: stage.index, time: holdup.time }, holdup.work)
+    }
+  }
 
   @frontier(stage).map(time => Holdup { time, work: @blockers(stage, time) })
 }

@@ -112,6 +112,17 @@ pub spec fn Walk.has_visited(self, stage: Size, time: T) -> Bool {
   times_at(@visited, stage).has(time)
 }
 
+pub spec fn Walk.times_at(self, stage: Size) -> [T] { times_at(@visited, stage) }
+
+// Whether the walk has visited the same places as it had, and still has all that it had found.
+pub spec fn Walk.extends(self, before: Walk<T>) -> Bool {
+  identical(@visited, before.visited) and every s: Size {
+    every t: T {
+      if before.has_found(s, t) { @has_found(s, t) }
+    }
+  }
+}
+
 // Whether the stage has been visited at or before this time.
 pub spec fn Walk.has_passed(self, stage: Size, time: T) -> Bool {
   has_at_or_before(times_at(@visited, stage), time)

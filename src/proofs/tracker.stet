@@ -205,3 +205,30 @@ proof fn nothing_reopens<T: Timestamp>(before: Tracker<T>, after: Tracker<T>, ba
     arrivals_are_covered(before, after.held, stage, time)
   }
 }
+
+// The frontiers are fit for the search for blockers to rely on.
+proof fn question_is_fair<T: Timestamp>(tracker: Tracker<T>, goal: Place<T>) {
+  spec question = Question { graph: tracker.graph, frontiers: tracker.frontiers, goal }
+
+  claim if is_partial_order<T>() { question.expects(tracker.held) } by {
+    prove every stage: Size {
+      every time: T {
+        if tracker.held.at(stage, time) > 0 { tracker.covers(Place { stage, time }) }
+      }
+    } by {
+      held_work_is_covered(tracker, Place { stage, time })
+    }
+  }
+
+  claim if meets_assumptions(tracker.graph) and never_turns_back(tracker.graph) {
+    question.is_fair()
+  } by {
+    prove every from: Place<T> {
+      every to: Place<T> {
+        if tracker.covers(from) and leads(tracker.graph, from, to) { tracker.covers(to) }
+      }
+    } by {
+      covered_after_one_connection(tracker, from, to)
+    }
+  }
+}
