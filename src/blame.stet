@@ -12,7 +12,8 @@ import ./counts { Counts, Work, has_no_repeats, is_listed }
 import ./frontiers { Frontiers }
 import ./graph { Connection, Graph, connects }
 import ./paths {
-  Place, Route, could_reach, gets_to, is_path, leads, never_turns_back, preserves_order,
+  Place, Route, brings_work, could_arrive, could_reach, gets_to, is_path, leads, never_turns_back,
+  preserves_order,
 }
 import ./time_map { has_at_or_before }
 import ./timestamp { Timestamp, is_partial_order }

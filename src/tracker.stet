@@ -162,6 +162,13 @@ pub fn Tracker.blockers(self, stage: Stage, time: T) -> List<Work<T>> {
     are_blockers(@graph, @held, Place { stage: stage.index, time }, result)
   }
 
+  // Nobody is kept waiting with no work to blame, or shown work that holds up a complete time.
+  claim if meets_assumptions(@graph) and never_turns_back(@graph) {
+    result.is_empty() == @is_complete(stage, time)
+  } by {
+    blame.blockers_explain_arrivals(@graph, @held, Place { stage: stage.index, time }, result)
+  }
+
   proof question_is_fair(self, Place { stage: stage.index, time })
   blame.blockers(@graph, @held, @frontiers, stage.index, time)
 }

@@ -283,3 +283,30 @@ proof fn marked_are_blockers<T: Timestamp>(
     prove is_listed(suspects, stage, time)
   }
 }
+
+pub proof fn blockers_explain_arrivals<T: Timestamp>(
+  graph: Graph<T>,
+  held: Counts<T>,
+  goal: Place<T>,
+  list: [Work<T>],
+) {
+  require are_blockers(graph, held, goal, list)
+  claim list.is_empty() == not could_arrive(graph, held, goal.stage, goal.time)
+
+  prove every route: Route<T> {
+    if brings_work(graph, held, route.places, goal.stage, goal.time) { not list.is_empty() }
+  } by {
+    prove gets_to(graph, route.places, route.places[0], goal)
+    prove is_listed(list, route.places[0].stage, route.places[0].time)
+  }
+
+  if list.first() is some(work) {
+    from = Place { stage: work.stage.index, time: work.time }
+    prove is_listed(list, from.stage, from.time)
+    prove every route: Route<T> {
+      if gets_to(graph, route.places, from, goal) {
+        brings_work(graph, held, route.places, goal.stage, goal.time)
+      }
+    }
+  }
+}
