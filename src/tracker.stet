@@ -6,7 +6,7 @@ import ./blame { Question, are_blockers }
 import ./counts { Change, Counts, Refusal, Work, is_listed, net_change }
 import ./frontiers { Frontiers, frontier_follows_reasons }
 import ./graph { Graph, Stage, stage_at }
-import ./loops { StalledLoop }
+import ./loops { StalledLoop, is_stuck, stalls }
 import ./paths {
   Place, Route, brings_work, could_arrive, is_path, leads, loops_advance, meets_assumptions,
   never_turns_back, preserves_order,
@@ -31,6 +31,30 @@ pub data Holdup<T: Timestamp> { time: T, work: List<Work<T>> }
 pub fn Tracker.start(take graph: Graph<T>, initial: [Change<T>]) -> Tracker<T>
     fails Refusal | StalledLoop {
   require every change in initial { graph.has(change.stage) }
+
+  // On a graph whose loops advance time, it only fails if a count is out of range.
+  claim (fails Refusal) == any change in initial {
+    not (0 <= net_change(initial, change.stage.index, change.time) <= Int.max_value())
+  }
+
+  claim if loops_advance(old graph) { never fails StalledLoop }
+
+  // A failure names the first change at fault, or a loop that really does stall.
+  claim if fails Refusal { position, reason } {
+    Counts<T>.new(old graph.outgoing.size).is_first_out_of_range(initial, position, reason)
+  }
+
+  claim if fails StalledLoop { stages } {
+    any time: T { stalls(old graph, stages, time) }
+  }
+
+  // It doesn't start if a loop stalls at a time that's in the frontier of each of its stages.
+  claim if succeeds {
+    every stage: Size {
+      every time: T { not is_stuck(result.graph, result.frontiers, stage, time) }
+    }
+  }
+
   claim if succeeds { identical(result.graph, old graph) }
   claim if succeeds {
     every stage: Stage {

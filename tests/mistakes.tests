@@ -1,6 +1,7 @@
 // What happens when a user breaks the package's assumptions.
 
 import progress { Graph, StalledLoop, Tracker, created }
+import random
 import sim
 import tasks
 import ./pairs { Pair, pair }
@@ -29,6 +30,61 @@ test "nor if a stage leads straight back to itself with no delay" {
   stage = graph.add_stage("stage")
   graph.connect(stage, stage, 0)
   expect Tracker.start(graph, [created(stage, 0)]) fails StalledLoop { stages: [stage] }
+}
+
+// Whether one stage leads to another by at least one of these links.
+fn leads_to(links: [(Int, Int, Int)], from: Int, to: Int) -> Bool {
+  var reached: List<Int> = []
+  for _ in links {
+    for (source, target, _) in links {
+      if source == from or reached.has(source) { reached.push_unique(target) }
+    }
+  }
+
+  reached.has(to)
+}
+
+test "with Int times, tracking starts unless work can reach a loop with no delay" (seed: u64) {
+  var rng = random.new(seed)
+  for _ in 0..50 {
+    var graph = Graph<Int>.new()
+    stages = List.filled_by(1 + rng.below(7), index => graph.add_stage("{index}"))
+    size = stages.size
+    links = List.filled_by(rng.below(12), _ => (rng.below(size), rng.below(size), rng.below(3)))
+    for (from, to, delay) in links { graph.connect(stages[from], stages[to], delay) }
+    work = List.filled_by(rng.below(3), _ => created(stages[rng.below(size)], rng.below(4)))
+
+    instant = links.filter(link => link.2 == 0)
+    stuck = stages.filter(
+      stage => leads_to(instant, stage.index, stage.index) and work.any(item => {
+        item.stage == stage or leads_to(links, item.stage.index, stage.index)
+      })
+    )
+
+    _ = Tracker.start(graph, work) catch StalledLoop(stalled) {
+      named = stalled.stages
+      expect named.size > 0 and named.all(stage => stuck.has(stage))
+      for at, stage in named {
+        expect named.find(stage) == at
+        expect instant.has((stage.index, named[(at + 1) % named.size].index, 0))
+      }
+
+      continue
+    }
+
+    expect stuck.is_empty()
+  }
+}
+
+// README.md owns up to this. Following each time past the frontiers could take quadratic time.
+test "a loop isn't caught if earlier work at one of its stages hides the time that stalls" {
+  var graph = Graph<Pair>.new()
+  low = graph.add_stage("low")
+  high = graph.add_stage("high")
+  graph.connect(low, high, :raise_y(3))
+  graph.connect(high, low, :add(0, 0))
+  expect Tracker.start(graph, [created(low, pair(0, 0))]) succeeds
+  expect Tracker.start(graph, [created(low, pair(0, 3))]) fails StalledLoop { stages: [low, high] }
 }
 
 test "a connection that turns time back is a panic, and not an endless loop" {

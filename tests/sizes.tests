@@ -1,6 +1,6 @@
 // Sizes that random runs don't reach. bench/main.stet goes further.
 
-import progress { Graph, Timestamp, Tracker, consumed, created }
+import progress { Graph, StalledLoop, Timestamp, Tracker, consumed, created }
 
 test "times that are created latest first don't exhaust the stack" {
   var graph = Graph<Int>.new()
@@ -11,6 +11,13 @@ test "times that are created latest first don't exhaust the stack" {
   snapshot = copy tracker
   tracker.apply([consumed(stage, -199_999)])
   expect tracker.frontier(stage) == [-199_998] and snapshot.frontier(stage) == [-199_999]
+}
+
+test "nor does a very long loop with no delay" {
+  var graph = Graph<Int>.new()
+  stages = List.filled_by(100_000, _ => graph.add_stage(""))
+  for index, stage in stages { graph.connect(stage, stages[(index + 1) % stages.size], 0) }
+  expect Tracker.start(graph, [created(stages[0], 0)]) fails StalledLoop { stages }
 }
 
 // A time that owns memory, with a counter for each of any number of loops.

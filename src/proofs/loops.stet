@@ -1,0 +1,59 @@
+// Why the search for a stalled loop finds one if it's there, and only then.
+
+part of loops
+
+spec fn has_ruled_out<T: Timestamp>(
+  graph: Graph<T>,
+  frontiers: Frontiers<T>,
+  visit: Visit,
+  time: T,
+) -> Bool {
+  every i, connection in graph.connections_from(visit.stage) {
+    if i < visit.tried and time.advance(connection.step) == time {
+      not is_stuck(graph, frontiers, connection.to, time)
+    }
+  }
+}
+
+proof fn stuck_leads_to_stuck<T: Timestamp>(
+  graph: Graph<T>,
+  frontiers: Frontiers<T>,
+  stage: Size,
+  time: T,
+) {
+  claim if is_stuck(graph, frontiers, stage, time) {
+    any next: Size {
+      keeps_time(graph, stage, next, time) and is_stuck(graph, frontiers, next, time)
+    }
+  } by {
+    prove every found: StalledLoop {
+      every i in 0..found.stages.size {
+        if stalls(graph, found.stages, time)
+            and found.stages[i].index == stage
+            and every one in found.stages { frontiers.at(one.index).has(time) } {
+          any next: Size {
+            keeps_time(graph, stage, next, time) and is_stuck(graph, frontiers, next, time)
+          }
+        }
+      }
+    } by {
+      next = found.stages[if i + 1 < found.stages.size { i + 1 } else { 0 }].index
+      prove keeps_time(graph, stage, next, time)
+      prove is_stuck(graph, frontiers, next, time)
+    }
+  }
+}
+
+pub proof fn advancing_loops_never_stall<T: Timestamp>(graph: Graph<T>) {
+  claim every found: StalledLoop {
+    every time: T {
+      if loops_advance(graph) { not stalls(graph, found.stages, time) }
+    }
+  } by {
+    if stalls(graph, found.stages, time) {
+      places = found.stages.map(stage => Place { stage: stage.index, time })
+      circle = Route { places: places + [places[0]] }
+      prove is_path(graph, circle.places)
+    }
+  }
+}
