@@ -23,6 +23,8 @@ pub fn Agenda.new() -> Agenda<T> {
 // Changes for the same stage and time are added up. That's what stops the echo of work that has
 // gone from chasing its own removal around a loop forever.
 pub fn Agenda.add(edit self, stage: Size, time: T, delta: Int) {
+  claim never panics except [add_reasons]
+  claim terminates
   claim every s: Size {
     every t: T {
       @pending(s, t) == (old self).pending(s, t) + if s == stage and t == time { delta } else { 0 }
@@ -42,6 +44,7 @@ pub fn Agenda.add(edit self, stage: Size, time: T, delta: Int) {
 // Removes an update that has no other at an earlier time. At each time the gains come first, so a
 // count that ends up positive doesn't touch 0 on the way.
 pub fn Agenda.next(edit self) -> Update<T>? {
+  claim terminates
   claim if result is some(update) {
     update.delta != 0 and update.delta == (old self).pending(update.stage, update.time)
   }
@@ -55,6 +58,7 @@ pub fn Agenda.next(edit self) -> Update<T>? {
   }
 
   while @by_time.first() is some(time) {
+    decreases @by_time.size()
     invariant every s: Size {
       every t: T { @pending(s, t) == (old self).pending(s, t) }
     }
@@ -67,12 +71,19 @@ pub fn Agenda.next(edit self) -> Update<T>? {
   none
 }
 
+// A stage has a reason for each connection to it, and each time in the frontier at its other end.
+// No real graph comes near the limit, but the types allow it. It has a function of its own so that
+// claims can let off this one panic.
+pub fn add_reasons(count: Int, delta: Int) -> Int {
+  count.checked_add(delta) else panic("a stage has 2^63 reasons to expect one time")
+}
+
 fn Deltas.add(edit self, stage: Size, delta: Int) {
   claim every s: Size {
     @net(s) == (old self).net(s) + if s == stage { delta } else { 0 }
   }
 
-  net = (@gains.swap_remove(stage) else 0) + (@losses.swap_remove(stage) else 0) + delta
+  net = add_reasons((@gains.swap_remove(stage) else 0) + (@losses.swap_remove(stage) else 0), delta)
   if net > 0 { @gains[stage] = net } else if net < 0 { @losses[stage] = net }
 }
 
@@ -98,6 +109,13 @@ fn pop_entry(edit deltas: Map<Size, Int>) -> (Size, Int)? {
 // The net change that's waiting for a stage and time.
 pub spec fn Agenda.pending(self, stage: Size, time: T) -> Int {
   if @by_time.get(time) is some(deltas) { deltas.net(stage) } else { 0 }
+}
+
+// Whether all that's waiting is for stages that exist.
+pub spec fn Agenda.is_within(self, stage_count: Int) -> Bool {
+  every s: Size {
+    every t: T { s < stage_count or @pending(s, t) == 0 }
+  }
 }
 
 // What the update adds to the count for a stage and time.

@@ -48,7 +48,10 @@ pub fn Counts.get(self, stage: Size, time: T) -> Int { @by_stage[stage].get(time
 // Stores counts that have been checked. A frontier only depends on whether there's work, and not on
 // how much, so this returns 1 for each count that has left 0, and -1 for each that has reached it.
 pub fn Counts.store(edit self, totals: Totals<T>) -> List<Update<T>> {
-  proved require has_no_negatives(totals)
+  proved require @can_store(totals)
+  claim never panics
+  claim terminates
+  claim every update in result { update.stage < @stage_count() }
   claim @stage_count() == (old self).stage_count()
   claim every s: Size {
     every t: T { @at(s, t) == (old self).at_after(totals, s, t) }
@@ -111,10 +114,11 @@ pub fn Counts.work_in(self, stages: [Size]) -> List<Work<T>> {
 
 // Works out what the counts would be after a batch, and refuses it if one would be out of range.
 pub fn Counts.checked_totals(self, batch: [Change<T>]) -> Totals<T> fails Refusal {
+  proved require every change in batch { change.stage.index < @stage_count() }
+  claim never panics
+  claim terminates
   claim fails == any change in batch { not @stays_in_range(batch, change.stage.index, change.time) }
-  claim if succeeds {
-    @are_totals_after(batch, result) and has_no_negatives(result)
-  }
+  claim if succeeds { @are_totals_after(batch, result) and @can_store(result) }
 
   claim if fails Refusal { position, reason } { @is_first_out_of_range(batch, position, reason) }
 
@@ -135,11 +139,17 @@ pub fn Counts.checked_totals(self, batch: [Change<T>]) -> Totals<T> fails Refusa
 }
 
 fn Counts.totals_after(self, batch: [Change<T>]) -> Totals<T> {
+  proved require every change in batch { change.stage.index < @stage_count() }
+  claim never panics
   claim @are_totals_after(batch, result)
+  claim every place, _ in result { place.0 < @stage_count() }
 
   var totals = Map<(Size, T), i128>()
   for done, Change { stage, time, delta } in batch {
     invariant @are_totals_after(batch[..done], totals)
+    invariant every place, total in totals {
+      place.0 < @stage_count() and -(done + 1) * (1 << 63) <= total <= (done + 1) * (1 << 63)
+    }
 
     totals.get_or_insert((stage.index, time), @get(stage.index, time)) += delta
   }
@@ -209,9 +219,11 @@ pub spec fn Counts.at_after(self, totals: Totals<T>, stage: Size, time: T) -> In
   totals.get((stage, time)) else @at(stage, time)
 }
 
-pub spec fn has_no_negatives<T: Timestamp>(totals: Totals<T>) -> Bool {
+pub spec fn Counts.can_store(self, totals: Totals<T>) -> Bool {
   every s: Size {
-    every t: T { (totals.get((s, t)) else 0) >= 0 }
+    every t: T {
+      if totals.get((s, t)) is some(total) { s < @stage_count() and 0 <= total <= Int.max_value() }
+    }
   }
 }
 

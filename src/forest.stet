@@ -58,6 +58,8 @@ pub fn link_all<T: Timestamp>(edit roots: List<Node<T>>, take nodes: List<Node<T
   }
 
   claim if are_incomparable(old roots) { are_incomparable(roots) }
+  claim never panics except ["deep recursion"]
+  claim terminates
 
   link_each(edit roots, paired_off(nodes))
 }
@@ -90,6 +92,8 @@ fn link_each<T: Timestamp>(edit roots: List<Node<T>>, take nodes: List<Node<T>>)
 
 // Replaces each tree whose top isn't one of the keys with the trees under it.
 pub fn live_trees<T: Timestamp, V: Owned>(take top: Node<T>, keys: Map<T, V>) -> List<Node<T>> {
+  claim never panics
+  claim terminates
   claim every node in result { keys.has(node.time) }
   claim every time: T {
     if keys.has(time) and (old top).has(time) { holds(result, time) }
@@ -97,6 +101,7 @@ pub fn live_trees<T: Timestamp, V: Owned>(take top: Node<T>, keys: Map<T, V>) ->
 
   var unchecked: List<Node<T>> = [top], live = List<Node<T>>()
   while unchecked.pop() is some(node) {
+    decreases unchecked.sum(tree => tree.size())
     invariant every time: T {
       if keys.has(time) and (old top).has(time) { holds(live, time) or holds(unchecked, time) }
     }
@@ -109,6 +114,12 @@ pub fn live_trees<T: Timestamp, V: Owned>(take top: Node<T>, keys: Map<T, V>) ->
 
 pub spec fn Node.has(self, time: T) -> Bool {
   @time == time or any child in @later { child.has(time) }
+}
+
+spec fn Node.size(self) -> Int {
+  claim result > 0
+
+  1 + @later.sum(child => child.size())
 }
 
 pub spec fn holds<T: Timestamp>(nodes: [Node<T>], time: T) -> Bool {

@@ -10,7 +10,7 @@
 
 part proofs/frontiers
 
-import ./agenda { Agenda, Update }
+import ./agenda { Agenda, Update, add_reasons }
 import ./graph { Connection, Graph }
 import ./paths { Place, leads }
 import ./time_map { TimeMap, has_at_or_before, has_same_times, is_antichain }
@@ -38,7 +38,8 @@ pub fn Frontiers.covers(self, stage: Size, time: T) -> Bool { @reasons[stage].co
 // Makes some updates to the stages' own reasons, and all that follow from them. No two may be for
 // the same stage and time. Returns the stages whose frontiers moved.
 pub fn Frontiers.apply(edit self, graph: Graph<T>, updates: [Update<T>]) -> Set<Size> {
-  proved require every update in updates { update.delta != 0 }
+  proved require @stage_count() == graph.outgoing.size
+  proved require every update in updates { update.delta != 0 and update.stage < @stage_count() }
   claim @stage_count() == (old self).stage_count()
   claim @has_gained(old self, graph, updates, none)
   claim @has_only_moved(old self, result)
@@ -46,7 +47,7 @@ pub fn Frontiers.apply(edit self, graph: Graph<T>, updates: [Update<T>]) -> Set<
   // These are all made before any is passed on, so that neighbors only hear of their net effect.
   var agenda = Agenda<T>.new(), moved = Set<Size>()
   for done, update in updates {
-    invariant @stage_count() == (old self).stage_count()
+    invariant @stage_count() == (old self).stage_count() and agenda.is_within(@stage_count())
     invariant @has_gained(old self, graph, updates[..done], agenda)
     invariant @has_only_moved(old self, moved)
 
@@ -55,7 +56,7 @@ pub fn Frontiers.apply(edit self, graph: Graph<T>, updates: [Update<T>]) -> Set<
 
   // In this order, a time only leaves a frontier if it's gone for good, so `moved` has no extras.
   while agenda.next() is some(update) {
-    invariant @stage_count() == (old self).stage_count()
+    invariant @stage_count() == (old self).stage_count() and agenda.is_within(@stage_count())
     invariant @has_gained(old self, graph, updates, agenda)
     invariant @has_only_moved(old self, moved)
 
@@ -66,7 +67,11 @@ pub fn Frontiers.apply(edit self, graph: Graph<T>, updates: [Update<T>]) -> Set<
 }
 
 fn Frontiers.make(edit self, graph: Graph<T>, update: Update<T>, edit agenda: Agenda<T>) -> Bool {
-  proved require update.delta != 0
+  proved require update.delta != 0 and update.stage < @stage_count()
+  proved require @stage_count() == graph.outgoing.size
+  claim never panics except [Connection.arrival, add_reasons, "deep recursion"]
+  claim terminates
+  claim if (old agenda).is_within(@stage_count()) { agenda.is_within(@stage_count()) }
   claim @stage_count() == (old self).stage_count()
   claim if is_partial_order<T>() {
     every s in 0..@stage_count() {
@@ -77,7 +82,6 @@ fn Frontiers.make(edit self, graph: Graph<T>, update: Update<T>, edit agenda: Ag
     }
   }
 
-  claim update.stage < @stage_count()
   claim every s in 0..@stage_count() {
     if is_partial_order<T>() and not (result and s == update.stage) {
       has_same_times(@at(s), (old self).at(s))
@@ -97,6 +101,8 @@ fn count<T: Timestamp>(
   outgoing: [Connection<T>],
   edit agenda: Agenda<T>,
 ) -> Bool {
+  claim never panics except [Connection.arrival, add_reasons, "deep recursion"]
+  claim terminates
   claim if has_no_zeros(old reasons) and update.delta != 0 { has_no_zeros(reasons) }
   claim every t: T {
     stored(reasons, t) == stored(old reasons, t) + update.at(update.stage, t)
@@ -105,6 +111,8 @@ fn count<T: Timestamp>(
   claim if is_partial_order<T>() and not result {
     has_same_times(reasons.frontier(), (old reasons).frontier())
   }
+
+  claim has_only_heard(agenda, old agenda, update.time, outgoing)
 
   // The neighbors are told exactly how the frontier changed.
   claim if is_partial_order<T>() {
@@ -119,7 +127,7 @@ fn count<T: Timestamp>(
 
   Update { time, delta, .. } = update
   if edit reasons.get(time) is some(total) {
-    total += delta
+    total = add_reasons(total, delta)
     if total != 0 { return false }
     reasons.remove(time)
     proof one_key_more(reasons, old reasons, time, outgoing)
@@ -141,6 +149,9 @@ fn announce<T: Timestamp>(
   outgoing: [Connection<T>],
   edit agenda: Agenda<T>,
 ) -> Bool {
+  proved require delta == 1 or delta == -1
+  claim never panics except [Connection.arrival, add_reasons]
+  claim terminates
   claim result == not has_at_or_before(others.frontier(), time)
   claim every s: Size {
     every t: T {
@@ -149,9 +160,12 @@ fn announce<T: Timestamp>(
     }
   }
 
+  claim has_only_heard(agenda, old agenda, time, outgoing)
+
   if others.covers(time) { return false }
   send(time, delta, outgoing, edit agenda)
   for done, other in others.earliest() {
+    invariant has_only_heard(agenda, old agenda, time, outgoing)
     invariant every s: Size {
       every t: T {
         agenda.pending(s, t)
@@ -169,11 +183,15 @@ fn announce<T: Timestamp>(
 }
 
 fn send<T: Timestamp>(time: T, delta: Int, outgoing: [Connection<T>], edit agenda: Agenda<T>) {
+  claim never panics except [Connection.arrival, add_reasons]
+  claim terminates
   claim every s: Size {
     every t: T {
       agenda.pending(s, t) == (old agenda).pending(s, t) + delta * ways(time, outgoing, s, t)
     }
   }
+
+  claim has_only_heard(agenda, old agenda, time, outgoing)
 
   for connection in outgoing {
     if connection.arrival(time) is some(arrival) { agenda.add(connection.to, arrival, delta) }

@@ -14,6 +14,7 @@ pub type TimeMap<T: Timestamp, V: Owned> { entries: Map<T, V>, roots: List<Node<
     every root in @roots { @entries.has(root.time) }
   }
   claim forest.are_incomparable(@roots)
+  claim @stale <= @entries.size
 
 pub fn TimeMap.new() -> TimeMap<T, V> {
   claim result.frontier().is_empty() and every time: T { result.get(time) is none }
@@ -36,6 +37,8 @@ pub fn TimeMap.first(self) -> T? {
     every time: T { not @has(time) }
   }
 
+  claim if result is some(time) and is_partial_order<T>() { @has(time) }
+
   @roots.first()?.time
 }
 
@@ -48,6 +51,8 @@ pub fn TimeMap.covers(self, time: T) -> Bool {
 
 // Adds a key that isn't in the map.
 pub fn TimeMap.insert(edit self, time: T, take value: V) {
+  claim never panics
+  claim terminates
   claim identical(@get(time), some(old value))
   claim every other: T {
     other == time or identical(@get(other), (old self).get(other))
@@ -58,7 +63,9 @@ pub fn TimeMap.insert(edit self, time: T, take value: V) {
 }
 
 pub fn TimeMap.remove(edit self, time: T) {
-  claim not @has(time)
+  claim never panics except ["deep recursion"]
+  claim terminates
+  claim not @has(time) and @size() == (old self).size() - Int((old self).has(time))
   claim every other: T {
     other == time or identical(@get(other), (old self).get(other))
   }
@@ -80,6 +87,8 @@ pub fn TimeMap.remove(edit self, time: T) {
 }
 
 pub spec fn TimeMap.has(self, time: T) -> Bool { @entries.has(time) }
+
+pub spec fn TimeMap.size(self) -> Int { @entries.size }
 
 pub spec fn TimeMap.frontier(self) -> [T] { @roots.map(root => root.time) }
 

@@ -12,6 +12,23 @@ spec fn frontier_of<T: Timestamp>(reasons: [TimeMap<T, Int>], stage: Int) -> [T]
   if 0 <= stage < reasons.size { reasons[stage].frontier() } else { [] }
 }
 
+// Whether the agenda has only changed for a stage's neighbors, and not for times before this one.
+spec fn has_only_heard<T: Timestamp>(
+  agenda: Agenda<T>,
+  before: Agenda<T>,
+  time: T,
+  outgoing: [Connection<T>],
+) -> Bool {
+  every s: Size {
+    every t: T {
+      if agenda.pending(s, t) != before.pending(s, t) {
+        (any connection in outgoing { connection.to == s })
+          and (time.is_at_or_before(t) or not is_partial_order<T>())
+      }
+    }
+  }
+}
+
 // The number of connections that turn `time` into `arrival` at the stage `to`.
 spec fn ways<T: Timestamp>(time: T, outgoing: [Connection<T>], to: Size, arrival: T) -> Int {
   outgoing.count(connection => connection.to == to and time.advance(connection.step) == arrival)
