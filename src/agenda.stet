@@ -1,7 +1,7 @@
 // Changes to counts that are waiting to be made, in the order that propagation needs.
 
 import ./time_map { TimeMap }
-import ./timestamp { Timestamp }
+import ./timestamp { Timestamp, is_partial_order }
 
 pub data Update<T: Timestamp> { stage: Size, time: T, delta: Int }
 
@@ -44,6 +44,7 @@ pub fn Agenda.add(edit self, stage: Size, time: T, delta: Int) {
 // Removes an update that has no other at an earlier time. At each time the gains come first, so a
 // count that ends up positive doesn't touch 0 on the way.
 pub fn Agenda.next(edit self) -> Update<T>? {
+  claim never panics except [Agenda.next, "deep recursion"]
   claim terminates
   claim if result is some(update) {
     update.delta != 0 and update.delta == (old self).pending(update.stage, update.time)
@@ -56,6 +57,8 @@ pub fn Agenda.next(edit self) -> Update<T>? {
           == (old self).pending(s, t) - if result is some(update) { update.at(s, t) } else { 0 }
     }
   }
+
+  claim if result is some(update) and is_partial_order<T>() { (old self).is_next(update) }
 
   while @by_time.first() is some(time) {
     decreases @by_time.size()
@@ -96,6 +99,10 @@ fn Deltas.pop(edit self) -> (Size, Int)? {
     every s: Size { @net(s) == 0 and (old self).net(s) == 0 }
   }
 
+  claim if result is some((_, delta)) and delta < 0 {
+    every s: Size { (old self).net(s) <= 0 }
+  }
+
   pop_entry(edit @gains) else pop_entry(edit @losses)
 }
 
@@ -109,6 +116,17 @@ fn pop_entry(edit deltas: Map<Size, Int>) -> (Size, Int)? {
 // The net change that's waiting for a stage and time.
 pub spec fn Agenda.pending(self, stage: Size, time: T) -> Int {
   if @by_time.get(time) is some(deltas) { deltas.net(stage) } else { 0 }
+}
+
+// Whether nothing is waiting at an earlier time, nor any gain at this time if the update is a loss.
+pub spec fn Agenda.is_next(self, update: Update<T>) -> Bool {
+  every s: Size {
+    every t: T {
+      if @pending(s, t) != 0 and t.is_at_or_before(update.time) {
+        t == update.time and (update.delta > 0 or @pending(s, t) < 0)
+      }
+    }
+  }
 }
 
 // Whether all that's waiting is for stages that exist.

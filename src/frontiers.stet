@@ -8,11 +8,11 @@
 // Counting is enough in spite of loops, because every loop advances time. So no time can be its own
 // reason.
 
-part proofs/frontiers
+part proofs/frontiers, proofs/runs, proofs/settling
 
 import ./agenda { Agenda, Update, add_reasons }
 import ./graph { Connection, Graph }
-import ./paths { Place, leads }
+import ./paths { Place, is_path, leads, loops_advance, never_turns_back }
 import ./time_map { TimeMap, has_at_or_before, has_same_times, is_antichain }
 import ./timestamp { Timestamp, is_partial_order }
 
@@ -40,6 +40,8 @@ pub fn Frontiers.covers(self, stage: Size, time: T) -> Bool { @reasons[stage].co
 pub fn Frontiers.apply(edit self, graph: Graph<T>, updates: [Update<T>]) -> Set<Size> {
   proved require @stage_count() == graph.outgoing.size
   proved require every update in updates { update.delta != 0 and update.stage < @stage_count() }
+  proved require if is_partial_order<T>() { @can_afford(graph, updates) }
+  claim never panics except [Connection.arrival, Agenda.next, add_reasons, "deep recursion"]
   claim @stage_count() == (old self).stage_count()
   claim @has_gained(old self, graph, updates, none)
   claim @has_only_moved(old self, result)
@@ -49,25 +51,66 @@ pub fn Frontiers.apply(edit self, graph: Graph<T>, updates: [Update<T>]) -> Set<
   for done, update in updates {
     invariant @stage_count() == (old self).stage_count() and agenda.is_within(@stage_count())
     invariant @has_gained(old self, graph, updates[..done], agenda)
+    invariant @has_counted(old self, updates[..done])
     invariant @has_only_moved(old self, moved)
 
     if @make(graph, update, edit agenda) { moved.add(update.stage) }
   }
 
-  // In this order, a time only leaves a frontier if it's gone for good, so `moved` has no extras.
-  while agenda.next() is some(update) {
-    invariant @stage_count() == (old self).stage_count() and agenda.is_within(@stage_count())
-    invariant @has_gained(old self, graph, updates, agenda)
-    invariant @has_only_moved(old self, moved)
-
-    if @make(graph, update, edit agenda) { moved.add(update.stage) }
-  }
-
+  spec run = Run.of(graph, old self, updates)
+  proof run_begins(run, self)
+  @settle(graph, edit agenda, edit moved, proof_only(run))
   moved
 }
 
+// Makes the updates on the agenda, and those that they lead to, until there are no more.
+fn Frontiers.settle(
+  edit self,
+  graph: Graph<T>,
+  edit agenda: Agenda<T>,
+  edit moved: Set<Size>,
+  run: ProofOnly<Run<T>>,
+) {
+  proved require identical(graph, run.graph) and run.has_every_place()
+  proved require run.is_under_way(self, agenda, moved)
+  proved require if run.can_end() {
+    run.includes(self) and run.before.can_afford(graph, run.updates)
+  }
+
+  claim never panics except [Connection.arrival, Agenda.next, add_reasons, "deep recursion"]
+  claim @stage_count() == (old self).stage_count()
+  claim @has_gained(run.before, graph, run.updates, none)
+  claim @has_only_moved(run.before, moved)
+
+  spec most_passes = run.passes_left(self, agenda)
+  spec var passes = 0
+
+  // In this order, a time only leaves a frontier if it's gone for good, so `moved` has no extras.
+  loop {
+    // The loop ends. This stands for a `decreases`, which couldn't depend on the assumptions.
+    invariant if run.can_end() { passes <= most_passes }
+    invariant if run.can_end() {
+      run.includes(self) and passes + run.passes_left(self, agenda) <= most_passes
+    }
+
+    invariant run.is_under_way(self, agenda, moved)
+
+    spec passes += 1
+    spec frontiers = self
+    spec waiting = agenda
+    update = agenda.next() else return
+    spec rest = agenda
+    if @make(graph, update, edit agenda) { moved.add(update.stage) }
+    prove @has_gained(run.before, graph, run.updates, agenda)
+    prove @has_only_moved(run.before, moved)
+    spec pass = Pass { frontiers, agenda: waiting, update, rest, after: self, next: agenda }
+    proof if run.can_end() { each_pass_gets_nearer(run, pass) }
+  }
+}
+
 fn Frontiers.make(edit self, graph: Graph<T>, update: Update<T>, edit agenda: Agenda<T>) -> Bool {
-  proved require update.delta != 0 and update.stage < @stage_count()
+  require update.stage < @reasons.size
+  proved require update.delta != 0
   proved require @stage_count() == graph.outgoing.size
   claim never panics except [Connection.arrival, add_reasons, "deep recursion"]
   claim terminates
@@ -86,6 +129,20 @@ fn Frontiers.make(edit self, graph: Graph<T>, update: Update<T>, edit agenda: Ag
     if is_partial_order<T>() and not (result and s == update.stage) {
       has_same_times(@at(s), (old self).at(s))
     }
+  }
+
+  claim every place: Place<T> {
+    @count_at(place) == (old self).count_at(place) + update.at(place.stage, place.time)
+  }
+
+  claim if is_partial_order<T>() {
+    is_echo(
+      agenda,
+      old agenda,
+      update.time,
+      (old self).count_at(Place { stage: update.stage, time: update.time }),
+      @count_at(Place { stage: update.stage, time: update.time }),
+    )
   }
 
   has_moved = count(edit @reasons[update.stage], update, graph.outgoing[update.stage], edit agenda)
@@ -113,6 +170,16 @@ fn count<T: Timestamp>(
   }
 
   claim has_only_heard(agenda, old agenda, update.time, outgoing)
+
+  claim if is_partial_order<T>() and has_no_zeros(old reasons) {
+    is_echo(
+      agenda,
+      old agenda,
+      update.time,
+      stored(old reasons, update.time),
+      stored(reasons, update.time),
+    )
+  }
 
   // The neighbors are told exactly how the frontier changed.
   claim if is_partial_order<T>() {
@@ -161,10 +228,21 @@ fn announce<T: Timestamp>(
   }
 
   claim has_only_heard(agenda, old agenda, time, outgoing)
+  claim every s: Size {
+    if is_partial_order<T>() and delta < 0 {
+      agenda.pending(s, time) <= (old agenda).pending(s, time)
+    }
+  }
 
   if others.covers(time) { return false }
   send(time, delta, outgoing, edit agenda)
   for done, other in others.earliest() {
+    invariant every s: Size {
+      if is_partial_order<T>() and delta < 0 {
+        agenda.pending(s, time) <= (old agenda).pending(s, time)
+      }
+    }
+
     invariant has_only_heard(agenda, old agenda, time, outgoing)
     invariant every s: Size {
       every t: T {
@@ -206,6 +284,15 @@ pub spec fn Frontiers.at(self, stage: Int) -> [T] { frontier_of(@reasons, stage)
 pub spec fn Frontiers.own_reasons(self, graph: Graph<T>, stage: Size, time: T) -> Int {
   (if @reasons.get(stage) is some(reasons) { stored(reasons, time) } else { 0 })
     - received(graph, @reasons, stage, time)
+}
+
+// Whether these updates leave no stage with fewer than 0 reasons of its own.
+pub spec fn Frontiers.can_afford(self, graph: Graph<T>, updates: [Update<T>]) -> Bool {
+  every s in 0..@stage_count() {
+    every t: T {
+      @own_reasons(graph, s, t) + updates.sum(update => update.at(s, t)) >= 0
+    }
+  }
 }
 
 // Whether the stages' own reasons have changed by just these updates, once the agenda's are made.

@@ -1,23 +1,19 @@
-// A claim that a call ends, or doesn't panic, can't have a condition. So these functions make the
-// real calls, and state the spec's assumptions as what they require. Nothing has to call them.
+// A claim that a call doesn't panic can't have a condition, so the tracker's claims let off two
+// functions whose panics depend on the spec's assumptions. The functions here call those two, and
+// state the assumptions as what they require. Nothing has to call them.
 
-import ./agenda { add_reasons }
-import ./graph { Connection, Graph }
-import ./counts { Change, Refusal }
+import ./agenda { Agenda }
+import ./graph { Graph }
 import ./paths { Place, leads, never_turns_back }
 import ./timestamp { Timestamp, is_partial_order }
-import ./tracker { Tracker }
 
-pub fn apply_never_panics<T: Timestamp>(edit tracker: Tracker<T>, batch: [Change<T>])
-    fails Refusal {
-  require every change in batch { tracker.graph.has(change.stage) }
+pub fn next_never_panics<T: Timestamp>(edit agenda: Agenda<T>) {
   proved require is_partial_order<T>()
-  claim never panics except [Connection.arrival, add_reasons, "deep recursion"]
+  claim never panics except ["deep recursion"]
 
-  tracker.apply(batch)
+  _ = agenda.next()
 }
 
-// The panic in `arrival`, which the claims above let off, is only for a graph that turns time back.
 pub fn arrival_never_panics<T: Timestamp>(graph: Graph<T>, stage: Size, index: Size, time: T) {
   require stage < graph.outgoing.size and index < graph.outgoing[stage].size
   proved require never_turns_back(graph)

@@ -37,7 +37,13 @@ pub fn TimeMap.first(self) -> T? {
     every time: T { not @has(time) }
   }
 
-  claim if result is some(time) and is_partial_order<T>() { @has(time) }
+  claim if result is some(time) and is_partial_order<T>() {
+    @has(time) and every other: T {
+      if @has(other) and other.is_at_or_before(time) { other == time }
+    }
+  } by {
+    frontier_is_earliest(self)
+  }
 
   @roots.first()?.time
 }
@@ -87,6 +93,14 @@ pub fn TimeMap.remove(edit self, time: T) {
 }
 
 pub spec fn TimeMap.has(self, time: T) -> Bool { @entries.has(time) }
+
+pub spec fn TimeMap.times(self) -> [T] {
+  claim every time: T {
+    if @has(time) { result.has(time) }
+  }
+
+  @entries.entry_list().map(entry => entry.key)
+}
 
 pub spec fn TimeMap.size(self) -> Int { @entries.size }
 

@@ -2,10 +2,11 @@
 
 part proofs/tracker
 
+import ./agenda { Agenda, add_reasons }
 import ./blame { Question, are_blockers }
 import ./counts { Change, Counts, Refusal, Work, is_listed, net_change }
 import ./frontiers { Frontiers, frontier_follows_reasons }
-import ./graph { Graph, Stage, stage_at }
+import ./graph { Connection, Graph, Stage, stage_at }
 import ./loops { StalledLoop, is_stuck, stalls }
 import ./paths {
   Place, Route, brings_work, could_arrive, is_path, leads, loops_advance, meets_assumptions,
@@ -80,6 +81,9 @@ pub fn Tracker.start(take graph: Graph<T>, initial: [Change<T>]) -> Tracker<T>
 // Returns the stages whose frontiers moved, once each and in no particular order.
 pub fn Tracker.apply(edit self, batch: [Change<T>]) -> ignorable List<Stage> fails Refusal {
   require every change in batch { @graph.has(change.stage) }
+
+  // proved.stet shows that the first two only panic if an assumption is broken.
+  claim never panics except [Connection.arrival, Agenda.next, add_reasons, "deep recursion"]
 
   // A batch is refused exactly if it creates work at a complete time, or puts a count out of range.
   claim fails == any change in batch {

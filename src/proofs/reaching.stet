@@ -138,3 +138,13 @@ pub proof fn dead_end_never_reaches<T: Timestamp>(
     }
   }
 }
+
+pub proof fn no_way_back<T: Timestamp>(graph: Graph<T>, places: [Place<T>], place: Place<T>) {
+  require loops_advance(graph), is_path(graph, places), places.has(place)
+  claim not leads(graph, place, places[0])
+
+  if places.find(place) is some(at) and leads(graph, place, places[0]) {
+    circle = Route { places: places[..at + 1] + [places[0]] }
+    prove is_path(graph, circle.places)
+  }
+}

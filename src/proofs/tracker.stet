@@ -114,23 +114,13 @@ proof fn traced_back<T: Timestamp>(
   }
 
   prove every source in places { not leads(tracker.graph, source, first) } by {
-    no_way_back(tracker.graph, places, source)
+    paths.no_way_back(tracker.graph, places, source)
   }
 
   if unseen.find_where(
     source => tracker.is_in_frontier(source) and leads(tracker.graph, source, first)
   ) is some(at) {
     traced_back(tracker, [unseen[at]] + places, unseen.without(at), stage, time)
-  }
-}
-
-proof fn no_way_back<T: Timestamp>(graph: Graph<T>, places: [Place<T>], place: Place<T>) {
-  require loops_advance(graph), is_path(graph, places), places.has(place)
-  claim not leads(graph, place, places[0])
-
-  if places.find(place) is some(at) and leads(graph, place, places[0]) {
-    circle = Route { places: places[..at + 1] + [places[0]] }
-    prove is_path(graph, circle.places)
   }
 }
 
