@@ -3,7 +3,7 @@
 part proofs/loops
 
 import ./frontiers { Frontiers }
-import ./graph { Graph, Stage, stage_at }
+import ./graph { Connection, Graph, Stage, stage_at }
 import ./paths { Place, Route, is_path, leads, loops_advance }
 import ./timestamp { Timestamp }
 
@@ -23,6 +23,9 @@ type Visit { stage: Size, tried: Size }
 // A step can't be tried on every time, so this tries the times in the frontiers. That settles it
 // for steps such as delays, which treat all times alike.
 pub fn check<T: Timestamp>(graph: Graph<T>, frontiers: Frontiers<T>) fails StalledLoop {
+  proved require frontiers.stage_count() == graph.outgoing.size
+  claim never panics except [Connection.arrival]
+  claim terminates
   claim if fails StalledLoop { stages } {
     any time: T { stalls(graph, stages, time) }
   }
@@ -47,6 +50,8 @@ pub fn check<T: Timestamp>(graph: Graph<T>, frontiers: Frontiers<T>) fails Stall
 }
 
 fn frontier_places<T: Timestamp>(frontiers: Frontiers<T>, stage_count: Size) -> Set<(Size, T)> {
+  proved require stage_count == frontiers.stage_count()
+  claim never panics
   claim every s: Size {
     every t: T {
       result.has((s, t)) == (s < stage_count and frontiers.at(s).has(t))
@@ -89,6 +94,9 @@ fn search<T: Timestamp>(
     }
   }
 
+  proved require start < graph.outgoing.size
+  claim never panics except [Connection.arrival]
+  claim terminates
   claim if fails StalledLoop { stages } { stalls(graph, stages, time) }
   claim not unchecked.has((start, time)) and every place in unchecked { (old unchecked).has(place) }
   claim every s: Size {
@@ -101,6 +109,8 @@ fn search<T: Timestamp>(
   var path: List<Visit> = [Visit { stage: start, tried: 0 }]
   var depths = Map.of_pairs([(start, Size(0))])
   while path.size > 0 {
+    decreases (unchecked.size, path.size, untried(graph, path))
+    invariant every visit in path { visit.stage < graph.outgoing.size }
     invariant not unchecked.has((start, time))
       and every place in unchecked { (old unchecked).has(place) }
     invariant every depth, visit in path { depths.get(visit.stage) == depth }

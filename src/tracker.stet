@@ -32,6 +32,7 @@ pub data Holdup<T: Timestamp> { time: T, work: List<Work<T>> }
 pub fn Tracker.start(take graph: Graph<T>, initial: [Change<T>]) -> Tracker<T>
     fails Refusal | StalledLoop {
   require every change in initial { graph.has(change.stage) }
+  claim never panics except [Connection.arrival, Agenda.next, add_reasons, "deep recursion"]
 
   // On a graph whose loops advance time, it only fails if a count is out of range.
   claim (fails Refusal) == any change in initial {
@@ -157,6 +158,8 @@ pub fn Tracker.apply(edit self, batch: [Change<T>]) -> ignorable List<Stage> fai
 // it. An item that the stage itself holds counts as arriving at its own time.
 pub fn Tracker.is_complete(self, stage: Stage, time: T) -> Bool {
   require @graph.has(stage)
+  claim never panics
+  claim terminates
   claim if meets_assumptions(@graph) {
     result == not could_arrive(@graph, @held, stage.index, time)
   } by {
@@ -170,6 +173,8 @@ pub fn Tracker.is_complete(self, stage: Stage, time: T) -> Bool {
 // is before another. If there are none, the stage has finished with every time.
 pub fn Tracker.frontier(self, stage: Stage) -> List<T> {
   require @graph.has(stage)
+  claim never panics
+  claim terminates
   claim if is_partial_order<T>() { is_antichain(result) }
   claim every time: T {
     if meets_assumptions(@graph) {
@@ -217,6 +222,8 @@ pub fn Tracker.holdups(self, stage: Stage) -> List<Holdup<T>> {
 // Returns the number of items that the stage holds at exactly this time.
 pub fn Tracker.count(self, stage: Stage, time: T) -> Int {
   require @graph.has(stage)
+  claim never panics
+  claim terminates
   claim result == @held.at(stage.index, time) and result >= 0
 
   @held.get(stage.index, time)
@@ -225,6 +232,8 @@ pub fn Tracker.count(self, stage: Stage, time: T) -> Int {
 // Returns all that the stage holds, in no particular order.
 pub fn Tracker.work_at(self, stage: Stage) -> List<Work<T>> {
   require @graph.has(stage)
+  claim never panics
+  claim terminates
   claim @held.are_held(result) and every work in result { work.stage == stage }
   claim every time: T {
     if @held.at(stage.index, time) > 0 { is_listed(result, stage.index, time) }

@@ -15,6 +15,15 @@ spec fn has_ruled_out<T: Timestamp>(
   }
 }
 
+// How many connections the last stage on the path has left to try.
+spec fn untried<T: Timestamp>(graph: Graph<T>, path: [Visit]) -> Int {
+  if path.last() is some(visit) {
+    graph.connections_from(visit.stage).size - visit.tried
+  } else {
+    0
+  }
+}
+
 proof fn stuck_leads_to_stuck<T: Timestamp>(
   graph: Graph<T>,
   frontiers: Frontiers<T>,

@@ -24,7 +24,7 @@ spec fn delays_going_back(graph: Graph<Int>) -> Bool {
 
 pub proof fn delays_meet_the_assumptions(graph: Graph<Int>) {
   require delays_going_back(graph)
-  claim meets_assumptions(graph)
+  claim meets_assumptions(graph) and never_turns_back(graph)
 
   // Each connection leads to a later time, or to a higher stage at the same time.
   prove every route: Route<Int> {
