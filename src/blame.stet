@@ -8,6 +8,7 @@
 part proofs/blame
 
 import random
+import ./agenda { Agenda, add_reasons }
 import ./counts { Counts, Work, has_no_repeats, is_listed }
 import ./frontiers { Frontiers }
 import ./graph { Connection, Graph, connects }
@@ -30,6 +31,7 @@ type Search<T: Timestamp> {
   question: ProofOnly<Question<T>>,
 }
   claim @deadline == @question.goal.time
+  claim every stage, _ in @bounds { stage < @question.graph.outgoing.size }
   claim if @question.is_fair() { @question.agrees_with(@bounds) }
 
 pub fn blockers<T: Timestamp>(
@@ -43,6 +45,10 @@ pub fn blockers<T: Timestamp>(
   spec question = Question { graph, frontiers, goal }
 
   proved require if question.is_fair() { question.expects(held) }
+  proved require target < graph.outgoing.size
+  proved require held.stage_count() == graph.outgoing.size
+    and frontiers.stage_count() == graph.outgoing.size
+  claim never panics except [Connection.arrival, Agenda.next, add_reasons, "deep recursion"]
   claim if question.is_fair() { are_blockers(graph, held, goal, result) }
 
   proof in_time_means_open(question)
@@ -81,6 +87,8 @@ fn open_stages_before<T: Timestamp>(
   target: Size,
   deadline: T,
 ) -> List<Size> {
+  proved require target < graph.outgoing.size and frontiers.stage_count() == graph.outgoing.size
+  claim never panics
   claim result.has(target) and result.all_distinct(stage => stage)
   claim every stage in result { has_open_sources(graph, frontiers, deadline, result, stage) }
 
@@ -89,7 +97,7 @@ fn open_stages_before<T: Timestamp>(
     invariant 0 <= done <= stages.size
       and stages.has(target)
       and stages.all_distinct(stage => stage)
-    invariant every stage in stages { seen.has(stage) }
+    invariant every stage in stages { seen.has(stage) and stage < graph.outgoing.size }
     invariant every stage in seen {
       stages.has(stage) or not has_at_or_before(frontiers.at(stage), deadline)
     }
@@ -103,7 +111,7 @@ fn open_stages_before<T: Timestamp>(
     spec seen_before = seen
     for at, source in graph.sources[stages[done]] {
       invariant before.is_prefix_of(stages) and stages.all_distinct(stage => stage)
-      invariant every stage in stages { seen.has(stage) }
+      invariant every stage in stages { seen.has(stage) and stage < graph.outgoing.size }
       invariant every stage in seen {
         stages.has(stage) or not has_at_or_before(frontiers.at(stage), deadline)
       }
@@ -111,6 +119,7 @@ fn open_stages_before<T: Timestamp>(
       invariant every stage in seen_before { seen.has(stage) }
       invariant every other in graph.sources[before[done]][..at] { seen.has(other) }
 
+      prove connects(graph.outgoing, source, before[done])
       if seen.add(source) and frontiers.covers(source, deadline) { stages.push(source) }
     }
 
@@ -128,6 +137,9 @@ fn Search.new(
 ) -> Search<T> {
   proved require question.goal == Place { stage: target, time: deadline }
   proved require if question.is_fair() { question.stays_in(stages) }
+  proved require stages.has(target)
+    and every stage in stages { stage < question.graph.outgoing.size }
+  claim never panics
   claim identical(result.question, old question)
 
   var bounds = Map.of(stages, stage => (stage, Bounds<T> {}))
@@ -145,6 +157,7 @@ fn Search.judge(edit self, graph: Graph<T>, suspects: [Work<T>]) -> List<Bool> {
     if question.is_fair() { question.is_open(work.stage.index, work.time) }
   }
 
+  claim never panics except [Connection.arrival, Agenda.next, add_reasons, "deep recursion"]
   claim result.size == suspects.size
   claim every i, work in suspects { question.is_answer(work.stage.index, work.time, result[i]) }
 
@@ -169,6 +182,7 @@ fn Search.judge(edit self, graph: Graph<T>, suspects: [Work<T>]) -> List<Bool> {
 
 // Returns none if it will take a search to tell whether work at this stage and time is soon enough.
 fn Search.verdict(self, stage: Size, time: T) -> Bool? {
+  claim result is not none or @bounds.has(stage)
   claim if @question.is_fair() {
     match result {
       some(true) => @question.is_in_time(stage, time)
@@ -197,6 +211,7 @@ fn Search.can_arrive(edit self, graph: Graph<T>, start: Size, start_time: T) -> 
 
   proved require identical(graph, question.graph)
   proved require if question.is_fair() { question.is_open(start, start_time) }
+  claim never panics except [Connection.arrival, Agenda.next, add_reasons, "deep recursion"]
   claim identical(@question, question)
   claim question.is_answer(start, start_time, result)
 
@@ -204,7 +219,7 @@ fn Search.can_arrive(edit self, graph: Graph<T>, start: Size, start_time: T) -> 
 
   var walk = Walk.new(start, start_time)
   while walk.next() is some((stage, time)) {
-    invariant question.is_walk_from(origin, walk)
+    invariant question.is_walk_from(origin, walk) and @contains(walk)
     invariant every s: Size {
       every t: T {
         if walk.has_visited(s, t) {
@@ -240,6 +255,9 @@ fn Search.follow(
 ) -> Bool {
   proved require identical(graph, @question.graph)
   proved require @question.is_walk_from(origin, walk) and walk.has_found(stage, time)
+  proved require @contains(walk)
+  claim never panics except [Connection.arrival, add_reasons]
+  claim @contains(walk)
   claim @question.is_walk_from(origin, walk) and walk.extends(old walk)
   claim if result and @question.is_fair() { @question.is_in_time(stage, time) }
   claim if not result {
@@ -247,7 +265,7 @@ fn Search.follow(
   }
 
   for done, connection in graph.outgoing[stage] {
-    invariant @question.is_walk_from(origin, walk) and walk.extends(old walk)
+    invariant @question.is_walk_from(origin, walk) and walk.extends(old walk) and @contains(walk)
     invariant @question.has_followed(walk, time, graph.connections_from(stage)[..done])
 
     arrival = connection.arrival(time) else continue
@@ -271,10 +289,13 @@ fn Search.learn_path(edit self, came_from: Map<(Size, T), (Size, T)>, end: (Size
 
   proved require are_connected(question.graph, came_from)
   proved require if question.is_fair() { question.is_in_time(end.0, end.1) }
+  proved require @bounds.has(end.0) and every _, source in came_from { @bounds.has(source.0) }
+  claim never panics
   claim identical(@question, question)
 
   var place = copy end
   loop {
+    invariant @bounds.has(place.0) and has_same_stages(@bounds, old @bounds)
     invariant if question.is_fair() {
       question.is_in_time(place.0, place.1) and question.agrees_with(@bounds)
     }
@@ -296,16 +317,19 @@ fn Search.learn_too_late(edit self, visited: Map<Size, List<T>>) {
 
   proved require every stage, times in visited {
     every time in times {
-      not (question.is_fair() and question.is_in_time(stage, time))
+      @bounds.has(stage) and not (question.is_fair() and question.is_in_time(stage, time))
     }
   }
 
+  claim never panics
   claim identical(@question, question)
 
   for stage, times in visited {
+    invariant has_same_stages(@bounds, old @bounds)
     invariant if question.is_fair() { question.agrees_with(@bounds) }
 
     for time in times {
+      invariant has_same_stages(@bounds, old @bounds)
       invariant if question.is_fair() { question.agrees_with(@bounds) }
 
       @bounds[stage].learn_too_late(time)

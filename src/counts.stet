@@ -90,6 +90,8 @@ pub fn Counts.work_at(self, stage: Stage) -> List<Work<T>> {
 // Returns all that some stages hold, in the order of the stages.
 pub fn Counts.work_in(self, stages: [Size]) -> List<Work<T>> {
   proved require stages.all_distinct(stage => stage)
+    and every stage in stages { stage < @stage_count() }
+  claim never panics
   claim @are_held(result)
   claim every stage in stages {
     every time: T {

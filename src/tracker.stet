@@ -191,6 +191,7 @@ pub fn Tracker.frontier(self, stage: Stage) -> List<T> {
 // first. The time will be complete when that work, and what follows from it, has gone or moved on.
 pub fn Tracker.blockers(self, stage: Stage, time: T) -> List<Work<T>> {
   require @graph.has(stage)
+  claim never panics except [Connection.arrival, Agenda.next, add_reasons, "deep recursion"]
   claim if meets_assumptions(@graph) and never_turns_back(@graph) {
     are_blockers(@graph, @held, Place { stage: stage.index, time }, result)
   }
@@ -209,6 +210,7 @@ pub fn Tracker.blockers(self, stage: Stage, time: T) -> List<Work<T>> {
 // Says what holds the stage back: each time in its frontier, with the work that's responsible.
 pub fn Tracker.holdups(self, stage: Stage) -> List<Holdup<T>> {
   require @graph.has(stage)
+  claim never panics except [Connection.arrival, Agenda.next, add_reasons, "deep recursion"]
   claim result.map(holdup => holdup.time) == @frontier(stage)
   claim every holdup in result {
     if meets_assumptions(@graph) and never_turns_back(@graph) {

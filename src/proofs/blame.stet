@@ -83,6 +83,19 @@ spec fn Question.is_walk_from(self, origin: Place<T>, walk: Walk<T>) -> Bool {
     }
 }
 
+// Whether the search has bounds for each stage that the walk has been to.
+spec fn Search.contains(self, walk: Walk<T>) -> Bool {
+  (every _, source in walk.came_from { @bounds.has(source.0) }) and every stage: Size {
+    every time: T {
+      if walk.has_found(stage, time) { @bounds.has(stage) }
+    }
+  }
+}
+
+spec fn has_same_stages<T: Timestamp>(a: Map<Size, Bounds<T>>, b: Map<Size, Bounds<T>>) -> Bool {
+  every stage: Size { a.has(stage) == b.has(stage) }
+}
+
 spec fn are_connected<T: Timestamp>(graph: Graph<T>, came_from: Map<(Size, T), (Size, T)>) -> Bool {
   every to, from in came_from {
     leads(graph, Place { stage: from.0, time: from.1 }, Place { stage: to.0, time: to.1 })
