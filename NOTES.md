@@ -12,6 +12,8 @@
 4. A batch is taken whole, or refused and changes nothing. It's refused if it would make a count negative, or if it creates work that doesn't follow from work still held.
 5. The counts are exactly what I reported, and none is negative.
 6. The items that are blamed for holding a stage back are exactly those that could arrive in time to do so.
+7. If I only wake the stages that `apply` returns, I miss no time that has become complete.
+8. On a graph that meets the assumptions, tracking starts unless a count is out of range, and no call hangs or panics.
 
 ## Other rules
 - The graph can't change once tracking has started.

@@ -65,18 +65,41 @@ Time is Timestamp {
 | `is_at_or_before` is a partial order. | No. |
 | Connections preserve order: if a time gets through, so does each earlier one, and it doesn't come out later. | No. |
 | No connection turns time back. | Each time a connection is followed. It's a panic. |
-| Every loop strictly advances time. | `start` fails with `StalledLoop` if a loop brings one of the first frontiers' times back unchanged. That catches a loop with no delay, but not one that only stalls at later times. |
+| Every loop strictly advances time. | In part. `start` fails with `StalledLoop` if a loop brings a time back unchanged, and that time is in the first frontier of each of its stages. That catches a loop with no delay that work can reach. It misses one that only stalls at other times, even if one of its stages has such a time in its frontier. |
 
 ## What's proved
-These are proved of the code itself, for any timestamp type and any graph that meet the assumptions. They cover the calls that return, and suppose that your two functions do.
-- A time is complete at a stage exactly when no path could bring an outstanding item there at or before it. A frontier is exactly the earliest times that a path could bring. src/paths.stet defines those words.
+These are proved of the code itself, for any timestamp type and any graph that meet the assumptions. They suppose that your two functions return, and that memory doesn't run out. src/paths.stet defines their words.
+
+**The answers**
+- A time is complete at a stage exactly when no path could bring an outstanding item there at or before it. A frontier is exactly the earliest times that a path could bring.
 - A time that was complete stays complete.
+- `blockers` lists exactly the work that some path could bring in time, once each and with its full count. So it's empty exactly when the time is complete. `holdups` gives that list for each time in the frontier.
+- `apply` returns every stage whose frontier moved, once each.
+
+**The batches**
 - `apply` refuses a batch exactly when it creates work at a complete time, or would leave a count negative or too large for an Int. A refused batch changes nothing.
-- Each count changes by just the sum of the changes in the batch, and is never negative.
+- `start` fails only if a count would be negative or too large, and then it always does.
+- A `Refusal` names the first change at fault, and the right reason.
+- `created` and `consumed` report just the stage, time and count that they're given. Each count changes by just the sum of the changes in the batch, and is never negative. `count` and `work_at` return those counts.
+
+**The graph**
+- A graph has just the connections that it was given.
 - A graph of Int delays meets the assumptions if each connection has a delay or goes to a stage that was added later.
+- On a graph whose loops don't all advance time, a loop that `StalledLoop` names really does bring some time back unchanged. `start` misses no loop that the table above says it checks for.
+
+**Panics and ending**
+- If the stages that you pass are in the graph, a tracker's calls can only panic in two ways. One is that a stage has 2^63 reasons to expect one time. It has one for its own work, and one for each connection to it and each time in the frontier at the other end. The other is running out of stack, where the heap of times is rebuilt by halves.
+- `is_complete`, `frontier`, `count` and `work_at` end.
+- `apply` and `start` end. Stet can't make that claim of a whole call under assumptions, so it's proved in parts. The loop that propagates changes has a limit on its passes (src/proofs/settling.stet), and each function that it calls ends. So do the checks and the storing of a batch, and the search for a stalled loop. The rest is plain `for` loops, and no claim would notice an endless loop that was added there.
 
 ## What's only tested
-`blockers`, `holdups`, `work_at`, the helpers `created` and `consumed`, the stages that `apply` returns, the details of a `Refusal`, when `start` fails, and that calls finish without a panic. Random graphs and batches are compared with a model that searches every path (tests/random_runs.tests).
+- `blockers` and `holdups` end, and list the nearest stages first.
+- `apply` returns no stage whose frontier didn't move.
+- With Int times, `start` catches every loop with no delay that work can reach.
+- A heap of 200,000 times doesn't exhaust the stack.
+- `Graph.stages`, the names of stages, and the text of a failure.
+
+Random graphs and batches are also compared with a model that searches every path (tests/random_runs.tests). They use Int times, pairs, and times for a loop within a loop, with counts from 0 to the largest Int. Nothing limits how long a call takes, apart from a few tests of large inputs (tests/sizes.tests).
 
 ## Speed
 `apply` only visits the stages that its changes name, those whose frontiers move, and their neighbors. Each visit costs more the wider the frontiers are, so thousands of times that can't be compared with each other are slow. `is_complete` and `frontier` just read the stage's frontier. `blockers` and `holdups` search the graph and the work upstream, so ask them when you want an explanation, and not after every batch.
