@@ -71,8 +71,6 @@ fn marked<T: Timestamp>(take suspects: List<Work<T>>, marks: [Bool]) -> List<Wor
 
   var found = List<Work<T>>()
   for index, work in take suspects {
-    invariant are_marked((old suspects)[..index], marks, found)
-
     if marks[index] { found.push(work) }
   }
 
@@ -168,7 +166,6 @@ fn Search.judge(edit self, graph: Graph<T>, suspects: [Work<T>]) -> List<Bool> {
 
   var is_blocker = List.filled(suspects.size, false)
   for done, index in order {
-    invariant identical(@question, question) and is_blocker.size == suspects.size
     invariant every i in order[..done] {
       0 <= i < suspects.size
         and question.is_answer(suspects[i].stage.index, suspects[i].time, is_blocker[i])

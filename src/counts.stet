@@ -102,11 +102,6 @@ pub fn Counts.work_in(self, stages: [Size]) -> List<Work<T>> {
   var all = List<Work<T>>()
   for done, stage in stages {
     invariant @are_held(all) and every work in all { stages[..done].has(work.stage.index) }
-    invariant every s in stages[..done] {
-      every time: T {
-        if @at(s, time) > 0 { is_listed(all, s, time) }
-      }
-    }
 
     all.append(@work_at(stage_at(stage)))
   }
@@ -133,8 +128,6 @@ pub fn Counts.checked_totals(self, batch: [Change<T>]) -> Totals<T> fails Refusa
 
   prove every s: Size {
     every t: T { @stays_in_range(batch, s, t) }
-  } by {
-    net_change_has_a_cause(batch, s, t)
   }
 
   totals

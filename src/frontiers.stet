@@ -238,13 +238,6 @@ fn announce<T: Timestamp>(
   send(time, delta, outgoing, edit agenda)
   for done, other in others.earliest() {
     invariant every s: Size {
-      if is_partial_order<T>() and delta < 0 {
-        agenda.pending(s, time) <= (old agenda).pending(s, time)
-      }
-    }
-
-    invariant has_only_heard(agenda, old agenda, time, outgoing)
-    invariant every s: Size {
       every t: T {
         agenda.pending(s, t)
           == (old agenda).pending(s, t) + delta * (

@@ -60,10 +60,6 @@ fn frontier_places<T: Timestamp>(frontiers: Frontiers<T>, stage_count: Size) -> 
 
   var places = Set<(Size, T)>()
   for stage in 0..stage_count {
-    invariant every s: Size {
-      every t: T { places.has((s, t)) == (s < stage and frontiers.at(s).has(t)) }
-    }
-
     for done, time in frontiers.earliest(stage) {
       invariant every s: Size {
         every t: T {

@@ -157,6 +157,7 @@ proof fn search_stays_in<T: Timestamp>(question: Question<T>, stages: [Size]) {
         }
       }
     } by {
+      // Time only rises, so a stage that's open at `from` is open at the deadline.
       prove from.time.is_at_or_before(question.goal.time)
       prove connects(question.graph.outgoing, from.stage, to.stage)
       prove question.graph.sources[to.stage].has(from.stage)
@@ -190,16 +191,12 @@ proof fn passed_after_one_connection<T: Timestamp>(
   if question.graph.connections_from(from.stage)
         .first_where(c => c.to == to.stage and from.time.advance(c.step) == to.time)
       is some(connection) {
-    prove early.advance(connection.step) is not none
     if early.advance(connection.step) is some(arrival) {
       sooner = Place { stage: to.stage, time: arrival }
       prove sooner.meets(to)
       prove could_reach(question.graph, sooner, question.goal) by {
         paths.earlier_reaches_too(question.graph, question.goal)
       }
-
-      prove walk.has_found(to.stage, arrival)
-      prove walk.has_passed(to.stage, arrival)
     }
   }
 }
@@ -283,7 +280,6 @@ proof fn marked_are_blockers<T: Timestamp>(
   claim if question.is_fair() { are_blockers(question.graph, held, question.goal, found) }
 
   if not question.is_fair() { return }
-  prove held.are_held(found)
   prove every work in found { question.is_in_time(work.stage.index, work.time) }
   prove every stage: Size {
     every time: T {
@@ -305,21 +301,4 @@ pub proof fn blockers_explain_arrivals<T: Timestamp>(
 ) {
   require are_blockers(graph, held, goal, list)
   claim list.is_empty() == not could_arrive(graph, held, goal.stage, goal.time)
-
-  prove every route: Route<T> {
-    if brings_work(graph, held, route.places, goal.stage, goal.time) { not list.is_empty() }
-  } by {
-    prove gets_to(graph, route.places, route.places[0], goal)
-    prove is_listed(list, route.places[0].stage, route.places[0].time)
-  }
-
-  if list.first() is some(work) {
-    from = Place { stage: work.stage.index, time: work.time }
-    prove is_listed(list, from.stage, from.time)
-    prove every route: Route<T> {
-      if gets_to(graph, route.places, from, goal) {
-        brings_work(graph, held, route.places, goal.stage, goal.time)
-      }
-    }
-  }
 }

@@ -34,22 +34,6 @@ proof fn stuck_leads_to_stuck<T: Timestamp>(
     any next: Size {
       keeps_time(graph, stage, next, time) and is_stuck(graph, frontiers, next, time)
     }
-  } by {
-    prove every found: StalledLoop {
-      every i in 0..found.stages.size {
-        if stalls(graph, found.stages, time)
-            and found.stages[i].index == stage
-            and every one in found.stages { frontiers.at(one.index).has(time) } {
-          any next: Size {
-            keeps_time(graph, stage, next, time) and is_stuck(graph, frontiers, next, time)
-          }
-        }
-      }
-    } by {
-      next = found.stages[if i + 1 < found.stages.size { i + 1 } else { 0 }].index
-      prove keeps_time(graph, stage, next, time)
-      prove is_stuck(graph, frontiers, next, time)
-    }
   }
 }
 

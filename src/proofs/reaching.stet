@@ -40,7 +40,6 @@ proof fn earlier_follows_path<T: Timestamp>(
 
   reaches_by_staying(graph, early, goal)
   if places.size > 1 {
-    prove leads(graph, places[0], places[1])
     if graph.connections_from(early.stage).first_where(
       c => c.to == places[1].stage and places[0].time.advance(c.step) == places[1].time
     ) is some(connection) and early.time.advance(connection.step) is some(time) {
@@ -70,10 +69,7 @@ pub proof fn time_only_rises<T: Timestamp>(graph: Graph<T>, places: [Place<T>]) 
   require is_partial_order<T>(), never_turns_back(graph), is_path(graph, places)
   claim places[0].time.is_at_or_before(places[places.size - 1].time)
 
-  if places.size > 1 {
-    time_only_rises(graph, places[..places.size - 1])
-    prove leads(graph, places[places.size - 2], places[places.size - 1])
-  }
+  if places.size > 1 { time_only_rises(graph, places[..places.size - 1]) }
 }
 
 pub proof fn later_than_goal_is_too_late<T: Timestamp>(graph: Graph<T>, goal: Place<T>) {
@@ -115,11 +111,7 @@ proof fn path_avoids_dead_end<T: Timestamp>(
   decreases places.size
   claim not is_inside(places[0])
 
-  if places.size > 1 {
-    rest = Route { places: places[1..] }
-    prove leads(graph, places[0], places[1]) and gets_to(graph, rest.places, places[1], goal)
-    path_avoids_dead_end(graph, places[1..], goal, is_inside)
-  }
+  if places.size > 1 { path_avoids_dead_end(graph, places[1..], goal, is_inside) }
 }
 
 pub proof fn dead_end_never_reaches<T: Timestamp>(

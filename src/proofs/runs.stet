@@ -105,9 +105,6 @@ proof fn one_step_further<T: Timestamp>(
 ) {
   require steps >= 0, within_reach(graph, seeds, steps).has(from), leads(graph, from, to)
   claim within_reach(graph, seeds, steps + 1).has(to)
-
-  unfold within_reach(graph, seeds, steps + 1)
-  prove next_places(graph, from).has(to)
 }
 
 // The times of these places, at each of the first `count` stages.
@@ -142,7 +139,6 @@ proof fn run_begins<T: Timestamp>(run: Run<T>, frontiers: Frontiers<T>) {
   require run.has_every_place(), frontiers.has_counted(run.before, run.updates)
   require frontiers.stage_count() == run.before.stage_count()
   claim if run.before.can_afford(run.graph, run.updates) { run.includes(frontiers) } by {
-    unfold run.includes(frontiers)
     prove every place: Place<T> {
       frontiers.count_at(place) == 0 or (frontiers.count_at(place) > 0 and run.places.has(place))
     } by {
@@ -163,16 +159,11 @@ proof fn targets_are_seeds<T: Timestamp>(run: Run<T>, place: Place<T>) {
   claim if run.target(place) > 0 { run.seeds.has(place) }
 
   received_means_fed(run.before, run.graph, place)
-  only_seeds_are_updated(run, place)
 }
 
 proof fn only_seeds_are_updated<T: Timestamp>(run: Run<T>, place: Place<T>) {
   require run.has_every_place()
   claim run.seeds.has(place) or run.updates.sum(update => update.at(place.stage, place.time)) == 0
-
-  if not run.seeds.has(place) {
-    prove every update in run.updates { update.at(place.stage, place.time) == 0 }
-  }
 }
 
 // Whether each stage's own reasons, at this time and before, are just those of some seeds.
@@ -218,16 +209,16 @@ proof fn frontier_is_near_seeds<T: Timestamp>(
   first = path[0]
   if seeds.has(first) { return }
   frontier_follows_reasons(frontiers, graph, first)
-  prove frontiers.feeds(graph, first)
   prove every source: Place<T> {
     if frontiers.at(source.stage).has(source.time) and leads(graph, source, first) {
       within_reach(graph, seeds, unseen.size).has(first)
     }
   } by {
-    prove source.time.is_at_or_before(first.time)
     prove every place in path { place.stage != source.stage } by {
       if place.stage == source.stage {
         time_map.frontier_is_earliest(frontiers.reasons[source.stage])
+
+        // A frontier has no time before another, so the path would have come back to where it was.
         prove place == source
         paths.no_way_back(graph, path, source)
       }
@@ -316,8 +307,6 @@ proof fn earlier_is_seeded<T: Timestamp>(
         and (run.target(place) == 0 or run.seeds.has(place))
     }
   } by {
-    prove place.time.is_at_or_before(update.time) and place.time != update.time
-    prove agenda.pending(place.stage, place.time) == 0
     targets_are_seeds(run, place)
   }
 }

@@ -43,11 +43,6 @@ spec fn Run.passes_left(self, frontiers: Frontiers<T>, agenda: Agenda<T>) -> Int
   (@to_come(frontiers, agenda) * base + @to_go(frontiers)) * base + @waiting(agenda)
 }
 
-proof fn higher_digit_wins(base: Int, high: Int, low: Int, was_high: Int, was_low: Int) {
-  require 0 <= low < base, 0 <= was_low
-  claim if high < was_high { high * base + low < was_high * base + was_low }
-}
-
 spec fn Run.to_come(self, frontiers: Frontiers<T>, agenda: Agenda<T>) -> Int {
   opaque
 
@@ -138,10 +133,9 @@ proof fn measure_falls<T: Timestamp>(run: Run<T>, pass: Pass<T>) {
     stays_closed(pass, time)
   }
 
+  // So a first reason is for a place that was still to come, and a place that goes won't be again.
   prove is_closed(pass.agenda, pass.update.time) == (pass.update.delta < 0)
 
-  unfold run.to_come(pass.after, pass.next)
-  unfold run.to_come(pass.frontiers, pass.agenda)
   fewer(
     run.places,
     place => pass.after.count_at(place) == 0 and not is_closed(pass.next, place.time),
@@ -150,8 +144,6 @@ proof fn measure_falls<T: Timestamp>(run: Run<T>, pass: Pass<T>) {
   )
 
   if pass.frontiers.count_at(pass.place()) == 0 { return }
-  unfold run.to_go(pass.after)
-  unfold run.to_go(pass.frontiers)
   fewer(
     run.places,
     place => pass.after.count_at(place) != 0,
@@ -160,8 +152,6 @@ proof fn measure_falls<T: Timestamp>(run: Run<T>, pass: Pass<T>) {
   )
 
   if pass.after.count_at(pass.place()) == 0 { return }
-  unfold run.waiting(pass.next)
-  unfold run.waiting(pass.agenda)
   fewer(
     run.places,
     place => pass.next.pending(place.stage, place.time) != 0,
@@ -185,29 +175,6 @@ proof fn each_pass_gets_nearer<T: Timestamp>(run: Run<T>, pass: Pass<T>) {
   claim run.includes(pass.after)
   claim run.passes_left(pass.after, pass.next) < run.passes_left(pass.frontiers, pass.agenda)
 
-  unfold run.includes(pass.frontiers)
-  unfold run.includes(pass.after)
   update_is_expected(run, pass.frontiers, pass.agenda, pass.update)
   measure_falls(run, pass)
-  nearer_means_fewer_passes(run, pass)
-}
-
-proof fn nearer_means_fewer_passes<T: Timestamp>(run: Run<T>, pass: Pass<T>) {
-  require run.gets_nearer(pass)
-  claim run.passes_left(pass.after, pass.next) < run.passes_left(pass.frontiers, pass.agenda)
-
-  unfold run.passes_left(pass.after, pass.next)
-  unfold run.passes_left(pass.frontiers, pass.agenda)
-  base = run.places.size + 1
-  (to_come, was_to_come) =
-    (run.to_come(pass.after, pass.next), run.to_come(pass.frontiers, pass.agenda))
-  (to_go, was_to_go) = (run.to_go(pass.after), run.to_go(pass.frontiers))
-  higher_digit_wins(base, to_come, to_go, was_to_come, was_to_go)
-  higher_digit_wins(
-    base,
-    to_come * base + to_go,
-    run.waiting(pass.next),
-    was_to_come * base + was_to_go,
-    run.waiting(pass.agenda),
-  )
 }
