@@ -85,10 +85,10 @@ These are proved of the code itself, for any timestamp type and any graph that m
 **The graph**
 - A graph has just the connections that it was given.
 - A graph of Int delays meets the assumptions if each connection has a delay or goes to a stage that was added later.
-- On a graph whose loops don't all advance time, a loop that `StalledLoop` names really does bring some time back unchanged. `start` misses no loop that the table above says it checks for.
+- These two also hold if some loop doesn't advance time: a loop that `StalledLoop` names really does bring some time back unchanged, and `start` misses no loop that the table above says it checks for.
 
 **Panics and ending**
-- If the stages that you pass are in the graph, a tracker's calls can only panic in two ways. One is that a stage has 2^63 reasons to expect one time. It has one for its own work, and one for each connection to it and each time in the frontier at the other end. The other is running out of stack, where the heap of times is rebuilt by halves.
+- If the stages that you pass are in the graph, a tracker's calls can only panic in two ways. One is that a stage has 2^63 reasons to expect one time. It has one for its own work, and one for each connection to it and each time in the frontier at the other end. The other is running out of stack in a recursion. The only one halves a list each time.
 - `is_complete`, `frontier`, `count` and `work_at` end.
 - `apply` and `start` end. Stet can't make that claim of a whole call under assumptions, so it's proved in parts. The loop that propagates changes has a limit on its passes (src/proofs/settling.stet), and each function that it calls ends. So do the checks and the storing of a batch, and the search for a stalled loop. The rest is plain `for` loops, and no claim would notice an endless loop that was added there.
 
