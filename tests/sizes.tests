@@ -20,6 +20,46 @@ test "nor does a very long loop with no delay" {
   expect Tracker.start(graph, [created(stages[0], 0)]) fails StalledLoop { stages }
 }
 
+test "a full pipeline with no delays is emptied by one batch, and not once for each item" {
+  var graph = Graph<Int>.new()
+  stages = List.filled_by(20_000, _ => graph.add_stage(""))
+  for index in 1..stages.size { graph.connect(stages[index - 1], stages[index], 0) }
+
+  // As in any pipeline, the older work has got further.
+  var tracker = Tracker.start(graph, stages.map(stage => created(stage, -stage.index)))
+  expect tracker.apply(stages.map(stage => consumed(stage, -stage.index))).size == stages.size
+  expect stages.all(stage => tracker.frontier(stage).is_empty())
+}
+
+test "a stage with many inputs and outputs moves once, and not once for each input" {
+  var graph = Graph<Int>.new()
+  source = graph.add_stage("source")
+  bus = graph.add_stage("bus")
+  sink = graph.add_stage("sink")
+  for delay in 0..20_000 {
+    graph.connect(source, bus, delay)
+    graph.connect(bus, sink, 1)
+  }
+
+  var tracker = Tracker.start(graph, [created(source, 0)])
+  tracker.apply([consumed(source, 0), created(source, 1_000_000)])
+  expect tracker.frontier(sink) == [1_000_001]
+}
+
+test "a stage with many outputs takes a batch of many times in either order" {
+  var graph = Graph<Int>.new()
+  clock = graph.add_stage("clock")
+  sink = graph.add_stage("sink")
+  for _ in 0..20_000 { graph.connect(clock, sink, 1) }
+
+  rising = List.filled_by(20_000, time => time)
+  times = each(rising, rising.reversed())
+  var tracker = Tracker.start(graph, times.map(time => created(clock, time)))
+  expect tracker.frontier(sink) == [1]
+  tracker.apply(times.map(time => consumed(clock, time)))
+  expect tracker.frontier(sink).is_empty()
+}
+
 // A time that owns memory, with a counter for each of any number of loops.
 data Counters { values: List<Int> }
 
