@@ -6,6 +6,7 @@ import ./drawn { Drawn }
 import ./model { Items, Link, Model }
 import ./nested { Nested }
 import ./pairs { Pair }
+import ./watched { Watched, WatchedStep }
 
 // Every loop has a link that doesn't go to a higher stage, so those always advance time.
 fn random_link<T: Drawn>(edit rng: Rng, stage_count: Int) -> Link<T> {
@@ -74,6 +75,33 @@ fn check_stage<T: Drawn>(tracker: Tracker<T>, model: Model<T>, stage: Stage, pro
   expect (tracker.count(stage, probe) == 0) == held.all(items => items.time != probe)
 }
 
+// Makes a batch again, on connections that only take the times in their stage's frontier before and
+// after it. Any other time is wasted work, and a batch could waste it once for each of its changes.
+fn check_crossings<T: Drawn>(
+  before: Tracker<T>,
+  batch: [Change<T>],
+  after: Tracker<T>,
+  links: [Link<T>],
+) {
+  var graph = Graph<Watched<T>>.new()
+  stages = before.graph.stages().map(_ => graph.add_stage(""))
+  for Link { from, to, step } in links {
+    expected = before.frontier(stages[from]) + after.frontier(stages[from])
+    graph.connect(stages[from], stages[to], WatchedStep<T> { step, expected })
+  }
+
+  held = stages.flat_map(stage => before.work_at(stage))
+  var tracker = Tracker.start(
+    graph,
+    held.map(work => created(work.stage, Watched { time: work.time }, work.count)),
+  )
+  tracker.apply(batch.map(Change { stage, time, delta } => Change {
+    stage,
+    time: Watched { time },
+    delta,
+  }))
+}
+
 fn check_batch<T: Drawn>(edit rng: Rng, edit tracker: Tracker<T>, edit model: Model<T>) {
   stages = tracker.graph.stages()
   var changes = List.filled_by(rng.below(4), _ => random_creation(edit rng, model, stages.size))
@@ -88,6 +116,7 @@ fn check_batch<T: Drawn>(edit rng: Rng, edit tracker: Tracker<T>, edit model: Mo
     moved = tracker.apply(batch)
     expect moved.sorted_by(stage => stage.index)
       == stages.filter(stage => Set.of(tracker.frontier(stage)) != Set.of(before.frontier(stage)))
+    check_crossings(before, batch, tracker, model.links)
   }
 
   for stage in stages {
