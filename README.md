@@ -74,7 +74,7 @@ These are proved of the code itself, for any timestamp type and any graph that m
 - A time is complete at a stage exactly when no path could bring an outstanding item there at or before it. A frontier is exactly the earliest times that a path could bring.
 - A time that was complete stays complete.
 - `blockers` lists exactly the work that some path could bring in time, once each and with its full count. So it's empty exactly when the time is complete. `holdups` gives that list for each time in the frontier.
-- `apply` returns every stage whose frontier moved, once each.
+- `apply` returns exactly the stages whose frontiers moved, once each.
 
 **The batches**
 - `apply` refuses a batch exactly when it creates work at a complete time, or would leave a count negative or too large for an Int. A refused batch changes nothing.
@@ -94,7 +94,7 @@ These are proved of the code itself, for any timestamp type and any graph that m
 
 ## What's only tested
 - `blockers` and `holdups` end, and list the nearest stages first.
-- `apply` returns no stage whose frontier didn't move.
+- A batch only passes on the frontiers that it starts and ends with, whatever the order of its changes.
 - With Int times, `start` catches every loop with no delay that work can reach.
 - A heap of 200,000 times doesn't exhaust the stack.
 - `Graph.stages`, the names of stages, and the text of a failure.
@@ -102,6 +102,6 @@ These are proved of the code itself, for any timestamp type and any graph that m
 Random graphs and batches are also compared with a model that searches every path (tests/random_runs.tests). They use Int times, pairs, and times for a loop within a loop, with counts from 0 to the largest Int. Nothing limits how long a call takes, apart from a few tests of large inputs (tests/sizes.tests).
 
 ## Speed
-`apply` only visits the stages that its changes name, those whose frontiers move, and their neighbors. Each visit costs more the wider the frontiers are, so thousands of times that can't be compared with each other are slow. `is_complete` and `frontier` just read the stage's frontier. `blockers` and `holdups` search the graph and the work upstream, so ask them when you want an explanation, and not after every batch.
+`apply` only visits the stages that its changes name, those whose frontiers move, and their neighbors. A stage's neighbors only hear where its frontier ends up. There's one exception: if a step holds work back until some time, and the frontier before it reaches just that time, the stages that share that time are visited though they don't move. Each visit costs more the wider the frontiers are, so thousands of times that can't be compared with each other are slow. `is_complete` and `frontier` just read the stage's frontier. `blockers` and `holdups` search the graph and the work upstream, so ask them when you want an explanation, and not after every batch.
 
 bench/main.stet times graphs of up to a million stages or times. On one core, moving an item to the next stage takes about a microsecond, and consuming an event in a random circuit of 100,000 gates takes 50 to 90.

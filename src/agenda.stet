@@ -1,4 +1,4 @@
-// Changes to counts that are waiting to be made, in the order that propagation needs.
+// Changes that are waiting to be passed on, in the order that propagation needs.
 
 import ./time_map { TimeMap }
 import ./timestamp { Timestamp, is_partial_order }
@@ -41,8 +41,8 @@ pub fn Agenda.add(edit self, stage: Size, time: T, delta: Int) {
   @by_time.insert(time, deltas)
 }
 
-// Removes an update that has no other at an earlier time. At each time the gains come first, so a
-// count that ends up positive doesn't touch 0 on the way.
+// Removes an update that has no other at an earlier time. At each time the losses come first, so
+// a gain that one of them cancels never comes out.
 pub fn Agenda.next(edit self) -> Update<T>? {
   claim never panics except [Agenda.next, "deep recursion"]
   claim terminates
@@ -99,11 +99,11 @@ fn Deltas.pop(edit self) -> (Size, Int)? {
     every s: Size { @net(s) == 0 and (old self).net(s) == 0 }
   }
 
-  claim if result is some((_, delta)) and delta < 0 {
-    every s: Size { (old self).net(s) <= 0 }
+  claim if result is some((_, delta)) and delta > 0 {
+    every s: Size { (old self).net(s) >= 0 }
   }
 
-  pop_entry(edit @gains) else pop_entry(edit @losses)
+  pop_entry(edit @losses) else pop_entry(edit @gains)
 }
 
 fn pop_entry(edit deltas: Map<Size, Int>) -> (Size, Int)? {
@@ -118,12 +118,12 @@ pub spec fn Agenda.pending(self, stage: Size, time: T) -> Int {
   if @by_time.get(time) is some(deltas) { deltas.net(stage) } else { 0 }
 }
 
-// Whether nothing is waiting at an earlier time, nor any gain at this time if the update is a loss.
+// Whether nothing is waiting at an earlier time, nor any loss at this time if the update is a gain.
 pub spec fn Agenda.is_next(self, update: Update<T>) -> Bool {
   every s: Size {
     every t: T {
       if @pending(s, t) != 0 and t.is_at_or_before(update.time) {
-        t == update.time and (update.delta > 0 or @pending(s, t) < 0)
+        t == update.time and (update.delta < 0 or @pending(s, t) > 0)
       }
     }
   }

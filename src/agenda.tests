@@ -5,9 +5,9 @@ fn drained(updates: [(Size, Int, Int)]) -> List<(Size, Int, Int)> {
   found
 }
 
-test "updates come out by time, and gains before losses" {
-  expect drained([(0, 7, 1), (1, 3, -1), (2, 3, 1), (3, 5, -2)])
-    == [(2, 3, 1), (1, 3, -1), (3, 5, -2), (0, 7, 1)]
+test "updates come out by time, and losses before gains" {
+  expect drained([(0, 7, 1), (2, 3, 1), (1, 3, -1), (3, 5, -2)])
+    == [(1, 3, -1), (2, 3, 1), (3, 5, -2), (0, 7, 1)]
 }
 
 test "updates for the same stage and time are added up" {

@@ -7,6 +7,9 @@
 //
 // Counting is enough in spite of loops, because every loop advances time. So no time can be its own
 // reason.
+//
+// A batch may take a frontier through many times on the way to its last. So a change to a frontier
+// waits on an agenda until nothing could undo it, and the neighbors never hear of those between.
 
 part proofs/frontiers, proofs/runs, proofs/settling
 
@@ -25,6 +28,8 @@ pub fn Frontiers.new(stage_count: Size) -> Frontiers<T> {
     every s in 0..stage_count {
       every t: T { result.own_reasons(graph, s, t) == 0 }
     }
+  } by {
+    received_means_led(graph, result.frontier_places(stage_count), Place { stage: s, time: t })
   }
 
   Frontiers { reasons: List.filled_by(stage_count, _ => TimeMap<T, Int>.new()) }
@@ -43,240 +48,230 @@ pub fn Frontiers.apply(edit self, graph: Graph<T>, updates: [Update<T>]) -> Set<
   proved require if is_partial_order<T>() { @can_afford(graph, updates) }
   claim never panics except [Connection.arrival, Agenda.next, add_reasons, "deep recursion"]
   claim @stage_count() == (old self).stage_count()
-  claim @has_gained(old self, graph, updates, none)
-  claim @has_only_moved(old self, result)
+  claim @has_gained(old self, graph, updates)
+  claim @has_moved_at(old self, result)
 
-  // These are all made before any is passed on, so that neighbors only hear of their net effect.
-  var agenda = Agenda<T>.new(), moved = Set<Size>()
+  var agenda = Agenda<T>.new()
   for done, update in updates {
     invariant @stage_count() == (old self).stage_count() and agenda.is_within(@stage_count())
-    invariant @has_gained(old self, graph, updates[..done], agenda)
     invariant @has_counted(old self, updates[..done])
-    invariant @has_only_moved(old self, moved)
+    invariant every place: Place<T> {
+      if is_partial_order<T>() { @announced(agenda, place) == (old self).listings(place) }
+    }
 
-    if @make(graph, update, edit agenda) { moved.add(update.stage) }
+    @make(update, edit agenda)
   }
 
   spec run = Run.of(graph, old self, updates)
-  proof run_begins(run, self)
-  @settle(graph, edit agenda, edit moved, proof_only(run))
+  proof run_begins(run, self, agenda)
+  changed = @settle(graph, edit agenda, proof_only(run)).keys()
+  moved = Set.of(changed.map(((stage, _)) => stage))
+  proof changed_stages_moved(self, old self, changed, moved)
   moved
 }
 
-// Makes the updates on the agenda, and those that they lead to, until there are no more.
+// Passes on the changes on the agenda, and those that they lead to, until there are no more.
+// Returns each stage and time that has joined or left a frontier.
 fn Frontiers.settle(
   edit self,
   graph: Graph<T>,
   edit agenda: Agenda<T>,
-  edit moved: Set<Size>,
   run: ProofOnly<Run<T>>,
-) {
+) -> Set<(Size, T)> {
   proved require identical(graph, run.graph) and run.has_every_place()
-  proved require run.is_under_way(self, agenda, moved)
+  proved require run.is_under_way(self, agenda, run.first_told())
   proved require if run.can_end() {
-    run.includes(self) and run.before.can_afford(graph, run.updates)
+    run.includes(run.first_told()) and run.before.can_afford(graph, run.updates)
   }
 
   claim never panics except [Connection.arrival, Agenda.next, add_reasons, "deep recursion"]
   claim @stage_count() == (old self).stage_count()
-  claim @has_gained(run.before, graph, run.updates, none)
-  claim @has_only_moved(run.before, moved)
+  claim @has_gained(run.before, graph, run.updates)
+  claim @differs_at(run.before, result.keys())
 
-  spec most_passes = run.passes_left(self, agenda)
+  // The places that the neighbors take to be in the frontiers.
+  spec var told = run.first_told()
+  spec most_passes = run.passes_left(told, agenda)
   spec var passes = 0
 
-  // In this order, a time only leaves a frontier if it's gone for good, so `moved` has no extras.
+  var changed = Set<(Size, T)>()
+  proof nothing_has_changed(run, changed)
   loop {
     // The loop ends. This stands for a `decreases`, which couldn't depend on the assumptions.
     invariant if run.can_end() { passes <= most_passes }
     invariant if run.can_end() {
-      run.includes(self) and passes + run.passes_left(self, agenda) <= most_passes
+      run.includes(told) and passes + run.passes_left(told, agenda) <= most_passes
     }
 
-    invariant run.is_under_way(self, agenda, moved)
+    invariant run.is_under_way(self, agenda, told)
+    invariant run.has_changed(told, changed)
+    invariant every place in changed { place.0 < @stage_count() }
 
     spec passes += 1
     spec frontiers = self
     spec waiting = agenda
-    update = agenda.next() else return
-    spec rest = agenda
-    if @make(graph, update, edit agenda) { moved.add(update.stage) }
-    prove @has_gained(run.before, graph, run.updates, agenda)
-    prove @has_only_moved(run.before, moved)
-    spec pass = Pass { frontiers, agenda: waiting, update, rest, after: self, next: agenda }
+    change = agenda.next() else {
+      proof run_ends(run, self, waiting, told, changed)
+      return changed
+    }
+
+    // A time can leave a frontier and come back, if a step merges it with an earlier one.
+    spec changed_before = changed
+    place = (change.stage, change.time)
+    if not changed.swap_remove(place) { changed.add(place) }
+    @pass_on(graph, change, edit agenda)
+
+    spec pass = Pass { frontiers, agenda: waiting, told, change, after: self, next: agenda }
+    proof each_pass_keeps_count(run, pass)
+    proof each_pass_is_noted(run, pass, changed_before, changed)
     proof if run.can_end() { each_pass_gets_nearer(run, pass) }
+    spec told = pass.now_told()
   }
 }
 
-fn Frontiers.make(edit self, graph: Graph<T>, update: Update<T>, edit agenda: Agenda<T>) -> Bool {
+// Tells a stage's neighbors that a time has joined its frontier (1) or left it (-1).
+fn Frontiers.pass_on(edit self, graph: Graph<T>, change: Update<T>, edit agenda: Agenda<T>) {
+  spec from = Place { stage: change.stage, time: change.time }
+
+  proved require change.delta != 0 and change.stage < @stage_count()
+  proved require @stage_count() == graph.outgoing.size and agenda.is_within(@stage_count())
+  claim never panics except [Connection.arrival, add_reasons, "deep recursion"]
+  claim terminates
+  claim @stage_count() == (old self).stage_count() and agenda.is_within(@stage_count())
+  claim every to: Place<T> {
+    @count_at(to) == (old self).count_at(to) + change.delta * ways(graph, from, to)
+  }
+
+  claim every place: Place<T> {
+    if is_partial_order<T>() {
+      @announced(agenda, place) == (old self).announced(old agenda, place)
+    }
+  }
+
+  for done, connection in graph.outgoing[change.stage] {
+    invariant @stage_count() == (old self).stage_count() and agenda.is_within(@stage_count())
+    invariant every to: Place<T> {
+      @count_at(to)
+        == (old self).count_at(to)
+          + change.delta * ways_by(graph.connections_from(change.stage)[..done], change.time, to)
+    }
+
+    invariant every place: Place<T> {
+      if is_partial_order<T>() {
+        @announced(agenda, place) == (old self).announced(old agenda, place)
+      }
+    }
+
+    time = connection.arrival(change.time) else continue
+    @make(Update { stage: connection.to, time, delta: change.delta }, edit agenda)
+  }
+}
+
+fn Frontiers.make(edit self, update: Update<T>, edit agenda: Agenda<T>) {
   require update.stage < @reasons.size
   proved require update.delta != 0
-  proved require @stage_count() == graph.outgoing.size
-  claim never panics except [Connection.arrival, add_reasons, "deep recursion"]
+  claim never panics except [add_reasons, "deep recursion"]
   claim terminates
   claim if (old agenda).is_within(@stage_count()) { agenda.is_within(@stage_count()) }
   claim @stage_count() == (old self).stage_count()
-  claim if is_partial_order<T>() {
-    every s in 0..@stage_count() {
-      every t: T {
-        @own_reasons(graph, s, t) + agenda.pending(s, t)
-          == (old self).own_reasons(graph, s, t) + (old agenda).pending(s, t) + update.at(s, t)
-      }
-    }
-  }
-
-  claim every s in 0..@stage_count() {
-    if is_partial_order<T>() and not (result and s == update.stage) {
-      has_same_times(@at(s), (old self).at(s))
-    }
-  }
-
   claim every place: Place<T> {
     @count_at(place) == (old self).count_at(place) + update.at(place.stage, place.time)
   }
 
-  claim if is_partial_order<T>() {
-    is_echo(
-      agenda,
-      old agenda,
-      update.time,
-      (old self).count_at(Place { stage: update.stage, time: update.time }),
-      @count_at(Place { stage: update.stage, time: update.time }),
-    )
+  claim every place: Place<T> {
+    if is_partial_order<T>() {
+      @announced(agenda, place) == (old self).announced(old agenda, place)
+    }
   }
 
-  has_moved = count(edit @reasons[update.stage], update, graph.outgoing[update.stage], edit agenda)
-  proof one_stage_changed(graph, old @reasons, @reasons, update.stage)
-  has_moved
+  count(edit @reasons[update.stage], update, edit agenda)
 }
 
-// Makes one update to a stage's reasons. If that moves its frontier, this puts the effects on its
-// neighbors on the agenda, and returns true.
-fn count<T: Timestamp>(
-  edit reasons: TimeMap<T, Int>,
-  update: Update<T>,
-  outgoing: [Connection<T>],
-  edit agenda: Agenda<T>,
-) -> Bool {
-  claim never panics except [Connection.arrival, add_reasons, "deep recursion"]
+// Makes one update to a stage's reasons, and puts any changes to its frontier on the agenda.
+fn count<T: Timestamp>(edit reasons: TimeMap<T, Int>, update: Update<T>, edit agenda: Agenda<T>) {
+  claim never panics except [add_reasons, "deep recursion"]
   claim terminates
   claim if has_no_zeros(old reasons) and update.delta != 0 { has_no_zeros(reasons) }
   claim every t: T {
     stored(reasons, t) == stored(old reasons, t) + update.at(update.stage, t)
   }
 
-  claim if is_partial_order<T>() and not result {
-    has_same_times(reasons.frontier(), (old reasons).frontier())
-  }
-
-  claim has_only_heard(agenda, old agenda, update.time, outgoing)
-
-  claim if is_partial_order<T>() and has_no_zeros(old reasons) {
-    is_echo(
-      agenda,
-      old agenda,
-      update.time,
-      stored(old reasons, update.time),
-      stored(reasons, update.time),
-    )
-  }
-
-  // The neighbors are told exactly how the frontier changed.
-  claim if is_partial_order<T>() {
-    every s: Size {
-      every t: T {
-        agenda.pending(s, t) - (old agenda).pending(s, t)
-          == sent(reasons.frontier(), outgoing, s, t)
-            - sent((old reasons).frontier(), outgoing, s, t)
-      }
+  claim every s: Size {
+    every t: T {
+      s == update.stage or agenda.pending(s, t) == (old agenda).pending(s, t)
     }
   }
 
-  Update { time, delta, .. } = update
-  if edit reasons.get(time) is some(total) {
-    total = add_reasons(total, delta)
-    if total != 0 { return false }
-    reasons.remove(time)
-    proof one_key_more(reasons, old reasons, time, outgoing)
-    return announce(reasons, time, -1, outgoing, edit agenda)
+  claim every t: T {
+    if is_partial_order<T>() {
+      agenda.pending(update.stage, t) - (old agenda).pending(update.stage, t)
+        == reasons.frontier().count_of(t) - (old reasons).frontier().count_of(t)
+    }
   }
 
-  has_moved = announce(reasons, time, 1, outgoing, edit agenda)
-  reasons.insert(time, delta)
-  proof one_key_more(old reasons, reasons, time, outgoing)
-  has_moved
+  Update { stage, time, delta } = update
+  if edit reasons.get(time) is some(total) {
+    total = add_reasons(total, delta)
+    if total != 0 { return }
+    reasons.remove(time)
+    proof one_key_more(reasons, old reasons, time)
+    note(reasons, stage, time, -1, edit agenda)
+  } else {
+    note(reasons, stage, time, 1, edit agenda)
+    reasons.insert(time, delta)
+    proof one_key_more(old reasons, reasons, time)
+  }
 }
 
-// Tells a stage's neighbors that `time` has come (1) or gone (-1), unless an earlier time hides it.
-// The times that it hides in turn go the other way. `others` is the stage's reasons without `time`.
-fn announce<T: Timestamp>(
+// Notes that `time` has joined a stage's frontier (1) or left it (-1), unless an earlier time hides
+// it. The times that it hides in turn go the other way. `others` is the reasons without `time`.
+fn note<T: Timestamp>(
   others: TimeMap<T, Int>,
+  stage: Size,
   time: T,
   delta: Int,
-  outgoing: [Connection<T>],
   edit agenda: Agenda<T>,
-) -> Bool {
+) {
   proved require delta == 1 or delta == -1
-  claim never panics except [Connection.arrival, add_reasons]
+  claim never panics except [add_reasons]
   claim terminates
-  claim result == not has_at_or_before(others.frontier(), time)
   claim every s: Size {
     every t: T {
       agenda.pending(s, t)
-        == (old agenda).pending(s, t) + delta * extra_sent(others.frontier(), time, outgoing, s, t)
+        == (old agenda).pending(s, t)
+          + if s == stage { delta * effect_on(others.frontier(), time, t) } else { 0 }
     }
   }
 
-  claim has_only_heard(agenda, old agenda, time, outgoing)
-  claim every s: Size {
-    if is_partial_order<T>() and delta < 0 {
-      agenda.pending(s, time) <= (old agenda).pending(s, time)
-    }
-  }
-
-  if others.covers(time) { return false }
-  send(time, delta, outgoing, edit agenda)
+  if others.covers(time) { return }
+  agenda.add(stage, time, delta)
   for done, other in others.earliest() {
     invariant every s: Size {
       every t: T {
         agenda.pending(s, t)
-          == (old agenda).pending(s, t) + delta * (
-            ways(time, outgoing, s, t)
-              - hidden_sent(others.frontier()[..done], time, outgoing, s, t)
-          )
+          == (old agenda).pending(s, t)
+            + if s == stage {
+              delta * (Int(t == time) - hidden(others.frontier()[..done], time, t))
+            } else {
+              0
+            }
       }
     }
 
-    if time.is_at_or_before(other) { send(other, -delta, outgoing, edit agenda) }
-  }
-
-  true
-}
-
-fn send<T: Timestamp>(time: T, delta: Int, outgoing: [Connection<T>], edit agenda: Agenda<T>) {
-  claim never panics except [Connection.arrival, add_reasons]
-  claim terminates
-  claim every s: Size {
-    every t: T {
-      agenda.pending(s, t) == (old agenda).pending(s, t) + delta * ways(time, outgoing, s, t)
-    }
-  }
-
-  claim has_only_heard(agenda, old agenda, time, outgoing)
-
-  for connection in outgoing {
-    if connection.arrival(time) is some(arrival) { agenda.add(connection.to, arrival, delta) }
+    if time.is_at_or_before(other) { agenda.add(stage, other, -delta) }
   }
 }
 
 pub spec fn Frontiers.stage_count(self) -> Int { @reasons.size }
 
-pub spec fn Frontiers.at(self, stage: Int) -> [T] { frontier_of(@reasons, stage) }
+pub spec fn Frontiers.at(self, stage: Int) -> [T] {
+  if 0 <= stage < @reasons.size { @reasons[stage].frontier() } else { [] }
+}
 
 // A stage's reasons to expect a time, apart from those that its neighbors' frontiers give it.
 pub spec fn Frontiers.own_reasons(self, graph: Graph<T>, stage: Size, time: T) -> Int {
-  (if @reasons.get(stage) is some(reasons) { stored(reasons, time) } else { 0 })
-    - received(graph, @reasons, stage, time)
+  @count_at(Place { stage, time })
+    - received(graph, @frontier_places(@stage_count()), Place { stage, time })
 }
 
 // Whether these updates leave no stage with fewer than 0 reasons of its own.
@@ -288,25 +283,24 @@ pub spec fn Frontiers.can_afford(self, graph: Graph<T>, updates: [Update<T>]) ->
   }
 }
 
-// Whether the stages' own reasons have changed by just these updates, once the agenda's are made.
+// Whether the stages' own reasons have changed by just these updates.
 pub spec fn Frontiers.has_gained(
   self,
   before: Frontiers<T>,
   graph: Graph<T>,
   updates: [Update<T>],
-  agenda: Agenda<T>?,
 ) -> Bool {
   not is_partial_order<T>() or every s in 0..@stage_count() {
     every t: T {
-      @own_reasons(graph, s, t) + (if agenda is some(waiting) { waiting.pending(s, t) } else { 0 })
+      @own_reasons(graph, s, t)
         == before.own_reasons(graph, s, t) + updates.sum(update => update.at(s, t))
     }
   }
 }
 
-// Whether every stage but these has the frontier that it had before.
-pub spec fn Frontiers.has_only_moved(self, before: Frontiers<T>, moved: Set<Size>) -> Bool {
+// Whether these are just the stages that don't have the frontier that they had before.
+pub spec fn Frontiers.has_moved_at(self, before: Frontiers<T>, moved: Set<Size>) -> Bool {
   (every s in moved { s < @stage_count() }) and every s in 0..@stage_count() {
-    if is_partial_order<T>() and not moved.has(s) { has_same_times(@at(s), before.at(s)) }
+    if is_partial_order<T>() { moved.has(s) != has_same_times(@at(s), before.at(s)) }
   }
 }

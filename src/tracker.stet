@@ -125,7 +125,13 @@ pub fn Tracker.apply(edit self, batch: [Change<T>]) -> ignorable List<Stage> fai
     }
   }
 
-  // A caller that only wakes the stages that are returned misses nothing.
+  // It returns just the stages that moved, so a caller that only wakes those misses nothing.
+  claim if succeeds and is_partial_order<T>() {
+    every stage in result {
+      not has_same_times(@frontier(stage), (old self).frontier(stage))
+    }
+  }
+
   claim if succeeds and is_partial_order<T>() {
     every stage: Stage {
       if @graph.has(stage) and not result.has(stage) {

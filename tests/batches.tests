@@ -1,4 +1,5 @@
 import progress { Graph, Refusal, Stage, Tracker, consumed, created }
+import ./pairs { Pair, pair }
 
 // A gate that leads to a probe, 3 ticks later. The gate holds 2 items at time 10.
 fn gate_and_probe() -> (Tracker<Int>, Stage, Stage) {
@@ -16,6 +17,19 @@ test "a time is complete when the last item that could reach it is consumed" {
   expect not tracker.is_complete(probe, 13)
   expect tracker.apply([consumed(probe, 13)]) == [probe]
   expect tracker.is_complete(probe, 13)
+}
+
+test "a stage hasn't moved if work catches up with the time that it's held until" {
+  var graph = Graph<Pair>.new()
+  source = graph.add_stage("source")
+  window = graph.add_stage("window")
+  sink = graph.add_stage("sink")
+  graph.connect(source, window, :raise_y(3))
+  graph.connect(window, sink, :add(0, 0))
+
+  var tracker = Tracker.start(graph, [created(source, pair(0, 2))])
+  expect tracker.apply([consumed(source, pair(0, 2)), created(source, pair(0, 3))]) == [source]
+  expect tracker.frontier(sink) == [pair(0, 3)]
 }
 
 test "new work can't arrive sooner than the connections allow, or go against them" {

@@ -8,78 +8,77 @@ spec fn has_no_zeros<T: Timestamp>(reasons: TimeMap<T, Int>) -> Bool {
   every time: T { reasons.get(time) != 0 }
 }
 
-spec fn frontier_of<T: Timestamp>(reasons: [TimeMap<T, Int>], stage: Int) -> [T] {
-  if 0 <= stage < reasons.size { reasons[stage].frontier() } else { [] }
+spec fn Frontiers.count_at(self, place: Place<T>) -> Int {
+  if @reasons.get(place.stage) is some(reasons) { stored(reasons, place.time) } else { 0 }
 }
 
-// Whether the agenda has only changed for a stage's neighbors, and not for times before this one.
-spec fn has_only_heard<T: Timestamp>(
-  agenda: Agenda<T>,
-  before: Agenda<T>,
-  time: T,
-  outgoing: [Connection<T>],
-) -> Bool {
-  every s: Size {
-    every t: T {
-      if agenda.pending(s, t) != before.pending(s, t) {
-        (any connection in outgoing { connection.to == s })
-          and (time.is_at_or_before(t) or not is_partial_order<T>())
-      }
-    }
+// How often the stage's frontier lists the time, which is once or not at all.
+spec fn Frontiers.listings(self, place: Place<T>) -> Int { @at(place.stage).count_of(place.time) }
+
+// The same, as far as its neighbors have heard.
+spec fn Frontiers.announced(self, agenda: Agenda<T>, place: Place<T>) -> Int {
+  @listings(place) - agenda.pending(place.stage, place.time)
+}
+
+// The times in the frontiers of the first `count` stages.
+pub spec fn Frontiers.frontier_places(self, count: Size) -> [Place<T>] {
+  opaque
+
+  claim every place: Place<T> {
+    result.count_of(place) == if place.stage < count { @listings(place) } else { 0 }
   }
+
+  claim every place: Place<T> {
+    result.has(place) == (place.stage < count and @at(place.stage).has(place.time))
+  }
+
+  if count == 0 { return [] }
+  @frontier_places(count - 1) + at_stage(@at(count - 1), count - 1)
 }
 
-// The number of connections that turn `time` into `arrival` at the stage `to`.
-spec fn ways<T: Timestamp>(time: T, outgoing: [Connection<T>], to: Size, arrival: T) -> Int {
-  outgoing.count(connection => connection.to == to and time.advance(connection.step) == arrival)
+spec fn at_stage<T: Timestamp>(times: [T], stage: Size) -> [Place<T>] {
+  claim every place: Place<T> {
+    result.count_of(place) == if place.stage == stage { times.count_of(place.time) } else { 0 }
+  }
+
+  time = times.last() else return []
+  at_stage(times[..times.size - 1], stage) + [Place { stage, time }]
 }
 
-// The reasons that one stage's frontier gives the stage `to` to expect `arrival`.
-spec fn sent<T: Timestamp>(frontier: [T], outgoing: [Connection<T>], to: Size, arrival: T) -> Int {
-  frontier.sum(time => ways(time, outgoing, to, arrival))
+// The number of these connections that take `time` to a place.
+spec fn ways_by<T: Timestamp>(outgoing: [Connection<T>], time: T, to: Place<T>) -> Int {
+  outgoing.count(
+    connection => connection.to == to.stage and time.advance(connection.step) == to.time
+  )
 }
 
-// The same, from all the stages.
-spec fn received<T: Timestamp>(
-  graph: Graph<T>,
-  reasons: [TimeMap<T, Int>],
-  to: Size,
-  arrival: T,
-) -> Int {
-  range_list(0, reasons.size)
-    .sum(from => sent(frontier_of(reasons, from), graph.connections_from(from), to, arrival))
+spec fn ways<T: Timestamp>(graph: Graph<T>, from: Place<T>, to: Place<T>) -> Int {
+  claim result >= 0 and (result > 0) == leads(graph, from, to)
+
+  ways_by(graph.connections_from(from.stage), from.time, to)
 }
 
-// The part of `sent` that comes from times that `time` would hide.
-spec fn hidden_sent<T: Timestamp>(
-  frontier: [T],
-  time: T,
-  outgoing: [Connection<T>],
-  to: Size,
-  arrival: T,
-) -> Int {
-  frontier.sum(other => if time.is_at_or_before(other) {
-    ways(other, outgoing, to, arrival)
-  } else {
-    0
-  })
+// The reasons that a place gets from these times in its neighbors' frontiers.
+spec fn received<T: Timestamp>(graph: Graph<T>, told: [Place<T>], to: Place<T>) -> Int {
+  told.sum(from => ways(graph, from, to))
 }
 
-// How much `sent` grows when the stage gets a reason to expect `time`.
-spec fn extra_sent<T: Timestamp>(
-  frontier: [T],
-  time: T,
-  outgoing: [Connection<T>],
-  to: Size,
-  arrival: T,
-) -> Int {
+proof fn received_means_led<T: Timestamp>(graph: Graph<T>, told: [Place<T>], to: Place<T>) {
+  claim received(graph, told, to) >= 0
+  claim (received(graph, told, to) > 0) == any from in told { leads(graph, from, to) }
+
+  if told.size > 0 { received_means_led(graph, told[..told.size - 1], to) }
+}
+
+// How often a frontier lists `other`, if `time` would hide it.
+spec fn hidden<T: Timestamp>(frontier: [T], time: T, other: T) -> Int {
+  if time.is_at_or_before(other) { frontier.count_of(other) } else { 0 }
+}
+
+// Whether `other` joins a frontier (1) or leaves it (-1) when there's a reason to expect `time`.
+spec fn effect_on<T: Timestamp>(frontier: [T], time: T, other: T) -> Int {
   if has_at_or_before(frontier, time) { return 0 }
-  ways(time, outgoing, to, arrival) - hidden_sent(frontier, time, outgoing, to, arrival)
-}
-
-spec fn with_time<T: Timestamp>(frontier: [T], time: T) -> [T] {
-  if has_at_or_before(frontier, time) { return frontier }
-  frontier.filter(other => not time.is_at_or_before(other)) + [time]
+  Int(other == time) - hidden(frontier, time, other)
 }
 
 spec fn is_earliest<T: Timestamp>(map: TimeMap<T, Int>, time: T) -> Bool {
@@ -95,133 +94,49 @@ proof fn count_in_frontier<T: Timestamp>(map: TimeMap<T, Int>, time: T) {
   time_map.frontier_is_earliest(map)
 }
 
-proof fn frontier_with_key<T: Timestamp>(
-  without: TimeMap<T, Int>,
-  including: TimeMap<T, Int>,
-  time: T,
-  x: T,
-) {
-  require is_partial_order<T>(), not without.has(time)
-  require every t: T { including.has(t) == (t == time or without.has(t)) }
-  claim including.frontier().count_of(x) == with_time(without.frontier(), time).count_of(x)
-
-  count_in_frontier(without, x)
-  count_in_frontier(including, x)
-  prove has_at_or_before(without.frontier(), time)
-      == any t: T { without.has(t) and t.is_at_or_before(time) } by {
-    time_map.frontier_is_earliest(without)
-  }
-}
-
-proof fn sent_with_time<T: Timestamp>(
-  frontier: [T],
-  time: T,
-  outgoing: [Connection<T>],
-  s: Size,
-  t: T,
-) {
-  claim sent(with_time(frontier, time), outgoing, s, t)
-    == sent(frontier, outgoing, s, t) + extra_sent(frontier, time, outgoing, s, t)
-}
-
-// A new key changes the frontier as `with_time` says, apart from its order, which a sum ignores.
-proof fn one_key_more<T: Timestamp>(
-  without: TimeMap<T, Int>,
-  including: TimeMap<T, Int>,
-  time: T,
-  outgoing: [Connection<T>],
-) {
+proof fn one_key_more<T: Timestamp>(without: TimeMap<T, Int>, including: TimeMap<T, Int>, time: T) {
   require not without.has(time), every t: T { including.has(t) == (t == time or without.has(t)) }
-  claim every s: Size {
-    every t: T {
-      if is_partial_order<T>() {
-        sent(including.frontier(), outgoing, s, t)
-          == sent(without.frontier(), outgoing, s, t)
-            + extra_sent(without.frontier(), time, outgoing, s, t)
-      }
-    }
-  } by {
-    grown = with_time(without.frontier(), time)
-    prove every x: T { including.frontier().count_of(x) == grown.count_of(x) } by {
-      frontier_with_key(without, including, time, x)
-    }
-
-    prove is_permutation(including.frontier(), grown)
-    sent_with_time(without.frontier(), time, outgoing, s, t)
-  }
-
   claim every t: T {
-    if is_partial_order<T>() and has_at_or_before(without.frontier(), time) {
-      including.frontier().has(t) == without.frontier().has(t)
+    if is_partial_order<T>() {
+      including.frontier().count_of(t)
+        == without.frontier().count_of(t) + effect_on(without.frontier(), time, t)
     }
   } by {
-    frontier_with_key(without, including, time, t)
+    count_in_frontier(without, t)
+    count_in_frontier(including, t)
+    prove has_at_or_before(without.frontier(), time)
+        == any x: T { without.has(x) and x.is_at_or_before(time) } by {
+      time_map.frontier_is_earliest(without)
+    }
   }
 }
 
-proof fn one_stage_changed<T: Timestamp>(
-  graph: Graph<T>,
-  before: [TimeMap<T, Int>],
-  after: [TimeMap<T, Int>],
-  stage: Int,
-) {
-  require 0 <= stage < before.size, after.size == before.size
-  require every other in 0..before.size { other == stage or identical(before[other], after[other]) }
-  claim every s: Size {
-    every t: T {
-      received(graph, after, s, t) - received(graph, before, s, t)
-        == sent(after[stage].frontier(), graph.connections_from(stage), s, t)
-          - sent(before[stage].frontier(), graph.connections_from(stage), s, t)
+// Whether a place has a reason, and no earlier time at its stage has one.
+spec fn Frontiers.is_first(self, place: Place<T>) -> Bool {
+  @count_at(place) != 0 and every time: T {
+    if @count_at(Place { stage: place.stage, time }) != 0 and time.is_at_or_before(place.time) {
+      time == place.time
     }
-  } by {
-    sum_differs_at(
-      range_list(0, before.size),
-      stage,
-      from => sent(frontier_of(after, from), graph.connections_from(from), s, t),
-      from => sent(frontier_of(before, from), graph.connections_from(from), s, t),
-    )
+  }
+}
+
+proof fn listed_means_first<T: Timestamp>(frontiers: Frontiers<T>, place: Place<T>) {
+  require is_partial_order<T>()
+  claim frontiers.listings(place) == Int(frontiers.is_first(place))
+  claim frontiers.at(place.stage).has(place.time) == frontiers.is_first(place)
+
+  if place.stage < frontiers.stage_count() {
+    count_in_frontier(frontiers.reasons[place.stage], place.time)
+    prove every time: T {
+      frontiers.reasons[place.stage].has(time)
+        == (frontiers.count_at(Place { stage: place.stage, time }) != 0)
+    }
   }
 }
 
 // Whether a time in the frontier of some stage leads straight to this place.
 pub spec fn Frontiers.feeds(self, graph: Graph<T>, place: Place<T>) -> Bool {
-  any from in 0..@stage_count() {
-    any time in @at(from) { leads(graph, Place { stage: from, time }, place) }
-  }
-}
-
-proof fn sent_means_a_way<T: Timestamp>(
-  graph: Graph<T>,
-  frontier: [T],
-  from: Size,
-  place: Place<T>,
-) {
-  spec total = sent(frontier, graph.connections_from(from), place.stage, place.time)
-
-  claim total >= 0
-  claim (total > 0) == any time in frontier { leads(graph, Place { stage: from, time }, place) }
-
-  if frontier.size > 0 {
-    sent_means_a_way(graph, frontier[..frontier.size - 1], from, place)
-  }
-}
-
-proof fn received_means_fed<T: Timestamp>(
-  frontiers: Frontiers<T>,
-  graph: Graph<T>,
-  place: Place<T>,
-) {
-  spec total = received(graph, frontiers.reasons, place.stage, place.time)
-
-  claim total >= 0 and (total > 0) == frontiers.feeds(graph, place)
-
-  prove every from in 0..frontiers.stage_count() {
-    sent(frontiers.at(from), graph.connections_from(from), place.stage, place.time) >= 0
-      and (sent(frontiers.at(from), graph.connections_from(from), place.stage, place.time) > 0)
-        == any time in frontiers.at(from) { leads(graph, Place { stage: from, time }, place) }
-  } by {
-    sent_means_a_way(graph, frontiers.at(from), from, place)
-  }
+  any from: Place<T> { @at(from.stage).has(from.time) and leads(graph, from, place) }
 }
 
 // A frontier covers each time that has a reason, and each time in it has one.
@@ -241,6 +156,226 @@ pub proof fn frontier_follows_reasons<T: Timestamp>(
   claim if frontiers.at(place.stage).has(place.time) { own > 0 or frontiers.feeds(graph, place) }
   claim is_antichain(frontiers.at(place.stage))
 
-  received_means_fed(frontiers, graph, place)
+  received_means_led(graph, frontiers.frontier_places(frontiers.stage_count()), place)
   time_map.frontier_is_earliest(frontiers.reasons[place.stage])
+}
+
+spec fn Frontiers.has_counted(self, before: Frontiers<T>, updates: [Update<T>]) -> Bool {
+  every place: Place<T> {
+    @count_at(place)
+      == before.count_at(place) + updates.sum(update => update.at(place.stage, place.time))
+  }
+}
+
+// Whether these are just the places that are in one of the two frontiers and not in the other.
+spec fn Frontiers.differs_at(self, before: Frontiers<T>, changed: [(Size, T)]) -> Bool {
+  (every place in changed { place.0 < @stage_count() }) and every s: Size {
+    every t: T {
+      if is_partial_order<T>() {
+        changed.has((s, t)) == (@at(s).has(t) != before.at(s).has(t))
+      }
+    }
+  }
+}
+
+proof fn changed_stages_moved<T: Timestamp>(
+  after: Frontiers<T>,
+  before: Frontiers<T>,
+  changed: [(Size, T)],
+  moved: Set<Size>,
+) {
+  require after.differs_at(before, changed)
+  require every s: Size {
+    moved.has(s) == any place in changed { place.0 == s }
+  }
+
+  claim after.has_moved_at(before, moved)
+
+  if not is_partial_order<T>() { return }
+  prove every s: Size { moved.has(s) != has_same_times(after.at(s), before.at(s)) } by {
+    if changed.first_where(place => place.0 == s) is some(place) {
+      prove changed.has((s, place.1))
+      prove after.at(s).has(place.1) != before.at(s).has(place.1)
+    } else {
+      prove every t: T { not changed.has((s, t)) }
+    }
+  }
+}
+
+spec fn Run.first_told(self) -> [Place<T>] { @before.frontier_places(@before.stage_count()) }
+
+// The reasons of its own that a place has, once the updates are made.
+spec fn Run.target(self, place: Place<T>) -> Int {
+  @before.own_reasons(@graph, place.stage, place.time)
+    + @updates.sum(update => update.at(place.stage, place.time))
+}
+
+// What's known between two passes, on any graph. Each stage's reasons follow from what it's been
+// told, and the agenda has the difference between that and the frontiers.
+spec fn Run.is_under_way(
+  self,
+  frontiers: Frontiers<T>,
+  agenda: Agenda<T>,
+  told: [Place<T>],
+) -> Bool {
+  frontiers.stage_count() == @before.stage_count()
+    and frontiers.stage_count() == @graph.outgoing.size
+    and agenda.is_within(frontiers.stage_count())
+    and (not is_partial_order<T>() or every place: Place<T> {
+      frontiers.count_at(place) == @target(place) + received(@graph, told, place)
+        and told.count_of(place) == frontiers.announced(agenda, place)
+        and told.count_of(place) <= 1
+    })
+}
+
+spec fn Run.has_changed(self, told: [Place<T>], changed: Set<(Size, T)>) -> Bool {
+  not is_partial_order<T>() or every place: Place<T> {
+    changed.has((place.stage, place.time))
+      == (told.has(place) != @before.at(place.stage).has(place.time))
+  }
+}
+
+// One change is taken from `agenda`, and passing it on gives `after` and `next`.
+spec data Pass<T: Timestamp> {
+  frontiers: Frontiers<T>,
+  agenda: Agenda<T>,
+  told: List<Place<T>>,
+  change: Update<T>,
+  after: Frontiers<T>,
+  next: Agenda<T>,
+}
+
+spec fn Pass.place(self) -> Place<T> { Place { stage: @change.stage, time: @change.time } }
+
+spec fn Pass.now_told(self) -> [Place<T>] {
+  opaque
+
+  claim every place: Place<T> {
+    result.count_of(place)
+      == @told.count_of(place)
+        + if place != @place() { 0 } else if @told.has(place) { -1 } else { 1 }
+  }
+
+  if @told.find(@place()) is some(at) { @told.without(at) } else { @told + [@place()] }
+}
+
+spec fn Run.takes(self, pass: Pass<T>) -> Bool {
+  @is_under_way(pass.frontiers, pass.agenda, pass.told)
+    and pass.after.stage_count() == pass.frontiers.stage_count()
+    and pass.next.is_within(pass.after.stage_count())
+    and pass.change.delta != 0
+    and pass.change.delta == pass.agenda.pending(pass.change.stage, pass.change.time)
+    and (not is_partial_order<T>() or every place: Place<T> {
+      pass.after.count_at(place)
+          == pass.frontiers.count_at(place) + pass.change.delta * ways(@graph, pass.place(), place)
+        and pass.after.announced(pass.next, place)
+          == pass.frontiers.announced(pass.agenda, place) + pass.change.at(place.stage, place.time)
+    })
+}
+
+proof fn run_begins<T: Timestamp>(run: Run<T>, frontiers: Frontiers<T>, agenda: Agenda<T>) {
+  require run.has_every_place(), frontiers.has_counted(run.before, run.updates)
+  require frontiers.stage_count() == run.before.stage_count()
+  require frontiers.stage_count() == run.graph.outgoing.size
+  require agenda.is_within(frontiers.stage_count())
+  require every place: Place<T> {
+    if is_partial_order<T>() {
+      frontiers.announced(agenda, place) == run.before.listings(place)
+    }
+  }
+
+  claim run.is_under_way(frontiers, agenda, run.first_told())
+  claim if run.can_end() { run.includes(run.first_told()) }
+
+  if not is_partial_order<T>() { return }
+  prove every place: Place<T> {
+    run.before.listings(place) <= 1
+      and (run.before.count_at(place) != 0 or not run.before.at(place.stage).has(place.time))
+  } by {
+    listed_means_first(run.before, place)
+  }
+}
+
+proof fn nothing_has_changed<T: Timestamp>(run: Run<T>, changed: Set<(Size, T)>) {
+  require changed.is_empty()
+  claim run.has_changed(run.first_told(), changed)
+}
+
+// A loss is of a time that the neighbors have been told of, and a gain is of one that they haven't.
+proof fn change_is_news<T: Timestamp>(run: Run<T>, pass: Pass<T>) {
+  require is_partial_order<T>(), run.takes(pass)
+  claim pass.change.delta == if pass.told.has(pass.place()) { -1 } else { 1 }
+  claim pass.frontiers.is_first(pass.place()) == (pass.change.delta > 0)
+
+  listed_means_first(pass.frontiers, pass.place())
+}
+
+proof fn each_pass_keeps_count<T: Timestamp>(run: Run<T>, pass: Pass<T>) {
+  require run.takes(pass)
+  claim run.is_under_way(pass.after, pass.next, pass.now_told())
+
+  if not is_partial_order<T>() { return }
+  change_is_news(run, pass)
+  prove every place: Place<T> {
+    received(run.graph, pass.now_told(), place)
+      == received(run.graph, pass.told, place)
+        + pass.change.delta * ways(run.graph, pass.place(), place)
+  } by {
+    unfold pass.now_told()
+  }
+}
+
+proof fn each_pass_is_noted<T: Timestamp>(
+  run: Run<T>,
+  pass: Pass<T>,
+  before: Set<(Size, T)>,
+  after: Set<(Size, T)>,
+) {
+  require run.takes(pass), run.has_changed(pass.told, before)
+  require every place: (Size, T) {
+    after.has(place) == (before.has(place) != (place == (pass.change.stage, pass.change.time)))
+  }
+
+  claim run.has_changed(pass.now_told(), after)
+}
+
+// With nothing left on the agenda, the stages have been told just what's in the frontiers.
+proof fn run_ends<T: Timestamp>(
+  run: Run<T>,
+  frontiers: Frontiers<T>,
+  agenda: Agenda<T>,
+  told: [Place<T>],
+  changed: Set<(Size, T)>,
+) {
+  require run.is_under_way(frontiers, agenda, told), run.has_changed(told, changed)
+  require every place in changed { place.0 < frontiers.stage_count() }
+  require every s: Size {
+    every t: T { agenda.pending(s, t) == 0 }
+  }
+
+  claim frontiers.has_gained(run.before, run.graph, run.updates)
+  claim frontiers.differs_at(run.before, changed.keys())
+
+  if not is_partial_order<T>() { return }
+  listed = frontiers.frontier_places(frontiers.stage_count())
+  prove every place: Place<T> { told.count_of(place) == listed.count_of(place) }
+  prove is_permutation(told, listed)
+  prove every s: Size {
+    every t: T {
+      frontiers.own_reasons(run.graph, s, t) == run.target(Place { stage: s, time: t })
+    }
+  } by {
+    permutation_sum(told, listed, from => ways(run.graph, from, Place { stage: s, time: t }))
+  }
+
+  prove every s: Size {
+    every t: T {
+      changed.keys().has((s, t)) == (frontiers.at(s).has(t) != run.before.at(s).has(t))
+    }
+  } by {
+    place = Place { stage: s, time: t }
+    prove told.count_of(place) == frontiers.at(s).count_of(t)
+    prove told.has(place) == frontiers.at(s).has(t)
+    prove changed.keys().has((s, t)) == changed.has((s, t))
+  }
 }

@@ -1,6 +1,6 @@
 // Why propagation only visits a finite list of places, though a loop has endless times.
 //
-// The agenda hands out the earliest updates first, so the frontiers at earlier times are final. A
+// The agenda hands out the earliest changes first, so the frontiers at earlier times are final. A
 // time can then only get a reason if it's a few connections away from the work and the reasons that
 // there were at the start, which are the seeds.
 
@@ -34,20 +34,6 @@ spec fn Run.can_end(self) -> Bool {
   is_partial_order<T>() and loops_advance(@graph) and never_turns_back(@graph)
 }
 
-// What's known between two updates, on any graph.
-spec fn Run.is_under_way(
-  self,
-  frontiers: Frontiers<T>,
-  agenda: Agenda<T>,
-  moved: Set<Size>,
-) -> Bool {
-  frontiers.stage_count() == @before.stage_count()
-    and frontiers.stage_count() == @graph.outgoing.size
-    and agenda.is_within(frontiers.stage_count())
-    and frontiers.has_gained(@before, @graph, @updates, agenda)
-    and frontiers.has_only_moved(@before, moved)
-}
-
 spec fn Run.has_every_place(self) -> Bool {
   (every place: Place<T> { @before.count_at(place) == 0 or @seeds.has(place) })
     and (every update in @updates { @seeds.has(Place { stage: update.stage, time: update.time }) })
@@ -58,10 +44,6 @@ spec fn Run.has_every_place(self) -> Bool {
     and every place in @places {
       every stage in 0..@before.stage_count() { @places.has(Place { stage, time: place.time }) }
     }
-}
-
-spec fn Frontiers.count_at(self, place: Place<T>) -> Int {
-  if @reasons.get(place.stage) is some(reasons) { stored(reasons, place.time) } else { 0 }
 }
 
 // The places that have a reason, at the first `count` stages.
@@ -120,53 +102,18 @@ spec fn at_every_stage<T: Timestamp>(places: [Place<T>], count: Size) -> [Place<
     + places.map(place => Place { stage: count - 1, time: place.time })
 }
 
-// Whether only the run's places have reasons, and no count is negative.
-spec fn Run.includes(self, frontiers: Frontiers<T>) -> Bool {
-  opaque
-  every place: Place<T> {
-    frontiers.count_at(place) == 0 or (frontiers.count_at(place) > 0 and @places.has(place))
-  }
-}
-
-spec fn Frontiers.has_counted(self, before: Frontiers<T>, updates: [Update<T>]) -> Bool {
-  every place: Place<T> {
-    @count_at(place)
-      == before.count_at(place) + updates.sum(update => update.at(place.stage, place.time))
-  }
-}
-
-proof fn run_begins<T: Timestamp>(run: Run<T>, frontiers: Frontiers<T>) {
-  require run.has_every_place(), frontiers.has_counted(run.before, run.updates)
-  require frontiers.stage_count() == run.before.stage_count()
-  claim if run.before.can_afford(run.graph, run.updates) { run.includes(frontiers) } by {
-    prove every place: Place<T> {
-      frontiers.count_at(place) == 0 or (frontiers.count_at(place) > 0 and run.places.has(place))
-    } by {
-      received_means_fed(run.before, run.graph, place)
-      only_seeds_are_updated(run, place)
-    }
-  }
-}
-
-// The reasons of its own that a place will have in the end.
-spec fn Run.target(self, place: Place<T>) -> Int {
-  @before.own_reasons(@graph, place.stage, place.time)
-    + @updates.sum(update => update.at(place.stage, place.time))
+spec fn Run.includes(self, told: [Place<T>]) -> Bool {
+  every place in told { @places.has(place) }
 }
 
 proof fn targets_are_seeds<T: Timestamp>(run: Run<T>, place: Place<T>) {
   require run.has_every_place()
   claim if run.target(place) > 0 { run.seeds.has(place) }
 
-  received_means_fed(run.before, run.graph, place)
+  received_means_led(run.graph, run.first_told(), place)
 }
 
-proof fn only_seeds_are_updated<T: Timestamp>(run: Run<T>, place: Place<T>) {
-  require run.has_every_place()
-  claim run.seeds.has(place) or run.updates.sum(update => update.at(place.stage, place.time)) == 0
-}
-
-// Whether each stage's own reasons, at this time and before, are just those of some seeds.
+// Whether each time in a frontier, up to this one, is a seed or follows from another.
 spec fn is_seeded_until<T: Timestamp>(
   graph: Graph<T>,
   frontiers: Frontiers<T>,
@@ -174,9 +121,8 @@ spec fn is_seeded_until<T: Timestamp>(
   time: T,
 ) -> Bool {
   every place: Place<T> {
-    if place.stage < frontiers.stage_count() and place.time.is_at_or_before(time) {
-      frontiers.own_reasons(graph, place.stage, place.time) == 0
-        or (frontiers.own_reasons(graph, place.stage, place.time) > 0 and seeds.has(place))
+    if frontiers.at(place.stage).has(place.time) and place.time.is_at_or_before(time) {
+      seeds.has(place) or frontiers.feeds(graph, place)
     }
   }
 }
@@ -208,7 +154,7 @@ proof fn frontier_is_near_seeds<T: Timestamp>(
 
   first = path[0]
   if seeds.has(first) { return }
-  frontier_follows_reasons(frontiers, graph, first)
+  prove frontiers.feeds(graph, first)
   prove every source: Place<T> {
     if frontiers.at(source.stage).has(source.time) and leads(graph, source, first) {
       within_reach(graph, seeds, unseen.size).has(first)
@@ -232,81 +178,76 @@ proof fn frontier_is_near_seeds<T: Timestamp>(
   }
 }
 
-// What's known between two updates.
-spec fn Run.is_at(self, frontiers: Frontiers<T>, agenda: Agenda<T>) -> Bool {
+// What's known of a pass, on a graph that meets the assumptions.
+spec fn Run.is_at(self, pass: Pass<T>) -> Bool {
   @has_every_place()
     and @can_end()
     and @before.can_afford(@graph, @updates)
-    and frontiers.stage_count() == @before.stage_count()
-    and frontiers.has_gained(@before, @graph, @updates, agenda)
-    and @includes(frontiers)
+    and @includes(pass.told)
+    and @takes(pass)
+    and pass.agenda.is_next(pass.change)
 }
 
-// An update never leaves a count negative, and only gives a first reason to one of the run's
-// places.
-proof fn update_is_expected<T: Timestamp>(
-  run: Run<T>,
-  frontiers: Frontiers<T>,
-  agenda: Agenda<T>,
-  update: Update<T>,
-) {
-  spec place = Place { stage: update.stage, time: update.time }
+// A time in a frontier is a seed, or follows from one that its stage has been told of.
+proof fn first_has_a_cause<T: Timestamp>(run: Run<T>, pass: Pass<T>, place: Place<T>) {
+  require run.is_at(pass), pass.frontiers.at(place.stage).has(place.time)
+  claim run.seeds.has(place) or any source in pass.told { leads(run.graph, source, place) }
 
-  require run.is_at(frontiers, agenda), update.stage < frontiers.stage_count()
-  require agenda.is_next(update),
-    update.delta != 0,
-    update.delta == agenda.pending(update.stage, update.time)
-
-  claim frontiers.count_at(place) + update.delta >= 0
-  claim run.places.has(place)
-
-  unfold run.includes(frontiers)
-  received_means_fed(frontiers, run.graph, place)
+  listed_means_first(pass.frontiers, place)
+  received_means_led(run.graph, pass.told, place)
   targets_are_seeds(run, place)
-  prove frontiers.own_reasons(run.graph, place.stage, place.time) + update.delta
-    == run.target(place)
   prove run.target(place) >= 0
-  if frontiers.count_at(place) != 0 or run.target(place) > 0 { return }
+}
 
-  prove frontiers.feeds(run.graph, place)
-  prove every source: Place<T> {
-    if frontiers.at(source.stage).has(source.time) and leads(run.graph, source, place) {
-      run.places.has(place)
+// Nothing is waiting at an earlier time, so the neighbors know the frontiers there.
+proof fn earlier_is_listed<T: Timestamp>(run: Run<T>, pass: Pass<T>, place: Place<T>) {
+  require run.is_at(pass), pass.told.has(place)
+  require place.time.is_at_or_before(pass.change.time), place.time != pass.change.time
+  claim pass.frontiers.at(place.stage).has(place.time)
+
+  prove pass.agenda.pending(place.stage, place.time) == 0
+}
+
+proof fn earlier_is_seeded<T: Timestamp>(run: Run<T>, pass: Pass<T>, time: T) {
+  require run.is_at(pass), time.is_at_or_before(pass.change.time), time != pass.change.time
+  claim is_seeded_until(run.graph, pass.frontiers, run.seeds, time)
+
+  prove every place: Place<T> {
+    if pass.frontiers.at(place.stage).has(place.time) and place.time.is_at_or_before(time) {
+      run.seeds.has(place) or pass.frontiers.feeds(run.graph, place)
     }
   } by {
-    if source.time == place.time {
-      time_map.frontier_is_earliest(frontiers.reasons[source.stage])
-      prove frontiers.count_at(source) != 0
-      prove run.places.has(source)
-    } else {
-      // Nothing is waiting at an earlier time, so the frontiers there are final.
-      prove source.time.is_at_or_before(place.time)
-      earlier_is_seeded(run, frontiers, agenda, update, source.time)
-      stages = range_list(0, frontiers.stage_count())
-      frontier_is_near_seeds(run.graph, frontiers, run.seeds, source.time, [source], stages)
-      one_step_further(run.graph, run.seeds, frontiers.stage_count(), source, place)
+    first_has_a_cause(run, pass, place)
+    if pass.told.first_where(source => leads(run.graph, source, place)) is some(source) {
+      prove source.time.is_at_or_before(time)
+      earlier_is_listed(run, pass, source)
     }
   }
 }
 
-proof fn earlier_is_seeded<T: Timestamp>(
-  run: Run<T>,
-  frontiers: Frontiers<T>,
-  agenda: Agenda<T>,
-  update: Update<T>,
-  time: T,
-) {
-  require run.is_at(frontiers, agenda), agenda.is_next(update)
-  require time.is_at_or_before(update.time), time != update.time
-  claim is_seeded_until(run.graph, frontiers, run.seeds, time)
+// Only the run's places are ever announced.
+proof fn change_is_expected<T: Timestamp>(run: Run<T>, pass: Pass<T>) {
+  spec place = pass.place()
 
-  prove every place: Place<T> {
-    if place.stage < frontiers.stage_count() and place.time.is_at_or_before(time) {
-      frontiers.own_reasons(run.graph, place.stage, place.time) == run.target(place)
-        and run.target(place) >= 0
-        and (run.target(place) == 0 or run.seeds.has(place))
-    }
-  } by {
-    targets_are_seeds(run, place)
+  require run.is_at(pass)
+
+  claim run.places.has(place)
+
+  change_is_news(run, pass)
+  if pass.told.has(place) { return }
+  listed_means_first(pass.frontiers, place)
+  first_has_a_cause(run, pass, place)
+  prove place.stage < run.before.stage_count()
+  if run.seeds.has(place) { return }
+
+  if pass.told.first_where(source => leads(run.graph, source, place)) is some(source) {
+    prove run.places.has(source)
+    if source.time == place.time { return }
+    prove source.time.is_at_or_before(place.time)
+    earlier_is_listed(run, pass, source)
+    earlier_is_seeded(run, pass, source.time)
+    stages = range_list(0, pass.frontiers.stage_count())
+    frontier_is_near_seeds(run.graph, pass.frontiers, run.seeds, source.time, [source], stages)
+    one_step_further(run.graph, run.seeds, pass.frontiers.stage_count(), source, place)
   }
 }

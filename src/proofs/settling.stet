@@ -1,180 +1,112 @@
 // Why propagation ends.
 //
-// The agenda hands out the earliest updates first, and at each time the gains before the losses. So
-// once a stage has lost its last reason to expect a time, it never gets another. Each of a run's
-// places then comes once and goes once at most, and nothing else adds to the agenda.
+// The agenda hands out the earliest changes first, and at each time the losses before the gains. So
+// once a time has been announced, it's never taken back. Each of a run's places then goes once and
+// comes once at most.
 
 part of frontiers
 
-// Whether nothing is waiting before this time, and nothing but losses at it. That then stays true.
+// Whether nothing is waiting before this time, and nothing but gains at it. That then stays true.
 spec fn is_closed<T: Timestamp>(agenda: Agenda<T>, time: T) -> Bool {
-  agenda.is_next(Update { stage: 0, time, delta: -1 })
+  agenda.is_next(Update { stage: 0, time, delta: 1 })
 }
 
-// Whether making an update, which took a count from `was` to `now`, added only what it should to
-// the agenda: nothing unless the time came or went, nothing earlier, and if it went, no gain at
-// that time.
-spec fn is_echo<T: Timestamp>(
-  agenda: Agenda<T>,
-  before: Agenda<T>,
-  time: T,
-  was: Int,
-  now: Int,
-) -> Bool {
-  every s: Size {
-    every t: T {
-      if agenda.pending(s, t) != before.pending(s, t) {
-        time.is_at_or_before(t)
-          and (was == 0
-            or (now == 0 and (t != time or agenda.pending(s, t) < before.pending(s, t))))
-      }
-    }
-  }
+// How many more passes could be for this place.
+spec fn passes_for<T: Timestamp>(told: [Place<T>], agenda: Agenda<T>, place: Place<T>) -> Int {
+  claim result >= 0
+
+  if not told.has(place) { 1 } else if is_closed(agenda, place.time) { 0 } else { 2 }
 }
 
-// A limit on the passes that the loop has left. It has three digits: the places that may yet get a
-// first reason, those that have one, and those that have an update waiting.
-spec fn Run.passes_left(self, frontiers: Frontiers<T>, agenda: Agenda<T>) -> Int {
+// A limit on the passes that the loop has left.
+spec fn Run.passes_left(self, told: [Place<T>], agenda: Agenda<T>) -> Int {
   opaque
 
   claim result >= 0
 
-  base = @places.size + 1
-  (@to_come(frontiers, agenda) * base + @to_go(frontiers)) * base + @waiting(agenda)
+  @places.sum(place => passes_for(told, agenda, place))
 }
 
-spec fn Run.to_come(self, frontiers: Frontiers<T>, agenda: Agenda<T>) -> Int {
-  opaque
-
-  claim 0 <= result <= @places.size
-
-  @places.count(place => frontiers.count_at(place) == 0 and not is_closed(agenda, place.time))
-}
-
-spec fn Run.to_go(self, frontiers: Frontiers<T>) -> Int {
-  opaque
-
-  claim 0 <= result <= @places.size
-
-  @places.count(place => frontiers.count_at(place) != 0)
-}
-
-spec fn Run.waiting(self, agenda: Agenda<T>) -> Int {
-  opaque
-
-  claim 0 <= result <= @places.size
-
-  @places.count(place => agenda.pending(place.stage, place.time) != 0)
-}
-
-proof fn fewer<T: Timestamp>(
+proof fn smaller_sum<T: Timestamp>(
   places: [Place<T>],
-  now: fn(Place<T>) -> Bool,
-  was: fn(Place<T>) -> Bool,
+  now: fn(Place<T>) -> Int,
+  was: fn(Place<T>) -> Int,
   one: Place<T>,
 ) {
-  require every place: Place<T> { was(place) or not now(place) }
-  claim places.count(now) + Int(places.has(one) and was(one) and not now(one)) <= places.count(was)
+  require every place: Place<T> { now(place) <= was(place) }
+  claim places.sum(now) + Int(places.has(one) and now(one) < was(one)) <= places.sum(was)
 
-  if places.size > 0 { fewer(places[..places.size - 1], now, was, one) }
+  if places.size > 0 { smaller_sum(places[..places.size - 1], now, was, one) }
 }
 
-// One update is taken from `agenda`, which leaves `rest`, and making it gives `after` and `next`.
-spec data Pass<T: Timestamp> {
-  frontiers: Frontiers<T>,
-  agenda: Agenda<T>,
-  update: Update<T>,
-  rest: Agenda<T>,
-  after: Frontiers<T>,
-  next: Agenda<T>,
-}
-
-spec fn Pass.place(self) -> Place<T> { Place { stage: @update.stage, time: @update.time } }
-
-spec fn Pass.is_in_order(self) -> Bool {
-  @agenda.is_next(@update)
-    and @update.delta != 0
-    and @update.delta == @agenda.pending(@update.stage, @update.time)
-    and (every s: Size {
-      every t: T {
-        @rest.pending(s, t) == @agenda.pending(s, t) - @update.at(s, t)
-      }
-    })
-    and (every place: Place<T> {
-      @after.count_at(place) == @frontiers.count_at(place) + @update.at(place.stage, place.time)
-    })
-    and is_echo(
-      @next,
-      @rest,
-      @update.time,
-      @frontiers.count_at(@place()),
-      @after.count_at(@place()),
-    )
-}
-
-proof fn stays_closed<T: Timestamp>(pass: Pass<T>, time: T) {
-  require is_partial_order<T>(), pass.is_in_order(), pass.after.count_at(pass.place()) >= 0
-  claim if is_closed(pass.agenda, time) { is_closed(pass.next, time) }
-
-  if is_closed(pass.agenda, time) and pass.update.time.is_at_or_before(time) {
-    prove pass.update.time == time and pass.update.delta < 0
+// A pass doesn't move a frontier at an earlier time, and a gain takes none from it at its own.
+proof fn frontier_stays<T: Timestamp>(run: Run<T>, pass: Pass<T>, place: Place<T>) {
+  require run.is_at(pass)
+  claim if not pass.change.time.is_at_or_before(place.time) {
+    pass.after.listings(place) == pass.frontiers.listings(place)
   }
-}
 
-proof fn measure_falls<T: Timestamp>(run: Run<T>, pass: Pass<T>) {
-  require is_partial_order<T>(), pass.is_in_order()
-  require run.places.has(pass.place()), pass.after.count_at(pass.place()) >= 0
-  require pass.frontiers.count_at(pass.place()) >= 0
-  claim run.gets_nearer(pass)
+  claim if pass.change.time == place.time and pass.change.delta > 0 {
+    pass.after.listings(place) >= pass.frontiers.listings(place)
+  }
 
+  change_is_news(run, pass)
+  listed_means_first(pass.frontiers, place)
+  listed_means_first(pass.after, place)
+  if place.stage >= pass.frontiers.stage_count() { return }
+  received_means_led(run.graph, pass.told, place)
+  prove pass.frontiers.count_at(place) >= 0
   prove every time: T {
-    if is_closed(pass.agenda, time) { is_closed(pass.next, time) }
+    if not pass.change.time.is_at_or_before(time) {
+      pass.after.count_at(Place { stage: place.stage, time })
+        == pass.frontiers.count_at(Place { stage: place.stage, time })
+    }
   } by {
-    stays_closed(pass, time)
+    prove not leads(run.graph, pass.place(), Place { stage: place.stage, time })
   }
-
-  // So a first reason is for a place that was still to come, and a place that goes won't be again.
-  prove is_closed(pass.agenda, pass.update.time) == (pass.update.delta < 0)
-
-  fewer(
-    run.places,
-    place => pass.after.count_at(place) == 0 and not is_closed(pass.next, place.time),
-    place => pass.frontiers.count_at(place) == 0 and not is_closed(pass.agenda, place.time),
-    pass.place(),
-  )
-
-  if pass.frontiers.count_at(pass.place()) == 0 { return }
-  fewer(
-    run.places,
-    place => pass.after.count_at(place) != 0,
-    place => pass.frontiers.count_at(place) != 0,
-    pass.place(),
-  )
-
-  if pass.after.count_at(pass.place()) == 0 { return }
-  fewer(
-    run.places,
-    place => pass.next.pending(place.stage, place.time) != 0,
-    place => pass.agenda.pending(place.stage, place.time) != 0,
-    pass.place(),
-  )
 }
 
-// Whether one of the digits has fallen, and none before it has risen.
-spec fn Run.gets_nearer(self, pass: Pass<T>) -> Bool {
-  @to_come(pass.after, pass.next) < @to_come(pass.frontiers, pass.agenda)
-    or (@to_come(pass.after, pass.next) == @to_come(pass.frontiers, pass.agenda)
-      and (@to_go(pass.after) < @to_go(pass.frontiers)
-        or (@to_go(pass.after) == @to_go(pass.frontiers)
-          and @waiting(pass.next) < @waiting(pass.agenda))))
+proof fn stays_closed<T: Timestamp>(run: Run<T>, pass: Pass<T>, time: T) {
+  require run.is_at(pass), is_closed(pass.agenda, time)
+  claim is_closed(pass.next, time)
+
+  prove if pass.change.time.is_at_or_before(time) {
+    pass.change.time == time and pass.change.delta > 0
+  }
+
+  prove every s: Size {
+    every t: T {
+      if pass.next.pending(s, t) != 0 and t.is_at_or_before(time) {
+        t == time and pass.next.pending(s, t) > 0
+      }
+    }
+  } by {
+    frontier_stays(run, pass, Place { stage: s, time: t })
+  }
 }
 
 proof fn each_pass_gets_nearer<T: Timestamp>(run: Run<T>, pass: Pass<T>) {
-  require run.is_at(pass.frontiers, pass.agenda), pass.is_in_order()
-  require pass.update.stage < pass.frontiers.stage_count()
-  claim run.includes(pass.after)
-  claim run.passes_left(pass.after, pass.next) < run.passes_left(pass.frontiers, pass.agenda)
+  require run.is_at(pass)
+  claim run.includes(pass.now_told())
+  claim run.passes_left(pass.now_told(), pass.next) < run.passes_left(pass.told, pass.agenda)
 
-  update_is_expected(run, pass.frontiers, pass.agenda, pass.update)
-  measure_falls(run, pass)
+  change_is_news(run, pass)
+  change_is_expected(run, pass)
+  prove every time: T {
+    if is_closed(pass.agenda, time) { is_closed(pass.next, time) }
+  } by {
+    stays_closed(run, pass, time)
+  }
+
+  prove is_closed(pass.agenda, pass.change.time) == (pass.change.delta > 0)
+  prove every place: Place<T> {
+    pass.now_told().has(place) == (pass.told.has(place) != (place == pass.place()))
+  }
+
+  smaller_sum(
+    run.places,
+    place => passes_for(pass.now_told(), pass.next, place),
+    place => passes_for(pass.told, pass.agenda, place),
+    pass.place(),
+  )
 }

@@ -41,6 +41,7 @@ proof fn covered_after_one_connection<T: Timestamp>(
         is some(connection)
       and early.advance(connection.step) is some(arrival) {
     sooner = Place { stage: to.stage, time: arrival }
+    prove leads(tracker.graph, Place { stage: from.stage, time: early }, sooner)
     frontier_follows_reasons(tracker.frontiers, tracker.graph, sooner)
   }
 }
@@ -124,23 +125,12 @@ proof fn traced_back<T: Timestamp>(
   }
 }
 
-// The times in the frontiers of the first `count` stages.
-spec fn frontier_places<T: Timestamp>(frontiers: Frontiers<T>, count: Size) -> [Place<T>] {
-  claim every place: Place<T> {
-    if place.stage < count and frontiers.at(place.stage).has(place.time) { result.has(place) }
-  }
-
-  if count == 0 { return [] }
-  frontier_places(frontiers, count - 1)
-    + frontiers.at(count - 1).map(time => Place { stage: count - 1, time })
-}
-
 proof fn covered_time_could_arrive<T: Timestamp>(tracker: Tracker<T>, stage: Size, time: T) {
   require is_partial_order<T>(), loops_advance(tracker.graph), tracker.covers(Place { stage, time })
   claim could_arrive(tracker.graph, tracker.held, stage, time)
 
   if tracker.frontiers.at(stage).first_where(early => early.is_at_or_before(time)) is some(early) {
-    all = frontier_places(tracker.frontiers, tracker.graph.outgoing.size)
+    all = tracker.frontiers.frontier_places(tracker.graph.outgoing.size)
     traced_back(tracker, [Place { stage, time: early }], all, stage, time)
   }
 }
