@@ -53,11 +53,7 @@ pub fn Frontiers.apply(edit self, graph: Graph<T>, updates: [Update<T>]) -> Set<
 
   var agenda = Agenda<T>.new()
   for done, update in updates {
-    invariant @stage_count() == (old self).stage_count() and agenda.is_within(@stage_count())
     invariant @has_counted(old self, updates[..done])
-    invariant every place: Place<T> {
-      if is_partial_order<T>() { @announced(agenda, place) == (old self).listings(place) }
-    }
 
     @make(update, edit agenda)
   }
@@ -95,7 +91,6 @@ fn Frontiers.settle(
   spec var passes = 0
 
   var changed = Set<(Size, T)>()
-  proof nothing_has_changed(run, changed)
   loop {
     // The loop ends. This stands for a `decreases`, which couldn't depend on the assumptions.
     invariant if run.can_end() { passes <= most_passes }
@@ -104,8 +99,9 @@ fn Frontiers.settle(
     }
 
     invariant run.is_under_way(self, agenda, told)
+
+    // `changed` is the difference between the old frontiers and what the neighbors have been told.
     invariant run.has_changed(told, changed)
-    invariant every place in changed { place.0 < @stage_count() }
 
     spec passes += 1
     spec frontiers = self
@@ -148,19 +144,8 @@ fn Frontiers.pass_on(edit self, graph: Graph<T>, change: Update<T>, edit agenda:
     }
   }
 
-  for done, connection in graph.outgoing[change.stage] {
+  for connection in graph.outgoing[change.stage] {
     invariant @stage_count() == (old self).stage_count() and agenda.is_within(@stage_count())
-    invariant every to: Place<T> {
-      @count_at(to)
-        == (old self).count_at(to)
-          + change.delta * ways_by(graph.connections_from(change.stage)[..done], change.time, to)
-    }
-
-    invariant every place: Place<T> {
-      if is_partial_order<T>() {
-        @announced(agenda, place) == (old self).announced(old agenda, place)
-      }
-    }
 
     time = connection.arrival(change.time) else continue
     @make(Update { stage: connection.to, time, delta: change.delta }, edit agenda)

@@ -45,17 +45,13 @@ spec fn at_stage<T: Timestamp>(times: [T], stage: Size) -> [Place<T>] {
   at_stage(times[..times.size - 1], stage) + [Place { stage, time }]
 }
 
-// The number of these connections that take `time` to a place.
-spec fn ways_by<T: Timestamp>(outgoing: [Connection<T>], time: T, to: Place<T>) -> Int {
-  outgoing.count(
-    connection => connection.to == to.stage and time.advance(connection.step) == to.time
-  )
-}
-
+// The number of connections that take work from one place to the other.
 spec fn ways<T: Timestamp>(graph: Graph<T>, from: Place<T>, to: Place<T>) -> Int {
   claim result >= 0 and (result > 0) == leads(graph, from, to)
 
-  ways_by(graph.connections_from(from.stage), from.time, to)
+  graph.connections_from(from.stage).count(
+    connection => connection.to == to.stage and from.time.advance(connection.step) == to.time
+  )
 }
 
 // The reasons that a place gets from these times in its neighbors' frontiers.
@@ -127,10 +123,6 @@ proof fn listed_means_first<T: Timestamp>(frontiers: Frontiers<T>, place: Place<
 
   if place.stage < frontiers.stage_count() {
     count_in_frontier(frontiers.reasons[place.stage], place.time)
-    prove every time: T {
-      frontiers.reasons[place.stage].has(time)
-        == (frontiers.count_at(Place { stage: place.stage, time }) != 0)
-    }
   }
 }
 
@@ -193,12 +185,7 @@ proof fn changed_stages_moved<T: Timestamp>(
 
   if not is_partial_order<T>() { return }
   prove every s: Size { moved.has(s) != has_same_times(after.at(s), before.at(s)) } by {
-    if changed.first_where(place => place.0 == s) is some(place) {
-      prove changed.has((s, place.1))
-      prove after.at(s).has(place.1) != before.at(s).has(place.1)
-    } else {
-      prove every t: T { not changed.has((s, t)) }
-    }
+    if changed.first_where(place => place.0 == s) is some(place) { prove changed.has((s, place.1)) }
   }
 }
 
@@ -294,11 +281,6 @@ proof fn run_begins<T: Timestamp>(run: Run<T>, frontiers: Frontiers<T>, agenda: 
   } by {
     listed_means_first(run.before, place)
   }
-}
-
-proof fn nothing_has_changed<T: Timestamp>(run: Run<T>, changed: Set<(Size, T)>) {
-  require changed.is_empty()
-  claim run.has_changed(run.first_told(), changed)
 }
 
 // A loss is of a time that the neighbors have been told of, and a gain is of one that they haven't.

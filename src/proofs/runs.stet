@@ -109,8 +109,6 @@ spec fn Run.includes(self, told: [Place<T>]) -> Bool {
 proof fn targets_are_seeds<T: Timestamp>(run: Run<T>, place: Place<T>) {
   require run.has_every_place()
   claim if run.target(place) > 0 { run.seeds.has(place) }
-
-  received_means_led(run.graph, run.first_told(), place)
 }
 
 // Whether each time in a frontier, up to this one, is a seed or follows from another.
@@ -154,7 +152,6 @@ proof fn frontier_is_near_seeds<T: Timestamp>(
 
   first = path[0]
   if seeds.has(first) { return }
-  prove frontiers.feeds(graph, first)
   prove every source: Place<T> {
     if frontiers.at(source.stage).has(source.time) and leads(graph, source, first) {
       within_reach(graph, seeds, unseen.size).has(first)
@@ -196,7 +193,6 @@ proof fn first_has_a_cause<T: Timestamp>(run: Run<T>, pass: Pass<T>, place: Plac
   listed_means_first(pass.frontiers, place)
   received_means_led(run.graph, pass.told, place)
   targets_are_seeds(run, place)
-  prove run.target(place) >= 0
 }
 
 // Nothing is waiting at an earlier time, so the neighbors know the frontiers there.
@@ -219,7 +215,6 @@ proof fn earlier_is_seeded<T: Timestamp>(run: Run<T>, pass: Pass<T>, time: T) {
   } by {
     first_has_a_cause(run, pass, place)
     if pass.told.first_where(source => leads(run.graph, source, place)) is some(source) {
-      prove source.time.is_at_or_before(time)
       earlier_is_listed(run, pass, source)
     }
   }
@@ -235,15 +230,12 @@ proof fn change_is_expected<T: Timestamp>(run: Run<T>, pass: Pass<T>) {
 
   change_is_news(run, pass)
   if pass.told.has(place) { return }
-  listed_means_first(pass.frontiers, place)
   first_has_a_cause(run, pass, place)
-  prove place.stage < run.before.stage_count()
   if run.seeds.has(place) { return }
 
   if pass.told.first_where(source => leads(run.graph, source, place)) is some(source) {
     prove run.places.has(source)
     if source.time == place.time { return }
-    prove source.time.is_at_or_before(place.time)
     earlier_is_listed(run, pass, source)
     earlier_is_seeded(run, pass, source.time)
     stages = range_list(0, pass.frontiers.stage_count())

@@ -56,20 +56,13 @@ proof fn frontier_stays<T: Timestamp>(run: Run<T>, pass: Pass<T>, place: Place<T
   if place.stage >= pass.frontiers.stage_count() { return }
   received_means_led(run.graph, pass.told, place)
   prove pass.frontiers.count_at(place) >= 0
-  prove every time: T {
-    if not pass.change.time.is_at_or_before(time) {
-      pass.after.count_at(Place { stage: place.stage, time })
-        == pass.frontiers.count_at(Place { stage: place.stage, time })
-    }
-  } by {
-    prove not leads(run.graph, pass.place(), Place { stage: place.stage, time })
-  }
 }
 
 proof fn stays_closed<T: Timestamp>(run: Run<T>, pass: Pass<T>, time: T) {
   require run.is_at(pass), is_closed(pass.agenda, time)
   claim is_closed(pass.next, time)
 
+  // The only change that could reach a closed time is a gain at that very time.
   prove if pass.change.time.is_at_or_before(time) {
     pass.change.time == time and pass.change.delta > 0
   }
