@@ -4,6 +4,9 @@
 - **Does work that a batch consumes count as "still held" for the work that the same batch creates?** We say yes, since otherwise a stage couldn't turn its last input into output in one step. Work that a batch creates never vouches for other work in that batch.
 - **May a batch create an item at a complete time if it consumes it too?** We say no. The counts would come out the same, but the caller has reported work at a time that it was told was finished.
 - **Which items are "responsible" for a time?** We say every item that could arrive at or before it, and not just the earliest, since the time stays open until all of them are gone.
+- **Should a loop that only stalls at some later time be reported?** We say no, since the spec assumes that there's none. Once work has been there, that time is never complete, and `holdups` shows it with no work. `apply` could look for such a loop wherever a frontier moves, but it would be slower, and need a new way to fail.
+- **How fast does `blockers` have to be?** We only ask users for steps that go forward, so it may search the graph once for each item. One search backward would do, if users also said which times a step brings in by a deadline.
+- **Will there be thousands of times that can't be compared?** We suppose not, and they take quadratic time. If users also gave a total order that agrees with their partial one, that would only be so where one stage has them all.
 
 ## Rules that must always hold
 1. I'm never told that a time is complete at a stage while an outstanding item could still arrive there at or before it.

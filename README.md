@@ -65,7 +65,7 @@ Time is Timestamp {
 | `is_at_or_before` is a partial order. | No. |
 | Connections preserve order: if a time gets through, so does each earlier one, and it doesn't come out later. | No. |
 | No connection turns time back. | Each time a connection is followed. It's a panic. |
-| Every loop strictly advances time. | In part. `start` fails with `StalledLoop` if a loop brings a time back unchanged, and that time is in the first frontier of each of its stages. That catches a loop with no delay that work can reach. It misses one that only stalls at other times, even if one of its stages has such a time in its frontier. |
+| Every loop strictly advances time. | In part. `start` fails with `StalledLoop` if a loop brings a time back unchanged, and that time is in the first frontier of each of its stages. That catches a loop with no delay that work can reach. It misses one that only stalls at other times, even if one of its stages has such a time in its frontier. That time may then never be complete, with no work to blame. |
 
 ## What's proved
 These are proved of the code itself, for any timestamp type and any graph that meet the assumptions. They suppose that your two functions return, and that memory doesn't run out. src/paths.stet defines their words.
@@ -102,6 +102,9 @@ These are proved of the code itself, for any timestamp type and any graph that m
 Random graphs and batches are also compared with a model that searches every path (tests/random_runs.tests). They use Int times, pairs, and times for a loop within a loop, with counts from 0 to the largest Int. Nothing limits how long a call takes, apart from a few tests of large inputs (tests/sizes.tests).
 
 ## Speed
-`apply` only visits the stages that its changes name, those whose frontiers move, and their neighbors. A stage's neighbors only hear where its frontier ends up. There's one exception: if a step holds work back until some time, and the frontier before it reaches just that time, the stages that share that time are visited though they don't move. Each visit costs more the wider the frontiers are, so thousands of times that can't be compared with each other are slow. `is_complete` and `frontier` just read the stage's frontier. `blockers` and `holdups` search the graph and the work upstream, so ask them when you want an explanation, and not after every batch.
+- `is_complete` and `frontier` just read the stage's frontier.
+- `apply` only visits the stages that its changes name, those whose frontiers move, and their neighbors, who only hear where a frontier ends up. There's one exception. If a step holds work until some time, and the frontier behind it reaches just that time, then the stages that are waiting for that time are visited, though they don't move.
+- Thousands of times that can't be compared with each other are slow, since each is compared with the rest. That's so even if every frontier is narrow, as when one batch has them at different stages, or an earlier time hides them at one stage.
+- `blockers` and `holdups` search the graph and the work upstream, so ask them when you want an explanation, and not after every batch. At worst they search it again for each item, which can take a minute if tens of thousands of items share a long, slow branch.
 
 bench/main.stet times graphs of up to a million stages or times. On one core, moving an item to the next stage takes about a microsecond, and consuming an event in a random circuit of 100,000 gates takes 50 to 90.
