@@ -18,6 +18,7 @@ pub type Tracker<T: Timestamp> = tracker.Tracker<T>
 
 pub type Change<T: Timestamp> = counts.Change<T>
 pub type Work<T: Timestamp> = counts.Work<T>
+pub type WorkKind = counts.WorkKind
 pub type Holdup<T: Timestamp> = tracker.Holdup<T>
 pub type Refusal = counts.Refusal
 pub type Reason = counts.Reason
@@ -28,12 +29,31 @@ pub type Count = Int where it >= 0
 
 pub fn created<T: Timestamp>(stage: Stage, take time: T, count: Count = 1) -> Change<T> {
   claim result.stage == stage and result.time == old time and result.delta == count
+  claim result.kind == :item
 
   Change { stage, time, delta: count }
 }
 
 pub fn consumed<T: Timestamp>(stage: Stage, take time: T, count: Count = 1) -> Change<T> {
   claim result.stage == stage and result.time == old time and result.delta == -count
+  claim result.kind == :item
 
   Change { stage, time, delta: -count }
+}
+
+// Asks for a reminder, which is outstanding work until it's finished. If one is already waiting at
+// this stage and time, this adds nothing.
+pub fn reminder_asked<T: Timestamp>(stage: Stage, take time: T) -> Change<T> {
+  claim result.stage == stage and result.time == old time and result.delta == 1
+  claim result.kind == :reminder
+
+  Change { stage, time, delta: 1, kind: :reminder }
+}
+
+// Finishes a reminder, or withdraws it if it isn't due. In a batch, this counts after any asking.
+pub fn reminder_finished<T: Timestamp>(stage: Stage, take time: T) -> Change<T> {
+  claim result.stage == stage and result.time == old time and result.delta == -1
+  claim result.kind == :reminder
+
+  Change { stage, time, delta: -1, kind: :reminder }
 }

@@ -9,9 +9,10 @@ part proofs/blame
 
 import random
 import ./agenda { Agenda, add_reasons }
-import ./counts { Counts, Work, has_no_repeats, is_listed }
+import ./counts { Work, WorkKind, has_no_repeats, is_listed }
 import ./frontiers { Frontiers }
 import ./graph { Connection, Graph, connects }
+import ./held { Held }
 import ./paths {
   Place, Route, brings_work, could_arrive, could_reach, gets_to, is_path, leads, never_turns_back,
   preserves_order,
@@ -36,7 +37,7 @@ type Search<T: Timestamp> {
 
 pub fn blockers<T: Timestamp>(
   graph: Graph<T>,
-  held: Counts<T>,
+  held: Held<T>,
   frontiers: Frontiers<T>,
   target: Size,
   deadline: T,
@@ -46,7 +47,7 @@ pub fn blockers<T: Timestamp>(
 
   proved require if question.is_fair() { question.expects(held) }
   proved require target < graph.outgoing.size
-  proved require held.stage_count() == graph.outgoing.size
+  proved require held.has_stages(graph.outgoing.size)
     and frontiers.stage_count() == graph.outgoing.size
   claim never panics except [Connection.arrival, Agenda.next, add_reasons, "deep recursion"]
   claim if question.is_fair() { are_blockers(graph, held, goal, result) }
@@ -351,17 +352,19 @@ fn Bounds.learn_too_late(edit self, time: T) {
   @too_late.push(time)
 }
 
-// Whether this lists each outstanding item that could reach the goal, once, and nothing else.
+// Whether this lists all the outstanding work that could reach the goal, once, and nothing else.
 pub spec fn are_blockers<T: Timestamp>(
   graph: Graph<T>,
-  held: Counts<T>,
+  held: Held<T>,
   goal: Place<T>,
   list: [Work<T>],
 ) -> Bool {
   held.are_held(list) and every stage: Size {
     every time: T {
-      is_listed(list, stage, time)
-        == (held.at(stage, time) > 0 and could_reach(graph, Place { stage, time }, goal))
+      every kind: WorkKind {
+        is_listed(list, kind, stage, time)
+          == (held.at(kind, stage, time) > 0 and could_reach(graph, Place { stage, time }, goal))
+      }
     }
   }
 }

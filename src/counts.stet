@@ -1,14 +1,17 @@
-// The outstanding work, and the batches that change it.
+// The counts of one kind of outstanding work, and the batches that change them.
 
 import ./agenda { Update }
-import ./graph { Stage, stage_at }
+import ./graph { Stage }
 import ./timestamp { Timestamp }
 
-// Says that items were created, if delta is positive, or consumed, if it's negative.
-pub data Change<T: Timestamp> { stage: Stage, time: T, delta: Int }
+pub type WorkKind = item | reminder
 
-// The items that are outstanding at one stage and time.
-pub data Work<T: Timestamp> { stage: Stage, time: T, count: Int }
+// Says that items were created, if delta is positive, or consumed, if it's negative. For a
+// reminder, delta is how many times it's asked for or finished.
+pub data Change<T: Timestamp> { stage: Stage, time: T, delta: Int, kind: WorkKind = :item }
+
+// The items that are outstanding at one stage and time, or the reminder there, whose count is 1.
+pub data Work<T: Timestamp> { stage: Stage, time: T, count: Int, kind: WorkKind = :item }
 
 pub table Reason   | explanation: Str {
   already_complete | "creates work that doesn't follow from any work still held"
@@ -78,75 +81,57 @@ pub fn Counts.store(edit self, totals: Totals<T>) -> List<Update<T>> {
   updates
 }
 
-pub fn Counts.work_at(self, stage: Stage) -> List<Work<T>> {
-  claim @are_held(result) and every work in result { work.stage == stage }
+pub fn Counts.work_at(self, stage: Stage, kind: WorkKind) -> List<Work<T>> {
+  claim has_no_repeats(result)
+  claim every work in result {
+    work.stage == stage
+      and work.kind == kind
+      and work.count > 0
+      and work.count == @at(stage.index, work.time)
+  }
+
   claim every time: T {
-    if @at(stage.index, time) > 0 { is_listed(result, stage.index, time) }
+    if @at(stage.index, time) > 0 { is_listed(result, kind, stage.index, time) }
   }
 
-  @by_stage[stage.index].map((time, count) => Work { stage, time, count })
+  @by_stage[stage.index].map((time, count) => Work { stage, time, count, kind })
 }
 
-// Returns all that some stages hold, in the order of the stages.
-pub fn Counts.work_in(self, stages: [Size]) -> List<Work<T>> {
-  proved require stages.all_distinct(stage => stage)
-    and every stage in stages { stage < @stage_count() }
-  claim never panics
-  claim @are_held(result)
-  claim every stage in stages {
-    every time: T {
-      if @at(stage, time) > 0 { is_listed(result, stage, time) }
-    }
-  }
-
-  var all = List<Work<T>>()
-  for done, stage in stages {
-    invariant @are_held(all) and every work in all { stages[..done].has(work.stage.index) }
-
-    all.append(@work_at(stage_at(stage)))
-  }
-
-  all
-}
-
-// Works out what the counts would be after a batch, and refuses it if one would be out of range.
-pub fn Counts.checked_totals(self, batch: [Change<T>]) -> Totals<T> fails Refusal {
+// Works out the totals after a batch, if these are the counts of items.
+pub fn Counts.item_totals(self, batch: [Change<T>]) -> Totals<T> {
   proved require every change in batch { change.stage.index < @stage_count() }
   claim never panics
-  claim terminates
-  claim fails == any change in batch { not @stays_in_range(batch, change.stage.index, change.time) }
-  claim if succeeds { @are_totals_after(batch, result) and @can_store(result) }
+  claim @are_item_totals(batch, result)
+  claim every place, _ in result { place.0 < @stage_count() }
 
-  claim if fails Refusal { position, reason } { @is_first_out_of_range(batch, position, reason) }
+  var totals = Map<(Size, T), i128>()
+  for done, Change { stage, time, delta, kind } in batch {
+    invariant @are_item_totals(batch[..done], totals)
+    invariant every place, total in totals {
+      place.0 < @stage_count() and -(done + 1) * (1 << 63) <= total <= (done + 1) * (1 << 63)
+    }
 
-  totals = @totals_after(batch)
-  for position, Change { stage, time, delta } in batch {
-    total = totals[(stage.index, time)]
-    if delta < 0 and total < 0 { fail Refusal { position, reason: :negative_count } }
-    if delta > 0 and total > Int.max_value() { fail Refusal { position, reason: :count_too_large } }
-  }
-
-  prove every s: Size {
-    every t: T { @stays_in_range(batch, s, t) }
+    if kind == :item {
+      totals.get_or_insert((stage.index, time), @get(stage.index, time)) += delta
+    }
   }
 
   totals
 }
 
-fn Counts.totals_after(self, batch: [Change<T>]) -> Totals<T> {
+// The same, if these are the counts of reminders. All the asking is done before any finishing.
+pub fn Counts.reminder_totals(self, batch: [Change<T>]) -> Totals<T> {
   proved require every change in batch { change.stage.index < @stage_count() }
-  claim never panics
-  claim @are_totals_after(batch, result)
-  claim every place, _ in result { place.0 < @stage_count() }
 
   var totals = Map<(Size, T), i128>()
-  for done, Change { stage, time, delta } in batch {
-    invariant @are_totals_after(batch[..done], totals)
-    invariant every place, total in totals {
-      place.0 < @stage_count() and -(done + 1) * (1 << 63) <= total <= (done + 1) * (1 << 63)
-    }
+  for Change { stage, time, delta, kind } in batch {
+    if kind == :reminder and delta > 0 { totals[(stage.index, time)] = 1 }
+  }
 
-    totals.get_or_insert((stage.index, time), @get(stage.index, time)) += delta
+  for Change { stage, time, delta, kind } in batch {
+    if kind == :reminder {
+      totals.get_or_insert((stage.index, time), @get(stage.index, time)) += min(delta, 0)
+    }
   }
 
   totals
@@ -158,56 +143,41 @@ pub spec fn Counts.at(self, stage: Size, time: T) -> Int {
   if stage < @by_stage.size { @by_stage[stage].get(time) else 0 } else { 0 }
 }
 
-// What the batch adds to the count for a stage and time.
+pub spec fn Change.is_at(self, kind: WorkKind, stage: Size, time: T) -> Bool {
+  @kind == kind and @stage.index == stage and @time == time
+}
+
+// What the batch adds to the count of items for a stage and time.
 pub spec fn net_change<T: Timestamp>(batch: [Change<T>], stage: Size, time: T) -> Int {
-  batch.sum(change => if change.stage.index == stage and change.time == time {
-    change.delta
-  } else {
-    0
-  })
+  batch.sum(change => if change.is_at(:item, stage, time) { change.delta } else { 0 })
 }
 
-pub spec fn Counts.stays_in_range(self, batch: [Change<T>], stage: Size, time: T) -> Bool {
-  0 <= @at(stage, time) + net_change(batch, stage, time) <= Int.max_value()
+pub spec fn asks<T: Timestamp>(batch: [Change<T>], stage: Size, time: T) -> Bool {
+  any change in batch { change.is_at(:reminder, stage, time) and change.delta > 0 }
 }
 
-// Whether the change at `position` is the first that pushes a count the way that it ends up out of
-// range, and `reason` says which way.
-pub spec fn Counts.is_first_out_of_range(
-  self,
-  batch: [Change<T>],
-  position: Int,
-  reason: Reason,
-) -> Bool {
-  0 <= position < batch.size
-    and @fault_of(batch, batch[position]) == reason
-    and every earlier in 0..position { @fault_of(batch, batch[earlier]) is none }
+// How many times the batch finishes the reminder for a stage and time.
+pub spec fn finishes<T: Timestamp>(batch: [Change<T>], stage: Size, time: T) -> Int {
+  batch.sum(change => if change.is_at(:reminder, stage, time) { max(-change.delta, 0) } else { 0 })
 }
 
-spec fn Counts.fault_of(self, batch: [Change<T>], change: Change<T>) -> Reason? {
-  total = @at(change.stage.index, change.time) + net_change(batch, change.stage.index, change.time)
-  if change.delta < 0 and total < 0 { return :negative_count }
-  if change.delta > 0 and total > Int.max_value() { return :count_too_large }
-  none
-}
-
-// Whether each entry is all the items that are held at its stage and time, and none is repeated.
-pub spec fn Counts.are_held(self, list: [Work<T>]) -> Bool {
-  (every work in list {
-    work.count > 0 and work.count == @at(work.stage.index, work.time)
-  }) and has_no_repeats(list)
+// However often a reminder is asked for, there's then just one to finish.
+pub spec fn Counts.reminders_after(self, batch: [Change<T>], stage: Size, time: T) -> Int {
+  (if asks(batch, stage, time) { 1 } else { @at(stage, time) }) - finishes(batch, stage, time)
 }
 
 pub spec fn has_no_repeats<T: Timestamp>(list: [Work<T>]) -> Bool {
   every j in 0..list.size {
     every i in 0..j {
-      list[i].stage != list[j].stage or list[i].time != list[j].time
+      list[i].stage != list[j].stage or list[i].time != list[j].time or list[i].kind != list[j].kind
     }
   }
 }
 
-pub spec fn is_listed<T: Timestamp>(list: [Work<T>], stage: Size, time: T) -> Bool {
-  any work in list { work.stage.index == stage and work.time == time }
+pub spec fn is_listed<T: Timestamp>(list: [Work<T>], kind: WorkKind, stage: Size, time: T) -> Bool {
+  any work in list {
+    work.kind == kind and work.stage.index == stage and work.time == time
+  }
 }
 
 pub spec fn Counts.at_after(self, totals: Totals<T>, stage: Size, time: T) -> Int {
@@ -231,8 +201,18 @@ pub spec fn Counts.differs_by(self, before: Counts<T>, updates: [Update<T>]) -> 
   }
 }
 
-pub spec fn Counts.are_totals_after(self, batch: [Change<T>], totals: Totals<T>) -> Bool {
-  (every change in batch { totals.has((change.stage.index, change.time)) }) and every s: Size {
+pub spec fn has_every_total<T: Timestamp>(
+  totals: Totals<T>,
+  batch: [Change<T>],
+  kind: WorkKind,
+) -> Bool {
+  every change in batch {
+    change.kind != kind or totals.has((change.stage.index, change.time))
+  }
+}
+
+pub spec fn Counts.are_item_totals(self, batch: [Change<T>], totals: Totals<T>) -> Bool {
+  has_every_total(totals, batch, :item) and every s: Size {
     every t: T {
       @at_after(totals, s, t) == @at(s, t) + net_change(batch, s, t)
     }
@@ -242,14 +222,10 @@ pub spec fn Counts.are_totals_after(self, batch: [Change<T>], totals: Totals<T>)
 // A count can only fall if the batch consumes something there, and rise if it creates something.
 pub proof fn net_change_has_a_cause<T: Timestamp>(batch: [Change<T>], stage: Size, time: T) {
   claim if net_change(batch, stage, time) < 0 {
-    any change in batch {
-      change.stage.index == stage and change.time == time and change.delta < 0
-    }
+    any change in batch { change.is_at(:item, stage, time) and change.delta < 0 }
   }
 
   claim if net_change(batch, stage, time) > 0 {
-    any change in batch {
-      change.stage.index == stage and change.time == time and change.delta > 0
-    }
+    any change in batch { change.is_at(:item, stage, time) and change.delta > 0 }
   }
 }

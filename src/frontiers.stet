@@ -1,9 +1,9 @@
 // Keeps each stage's frontier: the earliest times that may still reach it.
 //
-// Each stage counts its reasons to expect each time. It has one if it holds work at that time, and
-// one for each time in a neighbor's frontier that a connection turns into that time. Its frontier
-// is the earliest times that have a reason. A change is passed on only if it moves a frontier, so
-// the rest of the graph costs nothing.
+// Each stage counts its reasons to expect each time. It has one for each kind of work that it holds
+// at that time, and one for each time in a neighbor's frontier that a connection turns into that
+// time. Its frontier is the earliest times that have a reason. A change is passed on only if it
+// moves a frontier, so the rest of the graph costs nothing.
 //
 // Counting is enough in spite of loops, because every loop advances time. So no time can be its own
 // reason.
@@ -40,8 +40,8 @@ pub fn Frontiers.earliest(self, stage: Size) -> List<T> { @reasons[stage].earlie
 // Whether a time in the stage's frontier is at or before `time`.
 pub fn Frontiers.covers(self, stage: Size, time: T) -> Bool { @reasons[stage].covers(time) }
 
-// Makes some updates to the stages' own reasons, and all that follow from them. No two may be for
-// the same stage and time. Returns the stages whose frontiers moved.
+// Makes some updates to the stages' own reasons, and all that follow from them. Returns the stages
+// whose frontiers moved.
 pub fn Frontiers.apply(edit self, graph: Graph<T>, updates: [Update<T>]) -> Set<Size> {
   proved require @stage_count() == graph.outgoing.size
   proved require every update in updates { update.delta != 0 and update.stage < @stage_count() }

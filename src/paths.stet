@@ -2,8 +2,8 @@
 
 part proofs/paths, proofs/reaching
 
-import ./counts { Counts }
 import ./graph { Graph }
+import ./held { Held }
 import ./timestamp { Delay, Timestamp, is_partial_order }
 
 pub spec data Place<T: Timestamp> { stage: Size, time: T }
@@ -22,24 +22,24 @@ pub spec fn is_path<T: Timestamp>(graph: Graph<T>, places: [Place<T>]) -> Bool {
   places.size > 0 and every i in 1..places.size { leads(graph, places[i - 1], places[i]) }
 }
 
-// Whether this is a path from an outstanding item to the stage, that arrives at or before `time`.
+// Whether this is a path from outstanding work to the stage, that arrives at or before `time`.
 pub spec fn brings_work<T: Timestamp>(
   graph: Graph<T>,
-  held: Counts<T>,
+  held: Held<T>,
   places: [Place<T>],
   stage: Size,
   time: T,
 ) -> Bool {
   is_path(graph, places)
-    and held.at(places[0].stage, places[0].time) > 0
+    and held.has(places[0].stage, places[0].time)
     and places[places.size - 1].stage == stage
     and places[places.size - 1].time.is_at_or_before(time)
 }
 
-// Whether some outstanding item could arrive at the stage at or before `time`, by any path.
+// Whether some outstanding work could arrive at the stage at or before `time`, by any path.
 pub spec fn could_arrive<T: Timestamp>(
   graph: Graph<T>,
-  held: Counts<T>,
+  held: Held<T>,
   stage: Size,
   time: T,
 ) -> Bool {

@@ -4,9 +4,10 @@ part proofs/tracker
 
 import ./agenda { Agenda, add_reasons }
 import ./blame { Question, are_blockers }
-import ./counts { Change, Counts, Refusal, Work, is_listed, net_change }
+import ./counts { Change, Refusal, Work, is_listed }
 import ./frontiers { Frontiers, frontier_follows_reasons }
 import ./graph { Connection, Graph, Stage, stage_at }
+import ./held { Held }
 import ./loops { StalledLoop, is_stuck, stalls }
 import ./paths {
   Place, Route, brings_work, could_arrive, is_path, leads, loops_advance, meets_assumptions,
@@ -17,11 +18,10 @@ import ./timestamp { Timestamp, is_partial_order }
 
 pub type Tracker<T: Timestamp> {
   pub readonly graph: Graph<T>,
-  held: Counts<T>,
+  held: Held<T>,
   frontiers: Frontiers<T>,
 }
-  claim @held.stage_count() == @graph.outgoing.size
-    and @frontiers.stage_count() == @graph.outgoing.size
+  claim @held.has_stages(@graph.outgoing.size) and @frontiers.stage_count() == @graph.outgoing.size
   claim if is_partial_order<T>() { is_settled(@graph, @held, @frontiers) }
 
 // One of the times in a stage's frontier, and the work that could arrive there at that time.
@@ -31,19 +31,21 @@ pub data Holdup<T: Timestamp> { time: T, work: List<Work<T>> }
 // it. So give each source an item at the first time that it may produce.
 pub fn Tracker.start(take graph: Graph<T>, initial: [Change<T>]) -> Tracker<T>
     fails Refusal | StalledLoop {
+  spec nothing = Held<T>.new(old graph.outgoing.size)
+
   require every change in initial { graph.has(change.stage) }
   claim never panics except [Connection.arrival, Agenda.next, add_reasons, "deep recursion"]
 
   // On a graph whose loops advance time, it only fails if a count is out of range.
   claim (fails Refusal) == any change in initial {
-    not (0 <= net_change(initial, change.stage.index, change.time) <= Int.max_value())
+    not nothing.stays_in_range(initial, change.kind, change.stage.index, change.time)
   }
 
   claim if loops_advance(old graph) { never fails StalledLoop }
 
   // A failure names the first change at fault, or a loop that really does stall.
   claim if fails Refusal { position, reason } {
-    Counts<T>.new(old graph.outgoing.size).is_first_out_of_range(initial, position, reason)
+    nothing.is_first_out_of_range(initial, position, reason)
   }
 
   claim if fails StalledLoop { stages } {
@@ -58,26 +60,20 @@ pub fn Tracker.start(take graph: Graph<T>, initial: [Change<T>]) -> Tracker<T>
   }
 
   claim if succeeds { identical(result.graph, old graph) }
-  claim if succeeds {
-    every stage: Stage {
-      every time: T {
-        result.held.at(stage.index, time) == net_change(initial, stage.index, time)
-      }
-    }
-  }
+  claim if succeeds { result.held.follows(nothing, initial) }
 
-  var held = Counts<T>.new(graph.outgoing.size), frontiers = Frontiers<T>.new(graph.outgoing.size)
-  totals = held.checked_totals(initial)
-  _ = frontiers.apply(graph, held.store(totals))
+  var held = Held<T>.new(graph.outgoing.size), frontiers = Frontiers<T>.new(graph.outgoing.size)
+  outcome = held.checked_outcome(initial)
+  _ = frontiers.apply(graph, held.store(outcome))
   loops.check(graph, frontiers)
   Tracker { graph, held, frontiers }
 }
 
 // Takes a batch of changes whole, or refuses it and changes nothing. Their order doesn't matter.
 //
-// Each item that's created has to follow from work that was held before the batch, which includes
-// the work that the batch consumes. So report an input and its outputs together, or the outputs
-// first.
+// Each new item or reminder has to follow from work that was held before the batch, which includes
+// the work that the batch consumes or finishes. So report an input and its outputs together, or the
+// outputs first.
 //
 // Returns the stages whose frontiers moved, once each and in no particular order.
 pub fn Tracker.apply(edit self, batch: [Change<T>]) -> ignorable List<Stage> fails Refusal {
@@ -89,7 +85,7 @@ pub fn Tracker.apply(edit self, batch: [Change<T>]) -> ignorable List<Stage> fai
   // A batch is refused exactly if it creates work at a complete time, or puts a count out of range.
   claim fails == any change in batch {
     (change.delta > 0 and (old self).is_complete(change.stage, change.time))
-      or not (old @held).stays_in_range(batch, change.stage.index, change.time)
+      or not (old @held).stays_in_range(batch, change.kind, change.stage.index, change.time)
   }
 
   // A refusal names the first change that creates work at a complete time. If there's none, it
@@ -107,14 +103,7 @@ pub fn Tracker.apply(edit self, batch: [Change<T>]) -> ignorable List<Stage> fai
   // It's taken whole, or not at all.
   claim if fails { identical(self, old self) }
   claim identical(@graph, old @graph)
-  claim if succeeds {
-    every stage: Stage {
-      every time: T {
-        @held.at(stage.index, time)
-          == (old @held).at(stage.index, time) + net_change(batch, stage.index, time)
-      }
-    }
-  }
+  claim if succeeds { @held.follows(old @held, batch) }
 
   // A time that was complete stays complete.
   claim if meets_assumptions(@graph) {
@@ -146,22 +135,22 @@ pub fn Tracker.apply(edit self, batch: [Change<T>]) -> ignorable List<Stage> fai
     result.all_distinct(stage => stage.index) and every stage in result { @graph.has(stage) }
   }
 
-  for position, Change { stage, time, delta } in batch {
+  for position, Change { stage, time, delta, .. } in batch {
     if delta > 0 and @is_complete(stage, time) {
       fail Refusal { position, reason: :already_complete }
     }
   }
 
-  totals = @held.checked_totals(batch)
-  moved = @frontiers.apply(@graph, @held.store(totals))
+  outcome = @held.checked_outcome(batch)
+  moved = @frontiers.apply(@graph, @held.store(outcome))
   proof nothing_reopens(old self, self, batch)
   stages = moved.map(index => stage_at(index))
   prove every stage: Stage { stages.has(stage) == moved.has(stage.index) }
   stages
 }
 
-// Whether the stage has finished with `time`: no outstanding item could arrive there at or before
-// it. An item that the stage itself holds counts as arriving at its own time.
+// Whether the stage has finished with `time`: no outstanding work could arrive there at or before
+// it. Work that the stage itself holds counts as arriving at its own time.
 pub fn Tracker.is_complete(self, stage: Stage, time: T) -> Bool {
   require @graph.has(stage)
   claim never panics
@@ -232,20 +221,21 @@ pub fn Tracker.count(self, stage: Stage, time: T) -> Int {
   require @graph.has(stage)
   claim never panics
   claim terminates
-  claim result == @held.at(stage.index, time) and result >= 0
+  claim result == @held.items.at(stage.index, time) and result >= 0
 
-  @held.get(stage.index, time)
+  @held.items.get(stage.index, time)
 }
 
-// Returns all that the stage holds, in no particular order.
+// Returns all the items that the stage holds, in no particular order. It leaves out reminders.
 pub fn Tracker.work_at(self, stage: Stage) -> List<Work<T>> {
   require @graph.has(stage)
   claim never panics
   claim terminates
-  claim @held.are_held(result) and every work in result { work.stage == stage }
+  claim @held.are_held(result)
+    and every work in result { work.stage == stage and work.kind == :item }
   claim every time: T {
-    if @held.at(stage.index, time) > 0 { is_listed(result, stage.index, time) }
+    if @held.items.at(stage.index, time) > 0 { is_listed(result, :item, stage.index, time) }
   }
 
-  @held.work_at(stage)
+  @held.items.work_at(stage, :item)
 }

@@ -1,15 +1,16 @@
-// The spec, as plainly as it can be written. It keeps a list of the items, and searches every path
-// from them to answer each question. It calls none of the package's code, apart from Int's two
+// The spec, as plainly as it can be written. It keeps a list of the work, and searches every path
+// from it to answer each question. It calls none of the package's code, apart from Int's two
 // Timestamp functions.
 
-import progress { Refusal, Timestamp }
+import progress { Refusal, Timestamp, WorkKind }
 
 pub data Link<T: Timestamp> { from: Int, to: Int, step: T.Step }
 
-// Some items at one stage and time. In a batch, a negative count stands for consuming them.
-pub data Items<T: Timestamp> { stage: Int, time: T, count: Int }
+// Some items at one stage and time, or a reminder. In a batch, a negative count stands for
+// consuming them, or finishing it.
+pub data Items<T: Timestamp> { stage: Int, time: T, count: Int, kind: WorkKind = :item }
 
-// `held` has one entry for each stage and time that has any items.
+// `held` has one entry for each stage and time that has any items, and one for each reminder.
 pub data Model<T: Timestamp> { links: List<Link<T>>, held: List<Items<T>> = [] }
 
 // The times at which work could arrive at a stage. A path that visits a stage twice is left out,
@@ -78,10 +79,14 @@ pub fn Model.apply(edit self, batch: [Items<T>]) -> Refusal? {
 }
 
 fn total_at<T: Timestamp>(all: [Items<T>], place: Items<T>) -> i128 {
-  var total: i128 = 0
+  var added: i128 = 0, removed: i128 = 0
   for items in all {
-    if items.stage == place.stage and items.time == place.time { total += items.count }
+    if items.stage == place.stage and items.time == place.time and items.kind == place.kind {
+      if items.count > 0 { added += items.count } else { removed -= items.count }
+    }
   }
 
-  total
+  // There's one reminder at most, and asking counts before finishing.
+  if place.kind == :reminder { added = min(added, 1) }
+  added - removed
 }

@@ -1,6 +1,9 @@
 // Runs random batches on random graphs, and compares the tracker with the model after each one.
 
-import progress { Change, Graph, Refusal, Stage, Tracker, Work, consumed, created }
+import progress {
+  Change, Graph, Refusal, Stage, Tracker, Work, consumed, created, reminder_asked,
+  reminder_finished,
+}
 import random { Rng }
 import ./drawn { Drawn }
 import ./model { Items, Link, Model }
@@ -27,7 +30,12 @@ fn random_count(edit rng: Rng) -> Int {
 }
 
 fn random_items<T: Drawn>(edit rng: Rng, stage_count: Int) -> Items<T> {
-  Items { stage: rng.below(stage_count), time: T.draw(edit rng), count: random_count(edit rng) }
+  Items {
+    stage: rng.below(stage_count),
+    time: T.draw(edit rng),
+    count: random_count(edit rng),
+    kind: if rng.below(3) == 0 { :reminder } else { :item },
+  }
 }
 
 // Most of these follow from held work, either just in time or a little later.
@@ -46,16 +54,24 @@ fn random_consumption<T: Drawn>(edit rng: Rng, model: Model<T>, stage_count: Int
 }
 
 fn batch_of<T: Drawn>(stages: [Stage], changes: [Items<T>]) -> List<Change<T>> {
-  changes.map(items => if items.count >= 0 {
-    created(stages[items.stage], items.time, items.count)
-  } else {
-    consumed(stages[items.stage], items.time, -items.count)
+  changes.map(Items { stage, time, count, kind } => match kind {
+    :item if count >= 0 => created(stages[stage], time, count)
+    :item => consumed(stages[stage], time, -count)
+    :reminder if count == 1 => reminder_asked(stages[stage], time)
+    :reminder if count == -1 => reminder_finished(stages[stage], time)
+    :reminder => Change { stage: stages[stage], time, delta: count, kind }
   })
 }
 
 // `expected` has no repeats, so `found` can't have any either.
 fn is_same_work<T: Drawn>(found: [Work<T>], expected: [Items<T>]) -> Bool {
-  items = found.map(work => Items { stage: work.stage.index, time: work.time, count: work.count })
+  items = found.map(work => Items {
+    stage: work.stage.index,
+    time: work.time,
+    count: work.count,
+    kind: work.kind,
+  })
+
   items.size == expected.size and expected.all(one => items.has(one))
 }
 
@@ -69,7 +85,7 @@ fn check_stage<T: Drawn>(tracker: Tracker<T>, model: Model<T>, stage: Stage, pro
   expect holdups.map(holdup => holdup.time) == frontier
   expect holdups.all(holdup => is_same_work(holdup.work, model.blockers(stage.index, holdup.time)))
 
-  held = model.held.filter(items => items.stage == stage.index)
+  held = model.held.filter(items => items.stage == stage.index and items.kind == :item)
   expect is_same_work(tracker.work_at(stage), held)
   expect held.all(items => tracker.count(stage, items.time) == items.count)
   expect (tracker.count(stage, probe) == 0) == held.all(items => items.time != probe)
@@ -81,25 +97,26 @@ fn check_crossings<T: Drawn>(
   before: Tracker<T>,
   batch: [Change<T>],
   after: Tracker<T>,
-  links: [Link<T>],
+  model_before: Model<T>,
 ) {
   var graph = Graph<Watched<T>>.new()
   stages = before.graph.stages().map(_ => graph.add_stage(""))
-  for Link { from, to, step } in links {
+  for Link { from, to, step } in model_before.links {
     expected = before.frontier(stages[from]) + after.frontier(stages[from])
     graph.connect(stages[from], stages[to], WatchedStep<T> { step, expected })
   }
 
-  held = stages.flat_map(stage => before.work_at(stage))
-  var tracker = Tracker.start(
-    graph,
-    held.map(work => created(work.stage, Watched { time: work.time }, work.count)),
-  )
-  tracker.apply(batch.map(Change { stage, time, delta } => Change {
+  var tracker = Tracker.start(graph, with_watched_times(batch_of(stages, model_before.held)))
+  tracker.apply(with_watched_times(batch))
+}
+
+fn with_watched_times<T: Drawn>(batch: [Change<T>]) -> List<Change<Watched<T>>> {
+  batch.map(Change { stage, time, delta, kind } => Change {
     stage,
     time: Watched { time },
     delta,
-  }))
+    kind,
+  })
 }
 
 fn check_batch<T: Drawn>(edit rng: Rng, edit tracker: Tracker<T>, edit model: Model<T>) {
@@ -110,13 +127,14 @@ fn check_batch<T: Drawn>(edit rng: Rng, edit tracker: Tracker<T>, edit model: Mo
   batch = batch_of(stages, changes)
 
   before = copy tracker
+  model_before = copy model
   if model.apply(changes) is some(refusal) {
     expect tracker.apply(batch) fails refusal
   } else {
     moved = tracker.apply(batch)
     expect moved.sorted_by(stage => stage.index)
       == stages.filter(stage => Set.of(tracker.frontier(stage)) != Set.of(before.frontier(stage)))
-    check_crossings(before, batch, tracker, model.links)
+    check_crossings(before, batch, tracker, model_before)
   }
 
   for stage in stages {
@@ -157,7 +175,7 @@ fn check_run<T: Drawn>(seed: u64) {
   for _ in 0..25 { check_batch(edit rng, edit tracker, edit model) }
 
   // When the last work goes, nothing is left circling in a loop.
-  tracker.apply(model.held.map(items => consumed(stages[items.stage], items.time, items.count)))
+  tracker.apply(batch_of(stages, model.held.map(items => Items { ..items, count: -items.count })))
   expect stages.all(stage => tracker.frontier(stage).is_empty())
 }
 

@@ -27,10 +27,10 @@ pub spec fn Question.is_fair(self) -> Bool {
     }
 }
 
-pub spec fn Question.expects(self, held: Counts<T>) -> Bool {
+pub spec fn Question.expects(self, held: Held<T>) -> Bool {
   every stage: Size {
     every time: T {
-      if held.at(stage, time) > 0 { @is_open(stage, time) }
+      if held.has(stage, time) { @is_open(stage, time) }
     }
   }
 }
@@ -255,14 +255,14 @@ spec fn are_marked<T: Timestamp>(suspects: [Work<T>], marks: [Bool], found: [Wor
       any i in 0..suspects.size { marks[i] and identical(work, suspects[i]) }
     })
     and (every i, work in suspects {
-      not marks[i] or is_listed(found, work.stage.index, work.time)
+      not marks[i] or is_listed(found, work.kind, work.stage.index, work.time)
     })
     and (has_no_repeats(found) or not has_no_repeats(suspects))
 }
 
 proof fn marked_are_blockers<T: Timestamp>(
   question: Question<T>,
-  held: Counts<T>,
+  held: Held<T>,
   stages: [Size],
   suspects: [Work<T>],
   marks: [Bool],
@@ -270,11 +270,7 @@ proof fn marked_are_blockers<T: Timestamp>(
 ) {
   require if question.is_fair() { question.expects(held) and question.stays_in(stages) }
   require held.are_held(suspects), are_marked(suspects, marks, found)
-  require every stage in stages {
-    every time: T {
-      if held.at(stage, time) > 0 { is_listed(suspects, stage, time) }
-    }
-  }
+  require every stage in stages { held.is_all_listed(suspects, stage) }
 
   require every i, work in suspects { question.is_answer(work.stage.index, work.time, marks[i]) }
   claim if question.is_fair() { are_blockers(question.graph, held, question.goal, found) }
@@ -283,19 +279,21 @@ proof fn marked_are_blockers<T: Timestamp>(
   prove every work in found { question.is_in_time(work.stage.index, work.time) }
   prove every stage: Size {
     every time: T {
-      if held.at(stage, time) > 0 and question.is_in_time(stage, time) {
-        is_listed(found, stage, time)
+      every kind: WorkKind {
+        if held.at(kind, stage, time) > 0 and question.is_in_time(stage, time) {
+          is_listed(found, kind, stage, time)
+        }
       }
     }
   } by {
     prove question.is_open(stage, time)
-    prove is_listed(suspects, stage, time)
+    prove is_listed(suspects, kind, stage, time)
   }
 }
 
 pub proof fn blockers_explain_arrivals<T: Timestamp>(
   graph: Graph<T>,
-  held: Counts<T>,
+  held: Held<T>,
   goal: Place<T>,
   list: [Work<T>],
 ) {

@@ -2,15 +2,12 @@
 
 part of tracker
 
-// Apart from its neighbors' frontiers, a stage's one reason to expect a time is that it holds work.
-spec fn is_settled<T: Timestamp>(
-  graph: Graph<T>,
-  held: Counts<T>,
-  frontiers: Frontiers<T>,
-) -> Bool {
+// Apart from its neighbors' frontiers, a stage has one reason to expect a time if it holds items
+// there, and one if it has a reminder.
+spec fn is_settled<T: Timestamp>(graph: Graph<T>, held: Held<T>, frontiers: Frontiers<T>) -> Bool {
   every stage in 0..graph.outgoing.size {
     every time: T {
-      frontiers.own_reasons(graph, stage, time) == Int(held.at(stage, time) > 0)
+      frontiers.own_reasons(graph, stage, time) == held.kinds_at(stage, time)
     }
   }
 }
@@ -58,7 +55,7 @@ proof fn covered_along_path<T: Timestamp>(tracker: Tracker<T>, places: [Place<T>
 }
 
 proof fn held_work_is_covered<T: Timestamp>(tracker: Tracker<T>, place: Place<T>) {
-  require is_partial_order<T>(), tracker.held.at(place.stage, place.time) > 0
+  require is_partial_order<T>(), tracker.held.has(place.stage, place.time)
   claim tracker.covers(place)
 
   frontier_follows_reasons(tracker.frontiers, tracker.graph, place)
@@ -67,13 +64,13 @@ proof fn held_work_is_covered<T: Timestamp>(tracker: Tracker<T>, place: Place<T>
 // If `tracker` covers all the work in `held`, it covers wherever that work could go.
 proof fn arrivals_are_covered<T: Timestamp>(
   tracker: Tracker<T>,
-  held: Counts<T>,
+  held: Held<T>,
   stage: Size,
   time: T,
 ) {
   require is_partial_order<T>(), preserves_order(tracker.graph)
   require every place: Place<T> {
-    if held.at(place.stage, place.time) > 0 { tracker.covers(place) }
+    if held.has(place.stage, place.time) { tracker.covers(place) }
   }
 
   claim if could_arrive(tracker.graph, held, stage, time) { tracker.covers(Place { stage, time }) }
@@ -107,7 +104,7 @@ proof fn traced_back<T: Timestamp>(
   claim could_arrive(tracker.graph, tracker.held, stage, time)
 
   first = places[0]
-  if tracker.held.at(first.stage, first.time) > 0 { return }
+  if tracker.held.has(first.stage, first.time) { return }
 
   frontier_follows_reasons(tracker.frontiers, tracker.graph, first)
   prove any source: Place<T> {
@@ -142,7 +139,7 @@ proof fn frontier_is_exact<T: Timestamp>(tracker: Tracker<T>, stage: Size, time:
 
   if not meets_assumptions(tracker.graph) { return }
   prove every place: Place<T> {
-    if tracker.held.at(place.stage, place.time) > 0 { tracker.covers(place) }
+    if tracker.held.has(place.stage, place.time) { tracker.covers(place) }
   } by {
     held_work_is_covered(tracker, place)
   }
@@ -160,12 +157,7 @@ proof fn nothing_reopens<T: Timestamp>(before: Tracker<T>, after: Tracker<T>, ba
     }
   }
 
-  require every s: Size {
-    every t: T {
-      after.held.at(s, t) == before.held.at(s, t) + net_change(batch, s, t)
-    }
-  }
-
+  require after.held.follows(before.held, batch)
   claim every stage: Size {
     every time: T {
       if meets_assumptions(before.graph) and after.covers(Place { stage, time }) {
@@ -174,11 +166,11 @@ proof fn nothing_reopens<T: Timestamp>(before: Tracker<T>, after: Tracker<T>, ba
     }
   } by {
     prove every place: Place<T> {
-      if after.held.at(place.stage, place.time) > 0 { before.covers(place) }
+      if after.held.has(place.stage, place.time) { before.covers(place) }
     } by {
       // Work that wasn't held before was created by the batch, which had to find it covered.
       counts.net_change_has_a_cause(batch, place.stage, place.time)
-      if before.held.at(place.stage, place.time) > 0 { held_work_is_covered(before, place) }
+      if before.held.has(place.stage, place.time) { held_work_is_covered(before, place) }
     }
 
     covered_time_could_arrive(after, stage, time)
@@ -193,7 +185,7 @@ proof fn question_is_fair<T: Timestamp>(tracker: Tracker<T>, goal: Place<T>) {
   claim if is_partial_order<T>() { question.expects(tracker.held) } by {
     prove every stage: Size {
       every time: T {
-        if tracker.held.at(stage, time) > 0 { tracker.covers(Place { stage, time }) }
+        if tracker.held.has(stage, time) { tracker.covers(Place { stage, time }) }
       }
     } by {
       held_work_is_covered(tracker, Place { stage, time })
