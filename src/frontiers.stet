@@ -40,6 +40,11 @@ pub fn Frontiers.earliest(self, stage: Size) -> List<T> { @reasons[stage].earlie
 // Whether a time in the stage's frontier is at or before `time`.
 pub fn Frontiers.covers(self, stage: Size, time: T) -> Bool { @reasons[stage].covers(time) }
 
+// Whether `time` is in the stage's frontier, and there's just one reason to expect it.
+pub fn Frontiers.has_sole_reason(self, stage: Size, time: T) -> Bool {
+  @reasons[stage].get(time) == 1 and @reasons[stage].is_earliest(time)
+}
+
 // Makes some updates to the stages' own reasons, and all that follow from them. Returns the stages
 // whose frontiers moved.
 pub fn Frontiers.apply(edit self, graph: Graph<T>, updates: [Update<T>]) -> Set<Size> {

@@ -65,6 +65,16 @@ pub spec fn could_reach<T: Timestamp>(graph: Graph<T>, from: Place<T>, goal: Pla
   any route: Route<T> { gets_to(graph, route.places, from, goal) }
 }
 
+// Whether there's a reminder here, and no item and no other reminder could arrive in time.
+pub spec fn reminder_is_due<T: Timestamp>(graph: Graph<T>, held: Held<T>, place: Place<T>) -> Bool {
+  held.reminders.at(place.stage, place.time) > 0 and every from: Place<T> {
+    if held.items.at(from.stage, from.time) > 0
+        or (held.reminders.at(from.stage, from.time) > 0 and from != place) {
+      not could_reach(graph, from, place)
+    }
+  }
+}
+
 pub spec fn never_turns_back<T: Timestamp>(graph: Graph<T>) -> Bool {
   every from: Place<T> {
     every to: Place<T> {

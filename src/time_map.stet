@@ -48,6 +48,12 @@ pub fn TimeMap.first(self) -> T? {
   @roots.first()?.time
 }
 
+pub fn TimeMap.is_earliest(self, time: T) -> Bool {
+  claim result == @frontier().has(time)
+
+  @roots.any(root => root.time == time)
+}
+
 // Whether some key is at or before `time`.
 pub fn TimeMap.covers(self, time: T) -> Bool {
   claim result == has_at_or_before(@frontier(), time)

@@ -13,6 +13,7 @@ import ./paths {
   Place, Route, brings_work, could_arrive, is_path, leads, loops_advance, meets_assumptions,
   never_turns_back, preserves_order,
 }
+import ./reminders { has_due_reminder }
 import ./time_map { has_at_or_before, has_same_times, is_antichain }
 import ./timestamp { Timestamp, is_partial_order }
 
@@ -73,7 +74,7 @@ pub fn Tracker.start(take graph: Graph<T>, initial: [Change<T>]) -> Tracker<T>
 //
 // Each new item or reminder has to follow from work that was held before the batch, which includes
 // the work that the batch consumes or finishes. So report an input and its outputs together, or the
-// outputs first.
+// outputs first. Once a reminder is due, no new work may be at just its stage and time.
 //
 // Returns the stages whose frontiers moved, once each and in no particular order.
 pub fn Tracker.apply(edit self, batch: [Change<T>]) -> ignorable List<Stage> fails Refusal {
@@ -82,17 +83,17 @@ pub fn Tracker.apply(edit self, batch: [Change<T>]) -> ignorable List<Stage> fai
   // proved.stet shows that the first two only panic if an assumption is broken.
   claim never panics except [Connection.arrival, Agenda.next, add_reasons, "deep recursion"]
 
-  // A batch is refused exactly if it creates work at a complete time, or puts a count out of range.
+  // A batch is refused exactly if it creates work at a closed time, or puts a count out of range.
   claim fails == any change in batch {
-    (change.delta > 0 and (old self).is_complete(change.stage, change.time))
+    (change.delta > 0 and (old self).is_closed(change.stage, change.time))
       or not (old @held).stays_in_range(batch, change.kind, change.stage.index, change.time)
   }
 
-  // A refusal names the first change that creates work at a complete time. If there's none, it
+  // A refusal names the first change that creates work at a closed time. If there's none, it
   // names the first that puts a count out of range.
   claim if fails Refusal { position, reason } {
     if batch.find_where(
-      change => change.delta > 0 and (old self).is_complete(change.stage, change.time)
+      change => change.delta > 0 and (old self).is_closed(change.stage, change.time)
     ) is some(first) {
       position == first and reason == :already_complete
     } else {
@@ -136,7 +137,7 @@ pub fn Tracker.apply(edit self, batch: [Change<T>]) -> ignorable List<Stage> fai
   }
 
   for position, Change { stage, time, delta, .. } in batch {
-    if delta > 0 and @is_complete(stage, time) {
+    if delta > 0 and @is_closed(stage, time) {
       fail Refusal { position, reason: :already_complete }
     }
   }
@@ -162,6 +163,11 @@ pub fn Tracker.is_complete(self, stage: Stage, time: T) -> Bool {
   }
 
   not @frontiers.covers(stage.index, time)
+}
+
+// Whether new work is refused here: the time is complete, but for any reminder that's due at it.
+fn Tracker.is_closed(self, stage: Stage, time: T) -> Bool {
+  @is_complete(stage, time) or has_due_reminder(@held, @frontiers, stage.index, time)
 }
 
 // Returns the earliest times that may still reach the stage, in no particular order. None of them

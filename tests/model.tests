@@ -47,6 +47,11 @@ pub fn Model.blockers(self, stage: Int, time: T) -> List<Items<T>> {
   })
 }
 
+// A reminder is due when it's the only work that could arrive at its stage at or before its time.
+pub fn Model.has_due_reminder(self, stage: Int, time: T) -> Bool {
+  @blockers(stage, time) == [Items { stage, time, count: 1, kind: :reminder }]
+}
+
 // Takes the first batch, or says why it's refused.
 pub fn Model.start(edit self, batch: [Items<T>]) -> Refusal? {
   all = @held + batch
@@ -69,8 +74,8 @@ pub fn Model.start(edit self, batch: [Items<T>]) -> Refusal? {
 
 // Takes a later batch, or says why it's refused.
 pub fn Model.apply(edit self, batch: [Items<T>]) -> Refusal? {
-  for position, change in batch {
-    if change.count > 0 and @is_complete(change.stage, change.time) {
+  for position, Items { stage, time, count, .. } in batch {
+    if count > 0 and (@is_complete(stage, time) or @has_due_reminder(stage, time)) {
       return Refusal { position, reason: :already_complete }
     }
   }

@@ -60,3 +60,17 @@ test "an item can't be finished, nor a reminder consumed, and the first such cha
   var tracker = Tracker.start(graph, initial)
   expect tracker.apply(batch) fails Refusal { position: 0, reason: :negative_count }
 }
+
+test "once a reminder is due, new work may follow from it but not join it" {
+  (graph, a, b) = a_to_b(0)
+  var tracker = Tracker.start(graph, [created(a, 5), reminder_asked(b, 5)])
+  tracker.apply([consumed(a, 5), reminder_asked(b, 5)])
+
+  late = each(created(b, 5), reminder_asked(b, 5))
+  expect tracker.apply([reminder_finished(b, 5), late]) fails Refusal {
+    position: 1,
+    reason: :already_complete,
+  }
+
+  expect tracker.apply([created(b, 5, 0), created(b, 6), reminder_asked(b, 6)]) succeeds
+}
