@@ -6,6 +6,7 @@ pub module
 import ./src/counts
 import ./src/graph
 import ./src/loops
+import ./src/notices
 import ./src/timestamp
 import ./src/tracker
 
@@ -20,6 +21,9 @@ pub type Change<T: Timestamp> = counts.Change<T>
 pub type Work<T: Timestamp> = counts.Work<T>
 pub type WorkKind = counts.WorkKind
 pub type Holdup<T: Timestamp> = tracker.Holdup<T>
+pub type Notice<T: Timestamp> = notices.Notice<T>
+pub type NoticeKind = notices.NoticeKind
+pub type NoticeStatus<T: Timestamp> = notices.NoticeStatus<T>
 pub type Refusal = counts.Refusal
 pub type Reason = counts.Reason
 pub type StalledLoop = loops.StalledLoop

@@ -45,16 +45,16 @@ pub fn Frontiers.has_sole_reason(self, stage: Size, time: T) -> Bool {
   @reasons[stage].get(time) == 1 and @reasons[stage].is_earliest(time)
 }
 
-// Makes some updates to the stages' own reasons, and all that follow from them. Returns the stages
-// whose frontiers moved.
-pub fn Frontiers.apply(edit self, graph: Graph<T>, updates: [Update<T>]) -> Set<Size> {
+// Makes some updates to the stages' own reasons, and all that follow from them. Returns each stage
+// and time that has joined or left a frontier.
+pub fn Frontiers.apply(edit self, graph: Graph<T>, updates: [Update<T>]) -> List<(Size, T)> {
   proved require @stage_count() == graph.outgoing.size
   proved require every update in updates { update.delta != 0 and update.stage < @stage_count() }
   proved require if is_partial_order<T>() { @can_afford(graph, updates) }
   claim never panics except [Connection.arrival, Agenda.next, add_reasons, "deep recursion"]
   claim @stage_count() == (old self).stage_count()
   claim @has_gained(old self, graph, updates)
-  claim @has_moved_at(old self, result)
+  claim @differs_at(old self, result)
 
   var agenda = Agenda<T>.new()
   for done, update in updates {
@@ -65,10 +65,12 @@ pub fn Frontiers.apply(edit self, graph: Graph<T>, updates: [Update<T>]) -> Set<
 
   spec run = Run.of(graph, old self, updates)
   proof run_begins(run, self, agenda)
-  changed = @settle(graph, edit agenda, proof_only(run)).keys()
-  moved = Set.of(changed.map(((stage, _)) => stage))
-  proof changed_stages_moved(self, old self, changed, moved)
-  moved
+  @settle(graph, edit agenda, proof_only(run)).keys()
+}
+
+// Returns the stages whose frontiers moved, given what `apply` returned.
+pub fn moved_stages<T: Timestamp>(changed: [(Size, T)]) -> Set<Size> {
+  Set.of(changed.map(((stage, _)) => stage))
 }
 
 // Passes on the changes on the agenda, and those that they lead to, until there are no more.

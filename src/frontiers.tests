@@ -11,9 +11,9 @@ fn update(
   graph: Graph<Int>,
   updates: [(Size, Int, Int)],
 ) -> List<Size> {
-  frontiers.apply(graph, updates.map(((stage, time, delta)) => Update { stage, time, delta }))
-    .keys()
-    .sorted()
+  changed =
+    frontiers.apply(graph, updates.map(((stage, time, delta)) => Update { stage, time, delta }))
+  moved_stages(changed).keys().sorted()
 }
 
 test "the quickest path sets the frontier" {

@@ -1,8 +1,60 @@
-// Works out which reminders are due.
+// Works out which reminders are due, and keeps them until they're collected.
 
+import ./counts { Change, Counts, Totals }
 import ./frontiers { Frontiers }
+import ./graph { Graph, stage_at }
 import ./held { Held }
+import ./notices { Notice }
 import ./timestamp { Timestamp }
+
+// The reminders that haven't been handed over. Held has all of them, until they're finished.
+pub type Reminders<T: Timestamp> { waiting: Set<(Size, T)>, due: Set<(Size, T)> }
+
+pub fn Reminders.new() -> Reminders<T> { Reminders { waiting: Set(), due: Set() } }
+
+// Adds the reminders that are new in a batch's totals, and drops those that it finishes.
+pub fn Reminders.record(edit self, before: Counts<T>, totals: Totals<T>) {
+  for place, total in totals {
+    if total == 0 {
+      @waiting.swap_remove(place)
+      @due.swap_remove(place)
+    } else if before.get(place.0, place.1) == 0 {
+      @waiting.add(place)
+    }
+  }
+}
+
+// Finds the reminders that a batch has made due. Each is new, has lost a reason or has joined its
+// frontier. So the batch names it, or it's at a place that `changed` or one connection after.
+pub fn Reminders.find_due(
+  edit self,
+  graph: Graph<T>,
+  held: Held<T>,
+  frontiers: Frontiers<T>,
+  batch: [Change<T>],
+  changed: [(Size, T)],
+) {
+  if @waiting.is_empty() { return }
+  for change in batch { @check(held, frontiers, change.stage.index, change.time) }
+  for (stage, time) in changed {
+    @check(held, frontiers, stage, time)
+    for connection in graph.outgoing[stage] {
+      arrival = connection.arrival(time) else continue
+      @check(held, frontiers, connection.to, arrival)
+    }
+  }
+}
+
+fn Reminders.check(edit self, held: Held<T>, frontiers: Frontiers<T>, stage: Size, time: T) {
+  if has_due_reminder(held, frontiers, stage, time) and @waiting.swap_remove((stage, time)) {
+    @due.add((stage, time))
+  }
+}
+
+pub fn Reminders.collect(edit self) -> List<Notice<T>> {
+  replace(edit @due, Set())
+    .map(((stage, time)) => Notice { stage: stage_at(stage), time, kind: :reminder })
+}
 
 // A reminder is one reason to expect its time. Any other work that could arrive by then would be a
 // second, or would put an earlier time in the frontier. Its own way round a loop is always later.

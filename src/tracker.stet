@@ -1,19 +1,20 @@
-// Ties the counts of outstanding work to the frontiers that follow from them.
+// Ties the counts of outstanding work to the frontiers that follow from them, and to what's due.
 
 part proofs/tracker
 
 import ./agenda { Agenda, add_reasons }
 import ./blame { Question, are_blockers }
 import ./counts { Change, Refusal, Work, is_listed }
-import ./frontiers { Frontiers, frontier_follows_reasons }
+import ./frontiers { Frontiers, changed_stages_moved, frontier_follows_reasons, moved_stages }
 import ./graph { Connection, Graph, Stage, stage_at }
 import ./held { Held }
 import ./loops { StalledLoop, is_stuck, stalls }
+import ./notices { Notice, NoticeStatus }
 import ./paths {
   Place, Route, brings_work, could_arrive, is_path, leads, loops_advance, meets_assumptions,
   never_turns_back, preserves_order,
 }
-import ./reminders { has_due_reminder }
+import ./reminders { Reminders, has_due_reminder }
 import ./time_map { has_at_or_before, has_same_times, is_antichain }
 import ./timestamp { Timestamp, is_partial_order }
 
@@ -21,6 +22,7 @@ pub type Tracker<T: Timestamp> {
   pub readonly graph: Graph<T>,
   held: Held<T>,
   frontiers: Frontiers<T>,
+  reminders: Reminders<T>,
 }
   claim @held.has_stages(@graph.outgoing.size) and @frontiers.stage_count() == @graph.outgoing.size
   claim if is_partial_order<T>() { is_settled(@graph, @held, @frontiers) }
@@ -65,9 +67,12 @@ pub fn Tracker.start(take graph: Graph<T>, initial: [Change<T>]) -> Tracker<T>
 
   var held = Held<T>.new(graph.outgoing.size), frontiers = Frontiers<T>.new(graph.outgoing.size)
   outcome = held.checked_outcome(initial)
+  var reminders = Reminders<T>.new()
+  reminders.record(held.reminders, outcome.reminders)
   _ = frontiers.apply(graph, held.store(outcome))
   loops.check(graph, frontiers)
-  Tracker { graph, held, frontiers }
+  reminders.find_due(graph, held, frontiers, initial, [])  // This batch names every reminder.
+  Tracker { graph, held, frontiers, reminders }
 }
 
 // Takes a batch of changes whole, or refuses it and changes nothing. Their order doesn't matter.
@@ -76,7 +81,8 @@ pub fn Tracker.start(take graph: Graph<T>, initial: [Change<T>]) -> Tracker<T>
 // the work that the batch consumes or finishes. So report an input and its outputs together, or the
 // outputs first. Once a reminder is due, no new work may be at just its stage and time.
 //
-// Returns the stages whose frontiers moved, once each and in no particular order.
+// Returns the stages whose frontiers moved, once each and in no particular order. A reminder may
+// come due at a stage that didn't move, so call `collect` whatever this returns.
 pub fn Tracker.apply(edit self, batch: [Change<T>]) -> ignorable List<Stage> fails Refusal {
   require every change in batch { @graph.has(change.stage) }
 
@@ -143,12 +149,21 @@ pub fn Tracker.apply(edit self, batch: [Change<T>]) -> ignorable List<Stage> fai
   }
 
   outcome = @held.checked_outcome(batch)
-  moved = @frontiers.apply(@graph, @held.store(outcome))
+  @reminders.record(@held.reminders, outcome.reminders)
+  changed = @frontiers.apply(@graph, @held.store(outcome))
   proof nothing_reopens(old self, self, batch)
+  @reminders.find_due(@graph, @held, @frontiers, batch, changed)
+
+  moved = moved_stages(changed)
+  proof changed_stages_moved(@frontiers, old @frontiers, changed, moved)
   stages = moved.map(index => stage_at(index))
   prove every stage: Stage { stages.has(stage) == moved.has(stage.index) }
   stages
 }
+
+// Hands over all that's due and hasn't been handed over yet, in no particular order. A reminder is
+// still outstanding afterward, until a batch finishes it.
+pub fn Tracker.collect(edit self) -> List<Notice<T>> { @reminders.collect() }
 
 // Whether the stage has finished with `time`: no outstanding work could arrive there at or before
 // it. Work that the stage itself holds counts as arriving at its own time.
@@ -244,4 +259,15 @@ pub fn Tracker.work_at(self, stage: Stage) -> List<Work<T>> {
   }
 
   @held.items.work_at(stage, :item)
+}
+
+// Lists the stage's reminders, in no particular order, and says which are due.
+pub fn Tracker.notices_at(self, stage: Stage) -> List<NoticeStatus<T>> {
+  require @graph.has(stage)
+
+  @held.reminders.work_at(stage, :reminder).map(Work { time, .. } => NoticeStatus {
+    time,
+    kind: :reminder,
+    is_due: has_due_reminder(@held, @frontiers, stage.index, time),
+  })
 }

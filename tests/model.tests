@@ -2,7 +2,7 @@
 // from it to answer each question. It calls none of the package's code, apart from Int's two
 // Timestamp functions.
 
-import progress { Refusal, Timestamp, WorkKind }
+import progress { NoticeKind, Refusal, Timestamp, WorkKind }
 
 pub data Link<T: Timestamp> { from: Int, to: Int, step: T.Step }
 
@@ -10,8 +10,15 @@ pub data Link<T: Timestamp> { from: Int, to: Int, step: T.Step }
 // consuming them, or finishing it.
 pub data Items<T: Timestamp> { stage: Int, time: T, count: Int, kind: WorkKind = :item }
 
+// A reminder or a watch.
+pub data Request<T: Timestamp> { stage: Int, time: T, kind: NoticeKind }
+
 // `held` has one entry for each stage and time that has any items, and one for each reminder.
-pub data Model<T: Timestamp> { links: List<Link<T>>, held: List<Items<T>> = [] }
+pub data Model<T: Timestamp> {
+  links: List<Link<T>>,
+  held: List<Items<T>> = [],
+  handed_over: List<Request<T>> = [],
+}
 
 // The times at which work could arrive at a stage. A path that visits a stage twice is left out,
 // since it arrives no sooner than it would without its loop.
@@ -52,6 +59,22 @@ pub fn Model.has_due_reminder(self, stage: Int, time: T) -> Bool {
   @blockers(stage, time) == [Items { stage, time, count: 1, kind: :reminder }]
 }
 
+pub fn Model.requests(self) -> List<Request<T>> {
+  @held
+    .filter(items => items.kind == :reminder)
+    .map(items => Request { stage: items.stage, time: items.time, kind: :reminder })
+}
+
+pub fn Model.is_due(self, request: Request<T>) -> Bool {
+  @has_due_reminder(request.stage, request.time)
+}
+
+pub fn Model.collect(edit self) -> List<Request<T>> {
+  due = @requests().filter(request => @is_due(request) and not @handed_over.has(request))
+  @handed_over.extend(due)
+  due
+}
+
 // Takes the first batch, or says why it's refused.
 pub fn Model.start(edit self, batch: [Items<T>]) -> Refusal? {
   all = @held + batch
@@ -69,6 +92,8 @@ pub fn Model.start(edit self, batch: [Items<T>]) -> Refusal? {
     if merged.count > 0 { @held.push_unique(merged) }
   }
 
+  requests = @requests()
+  @handed_over.retain(request => requests.has(request))
   none
 }
 

@@ -1,12 +1,12 @@
 // Runs random batches on random graphs, and compares the tracker with the model after each one.
 
 import progress {
-  Change, Graph, Refusal, Stage, Tracker, Work, consumed, created, reminder_asked,
+  Change, Graph, NoticeStatus, Refusal, Stage, Tracker, Work, consumed, created, reminder_asked,
   reminder_finished,
 }
 import random { Rng }
 import ./drawn { Drawn }
-import ./model { Items, Link, Model }
+import ./model { Items, Link, Model, Request }
 import ./nested { Nested }
 import ./pairs { Pair }
 import ./watched { Watched, WatchedStep }
@@ -64,6 +64,10 @@ fn batch_of<T: Drawn>(stages: [Stage], changes: [Items<T>]) -> List<Change<T>> {
 }
 
 // `expected` has no repeats, so `found` can't have any either.
+fn is_same<Entry: Equal>(found: [Entry], expected: [Entry]) -> Bool {
+  found.size == expected.size and expected.all(one => found.has(one))
+}
+
 fn is_same_work<T: Drawn>(found: [Work<T>], expected: [Items<T>]) -> Bool {
   items = found.map(work => Items {
     stage: work.stage.index,
@@ -72,7 +76,7 @@ fn is_same_work<T: Drawn>(found: [Work<T>], expected: [Items<T>]) -> Bool {
     kind: work.kind,
   })
 
-  items.size == expected.size and expected.all(one => items.has(one))
+  is_same(items, expected)
 }
 
 fn check_stage<T: Drawn>(tracker: Tracker<T>, model: Model<T>, stage: Stage, probe: T) {
@@ -89,6 +93,22 @@ fn check_stage<T: Drawn>(tracker: Tracker<T>, model: Model<T>, stage: Stage, pro
   expect is_same_work(tracker.work_at(stage), held)
   expect held.all(items => tracker.count(stage, items.time) == items.count)
   expect (tracker.count(stage, probe) == 0) == held.all(items => items.time != probe)
+
+  requests = model.requests().filter(request => request.stage == stage.index)
+  expect is_same(
+    tracker.notices_at(stage),
+    requests.map(request => NoticeStatus {
+      time: request.time,
+      kind: request.kind,
+      is_due: model.is_due(request),
+    }),
+  )
+}
+
+fn check_collection<T: Drawn>(edit tracker: Tracker<T>, edit model: Model<T>) {
+  found = tracker.collect()
+    .map(notice => Request { stage: notice.stage.index, time: notice.time, kind: notice.kind })
+  expect is_same(found, model.collect())
 }
 
 // Makes a batch again, on connections that only take the times in their stage's frontier before and
@@ -142,6 +162,18 @@ fn check_batch<T: Drawn>(edit rng: Rng, edit tracker: Tracker<T>, edit model: Mo
 
     // No time that was complete has been opened again.
     expect tracker.frontier(stage).all(time => not before.is_complete(stage, time))
+
+    // Nothing that was due has gone back to waiting.
+    statuses = tracker.notices_at(stage)
+    expect before.notices_at(stage)
+      .all(was => not was.is_due or not statuses.has(NoticeStatus { ..was, is_due: false }))
+  }
+
+  // Reminders never just wait for each other.
+  if not model.held.is_empty() and model.held.all(items => items.kind == :reminder) {
+    expect stages
+      .flat_map(stage => tracker.notices_at(stage))
+      .any(status => status.kind == :reminder and status.is_due)
   }
 }
 
@@ -172,11 +204,17 @@ fn check_run<T: Drawn>(seed: u64) {
 
   var model = Model { links }
   var tracker = random_start(edit rng, graph, edit model)
-  for _ in 0..25 { check_batch(edit rng, edit tracker, edit model) }
+  for _ in 0..25 {
+    if rng.below(2) == 0 { check_collection(edit tracker, edit model) }
+    check_batch(edit rng, edit tracker, edit model)
+  }
 
   // When the last work goes, nothing is left circling in a loop.
-  tracker.apply(batch_of(stages, model.held.map(items => Items { ..items, count: -items.count })))
+  last = model.held.map(items => Items { ..items, count: -items.count })
+  expect model.apply(last) is none
+  tracker.apply(batch_of(stages, last))
   expect stages.all(stage => tracker.frontier(stage).is_empty())
+  check_collection(edit tracker, edit model)
 }
 
 type Order = pairs | ints | nested_loops

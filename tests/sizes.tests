@@ -1,6 +1,7 @@
 // Sizes that random runs don't reach. bench/main.stet goes further.
 
-import progress { Graph, StalledLoop, Timestamp, Tracker, consumed, created }
+import progress { Graph, StalledLoop, Timestamp, Tracker, consumed, created, reminder_asked }
+import ./reminders { reminder }
 
 test "times that are created latest first don't exhaust the stack" {
   var graph = Graph<Int>.new()
@@ -58,6 +59,19 @@ test "a stage with many outputs takes a batch of many times in either order" {
   expect tracker.frontier(sink) == [1]
   tracker.apply(times.map(time => consumed(clock, time)))
   expect tracker.frontier(sink).is_empty()
+}
+
+test "neither a batch nor a collection goes through every stage's reminder" {
+  var graph = Graph<Int>.new()
+  stages = List.filled_by(200_000, _ => graph.add_stage(""))
+  var tracker = Tracker.start(
+    graph,
+    stages.map(stage => created(stage, 0)) + stages.map(stage => reminder_asked(stage, 0)),
+  )
+  for stage in stages {
+    tracker.apply([consumed(stage, 0)])
+    expect tracker.collect() == [reminder(stage, 0)]
+  }
 }
 
 // A time that owns memory, with a counter for each of any number of loops.

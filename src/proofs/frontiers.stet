@@ -160,7 +160,7 @@ spec fn Frontiers.has_counted(self, before: Frontiers<T>, updates: [Update<T>]) 
 }
 
 // Whether these are just the places that are in one of the two frontiers and not in the other.
-spec fn Frontiers.differs_at(self, before: Frontiers<T>, changed: [(Size, T)]) -> Bool {
+pub spec fn Frontiers.differs_at(self, before: Frontiers<T>, changed: [(Size, T)]) -> Bool {
   (every place in changed { place.0 < @stage_count() }) and every s: Size {
     every t: T {
       if is_partial_order<T>() {
@@ -170,7 +170,7 @@ spec fn Frontiers.differs_at(self, before: Frontiers<T>, changed: [(Size, T)]) -
   }
 }
 
-proof fn changed_stages_moved<T: Timestamp>(
+pub proof fn changed_stages_moved<T: Timestamp>(
   after: Frontiers<T>,
   before: Frontiers<T>,
   changed: [(Size, T)],
