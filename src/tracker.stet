@@ -17,12 +17,14 @@ import ./paths {
 import ./reminders { Reminders, has_due_reminder }
 import ./time_map { has_at_or_before, has_same_times, is_antichain }
 import ./timestamp { Timestamp, is_partial_order }
+import ./watches { Watches }
 
 pub type Tracker<T: Timestamp> {
   pub readonly graph: Graph<T>,
   held: Held<T>,
   frontiers: Frontiers<T>,
   reminders: Reminders<T>,
+  watches: Watches<T>,
 }
   claim @held.has_stages(@graph.outgoing.size) and @frontiers.stage_count() == @graph.outgoing.size
   claim if is_partial_order<T>() { is_settled(@graph, @held, @frontiers) }
@@ -72,7 +74,7 @@ pub fn Tracker.start(take graph: Graph<T>, initial: [Change<T>]) -> Tracker<T>
   _ = frontiers.apply(graph, held.store(outcome))
   loops.check(graph, frontiers)
   reminders.find_due(graph, held, frontiers, initial, [])  // This batch names every reminder.
-  Tracker { graph, held, frontiers, reminders }
+  Tracker { graph, held, frontiers, reminders, watches: Watches.new() }
 }
 
 // Takes a batch of changes whole, or refuses it and changes nothing. Their order doesn't matter.
@@ -153,6 +155,7 @@ pub fn Tracker.apply(edit self, batch: [Change<T>]) -> ignorable List<Stage> fai
   changed = @frontiers.apply(@graph, @held.store(outcome))
   proof nothing_reopens(old self, self, batch)
   @reminders.find_due(@graph, @held, @frontiers, batch, changed)
+  @watches.find_due(@frontiers, changed)
 
   moved = moved_stages(changed)
   proof changed_stages_moved(@frontiers, old @frontiers, changed, moved)
@@ -161,9 +164,24 @@ pub fn Tracker.apply(edit self, batch: [Change<T>]) -> ignorable List<Stage> fai
   stages
 }
 
+// Has `collect` say when the time is complete at the stage, which it may be already. A watch isn't
+// work, so it holds nothing back. Setting one that's already there does nothing.
+pub fn Tracker.watch(edit self, stage: Stage, time: T) {
+  require @graph.has(stage)
+
+  @watches.add(@frontiers, stage.index, time)
+}
+
+// Withdraws a watch, even if it's due. Canceling one that isn't there does nothing.
+pub fn Tracker.cancel_watch(edit self, stage: Stage, time: T) {
+  require @graph.has(stage)
+
+  @watches.cancel(stage.index, time)
+}
+
 // Hands over all that's due and hasn't been handed over yet, in no particular order. A reminder is
-// still outstanding afterward, until a batch finishes it.
-pub fn Tracker.collect(edit self) -> List<Notice<T>> { @reminders.collect() }
+// still outstanding afterward, until a batch finishes it. A watch is gone, and may be set again.
+pub fn Tracker.collect(edit self) -> List<Notice<T>> { @reminders.collect() + @watches.collect() }
 
 // Whether the stage has finished with `time`: no outstanding work could arrive there at or before
 // it. Work that the stage itself holds counts as arriving at its own time.
@@ -261,13 +279,15 @@ pub fn Tracker.work_at(self, stage: Stage) -> List<Work<T>> {
   @held.items.work_at(stage, :item)
 }
 
-// Lists the stage's reminders, in no particular order, and says which are due.
+// Lists the stage's reminders and watches, in no particular order, and says which are due.
 pub fn Tracker.notices_at(self, stage: Stage) -> List<NoticeStatus<T>> {
   require @graph.has(stage)
 
-  @held.reminders.work_at(stage, :reminder).map(Work { time, .. } => NoticeStatus {
+  reminders = @held.reminders.work_at(stage, :reminder).map(Work { time, .. } => NoticeStatus {
     time,
     kind: :reminder,
     is_due: has_due_reminder(@held, @frontiers, stage.index, time),
   })
+
+  reminders + @watches.statuses(stage.index)
 }

@@ -17,6 +17,7 @@ pub data Request<T: Timestamp> { stage: Int, time: T, kind: NoticeKind }
 pub data Model<T: Timestamp> {
   links: List<Link<T>>,
   held: List<Items<T>> = [],
+  watches: List<Request<T>> = [],
   handed_over: List<Request<T>> = [],
 }
 
@@ -61,17 +62,22 @@ pub fn Model.has_due_reminder(self, stage: Int, time: T) -> Bool {
 
 pub fn Model.requests(self) -> List<Request<T>> {
   @held
-    .filter(items => items.kind == :reminder)
-    .map(items => Request { stage: items.stage, time: items.time, kind: :reminder })
+      .filter(items => items.kind == :reminder)
+      .map(items => Request { stage: items.stage, time: items.time, kind: :reminder })
+    + @watches
 }
 
 pub fn Model.is_due(self, request: Request<T>) -> Bool {
-  @has_due_reminder(request.stage, request.time)
+  match request.kind {
+    :reminder => @has_due_reminder(request.stage, request.time)
+    :watch => @is_complete(request.stage, request.time)
+  }
 }
 
 pub fn Model.collect(edit self) -> List<Request<T>> {
   due = @requests().filter(request => @is_due(request) and not @handed_over.has(request))
-  @handed_over.extend(due)
+  @handed_over.extend(due.filter(request => request.kind == :reminder))
+  @watches.retain(watch => not due.has(watch))
   due
 }
 

@@ -105,6 +105,21 @@ fn check_stage<T: Drawn>(tracker: Tracker<T>, model: Model<T>, stage: Stage, pro
   )
 }
 
+// Sets or cancels a watch, often one that's already there or that work is about to pass.
+fn change_a_watch<T: Drawn>(edit rng: Rng, edit tracker: Tracker<T>, edit model: Model<T>) {
+  stages = tracker.graph.stages()
+  Items { stage, time, .. } = random_creation(edit rng, model, stages.size)
+  fresh = Request { stage, time, kind: :watch }
+  watch = if rng.below(2) == 0 { fresh } else { rng.choice(model.watches) else fresh }
+  if rng.below(4) == 0 {
+    tracker.cancel_watch(stages[watch.stage], watch.time)
+    model.watches.retain(other => other != watch)
+  } else {
+    tracker.watch(stages[watch.stage], watch.time)
+    model.watches.push_unique(watch)
+  }
+}
+
 fn check_collection<T: Drawn>(edit tracker: Tracker<T>, edit model: Model<T>) {
   found = tracker.collect()
     .map(notice => Request { stage: notice.stage.index, time: notice.time, kind: notice.kind })
@@ -205,6 +220,7 @@ fn check_run<T: Drawn>(seed: u64) {
   var model = Model { links }
   var tracker = random_start(edit rng, graph, edit model)
   for _ in 0..25 {
+    for _ in 0..rng.below(5) { change_a_watch(edit rng, edit tracker, edit model) }
     if rng.below(2) == 0 { check_collection(edit tracker, edit model) }
     check_batch(edit rng, edit tracker, edit model)
   }

@@ -1,7 +1,10 @@
 // Sizes that random runs don't reach. bench/main.stet goes further.
 
-import progress { Graph, StalledLoop, Timestamp, Tracker, consumed, created, reminder_asked }
-import ./reminders { reminder }
+import progress {
+  Graph, StalledLoop, Timestamp, Tracker, consumed, created, reminder_asked, reminder_finished,
+}
+import ./reminders { a_to_b, reminder }
+import ./watches { watch }
 
 test "times that are created latest first don't exhaust the stack" {
   var graph = Graph<Int>.new()
@@ -71,6 +74,20 @@ test "neither a batch nor a collection goes through every stage's reminder" {
   for stage in stages {
     tracker.apply([consumed(stage, 0)])
     expect tracker.collect() == [reminder(stage, 0)]
+  }
+}
+
+test "nor through all the reminders and watches at one stage" {
+  (graph, source, sink) = a_to_b(0)
+  times = List.filled_by(200_000, time => time)
+  var tracker =
+    Tracker.start(graph, times.map(time => reminder_asked(sink, time)) + [created(source, 0)])
+  for time in times { tracker.watch(sink, time) }
+  for time in times {
+    tracker.apply([consumed(source, time), created(source, time + 1)])
+    expect tracker.collect() == [reminder(sink, time)]
+    tracker.apply([reminder_finished(sink, time)])
+    expect tracker.collect() == [watch(sink, time)]
   }
 }
 
