@@ -1,6 +1,8 @@
 // Times the tracker on large graphs and large amounts of work, and checks its answers as it goes.
 
-import progress { Change, Graph, Stage, Timestamp, Tracker, consumed, created }
+import progress {
+  Change, Graph, Stage, Timestamp, Tracker, consumed, created, reminder_asked, reminder_finished,
+}
 import random
 
 data Pair { x: Int, y: Int }
@@ -98,6 +100,28 @@ fn wide_frontier(length: Size, width: Size) {
   check(tracker.frontier(stages[length - 1]).size == width)
 }
 
+// The last stage has a reminder and a watch at each time, and finishes each reminder that's due.
+fn close_times<T: Timestamp>(times: [T], first: T, step: T.Step) {
+  (graph, stages) = pipeline<T>(2, step)
+  var tracker = Tracker.start(graph, [created(stages[0], first)]), collected = 0
+  for time in times {
+    tracker.apply([reminder_asked(stages[1], time)])
+    tracker.watch(stages[1], time)
+  }
+
+  tracker.apply([consumed(stages[0], first)])
+  while collected < 2 * times.size {
+    notices = tracker.collect()
+    check(not notices.is_empty())
+    collected += notices.size
+    for notice in notices {
+      if notice.kind == :reminder {
+        tracker.apply([reminder_finished(notice.stage, notice.time)])
+      }
+    }
+  }
+}
+
 fn timed<E>(title: Str, run: fn() fails E) fails E {
   start = Clock.monotonic()
   run()
@@ -121,4 +145,11 @@ fn main() {
   timed("find blockers 3 times in that circuit", () => blame_in_circuit(100_000, 100_000))
   timed("find 500,000 blockers 1,000 stages away", () => blame_in_pipeline(1000, 1_000_000))
   timed("replace a frontier of 1,000 times, through 100 stages", () => wide_frontier(100, 1000))
+
+  zero = Pair { x: 0, y: 0 }
+  grid = List.filled_by(200_000, index => Pair { x: index / 100, y: index % 100 })
+  diagonal = List.filled_by(5000, x => Pair { x, y: 5000 - x })
+  timed("close 1,000,000 times, each with a reminder and a watch", () => close_times(rising, 0, 0))
+  timed("the same for 2,000 epochs of 100 rounds", () => close_times(grid, zero, zero))
+  timed("the same for 5,000 times that can't be compared", () => close_times(diagonal, zero, zero))
 }
