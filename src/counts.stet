@@ -122,13 +122,37 @@ pub fn Counts.item_totals(self, batch: [Change<T>]) -> Totals<T> {
 // The same, if these are the counts of reminders. All the asking is done before any finishing.
 pub fn Counts.reminder_totals(self, batch: [Change<T>]) -> Totals<T> {
   proved require every change in batch { change.stage.index < @stage_count() }
+  claim never panics
+  claim has_every_total(result, batch, :reminder)
+  claim every s: Size {
+    every t: T { @at_after(result, s, t) == @reminders_after(batch, s, t) }
+  }
+
+  claim every place, _ in result { place.0 < @stage_count() }
 
   var totals = Map<(Size, T), i128>()
-  for Change { stage, time, delta, kind } in batch {
+  for done, Change { stage, time, delta, kind } in batch {
+    invariant every place, total in totals { place.0 < @stage_count() and total == 1 }
+    invariant every s: Size {
+      every t: T { totals.has((s, t)) == asks(batch[..done], s, t) }
+    }
+
     if kind == :reminder and delta > 0 { totals[(stage.index, time)] = 1 }
   }
 
-  for Change { stage, time, delta, kind } in batch {
+  spec asked = totals
+  for done, Change { stage, time, delta, kind } in batch {
+    invariant has_every_total(totals, batch[..done], :reminder)
+    invariant every s: Size {
+      every t: T {
+        @at_after(totals, s, t) == @at_after(asked, s, t) - finishes(batch[..done], s, t)
+      }
+    }
+
+    invariant every place, total in totals {
+      place.0 < @stage_count() and -done * (1 << 63) <= total <= 1 << 63
+    }
+
     if kind == :reminder {
       totals.get_or_insert((stage.index, time), @get(stage.index, time)) += min(delta, 0)
     }
@@ -227,5 +251,12 @@ pub proof fn net_change_has_a_cause<T: Timestamp>(batch: [Change<T>], stage: Siz
 
   claim if net_change(batch, stage, time) > 0 {
     any change in batch { change.is_at(:item, stage, time) and change.delta > 0 }
+  }
+}
+
+pub proof fn finishes_have_a_cause<T: Timestamp>(batch: [Change<T>], stage: Size, time: T) {
+  claim finishes(batch, stage, time) >= 0
+  claim if finishes(batch, stage, time) > 0 {
+    any change in batch { change.is_at(:reminder, stage, time) and change.delta < 0 }
   }
 }

@@ -39,19 +39,26 @@ pub fn Held.checked_outcome(self, batch: [Change<T>]) -> Outcome<T> fails Refusa
   claim if succeeds { @is_outcome_of(batch, result) and @can_store(result) }
   claim if fails Refusal { position, reason } { @is_first_out_of_range(batch, position, reason) }
 
-  items = @items.item_totals(batch)
-  reminders = @reminders.reminder_totals(batch)
+  outcome = Outcome {
+    items: @items.item_totals(batch),
+    reminders: @reminders.reminder_totals(batch),
+  }
+
   for position, Change { stage, time, delta, kind } in batch {
+    invariant every earlier in 0..position { @fault_of(batch, batch[earlier]) is none }
+
     total = match kind {
-      :item => items[(stage.index, time)]
-      :reminder => reminders[(stage.index, time)]
+      :item => outcome.items[(stage.index, time)]
+      :reminder => outcome.reminders[(stage.index, time)]
     }
 
+    prove total == @after(batch, kind, stage.index, time)
     if delta < 0 and total < 0 { fail Refusal { position, reason: :negative_count } }
     if delta > 0 and total > Int.max_value() { fail Refusal { position, reason: :count_too_large } }
   }
 
-  Outcome { items, reminders }
+  proof faultless_stays_in_range(self, batch)
+  outcome
 }
 
 // Stores an outcome that has been checked. Returns where items or a reminder have come or gone.
@@ -191,5 +198,18 @@ pub spec fn Held.is_outcome_of(self, batch: [Change<T>], outcome: Outcome<T>) ->
       @items.at_after(outcome.items, s, t) == @after(batch, :item, s, t)
         and @reminders.at_after(outcome.reminders, s, t) == @after(batch, :reminder, s, t)
     }
+  }
+}
+
+// A count can only leave its range if some change pushes it that way.
+proof fn faultless_stays_in_range<T: Timestamp>(held: Held<T>, batch: [Change<T>]) {
+  require every change in batch { held.fault_of(batch, change) is none }
+  claim every s: Size {
+    every t: T {
+      held.stays_in_range(batch, :item, s, t) and 0 <= held.after(batch, :reminder, s, t) <= 1
+    }
+  } by {
+    counts.net_change_has_a_cause(batch, s, t)
+    counts.finishes_have_a_cause(batch, s, t)
   }
 }

@@ -2,7 +2,7 @@
 
 import ./counts { Change, Counts, Totals }
 import ./frontiers { Frontiers }
-import ./graph { Graph, stage_at }
+import ./graph { Connection, Graph, stage_at }
 import ./held { Held }
 import ./notices { Notice }
 import ./timestamp { Timestamp }
@@ -14,6 +14,10 @@ pub fn Reminders.new() -> Reminders<T> { Reminders { waiting: Set(), due: Set() 
 
 // Adds the reminders that are new in a batch's totals, and drops those that it finishes.
 pub fn Reminders.record(edit self, before: Counts<T>, totals: Totals<T>) {
+  proved require before.can_store(totals)
+  claim never panics
+  claim terminates
+
   for place, total in totals {
     if total == 0 {
       @waiting.swap_remove(place)
@@ -34,6 +38,13 @@ pub fn Reminders.find_due(
   batch: [Change<T>],
   changed: [(Size, T)],
 ) {
+  proved require held.has_stages(graph.outgoing.size)
+    and frontiers.stage_count() == graph.outgoing.size
+  proved require every change in batch { change.stage.index < graph.outgoing.size }
+  proved require every place in changed { place.0 < graph.outgoing.size }
+  claim never panics except [Connection.arrival]
+  claim terminates
+
   if @waiting.is_empty() { return }
   for change in batch { @check(held, frontiers, change.stage.index, change.time) }
   for (stage, time) in changed {
@@ -46,6 +57,9 @@ pub fn Reminders.find_due(
 }
 
 fn Reminders.check(edit self, held: Held<T>, frontiers: Frontiers<T>, stage: Size, time: T) {
+  proved require held.has_stages(frontiers.stage_count()) and stage < frontiers.stage_count()
+  claim never panics
+
   if has_due_reminder(held, frontiers, stage, time) and @waiting.swap_remove((stage, time)) {
     @due.add((stage, time))
   }

@@ -200,6 +200,8 @@ pub fn Tracker.is_complete(self, stage: Stage, time: T) -> Bool {
 
 // Whether new work is refused here: the time is complete, but for any reminder that's due at it.
 fn Tracker.is_closed(self, stage: Stage, time: T) -> Bool {
+  require @graph.has(stage)
+
   @is_complete(stage, time) or has_due_reminder(@held, @frontiers, stage.index, time)
 }
 

@@ -31,6 +31,9 @@ pub fn Watches.cancel(edit self, stage: Size, time: T) {
 // Finds the watches that a batch has made due. Each was held back by a time that has left its
 // stage's frontier, and so is among those that `changed`.
 pub fn Watches.find_due(edit self, frontiers: Frontiers<T>, changed: [(Size, T)]) {
+  proved require every place in changed { place.0 < frontiers.stage_count() }
+  claim never panics except ["deep recursion"]
+
   for (stage, time) in changed { @release(frontiers, stage, time) }
 }
 
