@@ -42,6 +42,8 @@ pub fn Frontiers.covers(self, stage: Size, time: T) -> Bool { @reasons[stage].co
 
 // Whether `time` is in the stage's frontier, and there's just one reason to expect it.
 pub fn Frontiers.has_sole_reason(self, stage: Size, time: T) -> Bool {
+  claim result == @is_sole(Place { stage, time })
+
   @reasons[stage].get(time) == 1 and @reasons[stage].is_earliest(time)
 }
 
@@ -258,6 +260,10 @@ pub spec fn Frontiers.stage_count(self) -> Int { @reasons.size }
 
 pub spec fn Frontiers.at(self, stage: Int) -> [T] {
   if 0 <= stage < @reasons.size { @reasons[stage].frontier() } else { [] }
+}
+
+pub spec fn Frontiers.is_sole(self, place: Place<T>) -> Bool {
+  @count_at(place) == 1 and @at(place.stage).has(place.time)
 }
 
 // A stage's reasons to expect a time, apart from those that its neighbors' frontiers give it.

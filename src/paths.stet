@@ -112,3 +112,7 @@ pub spec fn loops_advance<T: Timestamp>(graph: Graph<T>) -> Bool {
 pub spec fn meets_assumptions<T: Timestamp>(graph: Graph<T>) -> Bool {
   is_partial_order<T>() and preserves_order(graph) and loops_advance(graph)
 }
+
+pub spec fn meets_all_assumptions<T: Timestamp>(graph: Graph<T>) -> Bool {
+  meets_assumptions(graph) and never_turns_back(graph)
+}

@@ -5,6 +5,7 @@ import ./frontiers { Frontiers }
 import ./graph { Connection, Graph, stage_at }
 import ./held { Held }
 import ./notices { Notice }
+import ./paths { Place }
 import ./timestamp { Timestamp }
 
 // The reminders that haven't been handed over. Held has all of them, until they're finished.
@@ -78,5 +79,16 @@ pub fn has_due_reminder<T: Timestamp>(
   stage: Size,
   time: T,
 ) -> Bool {
+  claim result == stands_alone(held, frontiers, Place { stage, time })
+
   held.reminders.get(stage, time) > 0 and frontiers.has_sole_reason(stage, time)
+}
+
+// Whether a reminder is the sole reason for a time in a frontier.
+pub spec fn stands_alone<T: Timestamp>(
+  held: Held<T>,
+  frontiers: Frontiers<T>,
+  place: Place<T>,
+) -> Bool {
+  held.reminders.at(place.stage, place.time) > 0 and frontiers.is_sole(place)
 }

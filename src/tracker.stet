@@ -1,20 +1,22 @@
 // Ties the counts of outstanding work to the frontiers that follow from them, and to what's due.
 
-part proofs/tracker
+part proofs/due, proofs/tracker
 
 import ./agenda { Agenda, add_reasons }
 import ./blame { Question, are_blockers }
 import ./counts { Change, Refusal, Work, is_listed }
-import ./frontiers { Frontiers, changed_stages_moved, frontier_follows_reasons, moved_stages }
+import ./frontiers {
+  Frontiers, changed_stages_moved, frontier_follows_reasons, moved_stages, sole_reason_is_own,
+}
 import ./graph { Connection, Graph, Stage, stage_at }
 import ./held { Held }
 import ./loops { StalledLoop, is_stuck, stalls }
 import ./notices { Notice, NoticeStatus }
 import ./paths {
-  Place, Route, brings_work, could_arrive, is_path, leads, loops_advance, meets_assumptions,
-  never_turns_back, preserves_order,
+  Place, Route, brings_work, could_arrive, could_reach, gets_to, is_path, leads, loops_advance,
+  meets_all_assumptions, meets_assumptions, preserves_order, reminder_is_due,
 }
-import ./reminders { Reminders, has_due_reminder }
+import ./reminders { Reminders, has_due_reminder, stands_alone }
 import ./time_map { has_at_or_before, has_same_times, is_antichain }
 import ./timestamp { Timestamp, is_partial_order }
 import ./watches { Watches }
@@ -123,6 +125,20 @@ pub fn Tracker.apply(edit self, batch: [Change<T>]) -> ignorable List<Stage> fai
     }
   }
 
+  // A due reminder stays due until it's finished.
+  claim every place: Place<T> {
+    if succeeds
+        and meets_all_assumptions(@graph)
+        and reminder_is_due(@graph, old @held, place)
+        and @held.reminders.at(place.stage, place.time) > 0 {
+      reminder_is_due(@graph, @held, place)
+    }
+  } by {
+    due_is_exact(old self, place)
+    due_stays_due(old self, self, batch, place)
+    due_is_exact(self, place)
+  }
+
   // It returns just the stages that moved, so a caller that only wakes those misses nothing.
   claim if succeeds and is_partial_order<T>() {
     every stage in result {
@@ -201,6 +217,16 @@ pub fn Tracker.is_complete(self, stage: Stage, time: T) -> Bool {
 // Whether new work is refused here: the time is complete, but for any reminder that's due at it.
 fn Tracker.is_closed(self, stage: Stage, time: T) -> Bool {
   require @graph.has(stage)
+  claim never panics
+  claim terminates
+  claim result == not @admits(Place { stage: stage.index, time })
+  claim if meets_all_assumptions(@graph) {
+    result
+      == (not could_arrive(@graph, @held, stage.index, time)
+        or reminder_is_due(@graph, @held, Place { stage: stage.index, time }))
+  } by {
+    due_is_exact(self, Place { stage: stage.index, time })
+  }
 
   @is_complete(stage, time) or has_due_reminder(@held, @frontiers, stage.index, time)
 }
@@ -228,14 +254,12 @@ pub fn Tracker.frontier(self, stage: Stage) -> List<T> {
 pub fn Tracker.blockers(self, stage: Stage, time: T) -> List<Work<T>> {
   require @graph.has(stage)
   claim never panics except [Connection.arrival, Agenda.next, add_reasons, "deep recursion"]
-  claim if meets_assumptions(@graph) and never_turns_back(@graph) {
+  claim if meets_all_assumptions(@graph) {
     are_blockers(@graph, @held, Place { stage: stage.index, time }, result)
   }
 
   // Nobody is kept waiting with no work to blame, or shown work that holds up a complete time.
-  claim if meets_assumptions(@graph) and never_turns_back(@graph) {
-    result.is_empty() == @is_complete(stage, time)
-  } by {
+  claim if meets_all_assumptions(@graph) { result.is_empty() == @is_complete(stage, time) } by {
     blame.blockers_explain_arrivals(@graph, @held, Place { stage: stage.index, time }, result)
   }
 
@@ -249,7 +273,7 @@ pub fn Tracker.holdups(self, stage: Stage) -> List<Holdup<T>> {
   claim never panics except [Connection.arrival, Agenda.next, add_reasons, "deep recursion"]
   claim result.map(holdup => holdup.time) == @frontier(stage)
   claim every holdup in result {
-    if meets_assumptions(@graph) and never_turns_back(@graph) {
+    if meets_all_assumptions(@graph) {
       are_blockers(@graph, @held, Place { stage: stage.index, time: holdup.time }, holdup.work)
     }
   }
@@ -292,4 +316,21 @@ pub fn Tracker.notices_at(self, stage: Stage) -> List<NoticeStatus<T>> {
   })
 
   reminders + @watches.statuses(stage.index)
+}
+
+// If only reminders are outstanding, at least one is due.
+pub proof fn reminders_never_deadlock<T: Timestamp>(tracker: Tracker<T>, reminder: Place<T>) {
+  require meets_all_assumptions(tracker.graph)
+  require tracker.held.reminders.at(reminder.stage, reminder.time) > 0
+  require every place: Place<T> { tracker.held.items.at(place.stage, place.time) == 0 }
+  claim any place: Place<T> { reminder_is_due(tracker.graph, tracker.held, place) }
+
+  work_has_a_source(tracker, reminder)
+  prove every place: Place<T> {
+    if tracker.is_source(place) { reminder_is_due(tracker.graph, tracker.held, place) }
+  } by {
+    frontier_follows_reasons(tracker.frontiers, tracker.graph, place)
+    alone_means_source(tracker, place)
+    due_is_exact(tracker, place)
+  }
 }

@@ -152,6 +152,23 @@ pub proof fn frontier_follows_reasons<T: Timestamp>(
   time_map.frontier_is_earliest(frontiers.reasons[place.stage])
 }
 
+pub proof fn sole_reason_is_own<T: Timestamp>(
+  frontiers: Frontiers<T>,
+  graph: Graph<T>,
+  place: Place<T>,
+) {
+  spec own = frontiers.own_reasons(graph, place.stage, place.time)
+
+  require own > 0
+
+  claim frontiers.is_sole(place)
+    == (own == 1
+      and frontiers.at(place.stage).has(place.time)
+      and not frontiers.feeds(graph, place))
+
+  received_means_led(graph, frontiers.frontier_places(frontiers.stage_count()), place)
+}
+
 spec fn Frontiers.has_counted(self, before: Frontiers<T>, updates: [Update<T>]) -> Bool {
   every place: Place<T> {
     @count_at(place)

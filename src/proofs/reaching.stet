@@ -26,6 +26,17 @@ pub proof fn reaches_by_way_of<T: Timestamp>(
   }
 }
 
+pub proof fn reaches_along<T: Timestamp>(graph: Graph<T>, places: [Place<T>], goal: Place<T>) {
+  require is_path(graph, places), could_reach(graph, places[places.size - 1], goal)
+  decreases places.size
+  claim could_reach(graph, places[0], goal)
+
+  if places.size > 1 {
+    reaches_along(graph, places[1..], goal)
+    reaches_by_way_of(graph, places[0], places[1], goal)
+  }
+}
+
 // Earlier work can take the same connections, and stays ahead all the way.
 proof fn earlier_follows_path<T: Timestamp>(
   graph: Graph<T>,

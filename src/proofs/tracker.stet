@@ -61,6 +61,23 @@ proof fn held_work_is_covered<T: Timestamp>(tracker: Tracker<T>, place: Place<T>
   frontier_follows_reasons(tracker.frontiers, tracker.graph, place)
 }
 
+spec fn Tracker.covers_all(self, held: Held<T>) -> Bool {
+  every place: Place<T> {
+    if held.has(place.stage, place.time) { @covers(place) }
+  }
+}
+
+proof fn all_work_is_covered<T: Timestamp>(tracker: Tracker<T>) {
+  require is_partial_order<T>()
+  claim tracker.covers_all(tracker.held)
+
+  prove every place: Place<T> {
+    if tracker.held.has(place.stage, place.time) { tracker.covers(place) }
+  } by {
+    held_work_is_covered(tracker, place)
+  }
+}
+
 // If `tracker` covers all the work in `held`, it covers wherever that work could go.
 proof fn arrivals_are_covered<T: Timestamp>(
   tracker: Tracker<T>,
@@ -69,10 +86,7 @@ proof fn arrivals_are_covered<T: Timestamp>(
   time: T,
 ) {
   require is_partial_order<T>(), preserves_order(tracker.graph)
-  require every place: Place<T> {
-    if held.has(place.stage, place.time) { tracker.covers(place) }
-  }
-
+  require tracker.covers_all(held)
   claim if could_arrive(tracker.graph, held, stage, time) { tracker.covers(Place { stage, time }) }
 
   prove every route: Route<T> {
@@ -138,26 +152,45 @@ proof fn frontier_is_exact<T: Timestamp>(tracker: Tracker<T>, stage: Size, time:
   }
 
   if not meets_assumptions(tracker.graph) { return }
-  prove every place: Place<T> {
-    if tracker.held.has(place.stage, place.time) { tracker.covers(place) }
-  } by {
-    held_work_is_covered(tracker, place)
-  }
-
+  all_work_is_covered(tracker)
   arrivals_are_covered(tracker, tracker.held, stage, time)
   if tracker.covers(Place { stage, time }) { covered_time_could_arrive(tracker, stage, time) }
 }
 
-// The old frontiers covered all the work that's now held, and so wherever it could go.
-proof fn nothing_reopens<T: Timestamp>(before: Tracker<T>, after: Tracker<T>, batch: [Change<T>]) {
-  require identical(before.graph, after.graph)
-  require every change in batch {
+// Whether this is what comes of a batch that `before` had no cause to refuse.
+spec fn Tracker.follows(self, before: Tracker<T>, batch: [Change<T>]) -> Bool {
+  identical(before.graph, @graph) and @held.follows(before.held, batch) and every change in batch {
     if change.delta > 0 {
-      before.covers(Place { stage: change.stage.index, time: change.time })
+      before.admits(Place { stage: change.stage.index, time: change.time })
     }
   }
+}
 
-  require after.held.follows(before.held, batch)
+spec fn Tracker.admits(self, place: Place<T>) -> Bool {
+  @covers(place) and not stands_alone(@held, @frontiers, place)
+}
+
+proof fn new_work_was_covered<T: Timestamp>(
+  before: Tracker<T>,
+  after: Tracker<T>,
+  batch: [Change<T>],
+) {
+  require is_partial_order<T>(), after.follows(before, batch)
+  claim before.covers_all(after.held)
+
+  prove every place: Place<T> {
+    if after.held.has(place.stage, place.time) { before.covers(place) }
+  } by {
+    // Work that wasn't held before was created by the batch, which had to find it covered.
+    counts.net_change_has_a_cause(batch, place.stage, place.time)
+    counts.finishes_have_a_cause(batch, place.stage, place.time)
+    if before.held.has(place.stage, place.time) { held_work_is_covered(before, place) }
+  }
+}
+
+// The old frontiers covered all the work that's now held, and so wherever it could go.
+proof fn nothing_reopens<T: Timestamp>(before: Tracker<T>, after: Tracker<T>, batch: [Change<T>]) {
+  require after.follows(before, batch)
   claim every stage: Size {
     every time: T {
       if meets_assumptions(before.graph) and after.covers(Place { stage, time }) {
@@ -165,14 +198,7 @@ proof fn nothing_reopens<T: Timestamp>(before: Tracker<T>, after: Tracker<T>, ba
       }
     }
   } by {
-    prove every place: Place<T> {
-      if after.held.has(place.stage, place.time) { before.covers(place) }
-    } by {
-      // Work that wasn't held before was created by the batch, which had to find it covered.
-      counts.net_change_has_a_cause(batch, place.stage, place.time)
-      if before.held.has(place.stage, place.time) { held_work_is_covered(before, place) }
-    }
-
+    new_work_was_covered(before, after, batch)
     covered_time_could_arrive(after, stage, time)
     arrivals_are_covered(before, after.held, stage, time)
   }
@@ -192,9 +218,7 @@ proof fn question_is_fair<T: Timestamp>(tracker: Tracker<T>, goal: Place<T>) {
     }
   }
 
-  claim if meets_assumptions(tracker.graph) and never_turns_back(tracker.graph) {
-    question.is_fair()
-  } by {
+  claim if meets_all_assumptions(tracker.graph) { question.is_fair() } by {
     prove every from: Place<T> {
       every to: Place<T> {
         if tracker.covers(from) and leads(tracker.graph, from, to) { tracker.covers(to) }
