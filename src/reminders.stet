@@ -5,21 +5,41 @@ import ./frontiers { Frontiers }
 import ./graph { Connection, Graph, stage_at }
 import ./held { Held }
 import ./notices { Notice }
-import ./paths { Place }
+import ./paths { Place, leads }
 import ./timestamp { Timestamp }
 
 // The reminders that haven't been handed over. Held has all of them, until they're finished.
 pub type Reminders<T: Timestamp> { waiting: Set<(Size, T)>, due: Set<(Size, T)> }
 
-pub fn Reminders.new() -> Reminders<T> { Reminders { waiting: Set(), due: Set() } }
+pub fn Reminders.new() -> Reminders<T> {
+  claim every place: Place<T> { not result.has(place) }
+
+  Reminders { waiting: Set(), due: Set() }
+}
 
 // Adds the reminders that are new in a batch's totals, and drops those that it finishes.
 pub fn Reminders.record(edit self, before: Counts<T>, totals: Totals<T>) {
   proved require before.can_store(totals)
   claim never panics
   claim terminates
+  claim every place: Place<T> {
+    @has_recorded(old self, before, totals.get((place.stage, place.time)), place)
+  }
 
   for place, total in totals {
+    invariant every other: Place<T> {
+      @has_recorded(
+        old self,
+        before,
+        if _rest.has((other.stage, other.time)) {
+          none
+        } else {
+          totals.get((other.stage, other.time))
+        },
+        other,
+      )
+    }
+
     if total == 0 {
       @waiting.swap_remove(place)
       @due.swap_remove(place)
@@ -45,21 +65,73 @@ pub fn Reminders.find_due(
   proved require every place in changed { place.0 < graph.outgoing.size }
   claim never panics except [Connection.arrival]
   claim terminates
+  claim @has_found(old self, held, frontiers)
+  claim every place: Place<T> {
+    if @has_missed(held, frontiers, place) {
+      not is_named(batch, place) and not is_near(graph, changed, place)
+    }
+  }
 
   if @waiting.is_empty() { return }
-  for change in batch { @check(held, frontiers, change.stage.index, change.time) }
-  for (stage, time) in changed {
-    @check(held, frontiers, stage, time)
-    for connection in graph.outgoing[stage] {
-      arrival = connection.arrival(time) else continue
-      @check(held, frontiers, connection.to, arrival)
+  for done, change in batch {
+    invariant @has_found(old self, held, frontiers)
+    invariant every place: Place<T> {
+      if @has_missed(held, frontiers, place) { not is_named(batch[..done], place) }
     }
+
+    @check(held, frontiers, change.stage.index, change.time)
+  }
+
+  for done, (stage, time) in changed {
+    invariant @has_found(old self, held, frontiers)
+    invariant every place: Place<T> {
+      if @has_missed(held, frontiers, place) {
+        not is_named(batch, place) and not is_near(graph, changed[..done], place)
+      }
+    }
+
+    @check_near(graph, held, frontiers, stage, time)
+  }
+}
+
+fn Reminders.check_near(
+  edit self,
+  graph: Graph<T>,
+  held: Held<T>,
+  frontiers: Frontiers<T>,
+  stage: Size,
+  time: T,
+) {
+  spec from = Place { stage, time }
+
+  proved require held.has_stages(graph.outgoing.size)
+    and frontiers.stage_count() == graph.outgoing.size
+  proved require stage < graph.outgoing.size
+  claim never panics except [Connection.arrival]
+  claim @has_found(old self, held, frontiers)
+  claim every place: Place<T> {
+    if @has_missed(held, frontiers, place) { place != from and not leads(graph, from, place) }
+  }
+
+  @check(held, frontiers, stage, time)
+  for done, connection in graph.outgoing[stage] {
+    invariant @has_found(old self, held, frontiers) and not @has_missed(held, frontiers, from)
+    invariant every earlier in graph.connections_from(stage)[..done] {
+      if time.advance(earlier.step) is some(t) {
+        not @has_missed(held, frontiers, Place { stage: earlier.to, time: t })
+      }
+    }
+
+    arrival = connection.arrival(time) else continue
+    @check(held, frontiers, connection.to, arrival)
   }
 }
 
 fn Reminders.check(edit self, held: Held<T>, frontiers: Frontiers<T>, stage: Size, time: T) {
   proved require held.has_stages(frontiers.stage_count()) and stage < frontiers.stage_count()
   claim never panics
+  claim @has_found(old self, held, frontiers)
+    and not @has_missed(held, frontiers, Place { stage, time })
 
   if has_due_reminder(held, frontiers, stage, time) and @waiting.swap_remove((stage, time)) {
     @due.add((stage, time))
@@ -67,6 +139,17 @@ fn Reminders.check(edit self, held: Held<T>, frontiers: Frontiers<T>, stage: Siz
 }
 
 pub fn Reminders.collect(edit self) -> List<Notice<T>> {
+  claim never panics
+  claim terminates
+  claim every place: Place<T> {
+    not @is_ready(place) and @is_waiting(place) == (old self).is_waiting(place)
+  }
+
+  claim result.all_distinct(notice => notice)
+  claim every notice: Notice<T> {
+    result.has(notice) == (notice.kind == :reminder and (old self).is_ready(notice.place()))
+  }
+
   replace(edit @due, Set())
     .map(((stage, time)) => Notice { stage: stage_at(stage), time, kind: :reminder })
 }
@@ -91,4 +174,78 @@ pub spec fn stands_alone<T: Timestamp>(
   place: Place<T>,
 ) -> Bool {
   held.reminders.at(place.stage, place.time) > 0 and frontiers.is_sole(place)
+}
+
+pub spec fn Reminders.is_waiting(self, place: Place<T>) -> Bool {
+  @waiting.has((place.stage, place.time))
+}
+
+pub spec fn Reminders.is_ready(self, place: Place<T>) -> Bool {
+  @due.has((place.stage, place.time))
+}
+
+pub spec fn Reminders.has(self, place: Place<T>) -> Bool { @is_waiting(place) or @is_ready(place) }
+
+// Whether any reminder at this place is held, and is in the right one of the two sets.
+pub spec fn Reminders.is_right_at(
+  self,
+  held: Held<T>,
+  frontiers: Frontiers<T>,
+  place: Place<T>,
+) -> Bool {
+  (held.reminders.at(place.stage, place.time) > 0 or not @has(place))
+    and not (if stands_alone(held, frontiers, place) {
+      @is_waiting(place)
+    } else {
+      @is_ready(place)
+    })
+}
+
+// Whether this place is as a batch's total for it should leave it.
+pub spec fn Reminders.has_recorded(
+  self,
+  before: Reminders<T>,
+  counts: Counts<T>,
+  total: i128?,
+  place: Place<T>,
+) -> Bool {
+  is_new = total is not none and counts.at(place.stage, place.time) == 0
+  @is_waiting(place) == (total != 0 and (is_new or before.is_waiting(place)))
+    and @is_ready(place) == (total != 0 and before.is_ready(place))
+}
+
+// Whether the only change is that some reminders that stand alone have stopped waiting.
+pub spec fn Reminders.has_found(
+  self,
+  before: Reminders<T>,
+  held: Held<T>,
+  frontiers: Frontiers<T>,
+) -> Bool {
+  every place: Place<T> {
+    @has(place) == before.has(place)
+      and (before.is_waiting(place) or not @is_waiting(place))
+      and (before.is_ready(place) or not @is_ready(place) or stands_alone(held, frontiers, place))
+  }
+}
+
+pub spec fn Reminders.has_missed(
+  self,
+  held: Held<T>,
+  frontiers: Frontiers<T>,
+  place: Place<T>,
+) -> Bool {
+  @is_waiting(place) and stands_alone(held, frontiers, place)
+}
+
+pub spec fn is_named<T: Timestamp>(batch: [Change<T>], place: Place<T>) -> Bool {
+  any change in batch {
+    change.stage.index == place.stage and change.time == place.time
+  }
+}
+
+// Whether a place is one of these, or one connection after.
+pub spec fn is_near<T: Timestamp>(graph: Graph<T>, changed: [(Size, T)], place: Place<T>) -> Bool {
+  any from in changed {
+    from == (place.stage, place.time) or leads(graph, Place { stage: from.0, time: from.1 }, place)
+  }
 }

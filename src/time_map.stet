@@ -24,7 +24,11 @@ pub fn TimeMap.new() -> TimeMap<T, V> {
 
 pub fn TimeMap.get(self, time: T) -> edit V? { @entries.get(time) }
 
-pub fn TimeMap.keys(self) -> List<T> { @entries.keys() }
+pub fn TimeMap.keys(self) -> List<T> {
+  claim every time: T { result.has(time) == @has(time) }
+
+  @entries.keys()
+}
 
 // Returns the keys that have no other key before them, in no particular order.
 pub fn TimeMap.earliest(self) -> List<T> {

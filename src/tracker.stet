@@ -1,6 +1,6 @@
 // Ties the counts of outstanding work to the frontiers that follow from them, and to what's due.
 
-part proofs/due, proofs/tracker
+part proofs/due, proofs/notices, proofs/tracker
 
 import ./agenda { Agenda, add_reasons }
 import ./blame { Question, are_blockers }
@@ -16,7 +16,7 @@ import ./paths {
   Place, Route, brings_work, could_arrive, could_reach, gets_to, is_path, leads, loops_advance,
   meets_all_assumptions, meets_assumptions, preserves_order, reminder_is_due,
 }
-import ./reminders { Reminders, has_due_reminder, stands_alone }
+import ./reminders { Reminders, has_due_reminder, is_named, is_near, stands_alone }
 import ./time_map { has_at_or_before, has_same_times, is_antichain }
 import ./timestamp { Timestamp, is_partial_order }
 import ./watches { Watches }
@@ -30,6 +30,11 @@ pub type Tracker<T: Timestamp> {
 }
   claim @held.has_stages(@graph.outgoing.size) and @frontiers.stage_count() == @graph.outgoing.size
   claim if is_partial_order<T>() { is_settled(@graph, @held, @frontiers) }
+  claim every place: Place<T> {
+    if meets_all_assumptions(@graph) {
+      @reminders.is_right_at(@held, @frontiers, place) and @watches.is_right_at(@frontiers, place)
+    }
+  }
 
 // One of the times in a stage's frontier, and the work that could arrive there at that time.
 pub data Holdup<T: Timestamp> { time: T, work: List<Work<T>> }
@@ -68,6 +73,11 @@ pub fn Tracker.start(take graph: Graph<T>, initial: [Change<T>]) -> Tracker<T>
 
   claim if succeeds { identical(result.graph, old graph) }
   claim if succeeds { result.held.follows(nothing, initial) }
+  claim if succeeds {
+    every notice: Notice<T> {
+      result.owes(notice) == (notice.kind == :reminder and result.has(notice))
+    }
+  }
 
   var held = Held<T>.new(graph.outgoing.size), frontiers = Frontiers<T>.new(graph.outgoing.size)
   outcome = held.checked_outcome(initial)
@@ -139,6 +149,16 @@ pub fn Tracker.apply(edit self, batch: [Change<T>]) -> ignorable List<Stage> fai
     due_is_exact(self, place)
   }
 
+  // A new reminder is to be handed over, and a finished one isn't. The rest are as they were.
+  claim every notice: Notice<T> {
+    if succeeds and meets_all_assumptions(@graph) {
+      @owes(notice) == match notice.kind {
+        :reminder => @has(notice) and ((old self).owes(notice) or not (old self).has(notice))
+        :watch => (old self).owes(notice)
+      }
+    }
+  }
+
   // It returns just the stages that moved, so a caller that only wakes those misses nothing.
   claim if succeeds and is_partial_order<T>() {
     every stage in result {
@@ -169,7 +189,10 @@ pub fn Tracker.apply(edit self, batch: [Change<T>]) -> ignorable List<Stage> fai
   outcome = @held.checked_outcome(batch)
   @reminders.record(@held.reminders, outcome.reminders)
   changed = @frontiers.apply(@graph, @held.store(outcome))
-  proof nothing_reopens(old self, self, batch)
+  spec after = without_notices(@graph, @held, @frontiers)
+  proof nothing_reopens(old self, after, batch)
+  proof due_reminders_are_near(old self, after, batch, changed)
+  proof due_watches_are_behind(old self, after, changed)
   @reminders.find_due(@graph, @held, @frontiers, batch, changed)
   @watches.find_due(@frontiers, changed)
 
@@ -184,6 +207,12 @@ pub fn Tracker.apply(edit self, batch: [Change<T>]) -> ignorable List<Stage> fai
 // work, so it holds nothing back. Setting one that's already there does nothing.
 pub fn Tracker.watch(edit self, stage: Stage, time: T) {
   require @graph.has(stage)
+  claim never panics
+  claim terminates
+  claim identical(self, Tracker { ..old self, watches: @watches })
+  claim every notice: Notice<T> {
+    @owes(notice) == ((old self).owes(notice) or notice == Notice { stage, time, kind: :watch })
+  }
 
   @watches.add(@frontiers, stage.index, time)
 }
@@ -191,13 +220,39 @@ pub fn Tracker.watch(edit self, stage: Stage, time: T) {
 // Withdraws a watch, even if it's due. Canceling one that isn't there does nothing.
 pub fn Tracker.cancel_watch(edit self, stage: Stage, time: T) {
   require @graph.has(stage)
+  claim never panics except ["deep recursion"]
+  claim terminates
+  claim identical(self, Tracker { ..old self, watches: @watches })
+  claim every notice: Notice<T> {
+    @owes(notice) == ((old self).owes(notice) and notice != Notice { stage, time, kind: :watch })
+  }
 
   @watches.cancel(stage.index, time)
 }
 
 // Hands over all that's due and hasn't been handed over yet, in no particular order. A reminder is
 // still outstanding afterward, until a batch finishes it. A watch is gone, and may be set again.
-pub fn Tracker.collect(edit self) -> List<Notice<T>> { @reminders.collect() + @watches.collect() }
+pub fn Tracker.collect(edit self) -> List<Notice<T>> {
+  claim never panics
+  claim terminates
+  claim identical(@graph, old @graph)
+    and identical(@held, old @held)
+    and identical(@frontiers, old @frontiers)
+
+  // It hands over just what's owed and due, once each, and that's then no longer owed.
+  claim result.all_distinct(notice => notice)
+  claim every notice: Notice<T> {
+    if meets_all_assumptions(@graph) {
+      result.has(notice) == ((old self).owes(notice) and (old self).is_due(notice))
+        and @owes(notice) == ((old self).owes(notice) and not result.has(notice))
+    }
+  } by {
+    due_is_exact(old self, notice.place())
+    frontier_is_exact(old self, notice.stage.index, notice.time)
+  }
+
+  @reminders.collect() + @watches.collect()
+}
 
 // Whether the stage has finished with `time`: no outstanding work could arrive there at or before
 // it. Work that the stage itself holds counts as arriving at its own time.
@@ -308,6 +363,17 @@ pub fn Tracker.work_at(self, stage: Stage) -> List<Work<T>> {
 // Lists the stage's reminders and watches, in no particular order, and says which are due.
 pub fn Tracker.notices_at(self, stage: Stage) -> List<NoticeStatus<T>> {
   require @graph.has(stage)
+  claim never panics
+  claim terminates
+  claim every status: NoticeStatus<T> {
+    if meets_all_assumptions(@graph) {
+      result.has(status)
+        == @has_status(Notice { stage, time: status.time, kind: status.kind }, status.is_due)
+    }
+  } by {
+    due_is_exact(self, Place { stage: stage.index, time: status.time })
+    frontier_is_exact(self, stage.index, status.time)
+  }
 
   reminders = @held.reminders.work_at(stage, :reminder).map(Work { time, .. } => NoticeStatus {
     time,
@@ -316,6 +382,33 @@ pub fn Tracker.notices_at(self, stage: Stage) -> List<NoticeStatus<T>> {
   })
 
   reminders + @watches.statuses(stage.index)
+}
+
+// Whether this reminder or watch is there.
+spec fn Tracker.has(self, notice: Notice<T>) -> Bool {
+  match notice.kind {
+    :reminder => @held.reminders.at(notice.stage.index, notice.time) > 0
+    :watch => @watches.has(notice.place())
+  }
+}
+
+// Whether it has yet to be handed over.
+spec fn Tracker.owes(self, notice: Notice<T>) -> Bool {
+  match notice.kind {
+    :reminder => @reminders.has(notice.place())
+    :watch => @watches.has(notice.place())
+  }
+}
+
+spec fn Tracker.is_due(self, notice: Notice<T>) -> Bool {
+  match notice.kind {
+    :reminder => reminder_is_due(@graph, @held, notice.place())
+    :watch => not could_arrive(@graph, @held, notice.stage.index, notice.time)
+  }
+}
+
+spec fn Tracker.has_status(self, notice: Notice<T>, is_due: Bool) -> Bool {
+  @has(notice) and is_due == @is_due(notice)
 }
 
 // If only reminders are outstanding, at least one is due.

@@ -3,15 +3,32 @@
 import ./frontiers { Frontiers }
 import ./graph { stage_at }
 import ./notices { Notice, NoticeStatus }
-import ./time_map { TimeMap }
-import ./timestamp { Timestamp }
+import ./paths { Place }
+import ./time_map { TimeMap, has_at_or_before }
+import ./timestamp { Timestamp, is_partial_order }
 
 // Both are by stage, and leave out the stages that have never had a watch.
 pub type Watches<T: Timestamp> { waiting: Map<Size, TimeMap<T, ()>>, due: Map<Size, Set<T>> }
 
-pub fn Watches.new() -> Watches<T> { Watches { waiting: Map(), due: Map() } }
+pub fn Watches.new() -> Watches<T> {
+  claim every place: Place<T> { not result.has(place) }
+
+  Watches { waiting: Map(), due: Map() }
+}
 
 pub fn Watches.add(edit self, frontiers: Frontiers<T>, stage: Size, time: T) {
+  spec added = Place { stage, time }
+
+  proved require stage < frontiers.stage_count()
+  claim never panics
+  claim terminates
+  claim every place: Place<T> {
+    @is_waiting(place)
+        == ((old self).is_waiting(place) or (place == added and is_open(frontiers, place)))
+      and @is_ready(place)
+        == ((old self).is_ready(place) or (place == added and not is_open(frontiers, place)))
+  }
+
   if frontiers.covers(stage, time) {
     edit waiting = @waiting.get_or_insert(stage, TimeMap.new())
     if waiting.get(time) is none { waiting.insert(time, ()) }
@@ -21,6 +38,13 @@ pub fn Watches.add(edit self, frontiers: Frontiers<T>, stage: Size, time: T) {
 }
 
 pub fn Watches.cancel(edit self, stage: Size, time: T) {
+  claim never panics except ["deep recursion"]
+  claim terminates
+  claim every place: Place<T> {
+    @is_waiting(place) == ((old self).is_waiting(place) and place != Place { stage, time })
+      and @is_ready(place) == ((old self).is_ready(place) and place != Place { stage, time })
+  }
+
   if edit @waiting.get(stage) is some(waiting) and waiting.get(time) is not none {
     waiting.remove(time)
   }
@@ -33,13 +57,40 @@ pub fn Watches.cancel(edit self, stage: Size, time: T) {
 pub fn Watches.find_due(edit self, frontiers: Frontiers<T>, changed: [(Size, T)]) {
   proved require every place in changed { place.0 < frontiers.stage_count() }
   claim never panics except ["deep recursion"]
+  claim if is_partial_order<T>() { @has_found(old self, frontiers) }
+  claim if is_partial_order<T>() and (old self).is_accounted_for(frontiers, changed) {
+    @is_accounted_for(frontiers, [])
+  }
 
-  for (stage, time) in changed { @release(frontiers, stage, time) }
+  for done, (stage, time) in changed {
+    invariant if is_partial_order<T>() { @has_found(old self, frontiers) }
+    invariant if is_partial_order<T>() and (old self).is_accounted_for(frontiers, changed) {
+      @is_accounted_for(frontiers, changed[done..])
+    }
+
+    @release(frontiers, stage, time)
+  }
 }
 
 fn Watches.release(edit self, frontiers: Frontiers<T>, stage: Size, from: T) {
+  proved require stage < frontiers.stage_count()
+  claim never panics except ["deep recursion"]
+  claim if is_partial_order<T>() { @has_found(old self, frontiers) }
+
+  // A complete time is only left if it's behind one that `from` didn't hold back.
+  claim every time: T {
+    if is_partial_order<T>() and @has_missed(frontiers, Place { stage, time }) {
+      any first: T {
+        @has_missed(frontiers, Place { stage, time: first })
+          and first.is_at_or_before(time)
+          and not from.is_at_or_before(first)
+      }
+    }
+  }
+
   edit waiting = @waiting.get(stage) else return
   complete = take_complete(edit waiting, frontiers, stage, from)
+  proof if is_partial_order<T>() { time_map.frontier_is_earliest(waiting) }
   if not complete.is_empty() { @due.get_or_insert(stage, Set()).extend(complete) }
 }
 
@@ -51,28 +102,140 @@ fn take_complete<T: Timestamp>(
   stage: Size,
   from: T,
 ) -> List<T> {
+  proved require stage < frontiers.stage_count()
+  claim never panics except ["deep recursion"]
+  claim every time: T {
+    if is_partial_order<T>() {
+      (old waiting).has(time) == (waiting.has(time) or result.has(time))
+    }
+  }
+
+  claim every time in result { not is_open(frontiers, Place { stage, time }) }
+  claim every time in waiting.frontier() {
+    if is_partial_order<T>() and from.is_at_or_before(time) {
+      is_open(frontiers, Place { stage, time })
+    }
+  }
+
   var taken = List<T>()
+  spec var passes = 0
   loop {
+    // The loop ends. This stands for a `decreases`, which couldn't depend on the assumptions.
+    invariant if is_partial_order<T>() { passes + waiting.size() <= (old waiting).size() }
+    invariant every time: T {
+      if is_partial_order<T>() {
+        (old waiting).has(time) == (waiting.has(time) or taken.has(time))
+      }
+    }
+
+    invariant every time in taken { not is_open(frontiers, Place { stage, time }) }
+
     complete = waiting.earliest()
       .filter(time => from.is_at_or_before(time) and not frontiers.covers(stage, time))
     if complete.is_empty() { return taken }
-    for time in complete { waiting.remove(time) }
+
+    spec passes += 1
+    spec before = waiting
+    proof if is_partial_order<T>() { time_map.frontier_is_earliest(waiting) }
+    for done, time in complete {
+      invariant every t: T {
+        waiting.has(t) == (before.has(t) and not complete[..done].has(t))
+      }
+
+      invariant if is_partial_order<T>() { waiting.size() + Int(done > 0) <= before.size() }
+
+      waiting.remove(time)
+    }
+
     taken.append(complete)
   }
 }
 
 pub fn Watches.collect(edit self) -> List<Notice<T>> {
+  claim never panics
+  claim terminates
+  claim every place: Place<T> {
+    not @is_ready(place) and @is_waiting(place) == (old self).is_waiting(place)
+  }
+
+  claim result.all_distinct(notice => notice)
+  claim every notice: Notice<T> {
+    result.has(notice) == (notice.kind == :watch and (old self).is_ready(notice.place()))
+  }
+
   var notices = List<Notice<T>>()
-  for stage, times in replace(edit @due, Map()) {
+  for stage, times in @due {
+    invariant notices.all_distinct(notice => notice)
+    invariant every notice: Notice<T> {
+      notices.has(notice)
+        == (notice.kind == :watch
+          and (old self).is_ready(notice.place())
+          and not _rest.has(notice.stage.index))
+    }
+
     notices.append(times.map(time => Notice { stage: stage_at(stage), time, kind: :watch }))
   }
 
+  @due = Map()
   notices
 }
 
 pub fn Watches.statuses(self, stage: Size) -> List<NoticeStatus<T>> {
+  claim never panics
+  claim terminates
+  claim every status: NoticeStatus<T> {
+    result.has(status)
+      == (status.kind == :watch
+        and if status.is_due {
+          @is_ready(Place { stage, time: status.time })
+        } else {
+          @is_waiting(Place { stage, time: status.time })
+        })
+  }
+
   waiting = @waiting.get(stage)?.keys() else []
   due = @due.get(stage)?.keys() else []
   waiting.map(time => NoticeStatus { time, kind: :watch, is_due: false })
     + due.map(time => NoticeStatus { time, kind: :watch, is_due: true })
+}
+
+pub spec fn Watches.is_waiting(self, place: Place<T>) -> Bool {
+  @waiting.get(place.stage) is some(times) and times.has(place.time)
+}
+
+pub spec fn Watches.is_ready(self, place: Place<T>) -> Bool {
+  @due.get(place.stage) is some(times) and times.has(place.time)
+}
+
+pub spec fn Watches.has(self, place: Place<T>) -> Bool { @is_waiting(place) or @is_ready(place) }
+
+spec fn is_open<T: Timestamp>(frontiers: Frontiers<T>, place: Place<T>) -> Bool {
+  has_at_or_before(frontiers.at(place.stage), place.time)
+}
+
+// Whether any watch at this place is in the right one of the two maps.
+pub spec fn Watches.is_right_at(self, frontiers: Frontiers<T>, place: Place<T>) -> Bool {
+  not (if is_open(frontiers, place) { @is_ready(place) } else { @is_waiting(place) })
+}
+
+// Whether the only change is that some watches whose times are complete have stopped waiting.
+pub spec fn Watches.has_found(self, before: Watches<T>, frontiers: Frontiers<T>) -> Bool {
+  every place: Place<T> {
+    @has(place) == before.has(place)
+      and (before.is_waiting(place) or not @is_waiting(place))
+      and (before.is_ready(place) or not @is_ready(place) or not is_open(frontiers, place))
+  }
+}
+
+pub spec fn Watches.has_missed(self, frontiers: Frontiers<T>, place: Place<T>) -> Bool {
+  @is_waiting(place) and not is_open(frontiers, place)
+}
+
+// Whether each watch that waits at a complete time is at or after one of these places.
+pub spec fn Watches.is_accounted_for(self, frontiers: Frontiers<T>, changed: [(Size, T)]) -> Bool {
+  every place: Place<T> {
+    if @has_missed(frontiers, place) {
+      any from in changed { from.0 == place.stage and from.1.is_at_or_before(place.time) }
+    }
+  }
 }
