@@ -59,11 +59,7 @@ pub fn Frontiers.apply(edit self, graph: Graph<T>, updates: [Update<T>]) -> List
   claim @differs_at(old self, result)
 
   var agenda = Agenda<T>.new()
-  for done, update in updates {
-    invariant @has_counted(old self, updates[..done])
-
-    @make(update, edit agenda)
-  }
+  for update in updates { @make(update, edit agenda) }
 
   spec run = Run.of(graph, old self, updates)
   proof run_begins(run, self, agenda)

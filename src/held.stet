@@ -208,8 +208,5 @@ proof fn faultless_stays_in_range<T: Timestamp>(held: Held<T>, batch: [Change<T>
     every t: T {
       held.stays_in_range(batch, :item, s, t) and 0 <= held.after(batch, :reminder, s, t) <= 1
     }
-  } by {
-    counts.net_change_has_a_cause(batch, s, t)
-    counts.finishes_have_a_cause(batch, s, t)
   }
 }

@@ -74,7 +74,6 @@ pub fn Reminders.find_due(
 
   if @waiting.is_empty() { return }
   for done, change in batch {
-    invariant @has_found(old self, held, frontiers)
     invariant every place: Place<T> {
       if @has_missed(held, frontiers, place) { not is_named(batch[..done], place) }
     }
@@ -82,13 +81,8 @@ pub fn Reminders.find_due(
     @check(held, frontiers, change.stage.index, change.time)
   }
 
-  for done, (stage, time) in changed {
+  for (stage, time) in changed {
     invariant @has_found(old self, held, frontiers)
-    invariant every place: Place<T> {
-      if @has_missed(held, frontiers, place) {
-        not is_named(batch, place) and not is_near(graph, changed[..done], place)
-      }
-    }
 
     @check_near(graph, held, frontiers, stage, time)
   }
@@ -115,7 +109,6 @@ fn Reminders.check_near(
 
   @check(held, frontiers, stage, time)
   for done, connection in graph.outgoing[stage] {
-    invariant @has_found(old self, held, frontiers) and not @has_missed(held, frontiers, from)
     invariant every earlier in graph.connections_from(stage)[..done] {
       if time.advance(earlier.step) is some(t) {
         not @has_missed(held, frontiers, Place { stage: earlier.to, time: t })

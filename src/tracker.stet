@@ -269,7 +269,7 @@ pub fn Tracker.is_complete(self, stage: Stage, time: T) -> Bool {
   not @frontiers.covers(stage.index, time)
 }
 
-// Whether new work is refused here: the time is complete, but for any reminder that's due at it.
+// Whether new work is refused here, because the time is complete or only a due reminder holds it.
 fn Tracker.is_closed(self, stage: Stage, time: T) -> Bool {
   require @graph.has(stage)
   claim never panics

@@ -63,7 +63,6 @@ pub fn Watches.find_due(edit self, frontiers: Frontiers<T>, changed: [(Size, T)]
   }
 
   for done, (stage, time) in changed {
-    invariant if is_partial_order<T>() { @has_found(old self, frontiers) }
     invariant if is_partial_order<T>() and (old self).is_accounted_for(frontiers, changed) {
       @is_accounted_for(frontiers, changed[done..])
     }
@@ -122,13 +121,6 @@ fn take_complete<T: Timestamp>(
   loop {
     // The loop ends. This stands for a `decreases`, which couldn't depend on the assumptions.
     invariant if is_partial_order<T>() { passes + waiting.size() <= (old waiting).size() }
-    invariant every time: T {
-      if is_partial_order<T>() {
-        (old waiting).has(time) == (waiting.has(time) or taken.has(time))
-      }
-    }
-
-    invariant every time in taken { not is_open(frontiers, Place { stage, time }) }
 
     complete = waiting.earliest()
       .filter(time => from.is_at_or_before(time) and not frontiers.covers(stage, time))
@@ -165,7 +157,6 @@ pub fn Watches.collect(edit self) -> List<Notice<T>> {
 
   var notices = List<Notice<T>>()
   for stage, times in @due {
-    invariant notices.all_distinct(notice => notice)
     invariant every notice: Notice<T> {
       notices.has(notice)
         == (notice.kind == :watch

@@ -276,7 +276,6 @@ proof fn marked_are_blockers<T: Timestamp>(
   claim if question.is_fair() { are_blockers(question.graph, held, question.goal, found) }
 
   if not question.is_fair() { return }
-  prove every work in found { question.is_in_time(work.stage.index, work.time) }
   prove every stage: Size {
     every time: T {
       every kind: WorkKind {
@@ -286,7 +285,6 @@ proof fn marked_are_blockers<T: Timestamp>(
       }
     }
   } by {
-    prove question.is_open(stage, time)
     prove is_listed(suspects, kind, stage, time)
   }
 }

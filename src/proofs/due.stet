@@ -46,8 +46,6 @@ proof fn nothing_is_before_frontier<T: Timestamp>(
 ) {
   require is_partial_order<T>(), tracker.covers(open), tracker.is_in_frontier(first)
   claim if open.meets(first) { open == first }
-
-  frontier_follows_reasons(tracker.frontiers, tracker.graph, first)
 }
 
 proof fn only_source_reaches_itself<T: Timestamp>(
@@ -59,7 +57,6 @@ proof fn only_source_reaches_itself<T: Timestamp>(
   require tracker.covers(from)
   claim if could_reach(tracker.graph, from, source) { from == source }
 
-  nothing_is_before_frontier(tracker, from, source)
   prove every route: Route<T> {
     if gets_to(tracker.graph, route.places, from, source) { from == source }
   } by {
@@ -85,9 +82,10 @@ proof fn nothing_precedes_due<T: Timestamp>(tracker: Tracker<T>, first: Place<T>
     }
   } by {
     end = route.places[route.places.size - 1]
-    prove end.meets(first)
     prove could_reach(tracker.graph, end, due) by { paths.earlier_reaches_too(tracker.graph, due) }
     paths.reaches_along(tracker.graph, route.places, due)
+
+    // No other work can reach a due reminder.
     prove route.places[0] == due
     paths.time_only_rises(tracker.graph, route.places)
     paths.no_way_back(tracker.graph, route.places, end)
@@ -110,8 +108,9 @@ proof fn due_is_source<T: Timestamp>(tracker: Tracker<T>, due: Place<T>) {
     not (tracker.is_in_frontier(from) and leads(tracker.graph, from, due))
   } by {
     if tracker.is_in_frontier(from) and leads(tracker.graph, from, due) {
-      paths.reaches_by_staying(tracker.graph, due, due)
       paths.reaches_by_way_of(tracker.graph, from, due, due)
+
+      // A time that fed the reminder could only have come from it, round a loop that stalls.
       nothing_precedes_due(tracker, from, due)
     }
   }
@@ -146,7 +145,6 @@ proof fn due_is_exact<T: Timestamp>(tracker: Tracker<T>, place: Place<T>) {
 
   alone_means_source(tracker, place)
   if stands_alone(tracker.held, tracker.frontiers, place) {
-    all_work_is_covered(tracker)
     alone_is_due(tracker, tracker.held, place)
   } else if reminder_is_due(tracker.graph, tracker.held, place) {
     due_is_source(tracker, place)
@@ -189,9 +187,6 @@ proof fn traced_to_source<T: Timestamp>(
 
   first = places[0]
   if tracker.is_source(first) { return }
-  prove any from: Place<T> {
-    tracker.is_in_frontier(from) and leads(tracker.graph, from, first)
-  }
 
   prove every from in places { not leads(tracker.graph, from, first) } by {
     paths.no_way_back(tracker.graph, places, from)
@@ -209,7 +204,6 @@ proof fn work_has_a_source<T: Timestamp>(tracker: Tracker<T>, work: Place<T>) {
     tracker.held.has(work.stage, work.time)
   claim any place: Place<T> { tracker.is_source(place) }
 
-  held_work_is_covered(tracker, work)
   first = Place { stage: work.stage, time: tracker.frontiers.at(work.stage)[0] }
   traced_to_source(tracker, [first], tracker.frontiers.frontier_places(tracker.graph.outgoing.size))
 }

@@ -82,4 +82,16 @@ proof fn due_watches_are_behind<T: Timestamp>(
   claim if meets_all_assumptions(before.graph) {
     before.watches.is_accounted_for(after.frontiers, changed)
   }
+
+  // Without this step, the proof needs the longer search.
+  prove every place: Place<T> {
+    if is_partial_order<T>() and before.covers(place) and not after.covers(place) {
+      any from in changed { from.0 == place.stage and from.1.is_at_or_before(place.time) }
+    }
+  } by {
+    if before.frontiers.at(place.stage).first_where(time => time.is_at_or_before(place.time))
+        is some(left) {
+      prove changed.has((place.stage, left))
+    }
+  }
 }
