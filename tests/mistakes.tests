@@ -96,3 +96,20 @@ test "a connection that turns time back is a panic, and not an endless loop" {
     created(stage, pair(0, 0)),
   ])) fails tasks.StopReport { .. }
 }
+
+test "a watch at a stage from another graph goes by its number, and panics if that's out of range" {
+  sim.allow_panics(1)
+  var graph = Graph<Int>.new(), other = Graph<Int>.new()
+  own = graph.add_stage("own")
+  first = other.add_stage("first")
+  second = other.add_stage("second")
+
+  var tracker = Tracker.start(graph, [])
+  tracker.watch(first, 0)
+  expect tracker.collect().map(notice => notice.stage) == [own]
+  expect tasks.isolated(() => {
+    var doomed = copy tracker
+    doomed.watch(second, 0)
+    doomed.collect()
+  }) fails tasks.StopReport { .. }
+}
