@@ -29,13 +29,63 @@ fn main() {
 |-|-|
 | `Tracker.start(graph, changes)` | Starts with work anywhere. All later work has to follow from it, so give each source an item at the first time that it may produce. |
 | `apply(changes)` | Takes a batch whole, and returns the stages whose frontiers moved. Or it fails with a `Refusal`, which names a change and a reason. |
-| `is_complete(stage, time)` | Says whether no outstanding item could arrive at the stage at or before the time. The stage's own items count. |
+| `is_complete(stage, time)` | Says whether no outstanding work could arrive at the stage at or before the time. The stage's own work counts. |
 | `frontier(stage)` | Returns the earliest times that may still reach the stage. It's empty if none can. |
-| `blockers(stage, time)` | Returns all the work that could arrive at or before the time. |
+| `blockers(stage, time)` | Returns all the work that could arrive at or before the time. Each entry's `kind` is `:item` or `:reminder`. |
 | `holdups(stage)` | Returns each time in the frontier, with its blockers. |
-| `count(stage, time)`, `work_at(stage)` | Say what the stage holds. |
+| `count(stage, time)`, `work_at(stage)` | Say which items the stage holds. They leave out reminders. |
+| `watch(stage, time)`, `cancel_watch(stage, time)` | Set or cancel a watch. |
+| `collect()` | Hands over the reminders and watches that have come due, once each and in any order. Each `Notice` has a `stage`, a `time` and a `kind`, which is `:reminder` or `:watch`. |
+| `notices_at(stage)` | Lists the stage's reminders and watches, and says which are due. It changes nothing. |
 
-`created` and `consumed` take a count as a third argument. If a component's inputs and outputs finish separately, give each its own stage.
+A batch is a list of `created`, `consumed`, `reminder_asked` and `reminder_finished`, each with a stage and a time. The first two take a count as a third argument. If a component's inputs and outputs finish separately, give each its own stage.
+
+## Reminders and watches
+You don't have to poll. A stage that waits for all its input and then sends something asks for a **reminder**. An observer that sends nothing sets a **watch**.
+
+```stet
+import local/progress { Graph, Tracker, consumed, created, reminder_asked, reminder_finished }
+
+fn print_due(edit tracker: Tracker<Int>) {
+  for notice in tracker.collect() {
+    Console.print("{notice.kind.name} at {tracker.graph.name_of(notice.stage)} for {notice.time}")
+  }
+}
+
+fn main() {
+  var graph = Graph<Int>.new()
+  sum = graph.add_stage("sum")
+  out = graph.add_stage("out")
+  graph.connect(sum, out, 2)
+
+  var tracker = Tracker.start(graph, [created(sum, 5, 2)])
+  tracker.watch(out, 7)
+
+  // Ask in the batch that consumes each input. Asking again adds nothing.
+  tracker.apply([consumed(sum, 5), reminder_asked(sum, 5)])
+  print_due(edit tracker)  // Nothing, since there's an input left.
+  tracker.apply([consumed(sum, 5), reminder_asked(sum, 5)])
+  print_due(edit tracker)  // reminder at sum for 5
+
+  // Finish the reminder in the batch that sends the total.
+  tracker.apply([reminder_finished(sum, 5), created(out, 7)])
+  tracker.apply([consumed(out, 7)])
+  print_due(edit tracker)  // watch at out for 7
+}
+```
+
+| | A reminder | A watch |
+|-|-|-|
+| It's set | in any batch, where it's judged like creating an item. | outside any batch, and is never refused. |
+| Is it outstanding work? | Yes. It keeps times open, lets new work follow, and is blamed. | No. |
+| It's due when | no item and no other reminder could arrive at its stage at or before its time. | its time is complete at its stage. |
+| Once it's collected | it stays until you finish it. | it's gone, and may be set again. |
+| To withdraw it | finish it. That's refused as `:negative_count` if it isn't there. | cancel it. That does nothing if it isn't there. |
+
+- Collect even if `apply` returns no stages, since a reminder can come due where no frontier moves.
+- Once a reminder is due, creating an item or asking again at just its stage and time is refused as `:already_complete`, even in the batch that finishes it. `is_complete` is still false there until then.
+
+demo/main.stet uses both kinds. Run it with `stet run demo/main.stet`.
 
 ## Your own times
 `Int` comes ready to use, with delays on its connections. For another type, say how it's compared, and what a connection does to it:
@@ -68,19 +118,27 @@ Time is Timestamp {
 | Every loop strictly advances time. | In part. `start` fails with `StalledLoop` if a loop brings a time back unchanged, and that time is in the first frontier of each of its stages. That catches a loop with no delay that work can reach. It misses one that only stalls at other times, even if one of its stages has such a time in its frontier. That time may then never be complete, with no work to blame. |
 
 ## What's proved
-These are proved of the code itself, for any timestamp type and any graph that meet the assumptions. They suppose that your two functions return, and that memory doesn't run out. src/paths.stet defines their words.
+These are proved of the code itself, for any timestamp type and any graph that meet the assumptions. They suppose that your two functions return, and that memory doesn't run out. src/paths.stet defines their words. "Work" is items and reminders.
 
 **The answers**
-- A time is complete at a stage exactly when no path could bring an outstanding item there at or before it. A frontier is exactly the earliest times that a path could bring.
+- A time is complete at a stage exactly when no path could bring outstanding work there at or before it. A frontier is exactly the earliest times that a path could bring.
 - A time that was complete stays complete.
 - `blockers` lists exactly the work that some path could bring in time, once each and with its full count. So it's empty exactly when the time is complete. `holdups` gives that list for each time in the frontier.
 - `apply` returns exactly the stages whose frontiers moved, once each.
 
 **The batches**
-- `apply` refuses a batch exactly when it creates work at a complete time, or would leave a count negative or too large for an Int. A refused batch changes nothing.
+- `apply` refuses a batch exactly when it creates work at a complete time or at a due reminder, or would leave a count negative or too large for an Int. A refused batch changes nothing.
 - `start` fails only if a count would be negative or too large, and then it always does.
 - A `Refusal` names the first change at fault, and the right reason.
 - `created` and `consumed` report just the stage, time and count that they're given. Each count changes by just the sum of the changes in the batch, and is never negative. `count` and `work_at` return those counts.
+- `reminder_asked` and `reminder_finished` report just the stage and time that they're given. A stage and time has one reminder at most, and in a batch asking counts before finishing.
+
+**Reminders and watches**
+- `collect` hands over exactly those that are due and haven't been handed over, once each. "Due" is by a search of every path, as in the table above.
+- Each new one is kept for `collect` until it's handed over, finished or canceled, and not after that.
+- A due reminder stays due until it's finished. If only reminders are outstanding, at least one is due.
+- Setting a watch, canceling one and collecting change no count and no frontier.
+- `notices_at` lists all of the stage's reminders and watches and no others, and is right about which are due.
 
 **The graph**
 - A graph has just the connections that it was given.
@@ -89,22 +147,25 @@ These are proved of the code itself, for any timestamp type and any graph that m
 
 **Panics and ending**
 - If the stages that you pass are in the graph, a tracker's calls can only panic in two ways. One is that a stage has 2^63 reasons to expect one time. It has one for its own work, and one for each connection to it and each time in the frontier at the other end. The other is running out of stack in a recursion. The only one halves a list each time.
-- `is_complete`, `frontier`, `count` and `work_at` end.
-- `apply` and `start` end. Stet can't make that claim of a whole call under assumptions, so it's proved in parts. The loop that propagates changes has a limit on its passes (src/proofs/settling.stet), and each function that it calls ends. So do the checks and the storing of a batch, and the search for a stalled loop. The rest is plain `for` loops, and no claim would notice an endless loop that was added there.
+- `is_complete`, `frontier`, `count`, `work_at`, `watch`, `cancel_watch`, `collect` and `notices_at` end.
+- `apply` and `start` end. Stet can't make that claim of a whole call under assumptions, so it's proved in parts. The loop that propagates changes has a limit on its passes (src/proofs/settling.stet), and each function that it calls ends. The same goes for the loop that finds due watches (src/watches.stet). The checks and the storing of a batch end, and so do the searches for due reminders and for a stalled loop. The rest is plain `for` loops, and no claim would notice an endless loop that was added there.
 
 ## What's only tested
 - `blockers` and `holdups` end, and list the nearest stages first.
 - A batch only passes on the frontiers that it starts and ends with, whatever the order of its changes.
 - With Int times, `start` catches every loop with no delay that work can reach.
+- `notices_at` lists nothing twice.
+- Neither a batch nor a collection goes through all that's waiting.
 - A heap of 200,000 times doesn't exhaust the stack.
 - `Graph.stages`, the names of stages, and the text of a failure.
 
-Random graphs and batches are also compared with a model that searches every path (tests/random_runs.tests). They use Int times, pairs, and times for a loop within a loop, with counts from 0 to the largest Int. Nothing limits how long a call takes, apart from a few tests of large inputs (tests/sizes.tests).
+Random graphs, batches, watches and collections are also compared with a model that searches every path (tests/random_runs.tests). They use Int times, pairs, and times for a loop within a loop, with counts from 0 to the largest Int. Nothing limits how long a call takes, apart from a few tests of large inputs (tests/sizes.tests).
 
 ## Speed
 - `is_complete` and `frontier` just read the stage's frontier.
 - `apply` only visits the stages that its changes name, those whose frontiers move, and their neighbors, who only hear where a frontier ends up. There's one exception. If a step holds work until some time, and the frontier behind it reaches just that time, then the stages that are waiting for that time are visited, though they don't move.
-- Thousands of times that can't be compared with each other are slow, since each is compared with the rest. That's so even if every frontier is narrow, as when one batch has them at different stages, or an earlier time hides them at one stage.
+- To find what's due, `apply` only looks up reminders at the times that it touches, and tries the earliest watches of the stages that moved. `collect` only goes through what it hands over, and `notices_at` through what it lists.
+- Thousands of times that can't be compared with each other are slow, since each is compared with the rest. That's so even if every frontier is narrow, as when one batch has them at different stages, or an earlier time hides them at one stage. It goes for reminders and watches too: if a stage's watches can't be compared then all are earliest, and each batch that moves the stage tries them all.
 - `blockers` and `holdups` search the graph and the work upstream, so ask them when you want an explanation, and not after every batch. At worst they search it again for each item, which can take a minute if tens of thousands of items share a long, slow branch.
 
-bench/main.stet times graphs of up to a million stages or times. On one core, moving an item to the next stage takes about a microsecond, and consuming an event in a random circuit of 100,000 gates takes 50 to 90.
+bench/main.stet times graphs of up to a million stages or times. On one core, moving an item to the next stage takes about a microsecond, and consuming an event in a random circuit of 100,000 gates takes 50 to 90. A reminder and a watch together take about 3, from setting them to finishing with them.
