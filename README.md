@@ -83,7 +83,7 @@ fn main() {
 | To withdraw it | finish it. That's refused as `:negative_count` if it isn't there. | cancel it. That does nothing if it isn't there. |
 
 - Collect even if `apply` returns no stages, since a reminder can come due where no frontier moves.
-- Once a reminder is due, creating an item or asking again at just its stage and time is refused as `:already_complete`, even in the batch that finishes it. `is_complete` is still false there until then.
+- Once a reminder is due, creating an item or asking again at just its stage and time is refused as `:already_complete`, even in the batch that finishes it. `is_complete` stays false there until the reminder is finished.
 
 demo/main.stet uses both kinds. Run it with `stet run demo/main.stet`.
 
@@ -155,7 +155,7 @@ These are proved of the code itself, for any timestamp type and any graph that m
 - A batch only passes on the frontiers that it starts and ends with, whatever the order of its changes.
 - With Int times, `start` catches every loop with no delay that work can reach.
 - `notices_at` lists nothing twice.
-- Neither a batch nor a collection goes through all that's waiting.
+- Neither a batch nor a collection goes through all that's waiting, on average over a run of 200,000.
 - A heap of 200,000 times doesn't exhaust the stack.
 - `Graph.stages`, the names of stages, and the text of a failure.
 
@@ -164,7 +164,7 @@ Random graphs, batches, watches and collections are also compared with a model t
 ## Speed
 - `is_complete` and `frontier` just read the stage's frontier.
 - `apply` only visits the stages that its changes name, those whose frontiers move, and their neighbors, who only hear where a frontier ends up. There's one exception. If a step holds work until some time, and the frontier behind it reaches just that time, then the stages that are waiting for that time are visited, though they don't move.
-- To find what's due, `apply` only looks up reminders at the times that it touches, and tries the earliest watches of the stages that moved. `collect` only goes through what it hands over, and `notices_at` through what it lists.
+- To find what's due, `apply` only looks up reminders at the times that it touches, and tries the earliest watches of the stages that moved. `collect` only goes through what it hands over, and `notices_at` through what it lists. Watches are kept in a heap, like the times of work, so one call may pay for sorting the many that were set before it.
 - Thousands of times that can't be compared with each other are slow, since each is compared with the rest. That's so even if every frontier is narrow, as when one batch has them at different stages, or an earlier time hides them at one stage. It goes for reminders and watches too: if a stage's watches can't be compared then all are earliest, and each batch that moves the stage tries them all.
 - `blockers` and `holdups` search the graph and the work upstream, so ask them when you want an explanation, and not after every batch. At worst they search it again for each item, which can take a minute if tens of thousands of items share a long, slow branch.
 
