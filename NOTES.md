@@ -1,7 +1,7 @@
 # Notes
 
 ## Open questions about the spec
-None.
+- Is it right to refuse a new stage that's a shortcut? The ticket allows any connections, but a quicker way to an old stage could bring work there at a time that's complete, or whose reminder is due. That would break rules 3 and 11, so just those additions fail, with `Shortcut`. So a worker can't be quicker than the way that it joins unless other work keeps those times open, and can't bring work to a stage whose frontier is empty.
 
 ## Rules that must always hold
 "Work" is items and reminders. A watch isn't work.
@@ -18,9 +18,13 @@ None.
 10. Each reminder or watch that I haven't withdrawn is handed over exactly once, by the first collection at which it's due. One that I finished or canceled first never is.
 11. A due reminder stays due until I finish it, and if only reminders are outstanding, at least one is due.
 12. A watch holds nothing back, permits nothing and is never blamed.
+13. A stage is added to a running tracker whole, with just the connections that I gave, or the call fails and changes nothing. It has the next number, and no items, reminders or watches. The old stages keep theirs.
+14. Once it's added, frontiers and blame are what a search of every path in the larger graph would give.
 
 ## Other rules
-- The graph can't change once tracking has started.
+- Once tracking has started, the graph only changes by gaining a stage with its connections. Nothing is removed, and two old stages can't be joined directly.
+- If a new stage is both on a stalled loop and a shortcut, the failure is the stalled loop. That lists the new stage last, by the number that it would have had.
+- A stalled loop doesn't stop a stage from being added if the stage isn't on it, or if no work can reach it.
 - Work that a batch consumes or finishes is still held for the work that the same batch creates. Work that a batch creates never vouches for other work in that batch.
 - A batch may not create work at a complete time, even if it consumes or finishes it too.
 - A count is judged on the whole batch, so an item may be consumed earlier in a batch than it's created.
@@ -31,7 +35,7 @@ None.
 - The first batch is refused, like any other, if it leaves a count negative or too large.
 - All the work that could arrive at or before a time is responsible for it, and not just the earliest.
 - With Int times, work that a delay would take past the largest Int never arrives.
-- A Stage is just a number in its own graph. One from another graph is a panic if it's out of range, and otherwise means the stage with the same number. That goes for setting or canceling a watch too.
+- A Stage is just a number in its own graph. One from another graph is a panic if it's out of range, and otherwise means the stage with the same number. That goes for setting or canceling a watch too, and for a new stage's connections, where the new stage's own number is still out of range.
 - A loop that only stalls at some later time isn't reported. Once work has been there, that time is never complete, and `holdups` shows it with no work. No reminder or watch that it holds back is ever due.
 - Users only give steps that go forward, so `blockers` may search the graph once for each item or reminder.
 - Users only give a partial order, so thousands of times that can't be compared take quadratic time. That goes for the times of reminders and watches too.
