@@ -15,6 +15,7 @@ pub type Delay = timestamp.Delay
 
 pub type Graph<T: Timestamp> = graph.Graph<T>
 pub type Stage = graph.Stage
+pub type NewConnection<T: Timestamp> = graph.NewConnection<T>
 pub type Tracker<T: Timestamp> = tracker.Tracker<T>
 
 pub type Change<T: Timestamp> = counts.Change<T>

@@ -46,6 +46,8 @@ pub fn Counts.new(stage_count: Size) -> Counts<T> {
   Counts { by_stage: List.filled_by(stage_count, _ => Map<T, Int>()) }
 }
 
+pub fn Counts.add_stage(edit self) { @by_stage.push(Map()) }
+
 pub fn Counts.get(self, stage: Size, time: T) -> Int { @by_stage[stage].get(time) else 0 }
 
 // Stores counts that have been checked. A frontier only depends on whether there's work, and not on

@@ -14,7 +14,7 @@
 part proofs/frontiers, proofs/runs, proofs/settling
 
 import ./agenda { Agenda, Update, add_reasons }
-import ./graph { Connection, Graph }
+import ./graph { Connection, Graph, NewConnection }
 import ./paths { Place, is_path, leads, loops_advance, never_turns_back }
 import ./time_map { TimeMap, has_at_or_before, has_same_times, is_antichain }
 import ./timestamp { Timestamp, is_partial_order }
@@ -64,6 +64,26 @@ pub fn Frontiers.apply(edit self, graph: Graph<T>, updates: [Update<T>]) -> List
   spec run = Run.of(graph, old self, updates)
   proof run_begins(run, self, agenda)
   @settle(graph, edit agenda, proof_only(run)).keys()
+}
+
+// Returns when the times in the frontiers would reach a new stage, once for each way that they
+// would.
+pub fn Frontiers.arrivals_by(self, connections: [NewConnection<T>]) -> List<T> {
+  var arrivals = List<T>()
+  for connection in connections {
+    if connection is :from(source, step) {
+      arrivals.append(Connection<T> { to: @reasons.size, step }.arrivals(@earliest(source.index)))
+    }
+  }
+
+  arrivals
+}
+
+// Gives a frontier to the stage that the graph has just gained, from what `arrivals_by` returned.
+pub fn Frontiers.add_stage(edit self, graph: Graph<T>, arrivals: [T]) {
+  stage = @reasons.size
+  @reasons.push(TimeMap.new())
+  _ = @apply(graph, arrivals.map(time => Update { stage, time, delta: 1 }))
 }
 
 // Returns the stages whose frontiers moved, given what `apply` returned.

@@ -10,6 +10,9 @@ Stage is Equal
 
 pub data Connection<T: Timestamp> { to: Size, step: T.Step }
 
+// One of the connections of a stage that's being added to a running tracker.
+pub type NewConnection<T: Timestamp> = from(Stage, T.Step)
+
 pub type Graph<T: Timestamp> {
   names: List<Text>,
   internal readonly outgoing: List<List<Connection<T>>>,
@@ -61,6 +64,30 @@ pub fn Graph.connect(edit self, from: Stage, to: Stage, take step: T.Step) {
   @sources[to.index].push(from.index)
 }
 
+internal fn Graph.add_connected_stage(
+  edit self,
+  take name: Text,
+  connections: [NewConnection<T>],
+) -> Stage {
+  added = @add_stage(name)
+  for connection in connections {
+    match connection {
+      :from(source, step) => @connect(source, added, step)
+    }
+  }
+
+  added
+}
+
+// Whether the stages that these connections name are all in the graph.
+internal fn Graph.has_ends_of(self, connections: [NewConnection<T>]) -> Bool {
+  connections.all(connection => {
+    match connection {
+      :from(stage, _) => @has(stage)
+    }
+  })
+}
+
 pub fn Graph.has(self, stage: Stage) -> Bool { stage.index < @outgoing.size }
 
 pub fn Graph.stages(self) -> List<Stage> {
@@ -82,6 +109,10 @@ internal fn Connection.arrival(self, time: T) -> T? {
   // Carrying on could give wrong answers, or follow a loop back in time forever.
   if not time.is_at_or_before(arrival) { panic("a connection turned time back") }
   arrival
+}
+
+internal fn Connection.arrivals(self, times: [T]) -> List<T> {
+  times.filter_map(time => @arrival(time))
 }
 
 internal spec fn Graph.connections_from(self, stage: Int) -> [Connection<T>] {

@@ -26,6 +26,11 @@ pub fn Held.new(stage_count: Size) -> Held<T> {
   Held { items: Counts.new(stage_count), reminders: Counts.new(stage_count) }
 }
 
+pub fn Held.add_stage(edit self) {
+  @items.add_stage()
+  @reminders.add_stage()
+}
+
 // Works out what a batch would leave, and refuses it if a count would be out of range.
 pub fn Held.checked_outcome(self, batch: [Change<T>]) -> Outcome<T> fails Refusal {
   proved require @has_stages(@items.stage_count())

@@ -8,7 +8,7 @@ import ./counts { Change, Refusal, Work, is_listed }
 import ./frontiers {
   Frontiers, changed_stages_moved, frontier_follows_reasons, moved_stages, sole_reason_is_own,
 }
-import ./graph { Connection, Graph, Stage, stage_at }
+import ./graph { Connection, Graph, NewConnection, Stage, stage_at }
 import ./held { Held }
 import ./loops { StalledLoop, is_stuck, stalls }
 import ./notices { Notice, NoticeStatus }
@@ -201,6 +201,17 @@ pub fn Tracker.apply(edit self, batch: [Change<T>]) -> ignorable List<Stage> fai
   stages = moved.map(index => stage_at(index))
   prove every stage: Stage { stages.has(stage) == moved.has(stage.index) }
   stages
+}
+
+// Adds a stage with all its connections. It holds nothing, and its frontier is ready at once.
+pub fn Tracker.add_stage(edit self, take name: Text, connections: [NewConnection<T>]) -> Stage {
+  require @graph.has_ends_of(connections)
+
+  arrivals = @frontiers.arrivals_by(connections)
+  added = @graph.add_connected_stage(name, connections)
+  @held.add_stage()
+  @frontiers.add_stage(@graph, arrivals)
+  added
 }
 
 // Has `collect` say when the time is complete at the stage, which it may be already. A watch isn't

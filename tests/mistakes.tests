@@ -1,6 +1,6 @@
 // What happens when a user breaks the package's assumptions.
 
-import progress { Graph, StalledLoop, Tracker, created }
+import progress { Graph, NewConnection, StalledLoop, Tracker, created }
 import random
 import sim
 import tasks
@@ -111,5 +111,22 @@ test "a watch at a stage from another graph goes by its number, and panics if th
     var doomed = copy tracker
     doomed.watch(second, 0)
     doomed.collect()
+  }) fails tasks.StopReport { .. }
+}
+
+test "so does a new stage's connection, for which its own number is out of range" {
+  sim.allow_panics(1)
+  var graph = Graph<Int>.new(), other = Graph<Int>.new()
+  own = graph.add_stage("own")
+  foreign = List.filled_by(3, _ => other.add_stage(""))
+
+  var tracker = Tracker.start(graph, [created(own, 0)])
+  probe = tracker.add_stage("probe", [:from(foreign[0], 1)])
+  expect tracker.frontier(probe) == [1]
+
+  connection: NewConnection<Int> = :from(foreign[2], 1)
+  expect tasks.isolated(() => {
+    var doomed = copy tracker
+    doomed.add_stage("third", [connection])
   }) fails tasks.StopReport { .. }
 }

@@ -91,6 +91,23 @@ test "nor through all the reminders and watches at one stage" {
   }
 }
 
+test "100,000 stages are added one after another" {
+  var graph = Graph<Int>.new()
+  var last = graph.add_stage("A")
+  var tracker = Tracker.start(graph, [created(last, 0)])
+  for _ in 0..100_000 { last = tracker.add_stage("", [:from(last, 1)]) }
+  expect tracker.frontier(last) == [100_000]
+}
+
+test "adding a probe doesn't go through its source's work or other connections" {
+  (graph, source, _) = a_to_b(0)
+  var tracker = Tracker.start(graph, List.filled_by(100_000, time => created(source, time)))
+  for delay in 0..100_000 {
+    probe = tracker.add_stage("", [:from(source, delay)])
+    expect tracker.frontier(probe) == [delay]
+  }
+}
+
 // A time that owns memory, with a counter for each of any number of loops.
 data Counters { values: List<Int> }
 
