@@ -7,6 +7,7 @@ import ./src/counts
 import ./src/graph
 import ./src/loops
 import ./src/notices
+import ./src/shortcuts
 import ./src/timestamp
 import ./src/tracker
 
@@ -28,6 +29,7 @@ pub type NoticeStatus<T: Timestamp> = notices.NoticeStatus<T>
 pub type Refusal = counts.Refusal
 pub type Reason = counts.Reason
 pub type StalledLoop = loops.StalledLoop
+pub type Shortcut = shortcuts.Shortcut
 
 // A number of items. It may be 0, and then the change does nothing.
 pub type Count = Int where it >= 0

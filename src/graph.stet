@@ -11,7 +11,7 @@ Stage is Equal
 pub data Connection<T: Timestamp> { to: Size, step: T.Step }
 
 // One of the connections of a stage that's being added to a running tracker.
-pub type NewConnection<T: Timestamp> = from(Stage, T.Step)
+pub type NewConnection<T: Timestamp> = from(Stage, T.Step) | to(Stage, T.Step)
 
 pub type Graph<T: Timestamp> {
   names: List<Text>,
@@ -73,6 +73,7 @@ internal fn Graph.add_connected_stage(
   for connection in connections {
     match connection {
       :from(source, step) => @connect(source, added, step)
+      :to(target, step) => @connect(added, target, step)
     }
   }
 
@@ -83,7 +84,7 @@ internal fn Graph.add_connected_stage(
 internal fn Graph.has_ends_of(self, connections: [NewConnection<T>]) -> Bool {
   connections.all(connection => {
     match connection {
-      :from(stage, _) => @has(stage)
+      :from(stage, _) | :to(stage, _) => @has(stage)
     }
   })
 }

@@ -104,6 +104,16 @@ pub fn TimeMap.remove(edit self, time: T) {
   }
 }
 
+// Returns the times that have no other before them, once each and in no particular order.
+pub fn earliest_of<T: Timestamp>(times: [T]) -> List<T> {
+  var map = TimeMap<T, ()>.new()
+  for time in times {
+    if map.get(time) is none { map.insert(time, ()) }
+  }
+
+  map.earliest()
+}
+
 pub spec fn TimeMap.has(self, time: T) -> Bool { @entries.has(time) }
 
 pub spec fn TimeMap.times(self) -> [T] {

@@ -17,7 +17,8 @@ import ./paths {
   meets_all_assumptions, meets_assumptions, preserves_order, reminder_is_due,
 }
 import ./reminders { Reminders, has_due_reminder, is_named, is_near, stands_alone }
-import ./time_map { has_at_or_before, has_same_times, is_antichain }
+import ./shortcuts { Shortcut }
+import ./time_map { earliest_of, has_at_or_before, has_same_times, is_antichain }
 import ./timestamp { Timestamp, is_partial_order }
 import ./watches { Watches }
 
@@ -204,10 +205,16 @@ pub fn Tracker.apply(edit self, batch: [Change<T>]) -> ignorable List<Stage> fai
 }
 
 // Adds a stage with all its connections. It holds nothing, and its frontier is ready at once.
-pub fn Tracker.add_stage(edit self, take name: Text, connections: [NewConnection<T>]) -> Stage {
+//
+// A complete time stays complete, and a due reminder stays due. So this fails, and changes nothing,
+// if the stage could bring work to an old one at such a time. No old stage's frontier ever moves.
+pub fn Tracker.add_stage(edit self, take name: Text, connections: [NewConnection<T>]) -> Stage
+    fails Shortcut {
   require @graph.has_ends_of(connections)
 
   arrivals = @frontiers.arrivals_by(connections)
+  shortcuts.check(@held, @frontiers, connections, earliest_of(arrivals))
+
   added = @graph.add_connected_stage(name, connections)
   @held.add_stage()
   @frontiers.add_stage(@graph, arrivals)

@@ -1,8 +1,9 @@
 // Adding a stage while tracking is under way.
 
 import progress {
-  Graph, Refusal, Tracker, Work, consumed, created, reminder_asked, reminder_finished,
+  Graph, Refusal, Shortcut, Tracker, Work, consumed, created, reminder_asked, reminder_finished,
 }
+import ./pairs { Pair, pair }
 import ./reminders { a_to_b, reminder }
 import ./watches { watch }
 
@@ -58,4 +59,70 @@ test "an empty graph can gain its first stage" {
   var tracker = Tracker.start(Graph<Int>.new(), [])
   first = tracker.add_stage("first", [])
   expect first.index == 0 and tracker.graph.stages() == [first]
+}
+
+test "a worker between two stages holds the second back" {
+  (graph, a, b) = a_to_b(1)
+  var tracker = Tracker.start(graph, [created(a, 5)])
+  worker = tracker.add_stage("worker", [:from(a, 2), :to(b, 2)])
+  expect tracker.frontier(worker) == [7] and tracker.frontier(b) == [6]
+
+  moved = tracker.apply([consumed(a, 5), created(worker, 7)])
+  expect moved.sorted_by(stage => stage.index) == [a, b]
+  expect tracker.frontier(b) == [9]
+  expect tracker.blockers(b, 9) == [Work { stage: worker, time: 7, count: 1 }]
+}
+
+test "a new stage may close a loop" {
+  var graph = Graph<Pair>.new()
+  body = graph.add_stage("body")
+  times = [pair(0, 1), pair(1, 0)]
+  var tracker = Tracker.start(graph, times.map(time => created(body, time)))
+  feedback = tracker.add_stage("feedback", [:from(body, :add(0, 0)), :to(body, :add(0, 1))])
+  for stage in [body, feedback] {
+    expect tracker.frontier(stage).sorted_by(time => time.x) == times
+  }
+
+  expect tracker.apply([consumed(body, pair(0, 1)), created(feedback, pair(0, 1))]) == [body]
+  expect tracker.frontier(body).sorted_by(time => time.x) == [pair(0, 2), pair(1, 0)]
+}
+
+test "a shortcut that would reopen a complete time is refused, but a tie isn't" {
+  (graph, a, b) = a_to_b(5)
+  var tracker = Tracker.start(graph, [created(a, 0)])
+  shortcut = Shortcut { position: 1, stage: b }
+  expect tracker.add_stage("quick", [:from(a, 2), :to(b, 2)]) fails shortcut
+  expect tracker.graph.stages() == [a, b] and tracker.is_complete(b, 4)
+  expect "{shortcut}"
+    == "connection 1 could bring work to stage 1 at a time that's complete, or whose reminder is due"
+
+  expect tracker.add_stage("as quick", [:from(a, 2), :to(b, 3)]).index == 2
+}
+
+test "a quicker way may be added while other work keeps its times open" {
+  (graph, a, b) = a_to_b(5)
+  var tracker = Tracker.start(graph, [created(a, 0), created(b, 1)])
+  _ = tracker.add_stage("quick", [:from(a, 1), :to(b, 1)])
+  tracker.apply([consumed(b, 1)])
+  expect tracker.frontier(b) == [2]
+}
+
+test "a tie with a due reminder is refused, whether or not it has been collected" {
+  (graph, a, b) = a_to_b(5)
+  var tracker = Tracker.start(graph, [created(a, 0), reminder_asked(b, 3)])
+  if each(false, true) { expect tracker.collect() == [reminder(b, 3)] }
+  expect tracker.add_stage("tie", [:to(b, 3), :from(a, 0)]) fails Shortcut { position: 0, stage: b }
+
+  _ = tracker.add_stage("later", [:to(b, 4), :from(a, 0)])
+  expect tracker.notices_at(b).map(status => status.is_due) == [true]
+}
+
+test "a reminder that isn't due yet waits for work that comes by the new stage" {
+  (graph, a, b) = a_to_b(5)
+  var tracker = Tracker.start(graph, [created(a, 0), created(b, 3), reminder_asked(b, 3)])
+  _ = tracker.add_stage("tie", [:from(a, 0), :to(b, 3)])
+  tracker.apply([consumed(b, 3)])
+  expect tracker.collect().is_empty()
+  tracker.apply([consumed(a, 0)])
+  expect tracker.collect() == [reminder(b, 3)]
 }

@@ -124,7 +124,7 @@ test "so does a new stage's connection, for which its own number is out of range
   probe = tracker.add_stage("probe", [:from(foreign[0], 1)])
   expect tracker.frontier(probe) == [1]
 
-  connection: NewConnection<Int> = :from(foreign[2], 1)
+  connection: NewConnection<Int> = each(:from(foreign[2], 1), :to(foreign[2], 1))
   expect tasks.isolated(() => {
     var doomed = copy tracker
     doomed.add_stage("third", [connection])
