@@ -11,7 +11,7 @@ Stage is Equal
 pub data Connection<T: Timestamp> { to: Size, step: T.Step }
 
 // One of the connections of a stage that's being added to a running tracker.
-pub type NewConnection<T: Timestamp> = from(Stage, T.Step) | to(Stage, T.Step)
+pub type NewConnection<T: Timestamp> = from(Stage, T.Step) | to(Stage, T.Step) | to_itself(T.Step)
 
 pub type Graph<T: Timestamp> {
   names: List<Text>,
@@ -74,6 +74,7 @@ internal fn Graph.add_connected_stage(
     match connection {
       :from(source, step) => @connect(source, added, step)
       :to(target, step) => @connect(added, target, step)
+      :to_itself(step) => @connect(added, added, step)
     }
   }
 
@@ -85,6 +86,7 @@ internal fn Graph.has_ends_of(self, connections: [NewConnection<T>]) -> Bool {
   connections.all(connection => {
     match connection {
       :from(stage, _) | :to(stage, _) => @has(stage)
+      :to_itself(_) => true
     }
   })
 }

@@ -87,6 +87,18 @@ test "a new stage may close a loop" {
   expect tracker.frontier(body).sorted_by(time => time.x) == [pair(0, 2), pair(1, 0)]
 }
 
+test "a new stage may have a connection to itself, which empties when the work goes" {
+  (graph, a, _) = a_to_b(1)
+  var tracker = Tracker.start(graph, [created(a, 5)])
+  counter = tracker.add_stage("counter", [:to_itself(1), :from(a, 2)])
+  expect tracker.frontier(counter) == [7]
+
+  tracker.apply([consumed(a, 5), created(counter, 9)])
+  expect tracker.frontier(counter) == [9]
+  tracker.apply([consumed(counter, 9)])
+  expect tracker.frontier(counter).is_empty()
+}
+
 test "a shortcut that would reopen a complete time is refused, but a tie isn't" {
   (graph, a, b) = a_to_b(5)
   var tracker = Tracker.start(graph, [created(a, 0)])
