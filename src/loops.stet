@@ -3,7 +3,7 @@
 part proofs/loops
 
 import ./frontiers { Frontiers }
-import ./graph { Connection, Graph, Stage, stage_at }
+import ./graph { Connection, Graph, NewConnection, Stage, stage_at }
 import ./paths { Place, Route, is_path, leads, loops_advance }
 import ./timestamp { Timestamp }
 
@@ -19,6 +19,9 @@ StalledLoop is Shown {
 
 // A stage on the path of a search, and how many of its connections have been ruled out.
 type Visit { stage: Size, tried: Size }
+
+// A stage that a search has yet to try, after the first `depth` stages of its path.
+type Branch { stage: Size, depth: Size }
 
 // A step can't be tried on every time, so this tries the times in the frontiers. That settles it
 // for steps such as delays, which treat all times alike.
@@ -145,6 +148,54 @@ fn search<T: Timestamp>(
 
     path[top].tried += 1
   }
+}
+
+// Fails if a new stage would be on a loop that brings one of `times` back unchanged. They're the
+// frontier that it would have. The graph doesn't have the stage yet, and the loop lists it last.
+pub fn check_new_stage<T: Timestamp>(graph: Graph<T>, connections: [NewConnection<T>], times: [T])
+    fails StalledLoop {
+  added = stage_at(graph.outgoing.size)
+  for time in times {
+    var starts = List<Size>(), ends = Set<Size>()
+    for connection in connections {
+      match connection {
+        :from(source, step) if time.advance(step) == time => ends.add(source.index)
+        :to(target, step) if time.advance(step) == time => starts.push(target.index)
+        :to_itself(step) if time.advance(step) == time => fail StalledLoop { stages: [added] }
+        else => {}
+      }
+    }
+
+    if not ends.is_empty() and find_way(graph, starts, ends, time) is some(way) {
+      fail StalledLoop { stages: way + [added] }
+    }
+  }
+}
+
+// Returns the stages of a path from one of `starts` to one of `ends` that leaves `time` unchanged.
+// Unlike `search`, it passes over any loop that it meets, since the new stage isn't on that one.
+fn find_way<T: Timestamp>(
+  graph: Graph<T>,
+  starts: [Size],
+  ends: Set<Size>,
+  time: T,
+) -> List<Stage>? {
+  var way = List<Stage>(), seen = Set<Size>()
+  var pending = starts.map(stage => Branch { stage, depth: 0 })
+  while pending.pop() is some(Branch { stage, depth }) {
+    if not seen.add(stage) { continue }
+    way.truncate(depth)
+    way.push(stage_at(stage))
+    if ends.has(stage) { return way }
+
+    for connection in graph.outgoing[stage] {
+      if connection.arrival(time) == time {
+        pending.push(Branch { stage: connection.to, depth: way.size })
+      }
+    }
+  }
+
+  none
 }
 
 // Whether a connection takes `time` from one stage to the other unchanged.

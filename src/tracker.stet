@@ -206,14 +206,17 @@ pub fn Tracker.apply(edit self, batch: [Change<T>]) -> ignorable List<Stage> fai
 
 // Adds a stage with all its connections. It holds nothing, and its frontier is ready at once.
 //
-// A complete time stays complete, and a due reminder stays due. So this fails, and changes nothing,
-// if the stage could bring work to an old one at such a time. No old stage's frontier ever moves.
+// It fails, and changes nothing, if the stage is on a loop that brings a time in its frontier back
+// unchanged. It also does if the stage could bring work to an old one at a time that's complete
+// there, or whose reminder is due. So no old stage's frontier ever moves.
 pub fn Tracker.add_stage(edit self, take name: Text, connections: [NewConnection<T>]) -> Stage
-    fails Shortcut {
+    fails StalledLoop | Shortcut {
   require @graph.has_ends_of(connections)
 
   arrivals = @frontiers.arrivals_by(connections)
-  shortcuts.check(@held, @frontiers, connections, earliest_of(arrivals))
+  frontier = earliest_of(arrivals)
+  loops.check_new_stage(@graph, connections, frontier)
+  shortcuts.check(@held, @frontiers, connections, frontier)
 
   added = @graph.add_connected_stage(name, connections)
   @held.add_stage()

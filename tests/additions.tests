@@ -1,11 +1,28 @@
 // Adding a stage while tracking is under way.
 
 import progress {
-  Graph, Refusal, Shortcut, Tracker, Work, consumed, created, reminder_asked, reminder_finished,
+  Graph, NewConnection, Refusal, Shortcut, StalledLoop, Timestamp, Tracker, Work, consumed, created,
+  reminder_asked, reminder_finished,
 }
 import ./pairs { Pair, pair }
 import ./reminders { a_to_b, reminder }
 import ./watches { watch }
+
+// The numbers of the stages on the loop that stops this stage from being added, if there is one.
+pub fn stalled_stages<T: Timestamp>(
+  take tracker: Tracker<T>,
+  connections: [NewConnection<T>],
+) -> List<Int> {
+  var tried = take tracker
+  _ = tried.add_stage("", connections) catch e {
+    return match e {
+      StalledLoop(stalled) => stalled.stages.map(stage => stage.index)
+      Shortcut(_) => []
+    }
+  }
+
+  []
+}
 
 test "a probe has its frontier at once, and is then like any other stage" {
   (graph, gate, wire) = a_to_b(3)
@@ -99,12 +116,59 @@ test "a new stage may have a connection to itself, which empties when the work g
   expect tracker.frontier(counter).is_empty()
 }
 
+test "a stage on a loop with no delay is refused, and uses up no number" {
+  var graph = Graph<Int>.new()
+  a = graph.add_stage("A")
+  var tracker = Tracker.start(graph, [created(a, 5)])
+  expect stalled_stages(tracker, [:from(a, 0), :to(a, 0)]) == [0, 1]
+  expect stalled_stages(tracker, [:from(a, 2), :to_itself(0)]) == [1]
+  expect tracker.add_stage("back", [:from(a, 0), :to(a, 0)]) fails StalledLoop { .. }
+  expect tracker.graph.stages() == [a]
+
+  back = tracker.add_stage("back", [:from(a, 0), :to(a, 1)])
+  expect back.index == 1 and tracker.frontier(a) == [5] and tracker.frontier(back) == [5]
+  tracker.apply([consumed(a, 5)])
+  expect tracker.frontier(a).is_empty() and tracker.frontier(back).is_empty()
+}
+
+test "a stalled loop is reported even if the stage is a shortcut too" {
+  var (graph, a, b) = a_to_b(0)
+  source = graph.add_stage("source")
+  tracker = Tracker.start(graph, [created(source, 5)])
+  expect stalled_stages(tracker, [:from(source, 1), :to(a, 0), :from(b, 0)]) == [0, 1, 3]
+}
+
+test "a loop with no delay may be added where no work can reach it" {
+  (graph, a, b) = a_to_b(0)
+  var tracker = Tracker.start(graph, [created(b, 5)])
+  idle = tracker.add_stage("idle", [:from(a, 0), :to(a, 0), :to_itself(0)])
+  expect tracker.frontier(idle).is_empty()
+  expect tracker.add_stage("feed", [:from(b, 1), :to(idle, 1)]) fails Shortcut {
+    position: 1,
+    stage: idle,
+  }
+}
+
+test "a loop is caught at any time in the new frontier, even one that an old stage hides" {
+  var graph = Graph<Pair>.new()
+  low = graph.add_stage("low")
+  hidden = Tracker.start(graph, [created(low, pair(0, 0))])
+  expect stalled_stages(hidden, [:from(low, :raise_y(3)), :to(low, :add(0, 0))]) == [0, 1]
+
+  wide = Tracker.start(graph, [pair(0, 5), pair(2, 2), pair(5, 0)].map(time => created(low, time)))
+  expect stalled_stages(wide, [:from(low, :add(0, 0)), :to(low, :level)]) == [0, 1]
+}
+
 test "a shortcut that would reopen a complete time is refused, but a tie isn't" {
   (graph, a, b) = a_to_b(5)
   var tracker = Tracker.start(graph, [created(a, 0)])
-  shortcut = Shortcut { position: 1, stage: b }
-  expect tracker.add_stage("quick", [:from(a, 2), :to(b, 2)]) fails shortcut
+  expect tracker.add_stage("quick", [:from(a, 2), :to(b, 2)]) fails Shortcut {
+    position: 1,
+    stage: b,
+  }
+
   expect tracker.graph.stages() == [a, b] and tracker.is_complete(b, 4)
+  shortcut = Shortcut { position: 1, stage: b }
   expect "{shortcut}"
     == "connection 1 could bring work to stage 1 at a time that's complete, or whose reminder is due"
 

@@ -4,6 +4,7 @@ import progress { Graph, NewConnection, StalledLoop, Tracker, created }
 import random
 import sim
 import tasks
+import ./additions { stalled_stages }
 import ./pairs { Pair, pair }
 
 test "tracking won't start if work can reach a loop with no delay" {
@@ -73,6 +74,43 @@ test "with Int times, tracking starts unless work can reach a loop with no delay
     }
 
     expect stuck.is_empty()
+  }
+}
+
+test "with Int times, a new stage stalls just if work can reach a loop with no delay through it" (
+  seed: u64,
+) {
+  var rng = random.new(seed)
+  for _ in 0..200 {
+    var graph = Graph<Int>.new()
+    stages = List.filled_by(1 + rng.below(6), index => graph.add_stage("{index}"))
+    added = stages.size
+    links = List.filled_by(
+      rng.below(14),
+      _ => (rng.below(added + 1), rng.below(added + 1), rng.below(4) / 2),
+    )
+
+    var connections = List<NewConnection<Int>>()
+    for (from, to, delay) in links {
+      match (from == added, to == added) {
+        (false, false) => graph.connect(stages[from], stages[to], delay)
+        (false, true) => connections.push(:from(stages[from], delay))
+        (true, false) => connections.push(:to(stages[to], delay))
+        (true, true) => connections.push(:to_itself(delay))
+      }
+    }
+
+    // The old graph may have a stalled loop of its own, so long as no work reaches it.
+    work = List.filled_by(rng.below(3), _ => created(stages[rng.below(added)], rng.below(4)))
+    tracker = Tracker.start(graph, work) catch StalledLoop(_) { continue }
+
+    instant = links.filter(link => link.2 == 0)
+    is_reached = work.any(item => leads_to(links, item.stage.index, added))
+    named = stalled_stages(tracker, connections)
+    expect named.last() == if is_reached and leads_to(instant, added, added) { added } else { none }
+    for at, stage in named {
+      expect named.find(stage) == at and instant.has((stage, named[(at + 1) % named.size], 0))
+    }
   }
 }
 

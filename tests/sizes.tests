@@ -3,6 +3,7 @@
 import progress {
   Graph, StalledLoop, Timestamp, Tracker, consumed, created, reminder_asked, reminder_finished,
 }
+import ./additions { stalled_stages }
 import ./reminders { a_to_b, reminder }
 import ./watches { watch }
 
@@ -106,6 +107,19 @@ test "adding a probe doesn't go through its source's work or other connections" 
     probe = tracker.add_stage("", [:from(source, delay)])
     expect tracker.frontier(probe) == [delay]
   }
+}
+
+test "a probe doesn't search a long pipeline with no delays, and a stage that closes it does" {
+  var graph = Graph<Int>.new()
+  first = graph.add_stage("first")
+  var tracker = Tracker.start(graph, [created(first, 0)]), last = first
+  for _ in 1..50_000 { last = tracker.add_stage("", [:from(last, 0)]) }
+  for _ in 0..50_000 {
+    _ = tracker.add_stage("probe", [:from(first, 0), :to_itself(1)])
+  }
+
+  expect stalled_stages(tracker, [:to(first, 0), :from(last, 0)])
+    == List.filled_by(50_000, index => index) + [100_000]
 }
 
 // A time that owns memory, with a counter for each of any number of loops.
