@@ -25,6 +25,7 @@
 - Once tracking has started, the graph only changes by gaining a stage with its connections. Nothing is removed, and two old stages can't be joined directly.
 - A new stage is refused if any loop through it brings a time in its own frontier back unchanged. That's each loop through it that starting would report, and also one whose other stages have an earlier time that hides the stall.
 - If a new stage is both on a stalled loop and a shortcut, the failure is the stalled loop. That lists the new stage last, by the number that it would have had.
+- If several of a new stage's connections are shortcuts, the failure names the first, and the old stage that it goes to.
 - A stalled loop doesn't stop a stage from being added if the stage isn't on it, or if no work can reach it.
 - Work that a batch consumes or finishes is still held for the work that the same batch creates. Work that a batch creates never vouches for other work in that batch.
 - A batch may not create work at a complete time, even if it consumes or finishes it too.

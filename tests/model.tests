@@ -114,6 +114,19 @@ pub fn Model.apply(edit self, batch: [Items<T>]) -> Refusal? {
   @start(batch)
 }
 
+// Gives a new stage its links, unless that would reopen a complete time at one of the old stages,
+// or make a due reminder wait again. Says whether it did.
+pub fn Model.add_stage(edit self, added: Int, links: [Link<T>]) -> Bool {
+  larger = Model { ..self, links: @links + links }
+  for stage in 0..added {
+    if larger.all_arrivals(stage).any(time => @is_complete(stage, time)) { return false }
+  }
+
+  if @requests().any(request => @is_due(request) and not larger.is_due(request)) { return false }
+  self = larger
+  true
+}
+
 fn total_at<T: Timestamp>(all: [Items<T>], place: Items<T>) -> i128 {
   var added: i128 = 0, removed: i128 = 0
   for items in all {

@@ -1,8 +1,8 @@
 // Runs random batches on random graphs, and compares the tracker with the model after each one.
 
 import progress {
-  Change, Graph, NoticeStatus, Refusal, Stage, Tracker, Work, consumed, created, reminder_asked,
-  reminder_finished,
+  Change, Graph, NewConnection, NoticeStatus, Refusal, Shortcut, Stage, Tracker, Work, consumed,
+  created, reminder_asked, reminder_finished,
 }
 import random { Rng }
 import ./drawn { Drawn }
@@ -192,6 +192,54 @@ fn check_batch<T: Drawn>(edit rng: Rng, edit tracker: Tracker<T>, edit model: Mo
   }
 }
 
+// A loop through the new stage and others has one of its links in and one out. So either all those
+// in advance time, or all those out do.
+fn random_new_links<T: Drawn>(edit rng: Rng, added: Int) -> List<Link<T>> {
+  advances_in = rng.below(2) == 0
+  List.filled_by(rng.below(5), _ => {
+    other = rng.below(added + 1)
+    is_in = rng.below(2) == 0
+    must_advance = other == added or is_in == advances_in
+    steps = if must_advance { T.advancing_steps() } else { T.other_steps() }
+    (from, to) = if is_in { (other, added) } else { (added, other) }
+    Link { from, to, step: steps[rng.below(steps.size)] }
+  })
+}
+
+fn check_addition<T: Drawn>(edit rng: Rng, edit tracker: Tracker<T>, edit model: Model<T>) {
+  stages = tracker.graph.stages()
+  added = stages.size
+  links = random_new_links<T>(edit rng, added)
+  connections: List<NewConnection<T>> = links.map(Link { from, to, step } => {
+    match (from == added, to == added) {
+      (true, true) => :to_itself(step)
+      (true, false) => :to(stages[to], step)
+      (false, _) => :from(stages[from], step)
+    }
+  })
+
+  if model.add_stage(added, links) {
+    expect tracker.add_stage("{added}", connections).index == added
+    expect tracker.graph.stages().size == added + 1
+  } else {
+    // The failure names the first connection out that would do harm with no help from the others.
+    inward = links.filter(link => link.to == added)
+    position = links.find_where(link => {
+      var trial = copy model
+      not trial.add_stage(added, inward + [link])
+    }) else panic("some connection is at fault")
+
+    stage = stages[links[position].to]
+    expect tracker.add_stage("refused", connections) fails Shortcut { position, stage }
+    expect tracker.graph.stages() == stages
+  }
+
+  for stage in tracker.graph.stages() {
+    expect tracker.graph.name_of(stage) == "{stage.index}"
+    check_stage(tracker, model, stage, T.draw(edit rng).nudged(edit rng))
+  }
+}
+
 // Draws first batches until one is taken.
 fn random_start<T: Drawn>(edit rng: Rng, graph: Graph<T>, edit model: Model<T>) -> Tracker<T> {
   stages = graph.stages()
@@ -211,7 +259,7 @@ fn random_start<T: Drawn>(edit rng: Rng, graph: Graph<T>, edit model: Model<T>) 
   }
 }
 
-fn check_run<T: Drawn>(seed: u64) {
+fn check_run<T: Drawn>(seed: u64, adds_stages: Bool) {
   var rng = random.new(seed), graph = Graph<T>.new()
   stages = List.filled_by(1 + rng.below(6), index => graph.add_stage("{index}"))
   links = List.filled_by(rng.below(12), _ => random_link<T>(edit rng, stages.size))
@@ -220,6 +268,10 @@ fn check_run<T: Drawn>(seed: u64) {
   var model = Model { links }
   var tracker = random_start(edit rng, graph, edit model)
   for _ in 0..25 {
+    if adds_stages and tracker.graph.stages().size < stages.size + 4 and rng.below(3) == 0 {
+      check_addition(edit rng, edit tracker, edit model)
+    }
+
     for _ in 0..rng.below(5) { change_a_watch(edit rng, edit tracker, edit model) }
     if rng.below(2) == 0 { check_collection(edit tracker, edit model) }
     check_batch(edit rng, edit tracker, edit model)
@@ -228,18 +280,18 @@ fn check_run<T: Drawn>(seed: u64) {
   // When the last work goes, nothing is left circling in a loop.
   last = model.held.map(items => Items { ..items, count: -items.count })
   expect model.apply(last) is none
-  tracker.apply(batch_of(stages, last))
-  expect stages.all(stage => tracker.frontier(stage).is_empty())
+  tracker.apply(batch_of(tracker.graph.stages(), last))
+  expect tracker.graph.stages().all(stage => tracker.frontier(stage).is_empty())
   check_collection(edit tracker, edit model)
 }
 
 type Order = pairs | ints | nested_loops
 
-fn check_order(order: Order, seed: u64) {
+fn check_order(order: Order, seed: u64, adds_stages: Bool = false) {
   match order {
-    :pairs => check_run<Pair>(seed)
-    :ints => check_run<Int>(seed)
-    :nested_loops => check_run<Nested>(seed)
+    :pairs => check_run<Pair>(seed, adds_stages)
+    :ints => check_run<Int>(seed, adds_stages)
+    :nested_loops => check_run<Nested>(seed, adds_stages)
   }
 }
 
@@ -251,4 +303,13 @@ test "the tracker agrees with a search of every path" (seed: u64) {
 test "it also does for the first 200 seeds" {
   order = each(Order.all)
   for seed in 0..200 { check_order(order, u64(seed)) }
+}
+
+test "it also does as stages are added" (seed: u64) {
+  for order in Order.all { check_order(order, seed, adds_stages: true) }
+}
+
+test "and for the first 100 seeds as stages are added" {
+  order = each(Order.all)
+  for seed in 0..100 { check_order(order, u64(seed), adds_stages: true) }
 }
