@@ -206,10 +206,23 @@ fn random_new_links<T: Drawn>(edit rng: Rng, added: Int) -> List<Link<T>> {
   })
 }
 
+// Whether work that came by the new stage could reach an old one at just a time in its frontier.
+fn has_tie<T: Drawn>(model: Model<T>, added: Int, links: [Link<T>]) -> Bool {
+  times = Model { ..model, links: model.links + links }.frontier(added)
+  links.any(
+    link => link.from == added and times.any(time => {
+      time.advance(link.step) is some(arrival) and model.frontier(link.to).has(arrival)
+    })
+  )
+}
+
 fn check_addition<T: Drawn>(edit rng: Rng, edit tracker: Tracker<T>, edit model: Model<T>) {
   stages = tracker.graph.stages()
   added = stages.size
-  links = random_new_links<T>(edit rng, added)
+
+  // A tie is on the edge of being a shortcut, and would be rare in a single draw.
+  draws = List.filled_by(1 + rng.below(2) * 40, _ => random_new_links<T>(edit rng, added))
+  links = draws.first_where(draw => has_tie(model, added, draw)) else draws[0]
   connections: List<NewConnection<T>> = links.map(Link { from, to, step } => {
     match (from == added, to == added) {
       (true, true) => :to_itself(step)
