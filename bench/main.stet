@@ -122,6 +122,21 @@ fn close_times<T: Timestamp>(times: [T], first: T, step: T.Step) {
   }
 }
 
+// Each new stage is a probe on the one before, or else a worker on a way back to the first.
+fn add_stages(count: Size, closes_loops: Bool) {
+  (graph, stages) = pipeline<Int>(1, 0)
+  var tracker = Tracker.start(graph, [created(stages[0], 0)]), last = stages[0]
+  for _ in 0..count {
+    last = if closes_loops {
+      tracker.add_stage("worker", [:from(last, 1), :to(stages[0], 0)])
+    } else {
+      tracker.add_stage("probe", [:from(last, 1)])
+    }
+  }
+
+  check(tracker.frontier(last) == [count])
+}
+
 fn timed<E>(title: Str, run: fn() fails E) fails E {
   start = Clock.monotonic()
   run()
@@ -152,4 +167,7 @@ fn main() {
   timed("close 1,000,000 times, each with a reminder and a watch", () => close_times(rising, 0, 0))
   timed("the same for 2,000 epochs of 100 rounds", () => close_times(grid, zero, zero))
   timed("the same for 5,000 times that can't be compared", () => close_times(diagonal, zero, zero))
+
+  timed("add 1,000,000 stages, each after the last", () => add_stages(1_000_000, false))
+  timed("the same, each with a way back to the first", () => add_stages(1_000_000, true))
 }
