@@ -46,7 +46,14 @@ pub fn Counts.new(stage_count: Size) -> Counts<T> {
   Counts { by_stage: List.filled_by(stage_count, _ => Map<T, Int>()) }
 }
 
-pub fn Counts.add_stage(edit self) { @by_stage.push(Map()) }
+pub fn Counts.add_stage(edit self) {
+  claim @stage_count() == (old self).stage_count() + 1
+  claim every s: Size {
+    every t: T { @at(s, t) == (old self).at(s, t) }
+  }
+
+  @by_stage.push(Map())
+}
 
 pub fn Counts.get(self, stage: Size, time: T) -> Int { @by_stage[stage].get(time) else 0 }
 

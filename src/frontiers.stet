@@ -11,11 +11,11 @@
 // A batch may take a frontier through many times on the way to its last. So a change to a frontier
 // waits on an agenda until nothing could undo it, and the neighbors never hear of those between.
 
-part proofs/frontiers, proofs/runs, proofs/settling
+part proofs/arrivals, proofs/frontiers, proofs/runs, proofs/settling
 
 import ./agenda { Agenda, Update, add_reasons }
-import ./graph { Connection, Graph, NewConnection }
-import ./paths { Place, is_path, leads, loops_advance, never_turns_back }
+import ./graph { Connection, Graph, NewConnection, are_within }
+import ./paths { Place, carries, is_path, leads, loops_advance, never_turns_back }
 import ./time_map { TimeMap, has_at_or_before, has_same_times, is_antichain }
 import ./timestamp { Timestamp, is_partial_order }
 
@@ -69,8 +69,20 @@ pub fn Frontiers.apply(edit self, graph: Graph<T>, updates: [Update<T>]) -> List
 // Returns when the times in the frontiers would reach a new stage, once for each way that they
 // would.
 pub fn Frontiers.arrivals_by(self, connections: [NewConnection<T>]) -> List<T> {
+  proved require are_within(connections, @stage_count())
+  claim never panics except [Connection.arrival]
+  claim terminates
+  claim every time: T { result.count_of(time) == @arrival_count(connections, time) }
+  claim every time: T { result.has(time) == @would_feed(connections, time) } by {
+    counted_means_brought(self, connections, time)
+  }
+
   var arrivals = List<T>()
-  for connection in connections {
+  for done, connection in connections {
+    invariant every time: T {
+      arrivals.count_of(time) == @arrival_count(connections[..done], time)
+    }
+
     if connection is :from(source, step) {
       arrivals.append(Connection<T> { to: @reasons.size, step }.arrivals(@earliest(source.index)))
     }
@@ -81,9 +93,39 @@ pub fn Frontiers.arrivals_by(self, connections: [NewConnection<T>]) -> List<T> {
 
 // Gives a frontier to the stage that the graph has just gained, from what `arrivals_by` returned.
 pub fn Frontiers.add_stage(edit self, graph: Graph<T>, arrivals: [T]) {
+  spec added = (old self).stage_count()
+
+  proved require added + 1 == graph.outgoing.size
+  proved require every s in 0..graph.outgoing.size {
+    every t: T {
+      if is_partial_order<T>() {
+        @own_reasons(graph, s, t) + (if s == added { arrivals.count_of(t) } else { 0 }) >= 0
+      }
+    }
+  }
+
+  claim never panics except [Connection.arrival, Agenda.next, add_reasons, "deep recursion"]
+  claim @stage_count() == graph.outgoing.size
+  claim every s in 0..graph.outgoing.size {
+    every t: T {
+      if is_partial_order<T>() {
+        @own_reasons(graph, s, t)
+          == (old self).own_reasons(graph, s, t) + if s == added { arrivals.count_of(t) } else { 0 }
+      }
+    }
+  }
+
   stage = @reasons.size
   @reasons.push(TimeMap.new())
-  _ = @apply(graph, arrivals.map(time => Update { stage, time, delta: 1 }))
+  proof empty_stage_changes_nothing(self, old self, graph)
+  updates = arrivals.map(time => Update { stage, time, delta: 1 })
+  prove every s: Size {
+    every t: T {
+      updates.sum(update => update.at(s, t)) == if s == stage { arrivals.count_of(t) } else { 0 }
+    }
+  }
+
+  _ = @apply(graph, updates)
 }
 
 // Returns the stages whose frontiers moved, given what `apply` returned.
@@ -286,6 +328,19 @@ pub spec fn Frontiers.is_sole(self, place: Place<T>) -> Bool {
 pub spec fn Frontiers.own_reasons(self, graph: Graph<T>, stage: Size, time: T) -> Int {
   @count_at(Place { stage, time })
     - received(graph, @frontier_places(@stage_count()), Place { stage, time })
+}
+
+// Whether a time in a frontier would lead straight to a new stage at `time`.
+pub spec fn Frontiers.would_feed(self, connections: [NewConnection<T>], time: T) -> Bool {
+  any connection in connections {
+    connection is :from(source, step)
+      and any first in @at(source.index) { first.advance(step) == time }
+  }
+}
+
+// The number of ways that one would.
+pub spec fn Frontiers.arrival_count(self, connections: [NewConnection<T>], time: T) -> Int {
+  connections.sum(connection => @brought_by(connection, time))
 }
 
 // Whether these updates leave no stage with fewer than 0 reasons of its own.

@@ -69,8 +69,15 @@ internal fn Graph.add_connected_stage(
   take name: Text,
   connections: [NewConnection<T>],
 ) -> Stage {
+  proved require @has_ends_of(connections)
+  claim never panics
+  claim terminates
+  claim result.index == old @outgoing.size and @extends(old self, connections)
+
   added = @add_stage(name)
-  for connection in connections {
+  for done, connection in connections {
+    invariant @extends(old self, connections[..done])
+
     match connection {
       :from(source, step) => @connect(source, added, step)
       :to(target, step) => @connect(added, target, step)
@@ -83,6 +90,8 @@ internal fn Graph.add_connected_stage(
 
 // Whether the stages that these connections name are all in the graph.
 internal fn Graph.has_ends_of(self, connections: [NewConnection<T>]) -> Bool {
+  claim result == are_within(connections, @outgoing.size)
+
   connections.all(connection => {
     match connection {
       :from(stage, _) | :to(stage, _) => @has(stage)
@@ -115,11 +124,69 @@ internal fn Connection.arrival(self, time: T) -> T? {
 }
 
 internal fn Connection.arrivals(self, times: [T]) -> List<T> {
+  claim never panics except [Connection.arrival]
+  claim terminates
+  claim every time: T {
+    result.count_of(time) == times.count(first => first.advance(@step) == time)
+  }
+
   times.filter_map(time => @arrival(time))
 }
 
 internal spec fn Graph.connections_from(self, stage: Int) -> [Connection<T>] {
   if 0 <= stage < @outgoing.size { @outgoing[stage] } else { [] }
+}
+
+// Whether this is `before` with one more stage, and no more connections than these.
+internal spec fn Graph.extends(self, before: Graph<T>, connections: [NewConnection<T>]) -> Bool {
+  added = before.outgoing.size
+  @outgoing.size == added + 1 and every stage: Size {
+    identical(
+      @connections_from(stage),
+      before.connections_from(stage) + given_from(connections, added, stage),
+    )
+  }
+}
+
+internal spec fn are_within<T: Timestamp>(
+  connections: [NewConnection<T>],
+  stage_count: Int,
+) -> Bool {
+  every connection in connections {
+    match connection {
+      :from(stage, _) | :to(stage, _) => stage.index < stage_count
+      :to_itself(_) => true
+    }
+  }
+}
+
+// Those of a new stage's connections that leave `stage`, in order.
+internal spec fn given_from<T: Timestamp>(
+  connections: [NewConnection<T>],
+  added: Size,
+  stage: Size,
+) -> [Connection<T>] {
+  last = connections.last() else return []
+  given_from(connections[..connections.size - 1], added, stage)
+    + if last.source(added) == stage {
+      [Connection<T> { to: last.target(added), step: last.step() }]
+    } else {
+      []
+    }
+}
+
+internal spec fn NewConnection.source(self, added: Size) -> Size {
+  if self is :from(stage, _) { stage.index } else { added }
+}
+
+internal spec fn NewConnection.target(self, added: Size) -> Size {
+  if self is :to(stage, _) { stage.index } else { added }
+}
+
+internal spec fn NewConnection.step(self) -> T.Step {
+  match self {
+    :from(_, step) | :to(_, step) | :to_itself(step) => step
+  }
 }
 
 internal spec fn connects<T: Timestamp>(

@@ -27,6 +27,10 @@ pub fn Held.new(stage_count: Size) -> Held<T> {
 }
 
 pub fn Held.add_stage(edit self) {
+  claim @items.stage_count() == (old @items).stage_count() + 1
+  claim @reminders.stage_count() == (old @reminders).stage_count() + 1
+  claim @is_same_work_as(old self)
+
   @items.add_stage()
   @reminders.add_stage()
 }
@@ -110,6 +114,14 @@ pub fn Held.work_in(self, stages: [Size]) -> List<Work<T>> {
 
 pub spec fn Held.has_stages(self, count: Int) -> Bool {
   @items.stage_count() == count and @reminders.stage_count() == count
+}
+
+pub spec fn Held.is_same_work_as(self, other: Held<T>) -> Bool {
+  every s: Size {
+    every t: T {
+      @items.at(s, t) == other.items.at(s, t) and @reminders.at(s, t) == other.reminders.at(s, t)
+    }
+  }
 }
 
 pub spec fn Held.at(self, kind: WorkKind, stage: Size, time: T) -> Int {

@@ -1,8 +1,8 @@
 // The spec's words, for claims to use. Nothing here is compiled, or uses how frontiers are kept.
 
-part proofs/paths, proofs/reaching
+part proofs/larger, proofs/paths, proofs/reaching
 
-import ./graph { Graph }
+import ./graph { Graph, NewConnection, given_from }
 import ./held { Held }
 import ./timestamp { Delay, Timestamp, is_partial_order }
 

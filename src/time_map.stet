@@ -106,11 +106,18 @@ pub fn TimeMap.remove(edit self, time: T) {
 
 // Returns the times that have no other before them, once each and in no particular order.
 pub fn earliest_of<T: Timestamp>(times: [T]) -> List<T> {
+  claim never panics
+  claim terminates
+  claim if is_partial_order<T>() { are_earliest_of(result, times) }
+
   var map = TimeMap<T, ()>.new()
-  for time in times {
+  for done, time in times {
+    invariant every t: T { map.has(t) == times[..done].has(t) }
+
     if map.get(time) is none { map.insert(time, ()) }
   }
 
+  proof if is_partial_order<T>() { frontier_is_earliest(map) }
   map.earliest()
 }
 
@@ -138,6 +145,12 @@ pub spec fn has_same_times<T: Timestamp>(a: [T], b: [T]) -> Bool {
   }
 
   every time: T { a.has(time) == b.has(time) }
+}
+
+pub spec fn are_earliest_of<T: Timestamp>(earliest: [T], times: [T]) -> Bool {
+  is_antichain(earliest)
+    and (every time in earliest { times.has(time) })
+    and every time in times { has_at_or_before(earliest, time) }
 }
 
 pub spec fn is_antichain<T: Timestamp>(times: [T]) -> Bool {

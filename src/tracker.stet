@@ -209,6 +209,7 @@ pub fn Tracker.apply(edit self, batch: [Change<T>]) -> ignorable List<Stage> fai
 // It fails, and changes nothing, if the stage is on a loop that brings a time in its frontier back
 // unchanged. It also does if the stage could bring work to an old one at a time that's complete
 // there, or whose reminder is due. So no old stage's frontier ever moves.
+// allow(slow-guard): it goes through the connections anyway.
 pub fn Tracker.add_stage(edit self, take name: Text, connections: [NewConnection<T>]) -> Stage
     fails StalledLoop | Shortcut {
   require @graph.has_ends_of(connections)
