@@ -115,7 +115,7 @@ pub fn Frontiers.add_stage(edit self, graph: Graph<T>, arrivals: [T]) {
     }
   }
 
-  stage = @reasons.size
+  stage: Size = @reasons.size
   @reasons.push(TimeMap.new())
   proof empty_stage_changes_nothing(self, old self, graph)
   updates = arrivals.map(time => Update { stage, time, delta: 1 })

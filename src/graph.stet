@@ -127,6 +127,10 @@ internal fn Connection.arrivals(self, times: [T]) -> List<T> {
   claim never panics except [Connection.arrival]
   claim terminates
   claim every time: T {
+    result.has(time) == any first in times { first.advance(@step) == time }
+  }
+
+  claim every time: T {
     result.count_of(time) == times.count(first => first.advance(@step) == time)
   }
 

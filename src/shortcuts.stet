@@ -1,9 +1,11 @@
 // Keeps a new stage from taking back what the old stages have been told.
 
 import ./frontiers { Frontiers }
-import ./graph { Connection, NewConnection, Stage }
+import ./graph { Connection, NewConnection, Stage, are_within }
 import ./held { Held }
-import ./reminders { has_due_reminder }
+import ./paths { Place }
+import ./reminders { has_due_reminder, stands_alone }
+import ./time_map { has_at_or_before }
 import ./timestamp { Timestamp }
 
 // The new connection at `position` could bring work to an old stage at a time that's complete
@@ -24,14 +26,57 @@ pub fn check<T: Timestamp>(
   connections: [NewConnection<T>],
   times: [T],
 ) fails Shortcut {
+  proved require held.has_stages(frontiers.stage_count())
+  proved require are_within(connections, frontiers.stage_count())
+  claim never panics except [Connection.arrival]
+  claim terminates
+  claim fails == any connection in connections { is_shortcut(held, frontiers, connection, times) }
+  claim if fails Shortcut { position, stage } {
+    connections.find_where(connection => is_shortcut(held, frontiers, connection, times))
+        == position
+      and connections[position] is :to(target, _)
+      and target == stage
+  }
+
   for position, connection in connections {
-    :to(stage, step) = connection else continue
-    to = stage.index
-    arrivals = Connection<T> { to, step }.arrivals(times)
-    for time in arrivals {
-      if not frontiers.covers(to, time) or has_due_reminder(held, frontiers, to, time) {
-        fail Shortcut { position, stage }
-      }
+    invariant every earlier in connections[..position] {
+      not is_shortcut(held, frontiers, earlier, times)
     }
+
+    :to(stage, step) = connection else continue
+    if reopens(held, frontiers, Connection<T> { to: stage.index, step }, times) {
+      fail Shortcut { position, stage }
+    }
+  }
+}
+
+// Whether the connection takes one of `times` to a complete time, or to a due reminder.
+fn reopens<T: Timestamp>(
+  held: Held<T>,
+  frontiers: Frontiers<T>,
+  connection: Connection<T>,
+  times: [T],
+) -> Bool {
+  proved require held.has_stages(frontiers.stage_count())
+    and connection.to < frontiers.stage_count()
+  claim never panics except [Connection.arrival]
+
+  connection.arrivals(times).any(time => {
+    not frontiers.covers(connection.to, time)
+      or has_due_reminder(held, frontiers, connection.to, time)
+  })
+}
+
+// Whether the connection takes one of `times` to an old stage where no new work may be.
+pub spec fn is_shortcut<T: Timestamp>(
+  held: Held<T>,
+  frontiers: Frontiers<T>,
+  connection: NewConnection<T>,
+  times: [T],
+) -> Bool {
+  connection is :to(stage, step) and any first in times {
+    first.advance(step) is some(time)
+      and (not has_at_or_before(frontiers.at(stage.index), time)
+        or stands_alone(held, frontiers, Place { stage: stage.index, time }))
   }
 }

@@ -1,6 +1,6 @@
 // Ties the counts of outstanding work to the frontiers that follow from them, and to what's due.
 
-part proofs/due, proofs/notices, proofs/tracker
+part proofs/additions, proofs/due, proofs/notices, proofs/tracker
 
 import ./agenda { Agenda, add_reasons }
 import ./blame { Question, are_blockers }
@@ -8,16 +8,16 @@ import ./counts { Change, Refusal, Work, is_listed }
 import ./frontiers {
   Frontiers, changed_stages_moved, frontier_follows_reasons, moved_stages, sole_reason_is_own,
 }
-import ./graph { Connection, Graph, NewConnection, Stage, stage_at }
+import ./graph { Connection, Graph, NewConnection, Stage, are_within, stage_at }
 import ./held { Held }
 import ./loops { StalledLoop, is_stuck, stalls }
 import ./notices { Notice, NoticeStatus }
 import ./paths {
-  Place, Route, brings_work, could_arrive, could_reach, gets_to, is_path, leads, loops_advance,
-  meets_all_assumptions, meets_assumptions, preserves_order, reminder_is_due,
+  Place, Route, brings_work, carries, could_arrive, could_reach, gets_to, is_path, leads,
+  loops_advance, meets_all_assumptions, meets_assumptions, preserves_order, reminder_is_due,
 }
 import ./reminders { Reminders, has_due_reminder, is_named, is_near, stands_alone }
-import ./shortcuts { Shortcut }
+import ./shortcuts { Shortcut, is_shortcut }
 import ./time_map { earliest_of, has_at_or_before, has_same_times, is_antichain }
 import ./timestamp { Timestamp, is_partial_order }
 import ./watches { Watches }
@@ -214,6 +214,36 @@ pub fn Tracker.add_stage(edit self, take name: Text, connections: [NewConnection
     fails StalledLoop | Shortcut {
   require @graph.has_ends_of(connections)
 
+  // It's added whole, with just these connections and the next number, or nothing changes.
+  claim if fails { identical(self, old self) }
+  claim if succeeds {
+    result.index == old @graph.outgoing.size and @graph.extends(old @graph, connections)
+  }
+
+  // No work, reminder or watch comes or goes.
+  claim @held.is_same_work_as(old @held)
+  claim every notice: Notice<T> {
+    @has(notice) == (old self).has(notice) and @owes(notice) == (old self).owes(notice)
+  }
+
+  // No old frontier moves, so a complete time stays complete. The same reminders are due.
+  claim every stage: Stage {
+    if meets_all_assumptions(@graph) and (old @graph).has(stage) {
+      has_same_times(@frontier(stage), (old self).frontier(stage)) and every time: T {
+        @is_complete(stage, time) == (old self).is_complete(stage, time)
+      }
+    }
+  }
+
+  claim every place: Place<T> {
+    if meets_all_assumptions(@graph) {
+      reminder_is_due(@graph, @held, place) == reminder_is_due(old @graph, old @held, place)
+    }
+  } by {
+    due_is_exact(old self, place)
+    due_is_exact(self, place)
+  }
+
   arrivals = @frontiers.arrivals_by(connections)
   frontier = earliest_of(arrivals)
   loops.check_new_stage(@graph, connections, frontier)
@@ -221,7 +251,10 @@ pub fn Tracker.add_stage(edit self, take name: Text, connections: [NewConnection
 
   added = @graph.add_connected_stage(name, connections)
   @held.add_stage()
+  proof frontiers.reasons_in_larger(@frontiers, @graph, old @graph, connections)
   @frontiers.add_stage(@graph, arrivals)
+  spec after = without_notices(@graph, @held, @frontiers)
+  proof old_stages_are_unmoved(Addition { before: old self, after, connections, frontier })
   added
 }
 

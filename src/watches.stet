@@ -204,9 +204,10 @@ spec fn is_open<T: Timestamp>(frontiers: Frontiers<T>, place: Place<T>) -> Bool 
   has_at_or_before(frontiers.at(place.stage), place.time)
 }
 
-// Whether any watch at this place is in the right one of the two maps.
+// Whether any watch at this place is at a stage that exists, and in the right one of the two maps.
 pub spec fn Watches.is_right_at(self, frontiers: Frontiers<T>, place: Place<T>) -> Bool {
-  not (if is_open(frontiers, place) { @is_ready(place) } else { @is_waiting(place) })
+  (place.stage < frontiers.stage_count() or not @has(place))
+    and not (if is_open(frontiers, place) { @is_ready(place) } else { @is_waiting(place) })
 }
 
 // Whether the only change is that some watches whose times are complete have stopped waiting.

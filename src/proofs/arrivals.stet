@@ -186,3 +186,37 @@ pub proof fn counted_means_brought<T: Timestamp>(
     counted_means_brought(frontiers, connections[..connections.size - 1], time)
   }
 }
+
+pub proof fn fed_in_larger<T: Timestamp>(
+  frontiers: Frontiers<T>,
+  larger: Graph<T>,
+  graph: Graph<T>,
+  connections: [NewConnection<T>],
+  time: T,
+) {
+  spec to = Place { stage: graph.outgoing.size, time }
+
+  require larger.extends(graph, connections), frontiers.would_feed(connections, time)
+
+  claim frontiers.feeds(larger, to)
+
+  if connections.first_where(one => frontiers.brought_by(one, time) > 0)
+        is some(:from(source, step))
+      and frontiers.at(source.index).first_where(first => first.advance(step) == time)
+        is some(first) {
+    paths.leads_in_larger(
+      larger,
+      graph,
+      connections,
+      Place { stage: source.index, time: first },
+      to,
+    )
+  }
+}
+
+pub proof fn frontier_is_antichain<T: Timestamp>(frontiers: Frontiers<T>, stage: Size) {
+  require is_partial_order<T>()
+  claim is_antichain(frontiers.at(stage))
+
+  if stage < frontiers.stage_count() { time_map.frontier_is_earliest(frontiers.reasons[stage]) }
+}
