@@ -1,10 +1,10 @@
 // Catches the likeliest break of the package's assumptions: a loop that doesn't advance time.
 
-part proofs/loops
+part proofs/loops, proofs/ways
 
 import ./frontiers { Frontiers }
-import ./graph { Connection, Graph, NewConnection, Stage, stage_at }
-import ./paths { Place, Route, is_path, leads, loops_advance }
+import ./graph { Connection, Graph, NewConnection, Stage, are_within, stage_at }
+import ./paths { Place, Route, carries, is_path, leads, loops_advance }
 import ./timestamp { Timestamp }
 
 // The stages of a loop, in order, that brought a time back unchanged. On such a loop a time would
@@ -154,22 +154,61 @@ fn search<T: Timestamp>(
 // frontier that it would have. The graph doesn't have the stage yet, and the loop lists it last.
 pub fn check_new_stage<T: Timestamp>(graph: Graph<T>, connections: [NewConnection<T>], times: [T])
     fails StalledLoop {
-  added = stage_at(graph.outgoing.size)
-  for time in times {
-    var starts = List<Size>(), ends = Set<Size>()
-    for connection in connections {
-      match connection {
-        :from(source, step) if time.advance(step) == time => ends.add(source.index)
-        :to(target, step) if time.advance(step) == time => starts.push(target.index)
-        :to_itself(step) if time.advance(step) == time => fail StalledLoop { stages: [added] }
-        else => {}
-      }
-    }
+  proved require are_within(connections, graph.outgoing.size)
+  claim never panics except [Connection.arrival]
+  claim terminates
+  claim if fails StalledLoop { stages } {
+    any time in times { would_stall(graph, connections, stages, time) }
+  }
 
-    if not ends.is_empty() and find_way(graph, starts, ends, time) is some(way) {
-      fail StalledLoop { stages: way + [added] }
+  claim every time in times { fails or would_never_stall(graph, connections, time) }
+
+  for done, time in times {
+    invariant every earlier in times[..done] { would_never_stall(graph, connections, earlier) }
+
+    if find_new_loop(graph, connections, time) is some(stages) { fail StalledLoop { stages } }
+  }
+}
+
+fn find_new_loop<T: Timestamp>(
+  graph: Graph<T>,
+  connections: [NewConnection<T>],
+  time: T,
+) -> List<Stage>? {
+  proved require are_within(connections, graph.outgoing.size)
+  claim never panics except [Connection.arrival]
+  claim terminates
+  claim if result is some(stages) {
+    would_stall(graph, connections, stages, time)
+  } else {
+    would_never_stall(graph, connections, time)
+  }
+
+  added = stage_at(graph.outgoing.size)
+  var starts = List<Size>(), ends = Set<Size>()
+  for done, connection in connections {
+    invariant are_ways_out_and_in(connections[..done], added.index, time, starts, ends)
+    invariant every stage in starts { stage < added.index }
+
+    match connection {
+      :from(source, step) if time.advance(step) == time => ends.add(source.index)
+      :to(target, step) if time.advance(step) == time => starts.push(target.index)
+      :to_itself(step) if time.advance(step) == time => {
+        proof own_connection_stalls(graph, connections, time)
+        return [added]
+      }
+      else => {}
     }
   }
+
+  found = if ends.is_empty() { none } else { find_way(graph, starts, ends, time) }
+  way = found else {
+    proof no_way_means_no_loop(graph, connections, time, starts, ends)
+    return none
+  }
+
+  proof way_closes_loop(graph, connections, time, starts, ends, way)
+  way + [added]
 }
 
 // Returns the stages of a path from one of `starts` to one of `ends` that leaves `time` unchanged.
@@ -180,21 +219,54 @@ fn find_way<T: Timestamp>(
   ends: Set<Size>,
   time: T,
 ) -> List<Stage>? {
+  proved require every stage in starts { stage < graph.outgoing.size }
+  claim never panics except [Connection.arrival]
+  claim terminates
+  claim if result is some(stages) {
+    is_way(graph, starts, ends, time, stages)
+  } else {
+    has_no_way(graph, starts, ends, time)
+  }
+
   var way = List<Stage>(), seen = Set<Size>()
   var pending = starts.map(stage => Branch { stage, depth: 0 })
   while pending.pop() is some(Branch { stage, depth }) {
+    decreases (graph.outgoing.size - seen.size, pending.size)
+    invariant every one in seen { one < graph.outgoing.size and not ends.has(one) }
+    invariant is_way_from(graph, starts, time, way)
+    invariant branch_off(graph, starts, time, way, pending)
+    invariant every one in starts { seen.has(one) or is_pending(pending, one) }
+    invariant every one in seen {
+      every next: Size {
+        if keeps_time(graph, one, next, time) { seen.has(next) or is_pending(pending, next) }
+      }
+    }
+
     if not seen.add(stage) { continue }
+    proof pigeonhole_in_range(seen.keys(), one => one, 0, graph.outgoing.size)
     way.truncate(depth)
     way.push(stage_at(stage))
     if ends.has(stage) { return way }
 
-    for connection in graph.outgoing[stage] {
+    spec before = pending
+    for done, connection in graph.outgoing[stage] {
+      invariant branch_off(graph, starts, time, way, pending)
+      invariant every one: Size {
+        if is_pending(before, one) { is_pending(pending, one) }
+      }
+
+      invariant every earlier in graph.connections_from(stage)[..done] {
+        if time.advance(earlier.step) == time { is_pending(pending, earlier.to) }
+      }
+
       if connection.arrival(time) == time {
+        prove keeps_time(graph, stage, connection.to, time)
         pending.push(Branch { stage: connection.to, depth: way.size })
       }
     }
   }
 
+  proof dead_end_has_no_way(graph, starts, ends, time, seen)
   none
 }
 
@@ -225,3 +297,32 @@ pub spec fn is_stuck<T: Timestamp>(
       and every one in found.stages { frontiers.at(one.index).has(time) }
   }
 }
+
+// Whether these stages, with the new one last, would make such a loop once it had been added.
+pub spec fn would_stall<T: Timestamp>(
+  graph: Graph<T>,
+  connections: [NewConnection<T>],
+  stages: [Stage],
+  time: T,
+) -> Bool {
+  stages.last()?.index == graph.outgoing.size and every larger: Graph<T> {
+    if larger.extends(graph, connections) { stalls(larger, stages, time) }
+  }
+}
+
+// Whether no loop through the new stage would bring `time` back unchanged.
+pub spec fn would_never_stall<T: Timestamp>(
+  graph: Graph<T>,
+  connections: [NewConnection<T>],
+  time: T,
+) -> Bool {
+  every larger: Graph<T> {
+    every way: Way {
+      if larger.extends(graph, connections) and way.stages.last()?.index == graph.outgoing.size {
+        not stalls(larger, way.stages, time)
+      }
+    }
+  }
+}
+
+pub spec data Way { stages: List<Stage> }

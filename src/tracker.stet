@@ -10,7 +10,7 @@ import ./frontiers {
 }
 import ./graph { Connection, Graph, NewConnection, Stage, are_within, stage_at }
 import ./held { Held }
-import ./loops { StalledLoop, is_stuck, stalls }
+import ./loops { StalledLoop, is_stuck, stalls, would_never_stall, would_stall }
 import ./notices { Notice, NoticeStatus }
 import ./paths {
   Place, Route, brings_work, carries, could_arrive, could_reach, gets_to, is_path, leads,
@@ -213,6 +213,21 @@ pub fn Tracker.apply(edit self, batch: [Change<T>]) -> ignorable List<Stage> fai
 pub fn Tracker.add_stage(edit self, take name: Text, connections: [NewConnection<T>]) -> Stage
     fails StalledLoop | Shortcut {
   require @graph.has_ends_of(connections)
+  claim never panics except [Connection.arrival, Agenda.next, add_reasons, "deep recursion"]
+
+  // It fails with a loop exactly if one would stall at a time in the new stage's frontier.
+  claim if fails StalledLoop { stages } {
+    any time: T {
+      would_stall(old @graph, connections, stages, time)
+        and (not is_partial_order<T>() or (old self).would_come_first(connections, time))
+    }
+  }
+
+  claim every time: T {
+    if is_partial_order<T>() and (old self).would_come_first(connections, time) {
+      (fails StalledLoop) or would_never_stall(old @graph, connections, time)
+    }
+  }
 
   // It's added whole, with just these connections and the next number, or nothing changes.
   claim if fails { identical(self, old self) }
@@ -246,6 +261,7 @@ pub fn Tracker.add_stage(edit self, take name: Text, connections: [NewConnection
 
   arrivals = @frontiers.arrivals_by(connections)
   frontier = earliest_of(arrivals)
+  proof if is_partial_order<T>() { earliest_come_first(self, connections, frontier) }
   loops.check_new_stage(@graph, connections, frontier)
   shortcuts.check(@held, @frontiers, connections, frontier)
 
@@ -464,6 +480,13 @@ spec fn Tracker.is_due(self, notice: Notice<T>) -> Bool {
 
 spec fn Tracker.has_status(self, notice: Notice<T>, is_due: Bool) -> Bool {
   @has(notice) and is_due == @is_due(notice)
+}
+
+// Whether this is one of the earliest times that the frontiers would lead to at a new stage.
+spec fn Tracker.would_come_first(self, connections: [NewConnection<T>], time: T) -> Bool {
+  @frontiers.would_feed(connections, time) and every other: T {
+    if @frontiers.would_feed(connections, other) and other.is_at_or_before(time) { other == time }
+  }
 }
 
 // If only reminders are outstanding, at least one is due.

@@ -11,6 +11,17 @@ spec fn Tracker.would_give(self, connections: [NewConnection<T>], frontier: [T])
     }
 }
 
+proof fn earliest_come_first<T: Timestamp>(
+  tracker: Tracker<T>,
+  connections: [NewConnection<T>],
+  frontier: [T],
+) {
+  require is_partial_order<T>(), tracker.would_give(connections, frontier)
+  claim every time: T {
+    frontier.has(time) == tracker.would_come_first(connections, time)
+  }
+}
+
 // One call of `add_stage` that succeeds. `frontier` is what it foresaw for the new stage.
 spec data Addition<T: Timestamp> {
   before: Tracker<T>,
