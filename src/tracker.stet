@@ -1,6 +1,6 @@
 // Ties the counts of outstanding work to the frontiers that follow from them, and to what's due.
 
-part proofs/additions, proofs/due, proofs/notices, proofs/tracker
+part proofs/additions, proofs/due, proofs/notices, proofs/shortcuts, proofs/tracker
 
 import ./agenda { Agenda, add_reasons }
 import ./blame { Question, are_blockers }
@@ -229,6 +229,15 @@ pub fn Tracker.add_stage(edit self, take name: Text, connections: [NewConnection
     }
   }
 
+  // It only fails with a shortcut if adding the stage would take back what that old one was told.
+  claim if fails Shortcut { position, stage } {
+    connections[position] is :to(target, _) and target == stage and every larger: Graph<T> {
+      if larger.extends(old @graph, connections) and meets_all_assumptions(larger) {
+        (old self).would_be_wrong(larger, stage.index)
+      }
+    }
+  }
+
   // It's added whole, with just these connections and the next number, or nothing changes.
   claim if fails { identical(self, old self) }
   claim if succeeds {
@@ -263,6 +272,7 @@ pub fn Tracker.add_stage(edit self, take name: Text, connections: [NewConnection
   frontier = earliest_of(arrivals)
   proof if is_partial_order<T>() { earliest_come_first(self, connections, frontier) }
   loops.check_new_stage(@graph, connections, frontier)
+  proof shortcuts_do_harm(self, connections, frontier)
   shortcuts.check(@held, @frontiers, connections, frontier)
 
   added = @graph.add_connected_stage(name, connections)
@@ -486,6 +496,16 @@ spec fn Tracker.has_status(self, notice: Notice<T>, is_due: Bool) -> Bool {
 spec fn Tracker.would_come_first(self, connections: [NewConnection<T>], time: T) -> Bool {
   @frontiers.would_feed(connections, time) and every other: T {
     if @frontiers.would_feed(connections, other) and other.is_at_or_before(time) { other == time }
+  }
+}
+
+// Whether, in the larger graph, a time that's complete at this stage would be open again, or a
+// reminder that's due there would have to wait.
+spec fn Tracker.would_be_wrong(self, larger: Graph<T>, stage: Size) -> Bool {
+  any time: T {
+    (not could_arrive(@graph, @held, stage, time) and could_arrive(larger, @held, stage, time))
+      or (reminder_is_due(@graph, @held, Place { stage, time })
+        and not reminder_is_due(larger, @held, Place { stage, time }))
   }
 }
 
