@@ -29,6 +29,7 @@ fn main() {
 |-|-|
 | `Tracker.start(graph, changes)` | Starts with work anywhere. All later work has to follow from it, so give each source an item at the first time that it may produce. |
 | `apply(changes)` | Takes a batch whole, and returns the stages whose frontiers moved. Or it fails with a `Refusal`, which names a change and a reason. |
+| `add_stage(name, connections)` | Adds a stage while tracking is under way, and returns it. Or it fails with `StalledLoop` or `Shortcut`. |
 | `is_complete(stage, time)` | Says whether no outstanding work could arrive at the stage at or before the time. The stage's own work counts. |
 | `frontier(stage)` | Returns the earliest times that may still reach the stage. It's empty if none can. |
 | `blockers(stage, time)` | Returns all the work that could arrive at or before the time. Each entry's `kind` is `:item` or `:reminder`. |
@@ -87,6 +88,42 @@ fn main() {
 
 demo/main.stet uses both kinds. Run it with `stet run demo/main.stet`.
 
+## Attaching a probe, or any other stage
+You can add a stage to a running tracker, in one call outside any batch. Give its name and all its connections.
+
+```stet
+import local/progress { Graph, Tracker, consumed, created }
+
+fn main() {
+  var graph = Graph<Int>.new()
+  gate = graph.add_stage("gate")
+  wire = graph.add_stage("wire")
+  graph.connect(gate, wire, 3)
+  var tracker = Tracker.start(graph, [created(gate, 10)])
+
+  // The probe sees what's on the wire 2 ticks later. Its frontier is ready at once.
+  probe = tracker.add_stage("probe", [:from(wire, 2)])
+  Console.print("{tracker.frontier(probe)}")  // [15]
+
+  // From here on, it's like any other stage.
+  tracker.watch(probe, 15)
+  tracker.apply([consumed(gate, 10), created(wire, 20)])
+  Console.print("{tracker.frontier(probe)}")  // [22]
+  Console.print("{tracker.collect().size}")  // 1
+}
+```
+
+Each connection is `:from(stage, step)`, `:to(stage, step)` or `:to_itself(step)`, and there may be any number of each. So a worker between two stages has `[:from(a, 2), :to(b, 2)]`. The new stage has the next number and holds nothing, and `tracker.graph` shows it. No old stage's frontier moves, so there's nobody to wake.
+
+A call that fails changes nothing, and uses up no number. One with only `:from` connections never fails.
+
+| The failure | Why |
+|-|-|
+| `StalledLoop` | A loop through the new stage brings a time in its frontier back unchanged. The loop lists the new stage last, by the number that it would have had. |
+| `Shortcut` | Work could go by the new stage and reach an old one at a time that's complete there, or whose reminder is due. That would take back what you've been told. It names the first connection at fault, and the old stage. |
+
+So a worker can't be quicker than the way that it joins, unless other work is keeping those times open. To leave room for one, hold an early item at the stage that it will join, and consume it once the worker is added.
+
 ## Your own times
 `Int` comes ready to use, with delays on its connections. For another type, say how it's compared, and what a connection does to it:
 
@@ -115,7 +152,7 @@ Time is Timestamp {
 | `is_at_or_before` is a partial order. | No. |
 | Connections preserve order: if a time gets through, so does each earlier one, and it doesn't come out later. | No. |
 | No connection turns time back. | Each time a connection is followed. It's a panic. |
-| Every loop strictly advances time. | In part. `start` fails with `StalledLoop` if a loop brings a time back unchanged, and that time is in the first frontier of each of its stages. That catches a loop with no delay that work can reach. It misses one that only stalls at other times, even if one of its stages has such a time in its frontier. That time may then never be complete, with no work to blame. |
+| Every loop strictly advances time. | In part. `start` fails with `StalledLoop` if a loop brings a time back unchanged, and that time is in the first frontier of each of its stages. That catches a loop with no delay that work can reach. It misses one that only stalls at other times, even if one of its stages has such a time in its frontier. That time may then never be complete, with no work to blame. `add_stage` checks the loops through the new stage, at the times in its frontier. |
 
 ## What's proved
 These are proved of the code itself, for any timestamp type and any graph that meet the assumptions. They suppose that your two functions return, and that memory doesn't run out. src/paths.stet defines their words. "Work" is items and reminders.
@@ -145,27 +182,38 @@ These are proved of the code itself, for any timestamp type and any graph that m
 - A graph of Int delays meets the assumptions if each connection has a delay or goes to a stage that was added later.
 - These two also hold if some loop doesn't advance time: a loop that `StalledLoop` names really does bring some time back unchanged, and `start` misses no loop that the table above says it checks for.
 
+**Adding a stage**
+- `add_stage` gives the graph one more stage, with the next number and just the connections that it was given. Or it fails and changes nothing.
+- No item, reminder or watch comes or goes, and none that was handed over is owed again. No old frontier moves, and the same reminders are due.
+- All the rest of this list holds for the larger graph, so its frontiers and blame are those of a search of every path.
+- It only fails with `Shortcut` if, in the larger graph, a complete time at the stage that it names would be open again, or a due reminder there would have to wait.
+- This also holds if some loop doesn't advance time: it fails with `StalledLoop` exactly when a loop through the new stage would bring a time back unchanged, and that time is one of the earliest that the old frontiers lead to there. The loop that it names is such a loop.
+
 **Panics and ending**
 - If the stages that you pass are in the graph, a tracker's calls can only panic in two ways. One is that a stage has 2^63 reasons to expect one time. It has one for its own work, and one for each connection to it and each time in the frontier at the other end. The other is running out of stack in a recursion. The only one halves a list each time.
 - `is_complete`, `frontier`, `count`, `work_at`, `watch`, `cancel_watch`, `collect` and `notices_at` end.
-- `apply` and `start` end. Stet can't make that claim of a whole call under assumptions, so it's proved in parts. The loop that propagates changes has a limit on its passes (src/proofs/settling.stet), and each function that it calls ends. The same goes for the loop that finds due watches (src/watches.stet). The checks and the storing of a batch end, and so do the searches for due reminders and for a stalled loop. The rest is plain `for` loops, and no claim would notice an endless loop that was added there.
+- `apply`, `start` and `add_stage` end. Stet can't make that claim of a whole call under assumptions, so it's proved in parts. The loop that propagates changes has a limit on its passes (src/proofs/settling.stet), and each function that it calls ends. The same goes for the loop that finds due watches (src/watches.stet). The checks and the storing of a batch or a new stage end, and so do the searches for due reminders and for a stalled loop. The rest is plain `for` loops, and no claim would notice an endless loop that was added there.
 
 ## What's only tested
 - `blockers` and `holdups` end, and list the nearest stages first.
 - A batch only passes on the frontiers that it starts and ends with, whatever the order of its changes.
 - With Int times, `start` catches every loop with no delay that work can reach.
+- With Int times, `add_stage` catches every such loop through the new stage, and names no stage twice.
+- A `Shortcut` names the first connection that would do harm.
+- Adding a probe doesn't go through the rest of the graph or its work, over a run of 100,000.
 - `notices_at` lists nothing twice.
 - Neither a batch nor a collection goes through all that's waiting, on average over a run of 200,000.
 - A heap of 200,000 times doesn't exhaust the stack.
 - `Graph.stages`, the names of stages, and the text of a failure.
 
-Random graphs, batches, watches and collections are also compared with a model that searches every path (tests/random_runs.tests). They use Int times, pairs, and times for a loop within a loop, with counts from 0 to the largest Int. Nothing limits how long a call takes, apart from a few tests of large inputs (tests/sizes.tests).
+Random graphs, batches, new stages, watches and collections are also compared with a model that searches every path (tests/random_runs.tests). They use Int times, pairs, and times for a loop within a loop, with counts from 0 to the largest Int. Nothing limits how long a call takes, apart from a few tests of large inputs (tests/sizes.tests).
 
 ## Speed
 - `is_complete` and `frontier` just read the stage's frontier.
 - `apply` only visits the stages that its changes name, those whose frontiers move, and their neighbors, who only hear where a frontier ends up. There's one exception. If a step holds work until some time, and the frontier behind it reaches just that time, then the stages that are waiting for that time are visited, though they don't move.
 - To find what's due, `apply` only looks up reminders at the times that it touches, and tries the earliest watches of the stages that moved. `collect` only goes through what it hands over, and `notices_at` through what it lists. Watches are kept in a heap, like the times of work, so one call may pay for sorting the many that were set before it.
+- `add_stage` only looks at its connections and the frontiers at their other ends. There's one exception. If a connection in and a connection out both leave a time in its frontier unchanged, it searches for a stalled loop, as far as that time can go unchanged.
 - Thousands of times that can't be compared with each other are slow, since each is compared with the rest. That's so even if every frontier is narrow, as when one batch has them at different stages, or an earlier time hides them at one stage. It goes for reminders and watches too: if a stage's watches can't be compared then all are earliest, and each batch that moves the stage tries them all.
 - `blockers` and `holdups` search the graph and the work upstream, so ask them when you want an explanation, and not after every batch. At worst they search it again for each item, which can take a minute if tens of thousands of items share a long, slow branch.
 
-bench/main.stet times graphs of up to a million stages or times. On one core, moving an item to the next stage takes about a microsecond, and consuming an event in a random circuit of 100,000 gates takes 50 to 90. A reminder and a watch together take about 3, from setting them to finishing with them.
+bench/main.stet times graphs of up to a million stages or times. On one core, moving an item to the next stage takes about a microsecond, and consuming an event in a random circuit of 100,000 gates takes 50 to 90. A reminder and a watch together take about 3, from setting them to finishing with them. Adding a stage takes about 1.
