@@ -27,6 +27,7 @@ pub fn Held.new(stage_count: Size) -> Held<T> {
 }
 
 pub fn Held.add_stage(edit self) {
+  claim terminates
   claim @items.stage_count() == (old @items).stage_count() + 1
   claim @reminders.stage_count() == (old @reminders).stage_count() + 1
   claim @is_same_work_as(old self)
