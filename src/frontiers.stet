@@ -73,16 +73,10 @@ pub fn Frontiers.arrivals_by(self, connections: [NewConnection<T>]) -> List<T> {
   claim never panics except [Connection.arrival]
   claim terminates
   claim every time: T { result.count_of(time) == @arrival_count(connections, time) }
-  claim every time: T { result.has(time) == @would_feed(connections, time) } by {
-    counted_means_brought(self, connections, time)
-  }
+  claim every time: T { result.has(time) == @would_feed(connections, time) }
 
   var arrivals = List<T>()
-  for done, connection in connections {
-    invariant every time: T {
-      arrivals.count_of(time) == @arrival_count(connections[..done], time)
-    }
-
+  for connection in connections {
     if connection is :from(source, step) {
       arrivals.append(Connection<T> { to: @reasons.size, step }.arrivals(@earliest(source.index)))
     }

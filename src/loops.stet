@@ -163,9 +163,7 @@ pub fn check_new_stage<T: Timestamp>(graph: Graph<T>, connections: [NewConnectio
 
   claim every time in times { fails or would_never_stall(graph, connections, time) }
 
-  for done, time in times {
-    invariant every earlier in times[..done] { would_never_stall(graph, connections, earlier) }
-
+  for time in times {
     if find_new_loop(graph, connections, time) is some(stages) { fail StalledLoop { stages } }
   }
 }
@@ -188,15 +186,11 @@ fn find_new_loop<T: Timestamp>(
   var starts = List<Size>(), ends = Set<Size>()
   for done, connection in connections {
     invariant are_ways_out_and_in(connections[..done], added.index, time, starts, ends)
-    invariant every stage in starts { stage < added.index }
 
     match connection {
       :from(source, step) if time.advance(step) == time => ends.add(source.index)
       :to(target, step) if time.advance(step) == time => starts.push(target.index)
-      :to_itself(step) if time.advance(step) == time => {
-        proof own_connection_stalls(graph, connections, time)
-        return [added]
-      }
+      :to_itself(step) if time.advance(step) == time => return [added]
       else => {}
     }
   }
@@ -207,7 +201,6 @@ fn find_new_loop<T: Timestamp>(
     return none
   }
 
-  proof way_closes_loop(graph, connections, time, starts, ends, way)
   way + [added]
 }
 

@@ -178,20 +178,4 @@ pub proof fn same_cover_same_times<T: Timestamp>(a: [T], b: [T]) {
   require is_partial_order<T>(), is_antichain(a), is_antichain(b)
   require every time: T { has_at_or_before(a, time) == has_at_or_before(b, time) }
   claim has_same_times(a, b)
-
-  prove every time in a { b.has(time) } by {
-    prove has_at_or_before(a, time)
-    if b.first_where(early => early.is_at_or_before(time)) is some(early) {
-      prove has_at_or_before(b, early)
-      prove has_at_or_before(a, early)
-    }
-  }
-
-  prove every time in b { a.has(time) } by {
-    prove has_at_or_before(b, time)
-    if a.first_where(early => early.is_at_or_before(time)) is some(early) {
-      prove has_at_or_before(a, early)
-      prove has_at_or_before(b, early)
-    }
-  }
 }

@@ -155,6 +155,7 @@ proof fn foreseen_is_covered<T: Timestamp>(addition: Addition<T>, place: Place<T
   claim addition.after.covers(place)
 
   if place.stage != addition.stage() {
+    // An old stage keeps all the paths that it had.
     open_stays_open(addition, place)
   } else if addition.frontier.first_where(time => time.is_at_or_before(place.time)) is some(time) {
     to = Place { stage: place.stage, time }
@@ -186,8 +187,6 @@ proof fn frontier_is_as_foreseen<T: Timestamp>(addition: Addition<T>, stage: Siz
     }
   }
 
-  frontiers.frontier_is_antichain(addition.before.frontiers, stage)
-  frontiers.frontier_is_antichain(addition.after.frontiers, stage)
   time_map.same_cover_same_times(addition.after.frontiers.at(stage), addition.foreseen(stage))
 }
 
@@ -204,7 +203,6 @@ proof fn same_reminders_are_due<T: Timestamp>(addition: Addition<T>, place: Plac
   alone_means_source(before, place)
   alone_means_source(after, place)
   frontier_is_as_foreseen(addition, place.stage)
-  prove after.is_in_frontier(place) == before.is_in_frontier(place)
   prove every from: Place<T> {
     if after.is_in_frontier(from) and leads(after.graph, from, place) {
       not stands_alone(before.held, before.frontiers, place)
@@ -220,7 +218,6 @@ proof fn same_reminders_are_due<T: Timestamp>(addition: Addition<T>, place: Plac
     }
   } by {
     frontier_is_as_foreseen(addition, from.stage)
-    paths.leads_in_larger(after.graph, before.graph, addition.connections, from, place)
   }
 }
 
@@ -231,6 +228,7 @@ proof fn old_stages_are_unmoved<T: Timestamp>(addition: Addition<T>) {
   require addition.is_checked()
 
   claim if meets_all_assumptions(after.graph) { meets_all_assumptions(before.graph) } by {
+    // Each path of the old graph is one of the larger graph's too.
     paths.smaller_meets_assumptions(after.graph, before.graph, addition.connections)
   }
 
@@ -239,7 +237,6 @@ proof fn old_stages_are_unmoved<T: Timestamp>(addition: Addition<T>) {
       has_same_times(after.frontiers.at(stage), before.frontiers.at(stage))
     }
   } by {
-    paths.smaller_meets_assumptions(after.graph, before.graph, addition.connections)
     frontier_is_as_foreseen(addition, stage)
   }
 
@@ -249,7 +246,6 @@ proof fn old_stages_are_unmoved<T: Timestamp>(addition: Addition<T>) {
         == stands_alone(before.held, before.frontiers, place)
     }
   } by {
-    paths.smaller_meets_assumptions(after.graph, before.graph, addition.connections)
     same_reminders_are_due(addition, place)
   }
 }

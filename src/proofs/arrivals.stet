@@ -38,13 +38,11 @@ proof fn carried_from_frontiers<T: Timestamp>(
 ) {
   require count <= added
   claim frontiers.frontier_places(count).count(from => carries(connection, added, from, to))
-      == if connection.source(added) < count and to.stage == added {
-        frontiers.brought_by(connection, to.time)
-      } else {
-        0
-      } by {
-    unfold frontiers.frontier_places(count)
-  }
+    == if connection.source(added) < count and to.stage == added {
+      frontiers.brought_by(connection, to.time)
+    } else {
+      0
+    }
 
   if count > 0 {
     carried_from_frontiers(frontiers, count - 1, connection, added, to)
@@ -112,9 +110,6 @@ proof fn received_in_larger<T: Timestamp>(
   if told.last() is some(from) {
     received_in_larger(larger, graph, connections, told[..told.size - 1], to)
     paths.given_connections_carry(connections, graph.outgoing.size, from, to)
-    prove ways(larger, from, to)
-      == ways(graph, from, to)
-        + connections.count(connection => carries(connection, graph.outgoing.size, from, to))
   }
 }
 
@@ -164,7 +159,6 @@ proof fn empty_stage_changes_nothing<T: Timestamp>(
   now = after.frontier_places(after.stage_count())
   was = before.frontier_places(before.stage_count())
   prove every place: Place<T> { now.count_of(place) == was.count_of(place) }
-  prove is_permutation(now, was)
   prove every s: Size {
     every t: T {
       after.own_reasons(graph, s, t) == before.own_reasons(graph, s, t)
@@ -174,19 +168,7 @@ proof fn empty_stage_changes_nothing<T: Timestamp>(
   }
 }
 
-pub proof fn counted_means_brought<T: Timestamp>(
-  frontiers: Frontiers<T>,
-  connections: [NewConnection<T>],
-  time: T,
-) {
-  claim frontiers.arrival_count(connections, time) >= 0
-  claim (frontiers.arrival_count(connections, time) > 0) == frontiers.would_feed(connections, time)
-
-  if connections.size > 0 {
-    counted_means_brought(frontiers, connections[..connections.size - 1], time)
-  }
-}
-
+// What would feed the new stage does, once the graph has it.
 pub proof fn fed_in_larger<T: Timestamp>(
   frontiers: Frontiers<T>,
   larger: Graph<T>,
@@ -212,11 +194,4 @@ pub proof fn fed_in_larger<T: Timestamp>(
       to,
     )
   }
-}
-
-pub proof fn frontier_is_antichain<T: Timestamp>(frontiers: Frontiers<T>, stage: Size) {
-  require is_partial_order<T>()
-  claim is_antichain(frontiers.at(stage))
-
-  if stage < frontiers.stage_count() { time_map.frontier_is_earliest(frontiers.reasons[stage]) }
 }

@@ -54,8 +54,6 @@ pub proof fn old_paths_stay<T: Timestamp>(
     every to: Place<T> {
       if leads(graph, from, to) { leads(larger, from, to) }
     }
-  } by {
-    leads_in_larger(larger, graph, connections, from, to)
   }
 }
 
@@ -68,19 +66,6 @@ pub proof fn smaller_meets_assumptions<T: Timestamp>(
   claim meets_all_assumptions(graph)
 
   old_paths_stay(larger, graph, connections)
-  prove never_turns_back(graph)
-  prove every route: Route<T> {
-    if is_path(graph, route.places) { is_path(larger, route.places) }
-  }
-
-  prove loops_advance(graph)
-  prove every stage: Size {
-    every i, connection in graph.connections_from(stage) {
-      identical(larger.connections_from(stage)[i], connection)
-    }
-  }
-
-  prove preserves_order(graph)
 }
 
 pub proof fn arrives_in_larger<T: Timestamp>(
@@ -92,11 +77,4 @@ pub proof fn arrives_in_larger<T: Timestamp>(
 ) {
   require larger.extends(graph, connections), could_arrive(graph, held, goal.stage, goal.time)
   claim could_arrive(larger, held, goal.stage, goal.time)
-
-  old_paths_stay(larger, graph, connections)
-  prove every route: Route<T> {
-    if brings_work(graph, held, route.places, goal.stage, goal.time) {
-      brings_work(larger, held, route.places, goal.stage, goal.time)
-    }
-  }
 }

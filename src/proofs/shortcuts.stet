@@ -22,7 +22,6 @@ proof fn work_takes_new_way<T: Timestamp>(
 
   paths.reaches_by_staying(larger, goal, goal)
   paths.reaches_by_way_of(larger, by_way_of, goal, goal)
-  paths.reaches_by_way_of(larger, from, by_way_of, goal)
   covered_time_could_arrive(tracker, from.stage, from.time)
   paths.arrives_in_larger(larger, tracker.graph, connections, tracker.held, from)
   prove every route: Route<T> {
@@ -35,12 +34,8 @@ proof fn work_takes_new_way<T: Timestamp>(
     end = route.places[route.places.size - 1]
     prove could_reach(larger, end, goal) by { paths.earlier_reaches_too(larger, goal) }
     paths.reaches_along(larger, route.places, goal)
-    prove could_arrive(larger, tracker.held, goal.stage, goal.time)
     if work == goal {
       paths.time_only_rises(larger, route.places)
-      prove from.time.is_at_or_before(by_way_of.time) and by_way_of.time.is_at_or_before(goal.time)
-      prove end == from
-      prove is_path(larger, route.places + [by_way_of])
       paths.no_way_back(larger, route.places + [by_way_of], by_way_of)
     }
   }

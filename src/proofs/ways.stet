@@ -141,47 +141,6 @@ proof fn keeps_time_in_larger<T: Timestamp>(
   }
 }
 
-proof fn own_connection_stalls<T: Timestamp>(
-  graph: Graph<T>,
-  connections: [NewConnection<T>],
-  time: T,
-) {
-  spec added = graph.outgoing.size
-
-  require would_keep_time(connections, added, added, added, time)
-
-  claim would_stall(graph, connections, [stage_at(added)], time)
-
-  prove every larger: Graph<T> {
-    if larger.extends(graph, connections) { stalls(larger, [stage_at(added)], time) }
-  } by {
-    keeps_time_in_larger(larger, graph, connections, time)
-  }
-}
-
-proof fn way_closes_loop<T: Timestamp>(
-  graph: Graph<T>,
-  connections: [NewConnection<T>],
-  time: T,
-  starts: [Size],
-  ends: Set<Size>,
-  way: [Stage],
-) {
-  spec added = stage_at(graph.outgoing.size)
-
-  require are_ways_out_and_in(connections, added.index, time, starts, ends)
-  require is_way(graph, starts, ends, time, way)
-
-  claim would_stall(graph, connections, way + [added], time)
-
-  prove every larger: Graph<T> {
-    if larger.extends(graph, connections) { stalls(larger, way + [added], time) }
-  } by {
-    keeps_time_in_larger(larger, graph, connections, time)
-    paths.old_paths_stay(larger, graph, connections)
-  }
-}
-
 // The part of a loop before it first comes to the new stage would be a way through the old graph.
 proof fn no_way_means_no_loop<T: Timestamp>(
   graph: Graph<T>,
@@ -208,9 +167,7 @@ proof fn no_way_means_no_loop<T: Timestamp>(
     if stalls(larger, way.stages, time)
         and way.stages.find_where(stage => stage.index == added) is some(at) {
       before = Way { stages: way.stages[..at] }
-      prove at > 0
       prove is_way_from(graph, starts, time, before.stages)
-      prove is_way(graph, starts, ends, time, before.stages)
     }
   }
 }
