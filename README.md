@@ -155,7 +155,7 @@ Time is Timestamp {
 | Every loop strictly advances time. | In part. `start` fails with `StalledLoop` if a loop brings a time back unchanged, and that time is in the first frontier of each of its stages. That catches a loop with no delay that work can reach. It misses one that only stalls at other times, even if one of its stages has such a time in its frontier. That time may then never be complete, with no work to blame. `add_stage` checks the loops through the new stage, at the times in its frontier. |
 
 ## What's proved
-These are proved of the code itself, for any timestamp type and any graph that meet the assumptions. They suppose that your two functions return, and that memory doesn't run out. src/paths.stet defines their words. "Work" is items and reminders.
+These are proved of the code itself, for any timestamp type and any graph that meet the assumptions. Meeting them is up to you: `start` and `add_stage` can succeed on a graph that doesn't, and then a time may be called complete too early, or never. The proofs also suppose that your two functions return, and that memory doesn't run out. "Work" is items and reminders, and src/paths.stet defines the other words.
 
 **The answers**
 - A time is complete at a stage exactly when no path could bring outstanding work there at or before it. A frontier is exactly the earliest times that a path could bring.
@@ -165,34 +165,39 @@ These are proved of the code itself, for any timestamp type and any graph that m
 
 **The batches**
 - `apply` refuses a batch exactly when it creates work at a complete time or at a due reminder, or would leave a count negative or too large for an Int. A refused batch changes nothing.
-- `start` fails only if a count would be negative or too large, and then it always does.
-- A `Refusal` names the first change at fault, and the right reason.
+- Apart from a stalled loop, `start` fails exactly when a count would be negative or too large.
+- A `Refusal` gives the right reason, and names the first change that creates work at a complete time or a due reminder. If there's none, it names the first that puts a count out of range.
 - `created` and `consumed` report just the stage, time and count that they're given. Each count changes by just the sum of the changes in the batch, and is never negative. `count` and `work_at` return those counts.
 - `reminder_asked` and `reminder_finished` report just the stage and time that they're given. A stage and time has one reminder at most, and in a batch asking counts before finishing.
 
 **Reminders and watches**
 - `collect` hands over exactly those that are due and haven't been handed over, once each. "Due" is by a search of every path, as in the table above.
-- Each new one is kept for `collect` until it's handed over, finished or canceled, and not after that.
+- A reminder or watch is never lost: it waits for `collect` until it's handed over, finished or canceled.
 - A due reminder stays due until it's finished. If only reminders are outstanding, at least one is due.
 - Setting a watch, canceling one and collecting change no count and no frontier.
 - `notices_at` lists all of the stage's reminders and watches and no others, and is right about which are due.
 
 **The graph**
 - A graph has just the connections that it was given.
-- A graph of Int delays meets the assumptions if each connection has a delay or goes to a stage that was added later.
-- These two also hold if some loop doesn't advance time: a loop that `StalledLoop` names really does bring some time back unchanged, and `start` misses no loop that the table above says it checks for.
+- A graph of Int delays meets the assumptions if each connection has a delay above 0, or goes to a stage with a higher number.
 
 **Adding a stage**
 - `add_stage` gives the graph one more stage, with the next number and just the connections that it was given. Or it fails and changes nothing.
 - No item, reminder or watch comes or goes, and none that was handed over is owed again. No old frontier moves, and the same reminders are due.
-- All the rest of this list holds for the larger graph, so its frontiers and blame are those of a search of every path.
-- It only fails with `Shortcut` if, in the larger graph, a complete time at the stage that it names would be open again, or a due reminder there would have to wait.
-- This also holds if some loop doesn't advance time: it fails with `StalledLoop` exactly when a loop through the new stage would bring a time back unchanged, and that time is one of the earliest that the old frontiers lead to there. The loop that it names is such a loop.
+- If the larger graph meets the assumptions, all the other rules here hold for it. So its frontiers and blame are those of a search of every path.
+- It only fails with `Shortcut` if the new stage would reopen a complete time, or make a due reminder wait again, at the old stage that the failure names.
+
+**Stalled loops**
+
+A loop stalls at a time if it brings that time back unchanged. These rules hold even though such a loop breaks the last assumption.
+- A loop that `StalledLoop` names really does stall at some time.
+- `start` never accepts a loop that stalls at a time that's in the frontier of each of its stages. That it fails on such a graph, and doesn't run forever, is only tested.
+- `add_stage` fails with `StalledLoop` exactly when a loop through the new stage would stall at a time in that stage's frontier. It names such a loop.
 
 **Panics and ending**
-- If the stages that you pass are in the graph, a tracker's calls can only panic in two ways. One is that a stage has 2^63 reasons to expect one time. It has one for its own work, and one for each connection to it and each time in the frontier at the other end. The other is running out of stack in a recursion. The only one halves a list each time.
+- If the stages that you pass are in the graph, a tracker's calls can only panic in two ways, and no real graph comes near either. One is that a time reaches a stage in 2^63 ways straight from its neighbors' frontiers. The other is running out of stack in a recursion that halves a list each time.
 - `is_complete`, `frontier`, `count`, `work_at`, `watch`, `cancel_watch`, `collect` and `notices_at` end.
-- `apply`, `start` and `add_stage` end. Stet can't make that claim of a whole call under assumptions, so it's proved in parts. The loop that propagates changes has a limit on its passes (src/proofs/settling.stet), and each function that it calls ends. The same goes for the loop that finds due watches (src/watches.stet). The checks and the storing of a batch or a new stage end, and so do the searches for due reminders and for a stalled loop. The rest is plain `for` loops, and no claim would notice an endless loop that was added there.
+- `apply`, `start` and `add_stage` are proved to end piece by piece: checking and storing the changes, passing them on (src/proofs/settling.stet), finding what's due, and searching for a stalled loop. Only plain `for` loops join the pieces, but no claim covers a whole call.
 
 ## What's only tested
 - `blockers` and `holdups` end, and list the nearest stages first.
