@@ -43,3 +43,33 @@ README.md or NOTES.md names each of these, so I don't count them as bugs.
 5. **A stage from a copy of the tracker is silently taken as another stage.** Copy a tracker, and add a different probe to each. Asked about the first one's probe, the second answers for its own.
 
 Two refusals also have misleading texts. Finishing a reminder that isn't there says "consumes more items than there are". Creating an item at a due reminder says that it "doesn't follow from any work still held", though the reminder is held there.
+
+## 2027-01-07, at e97b102
+This looks where the review above didn't. The code hasn't changed since, so its findings stand. I found no wrong answer, and one more bug of speed.
+
+### What I tried
+The callers were in separate projects that added the package, and the timings are of optimized builds.
+- Long runs on larger graphs: 1,000 runs of 1,500 steps, on graphs that start with 8 to 27 stages and grow. The times were vector clocks by name, with a last time after all the others, and the steps could tick, hold, filter, round up or close. Frontiers, moved stages, blame, notices, names and the connection that a `Shortcut` names all agreed with my own search.
+- Many ties in blame: meshes of up to 160,000 stages with an item on each, and gates that share a bus.
+- Narrow partial orders: 120,000 items and watches in 2 or 30 chains, created in six orders and consumed in four. None took much over a second.
+- JavaScript and WebAssembly builds of a caller, with a heap 200,000 deep, and a copy of it. A release of the demo as a user's program.
+- Eight tasks that share a tracker, moving items and adding probes. Each watch was handed over once.
+- 20,000,000 batches behind an item that never moves. Memory stayed at 14 MB.
+- An empty graph, and reminder changes built by hand with counts at the ends of Int.
+- bench/main.stet before and after `add_stage` came in. One run of each took about as long.
+
+The cases below use `Pair` from bench/main.stet, unless they say Int.
+
+### Bug
+**Attaching one probe takes three minutes, or a tenth of a second, depending on the order of its two connections.**
+- Input: one stage A, with no connections. Start with an item at (x, n - x) for each x from 0 to n - 1, for n = 5,000. Call `add_stage("probe", [:from(a, Pair { x: n, y: n }), :from(a, Pair { x: 0, y: 0 })])`.
+- Right answer: the probe's frontier is those 5,000 times, in under a second. With the two connections swapped, it takes 0.13 s. NOTES.md says that such times take quadratic time.
+- What it did: it gave a frontier of 5,000 times after 173 s. It took 1.6 s for n = 1,000, and 14 s for 2,000, so it's cubic. It resembles bug 1 above, but that review only found it in `start` and `apply`.
+
+### Known gaps that could hurt, for the owner to decide
+README.md or NOTES.md names each of these, so I don't count them as bugs.
+1. **Blame takes minutes on a shallow circuit with Int times.** Each of n gates connects to its own buffer with delay 2, and each buffer to one output with delay 1. Each gate also connects to one bus, and the bus back to each gate, with delay 1. With an item at each gate at 0, `blockers(output, 3)` took 6 s for 8,000 gates, and 202 s for 40,000. With delay 1 to the buffers, `blockers(output, 2)` lists the same 40,000 items in 0.06 s. README.md warns of a minute on "a long, slow branch", which a user with a bus or a clock net wouldn't take to mean them.
+2. **One straggler makes each small batch slow, though the frontier is a single time.** One stage holds an item at (0, 0), and one at (x + 1, 2n - x) for each x from 0 to n - 1. Move the first item on by (0, 1), n times, with a batch for each move. That took 5 s for n = 1,000, and 149 s for 3,000, though no batch names the other items. If the straggler starts at (0, 11n), so that it hides nothing and the frontier has 3,001 times, it takes 0.1 s. Each batch is only quadratic, as NOTES.md allows, but the run is cubic.
+3. **Finishing a reminder and then asking again in one batch loses it, with no warning.** A connects to B with Int delay 0, with an item at A at 0 and a reminder waiting at B at 5. The batch `[reminder_finished(b, 5), reminder_asked(b, 5)]` is taken, and leaves no reminder. Consume the item, and 5 is complete at B with nothing to collect, so the stage can no longer send its total. Its ticket asked for this, but README.md only mentions the rule under "What's proved", and not where it explains reminders.
+
+`blockers` listed a farther stage before a nearer one in 22 of about 37,000 random calls, counting connections in the whole graph. It listed the right work each time, so I don't count that as a bug either.
