@@ -1,0 +1,46 @@
+// Thousands of times that can't be compared. Each test would run out of steps in cubic time.
+
+import progress { Change, Graph, NewConnection, Stage, Tracker, consumed, created }
+import random
+import ./pairs { Pair, pair }
+
+fn early(n: Size) -> List<Pair> { List.filled_by(n, x => pair(x, n - x)) }
+
+// Each of these is after every early time.
+fn late(n: Size) -> List<Pair> { List.filled_by(n, x => pair(x + n, 2 * n - x)) }
+
+fn lone_stage(times: [Pair]) -> (Tracker<Pair>, Stage) {
+  var graph = Graph<Pair>.new()
+  a = graph.add_stage("A")
+  (Tracker.start(graph, times.map(time => created(a, time))), a)
+}
+
+fn replacing(stage: Stage, gone: [Pair], new: [Pair]) -> List<Change<Pair>> {
+  gone.map(time => consumed(stage, time)) + new.map(time => created(stage, time))
+}
+
+fn by_x(times: [Pair]) -> List<Pair> { times.sorted_by(time => time.x) }
+
+test "one batch replaces a wide frontier, in any order" {
+  var (tracker, a) = lone_stage(early(5000))
+  forward = replacing(a, early(5000), late(5000))
+  var shuffled = copy forward, rng = random.new(1)
+  rng.shuffle(edit shuffled)
+
+  expect tracker.apply(each(forward, forward.reversed(), shuffled)) == [a]
+  expect by_x(tracker.frontier(a)) == late(5000)
+}
+
+test "tracking starts with a wide frontier after the times that it hides, and then shows them" {
+  var (tracker, a) = lone_stage(late(5000) + early(5000))
+  expect by_x(tracker.frontier(a)) == early(5000)
+  tracker.apply(replacing(a, early(5000), []))
+  expect by_x(tracker.frontier(a)) == late(5000)
+}
+
+test "a probe on a wide frontier has a slow connection and a quick one, in either order" {
+  var (tracker, a) = lone_stage(early(5000))
+  connections: List<NewConnection<Pair>> = [:from(a, :add(5000, 5000)), :from(a, :add(0, 0))]
+  probe = tracker.add_stage("probe", each(connections, connections.reversed()))
+  expect by_x(tracker.frontier(probe)) == early(5000)
+}
