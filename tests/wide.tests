@@ -4,10 +4,10 @@ import progress { Change, Graph, NewConnection, Stage, Tracker, consumed, create
 import random
 import ./pairs { Pair, pair }
 
-fn early(n: Size) -> List<Pair> { List.filled_by(n, x => pair(x, n - x)) }
+pub fn early(n: Size) -> List<Pair> { List.filled_by(n, x => pair(x, n - x)) }
 
 // Each of these is after every early time.
-fn late(n: Size) -> List<Pair> { List.filled_by(n, x => pair(x + n, 2 * n - x)) }
+pub fn late(n: Size) -> List<Pair> { List.filled_by(n, x => pair(x + n, 2 * n - x)) }
 
 fn lone_stage(times: [Pair]) -> (Tracker<Pair>, Stage) {
   var graph = Graph<Pair>.new()

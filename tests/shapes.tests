@@ -1,0 +1,70 @@
+// Tries calls on thousands of times, in each shape and order. Stet limits the steps that a test
+// takes, and at this size there's room for quadratic time, but not for cubic.
+
+import progress { Graph, NewConnection, Stage, Timestamp, Tracker, consumed, created }
+import random
+import ./pairs { Pair, pair }
+import ./wide { early, late }
+
+const n = 2000
+
+type Shape = row | rows | chain | two_chains | scattered
+
+// About n times, each of which is before every late time.
+fn Shape.times(self) -> List<Pair> {
+  var rng = random.new(1)
+  match self {
+    :row => early(n)
+    :rows => List.filled_by(n, i => pair(i, n - i % (n / 4) * 2 - 2))
+    :chain => List.filled_by(n, i => pair(i / 2, i - i / 2))
+    :two_chains => List.filled_by(n, i => if i % 2 == 0 { pair(0, i + 1) } else { pair(i, 0) })
+    :scattered => List.filled_by(n, i => pair(i, max(n - i - rng.below(8), 0)))
+  }
+}
+
+// These can't be compared with each other, or with any of the rest.
+fn aside() -> List<Pair> { List.filled_by(n, i => pair(-1 - i, 10 * n + i)) }
+
+type Order = forward | backward | shuffled | inside_out
+
+fn Order.of<Item: Copy + Owned>(self, items: [Item]) -> List<Item> {
+  var rng = random.new(2)
+  match self {
+    :forward => copy items
+    :backward => items.reversed()
+    :shuffled => rng.sample(items, items.size)
+    :inside_out => List
+      .filled_by(items.size, at => at)
+      .sorted_by(at => (2 * at - items.size).abs())
+      .map(at => items[at])
+  }
+}
+
+fn has_earliest(tracker: Tracker<Pair>, stage: Stage, times: [Pair]) -> Bool {
+  earliest =
+    times.filter(time => not times.any(other => other.is_at_or_before(time) and other != time))
+  Set.of(tracker.frontier(stage)) == Set.of(earliest)
+}
+
+test "no shape or order of work, connections or changes makes a call take cubic time" {
+  front = each(Shape.all).times()
+  order = each(Order.all)
+
+  var graph = Graph<Pair>.new()
+  a = graph.add_stage("A")
+  b = graph.add_stage("B")
+  graph.connect(a, b, :add(0, 0))
+  work = (aside() + late(n)).map(time => created(b, time)) + front.map(time => created(a, time))
+  var tracker = Tracker.start(graph, order.of(work))
+  expect has_earliest(tracker, b, front + aside())
+
+  // By the slower connection, each time is hidden by just some of the others.
+  connections: List<NewConnection<Pair>> = [:from(a, :add(0, n / 2)), :from(a, :add(0, 0))]
+  probe = tracker.add_stage("probe", order.of(connections))
+  expect has_earliest(tracker, probe, front)
+
+  tracker.apply(
+    order.of(front.map(time => consumed(a, time)) + late(n).map(time => created(a, time)))
+  )
+  expect has_earliest(tracker, probe, late(n)) and has_earliest(tracker, b, late(n) + aside())
+}
