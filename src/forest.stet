@@ -1,16 +1,53 @@
 // A pairing heap for a partial order. Each time hangs under one that's at or before it, and no root
 // is at or before another, so the roots are the earliest times. If the order is total, there's only
 // one root, and this is an ordinary heap.
+//
+// When a root goes, the trees under it need new places. Thousands of trees that can't be compared
+// may lose thousands of roots in turn, and it would take cubic time to compare them with each
+// other, or with all the roots, each time. So each node remembers enough to avoid that.
 
 import ./timestamp { Timestamp, is_partial_order }
 
-pub type Node<T: Timestamp> { pub readonly time: T, pub readonly later: List<Node<T>> }
+// Up to this many trees, it's cheaper to compare them all than to remember anything.
+const few = 32
+
+// Only speed depends on `mark` and `byes`.
+pub type Node<T: Timestamp> {
+  pub readonly time: T,
+  pub readonly later: List<Node<T>>,
+
+  // Roots are numbered as they come, and none with a number below this is at or before the node.
+  // A root's mark is its number.
+  mark: Int = 0,
+
+  // How many more tournaments the node sits out, of those that have more than a few trees.
+  byes: Size = 0,
+}
   claim every child in @later { @time.is_at_or_before(child.time) }
 
 pub fn Node.new(take time: T) -> Node<T> { Node { time, later: [] } }
 
-// Adds a tree to a forest. It takes up to two comparisons for each root.
-pub fn link<T: Timestamp>(edit roots: List<Node<T>>, take node: Node<T>) {
+// Adds a tree to a forest, and numbers it if it's a root.
+pub fn add<T: Timestamp>(edit roots: List<Node<T>>, take node: Node<T>, edit next_number: Int) {
+  claim every time: T {
+    holds(roots, time) == (holds(old roots, time) or (old node).has(time))
+  }
+
+  claim every root in roots {
+    root.time == (old node).time or has_root(old roots, root.time)
+  }
+
+  claim if are_incomparable(old roots) { are_incomparable(roots) }
+
+  if link(edit roots, node) {
+    roots[roots.size - 1].mark = next_number
+    next_number +%= 1  // It could only wrap after centuries, and no answer would change.
+  }
+}
+
+// Returns true if the tree is now the last root. It takes up to two comparisons for each root.
+fn link<T: Timestamp>(edit roots: List<Node<T>>, take node: Node<T>) -> ignorable Bool {
+  claim if result { roots.size > 0 }
   claim every time: T {
     holds(roots, time) == (holds(old roots, time) or (old node).has(time))
   }
@@ -23,32 +60,49 @@ pub fn link<T: Timestamp>(edit roots: List<Node<T>>, take node: Node<T>) {
 
   if roots.find_where(root => root.time.is_at_or_before(node.time)) is some(at) {
     roots[at].later.push(node)
-    return
+    return false
   }
 
-  var top = take node, at: Size = 0
-  while at < roots.size {
-    invariant every time: T {
-      (holds(roots, time) or top.has(time)) == (holds(old roots, time) or (old node).has(time))
-    }
-
-    invariant every root in roots { has_root(old roots, root.time) }
-    invariant every i in 0..at { not top.time.is_at_or_before(roots[i].time) }
-    invariant if are_incomparable(old roots) { are_incomparable(roots) }
-
-    if top.time.is_at_or_before(roots[at].time) {
-      top.later.push(roots.swap_remove(at))
-    } else {
-      at += 1
-    }
-  }
-
+  var top = take node
+  top.gather(edit roots)
   roots.push(top)
+  true
+}
+
+// Takes in all the trees that this one is at or before.
+fn Node.gather(edit self, edit trees: List<Node<T>>) {
+  claim @time == old @time and trees.size <= old trees.size
+  claim every time: T {
+    (holds(trees, time) or @has(time)) == (holds(old trees, time) or (old self).has(time))
+  }
+
+  claim every tree in trees {
+    has_root(old trees, tree.time) and not @time.is_at_or_before(tree.time)
+  }
+
+  claim if are_incomparable(old trees) { are_incomparable(trees) }
+
+  var at: Size = 0
+  while at < trees.size {
+    invariant every time: T {
+      (holds(trees, time) or @has(time)) == (holds(old trees, time) or (old self).has(time))
+    }
+
+    invariant every tree in trees { has_root(old trees, tree.time) }
+    invariant every i in 0..at { not @time.is_at_or_before(trees[i].time) }
+    invariant if are_incomparable(old trees) { are_incomparable(trees) }
+
+    if @time.is_at_or_before(trees[at].time) { @later.push(trees.swap_remove(at)) } else { at += 1 }
+  }
 }
 
 // Adds many trees. They're first paired off as in a tournament. Linking them one at a time could
 // hang them all under one root, to be linked again when it's removed, and so take quadratic time.
-pub fn link_all<T: Timestamp>(edit roots: List<Node<T>>, take nodes: List<Node<T>>) {
+pub fn add_all<T: Timestamp>(
+  edit roots: List<Node<T>>,
+  take nodes: List<Node<T>>,
+  edit next_number: Int,
+) {
   claim every time: T {
     holds(roots, time) == (holds(old roots, time) or holds(old nodes, time))
   }
@@ -61,9 +115,114 @@ pub fn link_all<T: Timestamp>(edit roots: List<Node<T>>, take nodes: List<Node<T
   claim never panics except ["deep recursion"]
   claim terminates
 
-  link_each(edit roots, paired_off(nodes))
+  if nodes.size <= few {
+    for node in take paired_off(nodes) { add(edit roots, node, edit next_number) }
+    return
+  }
+
+  // Only a tree that's about to be a root is compared with all the rest.
+  var strays = hang_under(edit roots, paired_off_with_byes(nodes), next_number)
+  while strays.size > 0 {
+    decreases strays.size
+    invariant every time: T {
+      (holds(roots, time) or holds(strays, time))
+        == (holds(old roots, time) or holds(old nodes, time))
+    }
+
+    var top = strays.swap_remove(find_earliest(strays))
+    top.gather(edit strays)
+    add(edit roots, top, edit next_number)
+  }
 }
 
+// Hangs trees under the roots, and returns those that no root is at or before.
+fn hang_under<T: Timestamp>(
+  edit roots: List<Node<T>>,
+  take nodes: List<Node<T>>,
+  next_number: Int,
+) -> List<Node<T>> {
+  claim every time: T {
+    (holds(roots, time) or holds(result, time))
+      == (holds(old roots, time) or holds(old nodes, time))
+  }
+
+  claim roots.size == old roots.size and every i, root in roots { root.time == (old roots)[i].time }
+  claim every stray in result { has_root(old nodes, stray.time) }
+
+  var by_number = List.filled_by(roots.size, at => at), strays = List<Node<T>>()
+  by_number.sort_by_int(at => roots[at].mark)
+  for done, node in take nodes {
+    invariant every time: T {
+      (holds(roots, time) or holds(strays, time))
+        == (holds(old roots, time) or holds((old nodes)[..done], time))
+    }
+
+    var tree = take node
+    if find_parent(roots, by_number, tree.time, edit tree.mark) is some(at) {
+      roots[at].later.push(tree)
+    } else {
+      tree.mark = next_number
+      strays.push(tree)
+    }
+  }
+
+  strays
+}
+
+// Returns the position of a root that's at or before `time`. The search resumes at `mark`, so each
+// root turns a tree down once, however often the tree moves.
+fn find_parent<T: Timestamp>(roots: [Node<T>], by_number: [Int], time: T, edit mark: Int) -> Int? {
+  proved require every at in by_number { 0 <= at < roots.size }
+  claim if result is some(at) {
+    0 <= at < roots.size and roots[at].time.is_at_or_before(time)
+  }
+
+  untried = by_number[by_number.partition_point(at => roots[at].mark < mark)..]
+
+  // If the roots go in order, from either end, a tree under the middle one seldom has to move.
+  middle = try untried.get(untried.size / 2)
+  if roots[middle].time.is_at_or_before(time) { return middle }
+
+  first = try untried.first_where(at => roots[at].time.is_at_or_before(time))
+  mark = roots[first].mark
+  first
+}
+
+// Returns the position of a tree that has no other before it.
+fn find_earliest<T: Timestamp>(trees: [Node<T>]) -> Size {
+  claim if trees.size > 0 { result < trees.size }
+
+  var earliest: Size = 0
+  for at, tree in trees {
+    if tree.time.is_at_or_before(trees[earliest].time) { earliest = at }
+  }
+
+  earliest
+}
+
+fn paired_off_with_byes<T: Timestamp>(take nodes: List<Node<T>>) -> List<Node<T>> {
+  claim every time: T { holds(result, time) == holds(old nodes, time) }
+  claim every root in result { has_root(old nodes, root.time) }
+
+  var players = List<Node<T>>(), resting = List<Node<T>>()
+  for done, node in take nodes {
+    invariant every time: T {
+      (holds(players, time) or holds(resting, time)) == holds((old nodes)[..done], time)
+    }
+
+    if node.byes == 0 {
+      players.push(node)
+    } else {
+      resting.push(Node { ..node, byes: node.byes - 1 })
+    }
+  }
+
+  resting.append(paired_off(players))
+  resting
+}
+
+// A node that's compared with many others earns as many byes, which spreads the cost over its
+// moves. They have to run out, or times that could be compared might never be paired off again.
 fn paired_off<T: Timestamp>(take nodes: List<Node<T>>) -> List<Node<T>> {
   claim every time: T { holds(result, time) == holds(old nodes, time) }
   claim every root in result { has_root(old nodes, root.time) }
@@ -71,23 +230,22 @@ fn paired_off<T: Timestamp>(take nodes: List<Node<T>>) -> List<Node<T>> {
   if nodes.size <= 1 { return nodes }
   var first_half = take nodes
   second_half = first_half.split_off(first_half.size / 2)
-  var roots = paired_off(first_half)
-  link_each(edit roots, paired_off(second_half))
+  var roots = paired_off(first_half), rivals = paired_off(second_half)
+  byes = max(roots.size, rivals.size)
+  if byes > few {
+    give_byes(edit roots, byes)
+    give_byes(edit rivals, byes)
+  }
+
+  for rival in take rivals { link(edit roots, rival) }
   roots
 }
 
-fn link_each<T: Timestamp>(edit roots: List<Node<T>>, take nodes: List<Node<T>>) {
-  claim every time: T {
-    holds(roots, time) == (holds(old roots, time) or holds(old nodes, time))
-  }
+fn give_byes<T: Timestamp>(edit nodes: List<Node<T>>, byes: Size) {
+  claim every time: T { holds(nodes, time) == holds(old nodes, time) }
+  claim every node in nodes { has_root(old nodes, node.time) }
 
-  claim every root in roots {
-    has_root(old roots, root.time) or has_root(old nodes, root.time)
-  }
-
-  claim if are_incomparable(old roots) { are_incomparable(roots) }
-
-  for node in take nodes { link(edit roots, node) }
+  for edit node in nodes { node.byes = byes }
 }
 
 // Replaces each tree whose top isn't one of the keys with the trees under it.

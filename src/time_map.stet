@@ -6,7 +6,12 @@ import ./timestamp { Timestamp, is_partial_order }
 // Only a root can be found by its time, so when another key is removed, its node stays until it
 // comes to the top or the forest is rebuilt. `stale` counts the nodes that have been left like that
 // since the last rebuild.
-pub type TimeMap<T: Timestamp, V: Owned> { entries: Map<T, V>, roots: List<Node<T>>, stale: Size }
+pub type TimeMap<T: Timestamp, V: Owned> {
+  entries: Map<T, V>,
+  roots: List<Node<T>>,
+  stale: Size,
+  next_number: Int,
+}
   claim every time: T {
     if @entries.has(time) { forest.holds(@roots, time) }
   }
@@ -19,7 +24,7 @@ pub type TimeMap<T: Timestamp, V: Owned> { entries: Map<T, V>, roots: List<Node<
 pub fn TimeMap.new() -> TimeMap<T, V> {
   claim result.frontier().is_empty() and every time: T { result.get(time) is none }
 
-  TimeMap { entries: Map(), roots: [], stale: 0 }
+  TimeMap { entries: Map(), roots: [], stale: 0, next_number: 0 }
 }
 
 pub fn TimeMap.get(self, time: T) -> edit V? { @entries.get(time) }
@@ -77,7 +82,7 @@ pub fn TimeMap.insert(edit self, time: T, take value: V) {
   }
 
   @entries[time] = value
-  forest.link(edit @roots, Node(time))
+  forest.add(edit @roots, Node(time), edit @next_number)
 }
 
 pub fn TimeMap.remove(edit self, time: T) {
@@ -91,7 +96,7 @@ pub fn TimeMap.remove(edit self, time: T) {
   _ = @entries.swap_remove(time)
   if @roots.find_where(root => root.time == time) is some(at) {
     orphans = forest.live_trees(@roots.swap_remove(at), @entries)
-    forest.link_all(edit @roots, orphans)
+    forest.add_all(edit @roots, orphans, edit @next_number)
   } else {
     @stale += 1
   }
@@ -99,7 +104,7 @@ pub fn TimeMap.remove(edit self, time: T) {
   // Without this, a time that stayed put would keep every later one that came and went.
   if @stale > @entries.size {
     @roots.clear()
-    forest.link_all(edit @roots, @entries.map((key, _) => Node(key)))
+    forest.add_all(edit @roots, @entries.map((key, _) => Node(key)), edit @next_number)
     @stale = 0
   }
 }
