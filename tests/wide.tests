@@ -3,6 +3,7 @@
 import progress { Change, Graph, NewConnection, Stage, Tracker, consumed, created }
 import random
 import ./pairs { Pair, pair }
+import ./watches { watch }
 
 pub fn early(n: Size) -> List<Pair> { List.filled_by(n, x => pair(x, n - x)) }
 
@@ -43,4 +44,17 @@ test "a probe on a wide frontier has a slow connection and a quick one, in eithe
   connections: List<NewConnection<Pair>> = [:from(a, :add(5000, 5000)), :from(a, :add(0, 0))]
   probe = tracker.add_stage("probe", each(connections, connections.reversed()))
   expect by_x(tracker.frontier(probe)) == early(5000)
+}
+
+test "watches that aren't due don't hold up a batch on a wide frontier" {
+  var (tracker, a) = lone_stage(early(10_000))
+  watched = List.filled_by(10_000, x => pair(x, 12_500 - x))
+  for time in watched { tracker.watch(a, time) }
+
+  next = List.filled_by(10_000, x => pair(x, 10_001 - x))
+  tracker.apply(replacing(a, early(10_000), next))
+  expect tracker.collect().is_empty()
+
+  tracker.apply(replacing(a, next, []))
+  expect tracker.collect().sorted_by(notice => notice.time.x) == watched.map(time => watch(a, time))
 }
