@@ -1,17 +1,16 @@
 // Tries calls on thousands of times, in each shape and order. Stet limits the steps that a test
-// takes, and at this size there's room for quadratic time, but not for cubic.
+// takes, and at these sizes there's room for quadratic time, but not for cubic.
 
 import progress { Graph, NewConnection, Stage, Timestamp, Tracker, consumed, created }
 import random
 import ./pairs { Pair, pair }
-import ./wide { early, late }
-
-const n = 2000
+import ./watches { watch }
+import ./wide { early, late, lone_stage }
 
 type Shape = row | rows | chain | two_chains | scattered
 
 // About n times, each of which is before every late time.
-fn Shape.times(self) -> List<Pair> {
+fn Shape.times(self, n: Size) -> List<Pair> {
   var rng = random.new(1)
   match self {
     :row => early(n)
@@ -23,7 +22,7 @@ fn Shape.times(self) -> List<Pair> {
 }
 
 // These can't be compared with each other, or with any of the rest.
-fn aside() -> List<Pair> { List.filled_by(n, i => pair(-1 - i, 10 * n + i)) }
+fn aside(n: Size) -> List<Pair> { List.filled_by(n, i => pair(-1 - i, 10 * n + i)) }
 
 type Order = forward | backward | shuffled | inside_out
 
@@ -47,16 +46,17 @@ fn has_earliest(tracker: Tracker<Pair>, stage: Stage, times: [Pair]) -> Bool {
 }
 
 test "no shape or order of work, connections or changes makes a call take cubic time" {
-  front = each(Shape.all).times()
+  n = 2000
+  front = each(Shape.all).times(n)
   order = each(Order.all)
 
   var graph = Graph<Pair>.new()
   a = graph.add_stage("A")
   b = graph.add_stage("B")
   graph.connect(a, b, :add(0, 0))
-  work = (aside() + late(n)).map(time => created(b, time)) + front.map(time => created(a, time))
+  work = (aside(n) + late(n)).map(time => created(b, time)) + front.map(time => created(a, time))
   var tracker = Tracker.start(graph, order.of(work))
-  expect has_earliest(tracker, b, front + aside())
+  expect has_earliest(tracker, b, front + aside(n))
 
   // By the slower connection, each time is hidden by just some of the others.
   connections: List<NewConnection<Pair>> = [:from(a, :add(0, n / 2)), :from(a, :add(0, 0))]
@@ -66,5 +66,20 @@ test "no shape or order of work, connections or changes makes a call take cubic 
   tracker.apply(
     order.of(front.map(time => consumed(a, time)) + late(n).map(time => created(a, time)))
   )
-  expect has_earliest(tracker, probe, late(n)) and has_earliest(tracker, b, late(n) + aside())
+  expect has_earliest(tracker, probe, late(n)) and has_earliest(tracker, b, late(n) + aside(n))
+}
+
+test "nor does any shape of watches that come due, beside others that don't" {
+  n = 4000
+  front = each(Shape.all).times(n)
+  order = each(Order.forward, :shuffled)
+
+  // Each watch that stays waiting is after all the work that goes, and some of the late work.
+  waiting = late(n).map(time => pair(time.x, time.y + n / 4))
+  var (tracker, a) = lone_stage(order.of(aside(n) + front + late(n)))
+  for time in order.of(waiting + front) { tracker.watch(a, time) }
+
+  tracker.apply(order.of(front).map(time => consumed(a, time)))
+  due = tracker.collect()
+  expect due.size == front.size and Set.of(due) == Set.of(front.map(time => watch(a, time)))
 }

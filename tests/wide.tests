@@ -10,7 +10,7 @@ pub fn early(n: Size) -> List<Pair> { List.filled_by(n, x => pair(x, n - x)) }
 // Each of these is after every early time.
 pub fn late(n: Size) -> List<Pair> { List.filled_by(n, x => pair(x + n, 2 * n - x)) }
 
-fn lone_stage(times: [Pair]) -> (Tracker<Pair>, Stage) {
+pub fn lone_stage(times: [Pair]) -> (Tracker<Pair>, Stage) {
   var graph = Graph<Pair>.new()
   a = graph.add_stage("A")
   (Tracker.start(graph, times.map(time => created(a, time))), a)
