@@ -59,6 +59,22 @@ pub fn TimeMap.first(self) -> T? {
   @roots.first()?.time
 }
 
+// Returns one of the earliest keys that passes a test, and its position among them. It searches
+// from `start`, and then from the beginning. Removing a key seldom changes those before it, so a
+// caller that resumes there doesn't test them again each time.
+pub fn TimeMap.find_earliest(self, start: Size, passes: pure fn(T) -> Bool) -> (Size, T)? {
+  claim if result is some((_, time)) {
+    @frontier().has(time) and passes(time)
+  } else {
+    every time in @frontier() { not passes(time) }
+  }
+
+  split = min(start, @roots.size)
+  at = @roots[split..].find_where(root => passes(root.time)).map(offset => split + offset)
+    else try @roots[..split].find_where(root => passes(root.time))
+  (at, @roots[at].time)
+}
+
 pub fn TimeMap.is_earliest(self, time: T) -> Bool {
   claim result == @frontier().has(time)
 

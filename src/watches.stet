@@ -53,7 +53,8 @@ pub fn Watches.cancel(edit self, stage: Size, time: T) {
 }
 
 // Finds the watches that a batch has made due. Each was held back by a time that has left its
-// stage's frontier, and so is among those that `changed`.
+// stage's frontier, and so is among those that `changed`. A stage's watches are tried for all of
+// those at once, since each try may go through its whole frontier.
 pub fn Watches.find_due(edit self, frontiers: Frontiers<T>, changed: [(Size, T)]) {
   proved require every place in changed { place.0 < frontiers.stage_count() }
   claim never panics except ["deep recursion"]
@@ -62,44 +63,59 @@ pub fn Watches.find_due(edit self, frontiers: Frontiers<T>, changed: [(Size, T)]
     @is_accounted_for(frontiers, [])
   }
 
+  var by_stage = Map<Size, List<T>>()
   for done, (stage, time) in changed {
-    invariant if is_partial_order<T>() and (old self).is_accounted_for(frontiers, changed) {
-      @is_accounted_for(frontiers, changed[done..])
+    invariant every watched, _ in by_stage { watched < frontiers.stage_count() }
+    invariant every place in changed[..done] {
+      if @waiting.has(place.0) { by_stage.get(place.0) is some(times) and times.has(place.1) }
     }
 
-    @release(frontiers, stage, time)
+    if @waiting.has(stage) { by_stage.get_or_insert(stage, []).push(time) }
+  }
+
+  for stage, times in by_stage {
+    invariant if is_partial_order<T>() { @has_found(old self, frontiers) }
+    invariant every place: Place<T> {
+      if is_partial_order<T>()
+          and (old self).is_accounted_for(frontiers, changed)
+          and @has_missed(frontiers, place) {
+        _rest.has(place.stage)
+      }
+    }
+
+    @release(frontiers, stage, times)
   }
 }
 
-fn Watches.release(edit self, frontiers: Frontiers<T>, stage: Size, from: T) {
+fn Watches.release(edit self, frontiers: Frontiers<T>, stage: Size, changed: [T]) {
   proved require stage < frontiers.stage_count()
   claim never panics except ["deep recursion"]
   claim if is_partial_order<T>() { @has_found(old self, frontiers) }
 
-  // A complete time is only left if it's behind one that `from` didn't hold back.
+  // A complete time is only left if it's behind one that none of those that changed held back.
   claim every time: T {
     if is_partial_order<T>() and @has_missed(frontiers, Place { stage, time }) {
       any first: T {
         @has_missed(frontiers, Place { stage, time: first })
           and first.is_at_or_before(time)
-          and not from.is_at_or_before(first)
+          and not has_at_or_before(changed, first)
       }
     }
   }
 
   edit waiting = @waiting.get(stage) else return
-  complete = take_complete(edit waiting, frontiers, stage, from)
+  complete = take_complete(edit waiting, frontiers, stage, changed)
   proof if is_partial_order<T>() { time_map.frontier_is_earliest(waiting) }
   if not complete.is_empty() { @due.get_or_insert(stage, Set()).extend(complete) }
 }
 
 // Removes the earliest times for as long as they're complete, since none that's after an open time
-// can be. It doesn't ask the frontier about those that `from` couldn't have held back.
+// can be. It only asks the frontier about those that a time that changed could have held back.
 fn take_complete<T: Timestamp>(
   edit waiting: TimeMap<T, ()>,
   frontiers: Frontiers<T>,
   stage: Size,
-  from: T,
+  changed: [T],
 ) -> List<T> {
   proved require stage < frontiers.stage_count()
   claim never panics except ["deep recursion"]
@@ -111,35 +127,24 @@ fn take_complete<T: Timestamp>(
 
   claim every time in result { not is_open(frontiers, Place { stage, time }) }
   claim every time in waiting.frontier() {
-    if is_partial_order<T>() and from.is_at_or_before(time) {
+    if is_partial_order<T>() and has_at_or_before(changed, time) {
       is_open(frontiers, Place { stage, time })
     }
   }
 
-  var taken = List<T>()
-  spec var passes = 0
+  var taken = List<T>(), start: Size = 0
   loop {
     // The loop ends. This stands for a `decreases`, which couldn't depend on the assumptions.
-    invariant if is_partial_order<T>() { passes + waiting.size() <= (old waiting).size() }
+    invariant if is_partial_order<T>() { taken.size + waiting.size() <= (old waiting).size() }
 
-    complete = waiting.earliest()
-      .filter(time => from.is_at_or_before(time) and not frontiers.covers(stage, time))
-    if complete.is_empty() { return taken }
+    (at, complete) = waiting.find_earliest(start, time => {
+      changed.any(from => from.is_at_or_before(time)) and not frontiers.covers(stage, time)
+    }) else return taken
 
-    spec passes += 1
-    spec before = waiting
     proof if is_partial_order<T>() { time_map.frontier_is_earliest(waiting) }
-    for done, time in complete {
-      invariant every t: T {
-        waiting.has(t) == (before.has(t) and not complete[..done].has(t))
-      }
-
-      invariant if is_partial_order<T>() { waiting.size() + Int(done > 0) <= before.size() }
-
-      waiting.remove(time)
-    }
-
-    taken.append(complete)
+    waiting.remove(complete)
+    taken.push(complete)
+    start = at
   }
 }
 

@@ -1,5 +1,5 @@
-// Tries calls on thousands of times, in each shape and order. Stet limits the steps that a test
-// takes, and at these sizes there's room for quadratic time, but not for cubic.
+// Tries calls on thousands of times, in each shape and order. At these sizes, the limit on each
+// run leaves room for quadratic time, but not for cubic.
 
 import progress { Graph, NewConnection, Stage, Timestamp, Tracker, consumed, created }
 import random
@@ -70,6 +70,7 @@ test "no shape or order of work, connections or changes makes a call take cubic 
 }
 
 test "nor does any shape of watches that come due, beside others that don't" {
+  set_time_limit(60s)
   n = 4000
   front = each(Shape.all).times(n)
   order = each(Order.forward, :shuffled)

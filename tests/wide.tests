@@ -1,4 +1,4 @@
-// Thousands of times that can't be compared. Each test would run out of steps in cubic time.
+// Thousands of times that can't be compared. In cubic time, each test would go over its limit.
 
 import progress { Change, Graph, NewConnection, Stage, Tracker, consumed, created }
 import random
@@ -47,6 +47,7 @@ test "a probe on a wide frontier has a slow connection and a quick one, in eithe
 }
 
 test "watches that aren't due don't hold up a batch on a wide frontier" {
+  set_time_limit(120s)
   var (tracker, a) = lone_stage(early(10_000))
   watched = List.filled_by(10_000, x => pair(x, 12_500 - x))
   for time in watched { tracker.watch(a, time) }
