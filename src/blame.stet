@@ -4,6 +4,10 @@
 // backward. So this searches forward from each item. What one search learns often settles the
 // next: if a time at some stage is soon enough then so is each earlier one, and if it's too late
 // then so is each later one.
+//
+// A search that succeeds only learns about the way that it took. Its other visits are detours,
+// which the next search may make again, as when all of a circuit's gates drive a bus. So a detour
+// that recurs gets a search of its own.
 
 part proofs/blame
 
@@ -34,6 +38,20 @@ type Search<T: Timestamp> {
   claim @deadline == @question.goal.time
   claim every stage, _ in @bounds { stage < @question.graph.outgoing.size }
   claim if @question.is_fair() { @question.agrees_with(@bounds) }
+
+// What one search found out, and the places that it visited and learned nothing about.
+type Finding<T: Timestamp> { is_in_time: Bool, detours: List<(Size, T)> = [] }
+
+// The detours that a call's searches have made.
+type Detours {
+  stages: Set<Size> = Set(),
+  rng: random.Rng = random.new(0),
+
+  // The connections that the items' searches have followed on detours, less twice those that the
+  // extra searches have. Those stop when it runs out, so they add about half to the waste at most.
+  // It's only an estimate of effort, so it may saturate.
+  credit: Int = 0,
+}
 
 pub fn blockers<T: Timestamp>(
   graph: Graph<T>,
@@ -165,17 +183,56 @@ fn Search.judge(edit self, graph: Graph<T>, suspects: [Work<T>]) -> List<Bool> {
   var order = List.filled_by(suspects.size, index => index), rng = random.new(0)
   rng.shuffle(edit order)
 
-  var is_blocker = List.filled(suspects.size, false)
+  var is_blocker = List.filled(suspects.size, false), detours = Detours {}
   for done, index in order {
     invariant every i in order[..done] {
       0 <= i < suspects.size
         and question.is_answer(suspects[i].stage.index, suspects[i].time, is_blocker[i])
     }
 
-    is_blocker[index] = @can_arrive(graph, suspects[index].stage.index, suspects[index].time)
+    Work { stage, time, .. } = suspects[index]
+    finding = @explore(graph, stage.index, time)
+    is_blocker[index] = finding.is_in_time
+    @look_into(graph, take finding.detours, edit detours)
   }
 
   is_blocker
+}
+
+// Searches from those of an item's detours whose stages have had one before, just to learn about
+// them.
+fn Search.look_into(
+  edit self,
+  graph: Graph<T>,
+  take places: List<(Size, T)>,
+  edit detours: Detours,
+) {
+  spec question = old @question
+
+  proved require identical(graph, question.graph) and question.are_open(places)
+  claim never panics except [Connection.arrival, Agenda.next, add_reasons, "deep recursion"]
+  claim identical(@question, question)
+
+  detours.credit = detours.credit.saturating_add(cost_of(graph, places))
+
+  // In a fixed order, the way to a bus could use up the credit each time, before the bus's turn.
+  detours.rng.shuffle(edit places)
+  for (stage, time) in places {
+    if not detours.stages.add(stage) and detours.credit > 0 {
+      further = @explore(graph, stage, time).detours
+      detours.credit -= cost_of(graph, further).saturating_mul(2)
+    }
+  }
+}
+
+// Returns the number of connections that visits to these places follow.
+fn cost_of<T: Timestamp>(graph: Graph<T>, places: [(Size, T)]) -> Int {
+  proved require every place in places { place.0 < graph.outgoing.size }
+  claim result >= 0
+
+  var cost = 0
+  for (stage, _) in places { cost = cost.saturating_add(graph.outgoing[stage].size) }
+  cost
 }
 
 // Returns none if it will take a search to tell whether work at this stage and time is soon enough.
@@ -203,7 +260,7 @@ fn Search.verdict(self, stage: Size, time: T) -> Bool? {
 
 // Follows work from one stage and time, earliest arrivals first, until it's known to be soon enough
 // or has nowhere new to go.
-fn Search.can_arrive(edit self, graph: Graph<T>, start: Size, start_time: T) -> Bool {
+fn Search.explore(edit self, graph: Graph<T>, start: Size, start_time: T) -> Finding<T> {
   spec question = old @question
   spec origin = Place { stage: start, time: start_time }
 
@@ -211,9 +268,10 @@ fn Search.can_arrive(edit self, graph: Graph<T>, start: Size, start_time: T) -> 
   proved require if question.is_fair() { question.is_open(start, start_time) }
   claim never panics except [Connection.arrival, Agenda.next, add_reasons, "deep recursion"]
   claim identical(@question, question)
-  claim question.is_answer(start, start_time, result)
+  claim question.is_answer(start, start_time, result.is_in_time)
+  claim question.are_open(result.detours)
 
-  if @verdict(start, start_time) is some(verdict) { return verdict }
+  if @verdict(start, start_time) is some(is_in_time) { return Finding { is_in_time } }
 
   var walk = Walk.new(start, start_time)
   while walk.next() is some((stage, time)) {
@@ -228,7 +286,7 @@ fn Search.can_arrive(edit self, graph: Graph<T>, start: Size, start_time: T) -> 
 
     if @follow(graph, stage, time, edit walk, proof_only(origin)) {
       @learn_path(walk.came_from, (stage, time))
-      return true
+      return Finding { is_in_time: true, detours: @undecided(walk.visited) }
     }
   }
 
@@ -238,7 +296,7 @@ fn Search.can_arrive(edit self, graph: Graph<T>, start: Size, start_time: T) -> 
   }
 
   @learn_too_late(walk.visited)
-  false
+  Finding { is_in_time: false }
 }
 
 // Returns true if a connection takes work from here to a place that's known to be soon enough.
@@ -279,6 +337,22 @@ fn Search.follow(
   }
 
   false
+}
+
+// Returns the places that it would still take a search to tell about.
+fn Search.undecided(self, visited: Map<Size, List<T>>) -> List<(Size, T)> {
+  claim every place in result {
+    @bounds.has(place.0) and visited.get(place.0) is some(times) and times.has(place.1)
+  }
+
+  var places = List<(Size, T)>()
+  for stage, times in visited {
+    for time in times {
+      if @verdict(stage, time) is none { places.push((stage, time)) }
+    }
+  }
+
+  places
 }
 
 // Notes that each place on the way to `end` was soon enough.

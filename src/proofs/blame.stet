@@ -13,6 +13,12 @@ spec fn Question.is_open(self, stage: Size, time: T) -> Bool {
   has_at_or_before(@frontiers.at(stage), time)
 }
 
+spec fn Question.are_open(self, places: [(Size, T)]) -> Bool {
+  every place in places {
+    place.0 < @graph.outgoing.size and (not @is_fair() or @is_open(place.0, place.1))
+  }
+}
+
 // What the search relies on: the spec's assumptions, and that open places only lead to open ones.
 pub spec fn Question.is_fair(self) -> Bool {
   is_partial_order<T>()
