@@ -1,6 +1,6 @@
 // Thousands of times that can't be compared. In cubic time, each test would go over its limit.
 
-import progress { Change, Graph, NewConnection, Stage, Tracker, consumed, created }
+import progress { Change, Graph, Holdup, NewConnection, Stage, Tracker, Work, consumed, created }
 import random
 import ./pairs { Pair, pair }
 import ./watches { watch }
@@ -58,4 +58,17 @@ test "watches that aren't due don't hold up a batch on a wide frontier" {
 
   tracker.apply(replacing(a, next, []))
   expect tracker.collect().sorted_by(notice => notice.time.x) == watched.map(time => watch(a, time))
+}
+
+test "each time in a wide frontier is blamed on its own item, after a long step" {
+  var graph = Graph<Pair>.new()
+  a = graph.add_stage("A")
+  b = graph.add_stage("B")
+  graph.connect(a, b, :add(4000, 4000))
+  tracker = Tracker.start(graph, early(4000).map(time => created(a, time)))
+
+  expect tracker.holdups(b).sorted_by(holdup => holdup.time.x) == List.filled_by(4000, x => Holdup {
+    time: pair(x + 4000, 8000 - x),
+    work: [Work { stage: a, time: pair(x, 4000 - x), count: 1 }],
+  })
 }
