@@ -3,7 +3,8 @@
 
 import progress { Graph, NewConnection, Stage, Timestamp, Tracker, consumed, created }
 import random
-import ./pairs { Pair, pair }
+import ./model { Link, Model }
+import ./pairs { Move, Pair, pair }
 import ./watches { watch }
 import ./wide { early, late, lone_stage }
 
@@ -83,4 +84,43 @@ test "nor does any shape of watches that come due, beside others that don't" {
   tracker.apply(order.of(front).map(time => consumed(a, time)))
   due = tracker.collect()
   expect due.size == front.size and Set.of(due) == Set.of(front.map(time => watch(a, time)))
+}
+
+// Each graph's work starts at stage 0, and takes so long to reach stage 2 that any of it might be
+// to blame for any time there.
+type Route = straight | forked | looping | merging
+
+fn Route.links(self, n: Size) -> List<Link<Pair>> {
+  further: List<(Int, Int, Move)> = match self {
+    :straight => [(1, 2, :add(0, 0))]
+    :forked => [(1, 2, :add(0, 1)), (0, 2, :add(3 * n, 0))]
+    :looping => [(1, 2, :add(0, 0)), (1, 0, :add(1, 0)), (2, 1, :add(0, 1))]
+    :merging => [(1, 2, :raise_y(n + n / 4))]
+  }
+
+  [Link<Pair> { from: 0, to: 1, step: :add(n, n) }]
+    + further.map(((from, to, step)) => Link<Pair> { from, to, step })
+}
+
+test "nor does any way from wide work to a stage, when its holdups are asked for" {
+  n = 2000
+  times = each(Shape.row, :scattered).times(n)
+  model = Model { links: each(Route.all).links(n) }
+
+  var graph = Graph<Pair>.new()
+  stages = List.filled_by(3, _ => graph.add_stage(""))
+  for Link { from, to, step } in model.links { graph.connect(stages[from], stages[to], step) }
+  tracker = Tracker.start(graph, times.map(time => created(stages[0], time)))
+
+  arrivals = times.map(time => (time, model.arrivals(0, time, 2)))
+  holdups = tracker.holdups(stages[2])
+  expect has_earliest(tracker, stages[2], arrivals.flat_map(item => item.1))
+  expect holdups.map(holdup => holdup.time) == tracker.frontier(stages[2])
+  for holdup in holdups {
+    in_time = arrivals.filter_map(((time, at_end)) => {
+      if at_end.any(arrival => arrival.is_at_or_before(holdup.time)) { time } else { none }
+    })
+
+    expect holdup.work.map(work => work.time) == in_time
+  }
 }
