@@ -3,6 +3,7 @@
 
 pub module
 
+import ./src/blame
 import ./src/counts
 import ./src/graph
 import ./src/loops
@@ -22,7 +23,7 @@ pub type Tracker<T: Timestamp> = tracker.Tracker<T>
 pub type Change<T: Timestamp> = counts.Change<T>
 pub type Work<T: Timestamp> = counts.Work<T>
 pub type WorkKind = counts.WorkKind
-pub type Holdup<T: Timestamp> = tracker.Holdup<T>
+pub type Holdup<T: Timestamp> = blame.Holdup<T>
 pub type Notice<T: Timestamp> = notices.Notice<T>
 pub type NoticeKind = notices.NoticeKind
 pub type NoticeStatus<T: Timestamp> = notices.NoticeStatus<T>

@@ -14,6 +14,7 @@ part proofs/blame
 import random
 import ./agenda { Agenda, add_reasons }
 import ./counts { Work, WorkKind, has_no_repeats, is_listed }
+import ./forecast { Forecast, keeps_to }
 import ./frontiers { Frontiers }
 import ./graph { Connection, Graph, connects }
 import ./held { Held }
@@ -24,6 +25,12 @@ import ./paths {
 import ./time_map { has_at_or_before }
 import ./timestamp { Timestamp, is_partial_order }
 import ./walk { Walk }
+
+// One of the times in a stage's frontier, and the work that could arrive there at that time.
+pub data Holdup<T: Timestamp> { time: T, work: List<Work<T>> }
+
+// The blockers for one deadline, and how many stages the items' searches visited in all.
+pub data Blame<T: Timestamp> { work: List<Work<T>>, visits: Int }
 
 // What's known about work at one stage: the latest times that are soon enough, and the earliest
 // that are too late.
@@ -39,8 +46,9 @@ type Search<T: Timestamp> {
   claim every stage, _ in @bounds { stage < @question.graph.outgoing.size }
   claim if @question.is_fair() { @question.agrees_with(@bounds) }
 
-// What one search found out, and the places that it visited and learned nothing about.
-type Finding<T: Timestamp> { is_in_time: Bool, detours: List<(Size, T)> = [] }
+// What one search found out, how many stages it visited, and the places that it visited and learned
+// nothing about.
+type Finding<T: Timestamp> { is_in_time: Bool, visits: Size = 0, detours: List<(Size, T)> = [] }
 
 // The detours that a call's searches have made.
 type Detours {
@@ -59,7 +67,7 @@ pub fn blockers<T: Timestamp>(
   frontiers: Frontiers<T>,
   target: Size,
   deadline: T,
-) -> List<Work<T>> {
+) -> Blame<T> {
   spec goal = Place { stage: target, time: deadline }
   spec question = Question { graph, frontiers, goal }
 
@@ -68,15 +76,103 @@ pub fn blockers<T: Timestamp>(
   proved require held.has_stages(graph.outgoing.size)
     and frontiers.stage_count() == graph.outgoing.size
   claim never panics except [Connection.arrival, Agenda.next, add_reasons, "deep recursion"]
-  claim if question.is_fair() { are_blockers(graph, held, goal, result) }
+  claim if question.is_fair() { are_blockers(graph, held, goal, result.work) }
 
   proof in_time_means_open(question)
-  if not frontiers.covers(target, deadline) { return [] }
+  if not frontiers.covers(target, deadline) { return Blame { work: [], visits: 0 } }
   stages = open_stages_before(graph, frontiers, target, deadline)
   proof search_stays_in(question, stages)
   var search = Search.new(stages, target, deadline, proof_only(question))
   suspects = held.work_in(stages)
-  is_blocker = search.judge(graph, suspects)
+  (is_blocker, visits) = search.judge(graph, suspects)
+
+  spec all = suspects
+  found = marked(suspects, is_blocker)
+  proof marked_are_blockers(question, held, stages, all, is_blocker, found)
+  Blame { work: found, visits }
+}
+
+// Returns each time in the target's frontier, with its blockers.
+//
+// Items that can't be compared teach a search nothing about each other, and then each deadline
+// searches from them all again. So once that has cost as much as a forecast of every item would,
+// the other deadlines use one.
+pub fn holdups<T: Timestamp>(
+  graph: Graph<T>,
+  held: Held<T>,
+  frontiers: Frontiers<T>,
+  target: Size,
+) -> List<Holdup<T>> {
+  proved require every goal: Place<T> {
+    question = Question { graph, frontiers, goal }
+    if question.is_fair() { question.expects(held) }
+  }
+
+  proved require target < graph.outgoing.size
+  proved require held.has_stages(graph.outgoing.size)
+    and frontiers.stage_count() == graph.outgoing.size
+  claim never panics except [Connection.arrival, Agenda.next, add_reasons, "deep recursion"]
+  claim result.map(holdup => holdup.time) == frontiers.at(target)
+  claim every holdup in result { explains(graph, held, frontiers, target, holdup) }
+
+  // The first deadline always gets a search, so a frontier of one time costs no more than that.
+  deadlines = frontiers.earliest(target)
+  stages = open_stages_for_any(graph, frontiers, target, deadlines[min(1, deadlines.size)..])
+  var visits_left = i128(stages.size) * held.work_in(stages.keys()).size
+  var forecast = Forecast.new(graph, stages, target), found = List<Holdup<T>>()
+  for done, time in deadlines {
+    invariant found.map(holdup => holdup.time) == deadlines[..done]
+    invariant every holdup in found { explains(graph, held, frontiers, target, holdup) }
+
+    if visits_left >= 0 {
+      Blame { work, visits } = take blockers(graph, held, frontiers, target, time)
+      visits_left -= visits
+      found.push(Holdup { time, work })
+    } else {
+      work = forecast_blockers(graph, held, frontiers, edit forecast, time)
+      found.push(Holdup { time, work })
+    }
+  }
+
+  found
+}
+
+// Returns the same list as `blockers`, in the same order.
+fn forecast_blockers<T: Timestamp>(
+  graph: Graph<T>,
+  held: Held<T>,
+  frontiers: Frontiers<T>,
+  edit forecast: Forecast<T>,
+  deadline: T,
+) -> List<Work<T>> {
+  spec goal = Place { stage: old forecast.target, time: deadline }
+  spec question = Question { graph, frontiers, goal }
+
+  proved require identical(graph, forecast.graph) and question.is_within(forecast.stages)
+  proved require if question.is_fair() { question.expects(held) }
+  proved require forecast.target < graph.outgoing.size
+  proved require held.has_stages(graph.outgoing.size)
+    and frontiers.stage_count() == graph.outgoing.size
+  claim never panics except [Connection.arrival, Agenda.next, add_reasons, "deep recursion"]
+  claim forecast.is_like(old forecast)
+  claim if question.is_fair() { are_blockers(graph, held, goal, result) }
+
+  stages = open_stages_before(graph, frontiers, forecast.target, deadline)
+  proof search_stays_in(question, stages)
+  suspects = held.work_in(stages)
+
+  var is_blocker = List<Bool>()
+  for done, Work { stage, time, .. } in suspects {
+    invariant forecast.is_like(old forecast) and is_blocker.size == done
+    invariant every i in 0..done {
+      question.is_answer(suspects[i].stage.index, suspects[i].time, is_blocker[i])
+    }
+
+    proof open_work_keeps_to(question, forecast.stages, Place { stage: stage.index, time })
+    is_blocker.push(
+      time.is_at_or_before(deadline) and forecast.is_in_time(graph, stage.index, time, deadline)
+    )
+  }
 
   spec all = suspects
   found = marked(suspects, is_blocker)
@@ -146,6 +242,35 @@ fn open_stages_before<T: Timestamp>(
   stages
 }
 
+fn open_stages_for_any<T: Timestamp>(
+  graph: Graph<T>,
+  frontiers: Frontiers<T>,
+  target: Size,
+  deadlines: [T],
+) -> Set<Size> {
+  proved require target < graph.outgoing.size and frontiers.stage_count() == graph.outgoing.size
+  claim never panics
+  claim every stage in result { stage < graph.outgoing.size }
+  claim every time in deadlines {
+    Question { graph, frontiers, goal: Place { stage: target, time } }.is_within(result)
+  }
+
+  var all = Set<Size>()
+  for done, deadline in deadlines {
+    invariant every stage in all { stage < graph.outgoing.size }
+    invariant every time in deadlines[..done] {
+      Question { graph, frontiers, goal: Place { stage: target, time } }.is_within(all)
+    }
+
+    spec goal = Place { stage: target, time: deadline }
+    stages = open_stages_before(graph, frontiers, target, deadline)
+    proof search_stays_in(Question { graph, frontiers, goal }, stages)
+    all.extend(stages)
+  }
+
+  all
+}
+
 fn Search.new(
   stages: [Size],
   target: Size,
@@ -165,8 +290,8 @@ fn Search.new(
   Search { deadline, bounds, question }
 }
 
-// Says for each suspect whether it could arrive in time.
-fn Search.judge(edit self, graph: Graph<T>, suspects: [Work<T>]) -> List<Bool> {
+// Says for each suspect whether it could arrive in time. It also counts their searches' visits.
+fn Search.judge(edit self, graph: Graph<T>, suspects: [Work<T>]) -> (List<Bool>, Int) {
   spec question = old @question
 
   proved require identical(graph, question.graph)
@@ -175,15 +300,15 @@ fn Search.judge(edit self, graph: Graph<T>, suspects: [Work<T>]) -> List<Bool> {
   }
 
   claim never panics except [Connection.arrival, Agenda.next, add_reasons, "deep recursion"]
-  claim result.size == suspects.size
-  claim every i, work in suspects { question.is_answer(work.stage.index, work.time, result[i]) }
+  claim result.0.size == suspects.size
+  claim every i, work in suspects { question.is_answer(work.stage.index, work.time, result.0[i]) }
 
   // In rising order, each of a stage's items would be later than all that are known to be soon
   // enough, and need a search of its own. In a shuffled order, few of them do.
   var order = List.filled_by(suspects.size, index => index), rng = random.new(0)
   rng.shuffle(edit order)
 
-  var is_blocker = List.filled(suspects.size, false), detours = Detours {}
+  var is_blocker = List.filled(suspects.size, false), detours = Detours {}, visits = 0
   for done, index in order {
     invariant every i in order[..done] {
       0 <= i < suspects.size
@@ -193,10 +318,11 @@ fn Search.judge(edit self, graph: Graph<T>, suspects: [Work<T>]) -> List<Bool> {
     Work { stage, time, .. } = suspects[index]
     finding = @explore(graph, stage.index, time)
     is_blocker[index] = finding.is_in_time
+    visits = visits.saturating_add(finding.visits)
     @look_into(graph, take finding.detours, edit detours)
   }
 
-  is_blocker
+  (is_blocker, visits)
 }
 
 // Searches from those of an item's detours whose stages have had one before, just to learn about
@@ -286,7 +412,11 @@ fn Search.explore(edit self, graph: Graph<T>, start: Size, start_time: T) -> Fin
 
     if @follow(graph, stage, time, edit walk, proof_only(origin)) {
       @learn_path(walk.came_from, (stage, time))
-      return Finding { is_in_time: true, detours: @undecided(walk.visited) }
+      return Finding {
+        is_in_time: true,
+        visits: walk.visited.size,
+        detours: @undecided(walk.visited),
+      }
     }
   }
 
@@ -296,7 +426,7 @@ fn Search.explore(edit self, graph: Graph<T>, start: Size, start_time: T) -> Fin
   }
 
   @learn_too_late(walk.visited)
-  Finding { is_in_time: false }
+  Finding { is_in_time: false, visits: walk.visited.size }
 }
 
 // Returns true if a connection takes work from here to a place that's known to be soon enough.
@@ -441,4 +571,16 @@ pub spec fn are_blockers<T: Timestamp>(
       }
     }
   }
+}
+
+// Whether the holdup lists just the blockers for its time, if the search's assumptions hold.
+pub spec fn explains<T: Timestamp>(
+  graph: Graph<T>,
+  held: Held<T>,
+  frontiers: Frontiers<T>,
+  target: Size,
+  holdup: Holdup<T>,
+) -> Bool {
+  goal = Place { stage: target, time: holdup.time }
+  not Question { graph, frontiers, goal }.is_fair() or are_blockers(graph, held, goal, holdup.work)
 }

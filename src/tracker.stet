@@ -3,7 +3,7 @@
 part proofs/additions, proofs/due, proofs/notices, proofs/shortcuts, proofs/tracker
 
 import ./agenda { Agenda, add_reasons }
-import ./blame { Question, are_blockers }
+import ./blame { Holdup, Question, are_blockers }
 import ./counts { Change, Refusal, Work, is_listed }
 import ./frontiers {
   Frontiers, changed_stages_moved, frontier_follows_reasons, moved_stages, sole_reason_is_own,
@@ -36,9 +36,6 @@ pub type Tracker<T: Timestamp> {
       @reminders.is_right_at(@held, @frontiers, place) and @watches.is_right_at(@frontiers, place)
     }
   }
-
-// One of the times in a stage's frontier, and the work that could arrive there at that time.
-pub data Holdup<T: Timestamp> { time: T, work: List<Work<T>> }
 
 // Starts tracking. The first batch may create work anywhere, and all later work has to follow from
 // it. So give each source an item at the first time that it may produce.
@@ -400,7 +397,7 @@ pub fn Tracker.blockers(self, stage: Stage, time: T) -> List<Work<T>> {
   }
 
   proof question_is_fair(self, Place { stage: stage.index, time })
-  blame.blockers(@graph, @held, @frontiers, stage.index, time)
+  blame.blockers(@graph, @held, @frontiers, stage.index, time).work
 }
 
 // Says what holds the stage back: each time in its frontier, with the work that's responsible.
@@ -414,7 +411,15 @@ pub fn Tracker.holdups(self, stage: Stage) -> List<Holdup<T>> {
     }
   }
 
-  @frontier(stage).map(time => Holdup { time, work: @blockers(stage, time) })
+  prove every goal: Place<T> {
+    question = Question { graph: @graph, frontiers: @frontiers, goal }
+    (question.is_fair() or not meets_all_assumptions(@graph))
+      and (question.expects(@held) or not question.is_fair())
+  } by {
+    question_is_fair(self, goal)
+  }
+
+  blame.holdups(@graph, @held, @frontiers, stage.index)
 }
 
 // Returns the number of items that the stage holds at exactly this time.

@@ -87,6 +87,12 @@ pub fn Walk.next(edit self) -> (Size, T)? {
   none
 }
 
+pub fn Walk.visits_to(self, stage: Size) -> List<T> {
+  claim result == @times_at(stage)
+
+  if @visited.get(stage) is some(times) { times } else { [] }
+}
+
 // Notes a visit, unless there's been one to this stage at or before this time.
 fn visit_first<T: Timestamp>(edit visited: Map<Size, List<T>>, stage: Size, time: T) -> Bool {
   claim result == not has_at_or_before(times_at(old visited, stage), time)

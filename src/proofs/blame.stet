@@ -54,6 +54,15 @@ spec fn Question.stays_in(self, stages: [Size]) -> Bool {
   }
 }
 
+// The same for a set, if the question is fair.
+spec fn Question.is_within(self, stages: Set<Size>) -> Bool {
+  not @is_fair() or every stage: Size {
+    every time: T {
+      if @is_open(stage, time) and @is_in_time(stage, time) { stages.has(stage) }
+    }
+  }
+}
+
 // Whether all that the bounds say is true, and they know that the goal itself is soon enough.
 spec fn Question.agrees_with(self, bounds: Map<Size, Bounds<T>>) -> Bool {
   (every stage: Size {
@@ -141,6 +150,27 @@ proof fn in_time_means_open<T: Timestamp>(question: Question<T>) {
       question.goal,
       place => question.is_open(place.stage, place.time),
     )
+  }
+}
+
+// Open work only gets to open places, so its ways to the goal are within the stages.
+proof fn open_work_keeps_to<T: Timestamp>(
+  question: Question<T>,
+  stages: Set<Size>,
+  origin: Place<T>,
+) {
+  require question.is_within(stages)
+  claim if question.is_fair() and question.is_open(origin.stage, origin.time) {
+    keeps_to(question.graph, stages, origin, question.goal)
+      and (origin.time.is_at_or_before(question.goal.time)
+        or not question.is_in_time(origin.stage, origin.time))
+  } by {
+    paths.later_than_goal_is_too_late(question.graph, question.goal)
+    prove every place: Place<T> {
+      if could_reach(question.graph, origin, place) { question.is_open(place.stage, place.time) }
+    } by {
+      in_time_means_open(Question { ..question, goal: place })
+    }
   }
 }
 
