@@ -1,5 +1,8 @@
-import progress { Graph, Refusal, Stage, Tracker, consumed, created }
+import progress {
+  Change, Graph, Refusal, Stage, Tracker, consumed, created, reminder_asked, reminder_finished,
+}
 import ./pairs { Pair, pair }
+import ./reminders { a_to_b }
 
 // A gate that leads to a probe, 3 ticks later. The gate holds 2 items at time 10.
 fn gate_and_probe() -> (Tracker<Int>, Stage, Stage) {
@@ -94,3 +97,37 @@ test "only a count that ends up too large is refused" {
 
 expect "{Refusal { position: 2, reason: :negative_count }}"
   == "the batch was refused: change 2 consumes more items than there are"
+
+fn refusal_of(tracker: Tracker<Int>, batch: [Change<Int>]) -> Refusal {
+  var trial = copy tracker
+  _ = trial.apply(batch) catch refusal { return refusal }
+  panic("the batch was taken")
+}
+
+test "a negative count's text covers a missing reminder, and too few items" {
+  (graph, a, _) = a_to_b(3)
+  tracker = Tracker.start(graph, [reminder_asked(a, 0)])
+  (batch, cause) = each(
+    (List.filled(1, reminder_finished(a, 3)), "a reminder that isn't there"),
+    (List.filled(2, reminder_finished(a, 0)), "a reminder that isn't there"),
+    (List.filled(1, consumed(a, 0)), "more items than there are"),
+  )
+
+  refusal = refusal_of(tracker, batch)
+  expect refusal == Refusal { position: 0, reason: :negative_count } and "{refusal}".contains(cause)
+}
+
+test "the text for work at a complete time covers a due reminder, and work that doesn't follow" {
+  (graph, a, b) = a_to_b(3)
+  var tracker = Tracker.start(graph, [reminder_asked(a, 0)])
+  (change, cause) = each(
+    (created(a, 0), "a reminder that's due"),
+    (reminder_asked(a, 0), "a reminder that's due"),
+    (created(b, 2), "doesn't follow from any work still held"),
+  )
+
+  refusal = refusal_of(tracker, [change])
+  expect refusal == Refusal { position: 0, reason: :already_complete }
+    and "{refusal}".contains(cause)
+  expect tracker.apply([created(b, 3)]) succeeds
+}
