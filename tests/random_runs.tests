@@ -154,6 +154,22 @@ fn with_watched_times<T: Drawn>(batch: [Change<T>]) -> List<Change<Watched<T>>> 
   })
 }
 
+// What's wrong with a change that the model finds at fault, in the words that a refusal has to use.
+fn true_cause<T: Drawn>(model: Model<T>, change: Items<T>) -> Text {
+  if change.count < 0 {
+    match change.kind {
+      :item => "consumes more items than there are"
+      :reminder => "finishes a reminder that isn't there"
+    }
+  } else if model.is_complete(change.stage, change.time) {
+    "doesn't follow from any work still held"
+  } else if model.has_due_reminder(change.stage, change.time) {
+    "at the stage and time of a reminder that's due"
+  } else {
+    "makes a count too large"
+  }
+}
+
 fn check_batch<T: Drawn>(edit rng: Rng, edit tracker: Tracker<T>, edit model: Model<T>) {
   stages = tracker.graph.stages()
   var changes = List.filled_by(rng.below(4), _ => random_creation(edit rng, model, stages.size))
@@ -165,6 +181,7 @@ fn check_batch<T: Drawn>(edit rng: Rng, edit tracker: Tracker<T>, edit model: Mo
   model_before = copy model
   if model.apply(changes) is some(refusal) {
     expect tracker.apply(batch) fails refusal
+    expect "{refusal}".contains(true_cause(model, changes[refusal.position]))
   } else {
     moved = tracker.apply(batch)
     expect moved.sorted_by(stage => stage.index)
