@@ -13,9 +13,10 @@ pub data Change<T: Timestamp> { stage: Stage, time: T, delta: Int, kind: WorkKin
 // The items that are outstanding at one stage and time, or the reminder there, whose count is 1.
 pub data Work<T: Timestamp> { stage: Stage, time: T, count: Int, kind: WorkKind = :item }
 
+// A reason may have several causes, and its explanation has to cover them all.
 pub table Reason   | explanation: Str {
-  already_complete | "creates work that doesn't follow from any work still held"
-  negative_count   | "consumes more items than there are"
+  already_complete | "creates work that doesn't follow from any work still held, or that's at the stage and time of a reminder that's due"
+  negative_count   | "consumes more items than there are, or finishes a reminder that isn't there, counting the batch's other changes"
   count_too_large  | "makes a count too large for an Int"
 }
 

@@ -96,7 +96,8 @@ test "only a count that ends up too large is refused" {
 }
 
 expect "{Refusal { position: 2, reason: :negative_count }}"
-  == "the batch was refused: change 2 consumes more items than there are"
+  == "the batch was refused: change 2 consumes more items than there are, "
+    + "or finishes a reminder that isn't there, counting the batch's other changes"
 
 fn refusal_of(tracker: Tracker<Int>, batch: [Change<Int>]) -> Refusal {
   var trial = copy tracker
