@@ -70,7 +70,7 @@ fn link<T: Timestamp>(edit roots: List<Node<T>>, take node: Node<T>) -> ignorabl
 }
 
 // Takes in all the trees that this one is at or before.
-fn Node.gather(edit self, edit trees: List<Node<T>>) {
+inline fn Node.gather(edit self, edit trees: List<Node<T>>) {
   claim @time == old @time and trees.size <= old trees.size
   claim every time: T {
     (holds(trees, time) or @has(time)) == (holds(old trees, time) or (old self).has(time))
