@@ -100,6 +100,24 @@ fn wide_frontier(length: Size, width: Size) {
   check(tracker.frontier(stages[length - 1]).size == width)
 }
 
+fn replace_at_once(width: Size) {
+  (graph, stages) = pipeline<Pair>(1, Pair { x: 0, y: 0 })
+  times = List.filled_by(width, x => Pair { x, y: width - x })
+  var tracker = Tracker.start(graph, times.map(time => created(stages[0], time)))
+  tracker.apply(
+    times.map(time => consumed(stages[0], time))
+      + times.map(time => created(stages[0], Pair { x: time.x + width, y: time.y + width }))
+  )
+  check(tracker.frontier(stages[0]).size == width)
+}
+
+fn wide_holdups(width: Size) {
+  (graph, stages) = pipeline<Pair>(2, Pair { x: width, y: width })
+  tracker =
+    Tracker.start(graph, List.filled_by(width, x => created(stages[0], Pair { x, y: width - x })))
+  check(tracker.holdups(stages[1]).count(holdup => holdup.work.size == 1) == width)
+}
+
 // The last stage has a reminder and a watch at each time, and finishes each reminder that's due.
 fn close_times<T: Timestamp>(times: [T], first: T, step: T.Step) {
   (graph, stages) = pipeline<T>(2, step)
@@ -160,6 +178,8 @@ fn main() {
   timed("find blockers 3 times in that circuit", () => blame_in_circuit(100_000, 100_000))
   timed("find 500,000 blockers 1,000 stages away", () => blame_in_pipeline(1000, 1_000_000))
   timed("replace a frontier of 1,000 times, through 100 stages", () => wide_frontier(100, 1000))
+  timed("replace a frontier of 5,000 times in one batch", () => replace_at_once(5000))
+  timed("find the holdups of a frontier of 4,000 times", () => wide_holdups(4000))
 
   zero = Pair { x: 0, y: 0 }
   grid = List.filled_by(200_000, index => Pair { x: index / 100, y: index % 100 })
