@@ -1,8 +1,5 @@
 # Notes
 
-## Open questions about the spec
-- Is it right to refuse a new stage that's a shortcut? The ticket allows any connections, but a quicker way to an old stage could bring work there at a time that's complete, or whose reminder is due. That would break rules 3 and 11, so just those additions fail, with `Shortcut`. So a worker can't be quicker than the way that it joins unless other work keeps those times open, and can't bring work to a stage whose frontier is empty.
-
 ## Rules that must always hold
 "Work" is items and reminders. A watch isn't work.
 
@@ -20,6 +17,9 @@
 12. A watch holds nothing back, permits nothing and is never blamed.
 13. A stage is added to a running tracker whole, with just the connections that I gave, or the call fails and changes nothing. It has the next number, and no items, reminders or watches. The old stages keep theirs.
 14. Once it's added, frontiers and blame are what a search of every path in the larger graph would give.
+15. A new stage is refused as a `Shortcut` if it could bring work to an old stage at a time that's complete there, or whose reminder is due. So a worker can't be quicker than the way that it joins unless other work keeps those times open, and can't bring work to a stage whose frontier is empty.
+16. In a small graph, one call takes no worse than quadratic time in the times that can't be compared, whatever the order of its changes or connections. That goes for the times of reminders and watches too.
+17. A refusal's text is true of the change that it names. One sentence may cover both causes of a reason.
 
 ## Other rules
 - Once tracking has started, the graph only changes by gaining a stage with its connections. Nothing is removed, and two old stages can't be joined directly.
@@ -39,5 +39,3 @@
 - With Int times, work that a delay would take past the largest Int never arrives.
 - A Stage is just a number in its own graph. One from another graph is a panic if it's out of range, and otherwise means the stage with the same number. That goes for setting or canceling a watch too, and for a new stage's connections, where the new stage's own number is still out of range.
 - A loop that only stalls at some later time isn't reported. Once work has been there, that time is never complete, and `holdups` shows it with no work. No reminder or watch that it holds back is ever due.
-- Users only give steps that go forward, so `blockers` may search the graph once for each item or reminder.
-- Users only give a partial order, so thousands of times that can't be compared take quadratic time. That goes for the times of reminders and watches too.

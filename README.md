@@ -28,7 +28,7 @@ fn main() {
 | Call | What it does |
 |-|-|
 | `Tracker.start(graph, changes)` | Starts with work anywhere. All later work has to follow from it, so give each source an item at the first time that it may produce. |
-| `apply(changes)` | Takes a batch whole, and returns the stages whose frontiers moved. Or it fails with a `Refusal`, which names a change and a reason. |
+| `apply(changes)` | Takes a batch whole, and returns the stages whose frontiers moved. Or it fails with a `Refusal`, which names a change and a reason. Its text gives each cause that the reason may have. |
 | `add_stage(name, connections)` | Adds a stage while tracking is under way, and returns it. Or it fails with `StalledLoop` or `Shortcut`. |
 | `is_complete(stage, time)` | Says whether no outstanding work could arrive at the stage at or before the time. The stage's own work counts. |
 | `frontier(stage)` | Returns the earliest times that may still reach the stage. It's empty if none can. |
@@ -209,16 +209,30 @@ A loop stalls at a time if it brings that time back unchanged. These rules hold 
 - `notices_at` lists nothing twice.
 - Neither a batch nor a collection goes through all that's waiting, on average over a run of 200,000.
 - A heap of 200,000 times doesn't exhaust the stack.
-- `Graph.stages`, the names of stages, and the text of a failure.
+- In a small graph, a call takes no worse than quadratic time, on thousands of times in several shapes and orders (tests/shapes.tests).
+- With Int times, `blockers` doesn't go through a shared bus, clock tree or long wire again for each item (tests/nets.tests).
+- A refusal's text includes the true cause for the change that it names.
+- `Graph.stages`, the names of stages, and the text of the other failures.
 
-Random graphs, batches, new stages, watches and collections are also compared with a model that searches every path (tests/random_runs.tests). They use Int times, pairs, and times for a loop within a loop, with counts from 0 to the largest Int. Nothing limits how long a call takes, apart from a few tests of large inputs (tests/sizes.tests).
+Random graphs, batches, new stages, watches and collections are also compared with a model that searches every path (tests/random_runs.tests). They use Int times, pairs, and times for a loop within a loop, with counts from 0 to the largest Int. Nothing limits how long a call takes, apart from the tests of large inputs.
 
 ## Speed
 - `is_complete` and `frontier` just read the stage's frontier.
 - `apply` only visits the stages that its changes name, those whose frontiers move, and their neighbors, who only hear where a frontier ends up. There's one exception. If a step holds work until some time, and the frontier behind it reaches just that time, then the stages that are waiting for that time are visited, though they don't move.
 - To find what's due, `apply` only looks up reminders at the times that it touches, and tries the earliest watches of the stages that moved. `collect` only goes through what it hands over, and `notices_at` through what it lists. Watches are kept in a heap, like the times of work, so one call may pay for sorting the many that were set before it.
 - `add_stage` only looks at its connections and the frontiers at their other ends. There's one exception. If a connection in and a connection out both leave a time in its frontier unchanged, it searches for a stalled loop, as far as that time can go unchanged.
-- Thousands of times that can't be compared with each other are slow, since each is compared with the rest. That's so even if every frontier is narrow, as when one batch has them at different stages, or an earlier time hides them at one stage. It goes for reminders and watches too: if a stage's watches can't be compared then all are earliest, and each batch that moves the stage tries them all.
-- `blockers` and `holdups` search the graph and the work upstream, so ask them when you want an explanation, and not after every batch. At worst they search it again for each item, which can take a minute if tens of thousands of items share a long, slow branch.
+- Thousands of times that can't be compared with each other are slow, since each is compared with the rest. In a small graph, one call takes quadratic time at worst, which is about a second for 10,000. That's so even if every frontier is narrow, as when one batch has them at different stages, or an earlier time hides them at one stage. It goes for reminders and watches too: if a stage's watches can't be compared then all are earliest, and each batch that moves the stage tries them all.
+- `blockers` and `holdups` search the graph and the work upstream, so ask them when you want an explanation, and not after every batch. With Int times, one item's search settles most of the others, even if they share a bus. Items whose times can't be compared each need their own.
+
+**What can still take minutes.** These all have times that can't be compared with each other.
+
+| The input | For example |
+|-|-|
+| Tens of thousands of such times, in any graph. | Starting with 50,000 and replacing them in one batch takes about two minutes. |
+| Thousands of them that reach hundreds of stages, since each stage pays for its own frontier. | So does the same with 5,000, ahead of 200 stages. |
+| `blockers` or `holdups`, for thousands of such items that each pass through hundreds of stages, or share a bus. | Starting with 4,000, and asking for the holdups 500 stages on, takes over three minutes. On a bus, 1,000 gates with one such item each take 20 seconds. |
+| A run of batches, each of which moves the one earlier item that hides thousands of them. | With 3,000 hidden, each batch takes 30 ms, so 3,000 batches take a minute and a half. |
+
+With Int times, no call is known to take minutes in a graph of up to 100,000 or so stages and items. But nothing rules out a large graph in which `blockers` searches much of it again for each item.
 
 bench/main.stet times graphs of up to a million stages or times. On one core, moving an item to the next stage takes about a microsecond, and consuming an event in a random circuit of 100,000 gates takes 50 to 90. A reminder and a watch together take about 3, from setting them to finishing with them. Adding a stage takes about 1.
