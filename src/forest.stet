@@ -116,17 +116,38 @@ pub fn add_all<T: Timestamp>(
   claim terminates
 
   if nodes.size <= few {
-    for node in take paired_off(nodes) { add(edit roots, node, edit next_number) }
-    return
+    add_each(edit roots, paired_off(nodes), edit next_number)
+  } else {
+    strays = hang_under(edit roots, paired_off_with_byes(nodes), next_number)
+    add_earliest_first(edit roots, strays, edit next_number)
   }
+}
 
-  // Only a tree that's about to be a root is compared with all the rest.
-  var strays = hang_under(edit roots, paired_off_with_byes(nodes), next_number)
+fn add_each<T: Timestamp>(
+  edit roots: List<Node<T>>,
+  take nodes: List<Node<T>>,
+  edit next_number: Int,
+) {
+  claim is_union(roots, old roots, old nodes)
+  claim if are_incomparable(old roots) { are_incomparable(roots) }
+
+  for node in take nodes { add(edit roots, node, edit next_number) }
+}
+
+// In this order, only a tree that's about to be a root is compared with all the rest.
+fn add_earliest_first<T: Timestamp>(
+  edit roots: List<Node<T>>,
+  take strays: List<Node<T>>,
+  edit next_number: Int,
+) {
+  claim is_union(roots, old roots, old strays)
+  claim if are_incomparable(old roots) { are_incomparable(roots) }
+
   while strays.size > 0 {
     decreases strays.size
     invariant every time: T {
       (holds(roots, time) or holds(strays, time))
-        == (holds(old roots, time) or holds(old nodes, time))
+        == (holds(old roots, time) or holds(old strays, time))
     }
 
     var top = strays.swap_remove(find_earliest(strays))
@@ -149,8 +170,8 @@ fn hang_under<T: Timestamp>(
   claim roots.size == old roots.size and every i, root in roots { root.time == (old roots)[i].time }
   claim every stray in result { has_root(old nodes, stray.time) }
 
-  var by_number = List.filled_by(roots.size, at => at), strays = List<Node<T>>()
-  by_number.sort_by_int(at => roots[at].mark)
+  var by_number = List.filled_by(roots.size, at => (roots[at].mark, at)), strays = List<Node<T>>()
+  by_number.sort_by_int(((number, _)) => number)
   for done, node in take nodes {
     invariant every time: T {
       (holds(roots, time) or holds(strays, time))
@@ -169,22 +190,28 @@ fn hang_under<T: Timestamp>(
   strays
 }
 
-// Returns the position of a root that's at or before `time`. The search resumes at `mark`, so each
+// Returns the position of a root that's at or before `time`, given each root's number and position
+// in order. The search resumes at `mark`, so each
 // root turns a tree down once, however often the tree moves.
-fn find_parent<T: Timestamp>(roots: [Node<T>], by_number: [Int], time: T, edit mark: Int) -> Int? {
-  proved require every at in by_number { 0 <= at < roots.size }
+fn find_parent<T: Timestamp>(
+  roots: [Node<T>],
+  by_number: [(Int, Int)],
+  time: T,
+  edit mark: Int,
+) -> Int? {
+  proved require every entry in by_number { 0 <= entry.1 < roots.size }
   claim if result is some(at) {
     0 <= at < roots.size and roots[at].time.is_at_or_before(time)
   }
 
-  untried = by_number[by_number.partition_point(at => roots[at].mark < mark)..]
+  untried = by_number[by_number.partition_point(((number, _)) => number < mark)..]
 
   // If the roots go in order, from either end, a tree under the middle one seldom has to move.
-  middle = try untried.get(untried.size / 2)
+  (_, middle) = try untried.get(untried.size / 2)
   if roots[middle].time.is_at_or_before(time) { return middle }
 
-  first = try untried.first_where(at => roots[at].time.is_at_or_before(time))
-  mark = roots[first].mark
+  (number, first) = try untried.first_where(((_, at)) => roots[at].time.is_at_or_before(time))
+  mark = number
   first
 }
 
@@ -221,8 +248,6 @@ fn paired_off_with_byes<T: Timestamp>(take nodes: List<Node<T>>) -> List<Node<T>
   resting
 }
 
-// A node that's compared with many others earns as many byes, which spreads the cost over its
-// moves. They have to run out, or times that could be compared might never be paired off again.
 fn paired_off<T: Timestamp>(take nodes: List<Node<T>>) -> List<Node<T>> {
   claim every time: T { holds(result, time) == holds(old nodes, time) }
   claim every root in result { has_root(old nodes, root.time) }
@@ -230,15 +255,28 @@ fn paired_off<T: Timestamp>(take nodes: List<Node<T>>) -> List<Node<T>> {
   if nodes.size <= 1 { return nodes }
   var first_half = take nodes
   second_half = first_half.split_off(first_half.size / 2)
-  var roots = paired_off(first_half), rivals = paired_off(second_half)
+  merged(paired_off(first_half), paired_off(second_half))
+}
+
+// A node that's compared with many others earns as many byes, which spreads the cost over its
+// moves. They have to run out, or times that could be compared might never be paired off again.
+fn merged<T: Timestamp>(take roots: List<Node<T>>, take rivals: List<Node<T>>) -> List<Node<T>> {
+  claim is_union(result, old roots, old rivals)
+
   byes = max(roots.size, rivals.size)
   if byes > few {
     give_byes(edit roots, byes)
     give_byes(edit rivals, byes)
   }
 
-  for rival in take rivals { link(edit roots, rival) }
+  link_each(edit roots, rivals)
   roots
+}
+
+fn link_each<T: Timestamp>(edit roots: List<Node<T>>, take nodes: List<Node<T>>) {
+  claim is_union(roots, old roots, old nodes)
+
+  for node in take nodes { link(edit roots, node) }
 }
 
 fn give_byes<T: Timestamp>(edit nodes: List<Node<T>>, byes: Size) {
@@ -286,6 +324,12 @@ pub spec fn holds<T: Timestamp>(nodes: [Node<T>], time: T) -> Bool {
 
 pub spec fn has_root<T: Timestamp>(nodes: [Node<T>], time: T) -> Bool {
   any node in nodes { node.time == time }
+}
+
+// Whether a forest has just the times of two others, and no root that neither had.
+spec fn is_union<T: Timestamp>(roots: [Node<T>], a: [Node<T>], b: [Node<T>]) -> Bool {
+  (every time: T { holds(roots, time) == (holds(a, time) or holds(b, time)) })
+    and every root in roots { has_root(a, root.time) or has_root(b, root.time) }
 }
 
 pub spec fn are_incomparable<T: Timestamp>(nodes: [Node<T>]) -> Bool {
