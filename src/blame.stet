@@ -122,7 +122,6 @@ pub fn holdups<T: Timestamp>(
   var forecast = Forecast.new(graph, stages, target), found = List<Holdup<T>>()
   for done, time in deadlines {
     invariant found.map(holdup => holdup.time) == deadlines[..done]
-    invariant every holdup in found { explains(graph, held, frontiers, target, holdup) }
 
     if visits_left >= 0 {
       Blame { work, visits } = take blockers(graph, held, frontiers, target, time)

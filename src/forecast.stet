@@ -67,7 +67,6 @@ fn earliest_arrivals<T: Timestamp>(
 
   var walk = Walk.new(start, start_time)
   while walk.next() is some((stage, time)) {
-    invariant comes_from(graph, origin, walk)
     invariant every s: Size {
       every t: T {
         if walk.has_visited(s, t) {
@@ -96,9 +95,8 @@ fn follow<T: Timestamp>(
   claim comes_from(graph, origin, walk) and walk.extends(old walk)
   claim has_followed(walk, stages, time, graph.connections_from(stage))
 
-  for done, connection in graph.outgoing[stage] {
+  for connection in graph.outgoing[stage] {
     invariant comes_from(graph, origin, walk) and walk.extends(old walk)
-    invariant has_followed(walk, stages, time, graph.connections_from(stage)[..done])
 
     if stages.has(connection.to) and connection.arrival(time) is some(arrival) {
       proof leads_further(

@@ -88,10 +88,6 @@ inline fn Node.gather(edit self, edit trees: List<Node<T>>) {
       (holds(trees, time) or @has(time)) == (holds(old trees, time) or (old self).has(time))
     }
 
-    invariant every tree in trees { has_root(old trees, tree.time) }
-    invariant every i in 0..at { not @time.is_at_or_before(trees[i].time) }
-    invariant if are_incomparable(old trees) { are_incomparable(trees) }
-
     if @time.is_at_or_before(trees[at].time) { @later.push(trees.swap_remove(at)) } else { at += 1 }
   }
 }

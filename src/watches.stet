@@ -141,7 +141,6 @@ fn take_complete<T: Timestamp>(
       changed.any(from => from.is_at_or_before(time)) and not frontiers.covers(stage, time)
     }) else return taken
 
-    proof if is_partial_order<T>() { time_map.frontier_is_earliest(waiting) }
     waiting.remove(complete)
     taken.push(complete)
     start = at

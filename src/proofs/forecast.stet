@@ -98,6 +98,8 @@ proof fn passes_next_place<T: Timestamp>(
     prove walk.has_visited(from.stage, early) and sooner.meets(to)
     leads_further(graph, origin, Place { stage: from.stage, time: early }, sooner)
     paths.reaches_by_staying(graph, sooner, to)
+
+    // `to` is on a way from the origin to the goal, so the walk didn't leave its stage out.
     prove stages.has(to.stage)
     prove walk.has_found(to.stage, arrival)
   }
@@ -121,7 +123,6 @@ proof fn walk_foretells<T: Timestamp>(
     goal = Place { stage: target, time }
     if keeps_to(graph, stages, origin, goal) {
       if walk.times_at(target).first_where(visit => visit.is_at_or_before(time)) is some(visit) {
-        prove walk.has_visited(target, visit)
         paths.reaches_by_staying(graph, Place { stage: target, time: visit }, goal)
       } else {
         prove every from: Place<T> {
