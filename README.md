@@ -221,7 +221,7 @@ Random graphs, batches, new stages, watches and collections are also compared wi
 - `apply` only visits the stages that its changes name, those whose frontiers move, and their neighbors, who only hear where a frontier ends up. There's one exception. If a step holds work until some time, and the frontier behind it reaches just that time, then the stages that are waiting for that time are visited, though they don't move.
 - To find what's due, `apply` only looks up reminders at the times that it touches, and tries the earliest watches of the stages that moved. `collect` only goes through what it hands over, and `notices_at` through what it lists. Watches are kept in a heap, like the times of work, so one call may pay for sorting the many that were set before it.
 - `add_stage` only looks at its connections and the frontiers at their other ends. There's one exception. If a connection in and a connection out both leave a time in its frontier unchanged, it searches for a stalled loop, as far as that time can go unchanged.
-- Thousands of times that can't be compared with each other are slow, since each is compared with the rest. In a small graph, one call takes quadratic time at worst, which is about a second for 10,000. That's so even if every frontier is narrow, as when one batch has them at different stages, or an earlier time hides them at one stage. It goes for reminders and watches too: if a stage's watches can't be compared then all are earliest, and each batch that moves the stage tries them all.
+- Thousands of times that can't be compared with each other are slow, since each is compared with the rest. In a small graph, one call takes quadratic time at worst, which is a second or a few for 10,000. That's so even if every frontier is narrow, as when one batch has them at different stages, or an earlier time hides them at one stage. It goes for reminders and watches too: if a stage's watches can't be compared then all are earliest, and each batch that moves the stage tries them all.
 - `blockers` and `holdups` search the graph and the work upstream, so ask them when you want an explanation, and not after every batch. With Int times, one item's search settles most of the others, even if they share a bus. Items whose times can't be compared each need their own.
 
 **What can still take minutes.** These all have times that can't be compared with each other.
@@ -229,8 +229,8 @@ Random graphs, batches, new stages, watches and collections are also compared wi
 | The input | For example |
 |-|-|
 | Tens of thousands of such times, in any graph. | Starting with 50,000 and replacing them in one batch takes about two minutes. |
-| Thousands of them that reach hundreds of stages, since each stage pays for its own frontier. | So does the same with 5,000, ahead of 200 stages. |
-| `blockers` or `holdups`, for thousands of such items that each pass through hundreds of stages, or share a bus. | Starting with 4,000, and asking for the holdups 500 stages on, takes over three minutes. On a bus, 1,000 gates with one such item each take 20 seconds. |
+| Thousands of them that reach hundreds of stages, since each stage pays for its own frontier. | Starting with 5,000 and replacing them takes about two minutes in a pipeline of 200 stages. |
+| `blockers` or `holdups`, for thousands of such items that each pass through hundreds of stages, or share a bus. | Starting with 4,000, and asking for the holdups 500 stages on, takes over three minutes. Holdups take 20 seconds if 1,000 gates on a bus each have one such item. |
 | A run of batches, each of which moves the one earlier item that hides thousands of them. | With 3,000 hidden, each batch takes 30 ms, so 3,000 batches take a minute and a half. |
 
 With Int times, no call is known to take minutes in a graph of up to 100,000 or so stages and items. But nothing rules out a large graph in which `blockers` searches much of it again for each item.
