@@ -233,6 +233,6 @@ Random graphs, batches, new stages, watches and collections are also compared wi
 | `blockers` or `holdups`, for thousands of such items that each pass through hundreds of stages, or share a bus. | Starting with 4,000, and asking for the holdups 500 stages on, takes over three minutes. Holdups take 20 seconds if 1,000 gates on a bus each have one such item. |
 | A run of batches, each of which moves the one earlier item that hides thousands of them. | With 3,000 hidden, each batch takes 30 ms, so 3,000 batches take a minute and a half. |
 
-With Int times, no call is known to take minutes in a graph of up to 100,000 or so stages and items. But nothing rules out a large graph in which `blockers` searches much of it again for each item.
+With Int times, no call is known to take minutes in a graph of up to 100,000 or so stages and items. But nothing rules out a large graph in which `blockers` searches much of it again for each item. And a run of calls can take minutes: adding a worker with no delay beside each connection of a pipeline with no delays takes about three and a half for 100,000 stages, since each call searches for a stalled loop.
 
 bench/main.stet times graphs of up to a million stages or times. On one core, moving an item to the next stage takes about a microsecond, and consuming an event in a random circuit of 100,000 gates takes 50 to 90. A reminder and a watch together take about 3, from setting them to finishing with them. Adding a stage takes about 1.
