@@ -105,6 +105,23 @@ fn refusal_of(tracker: Tracker<Int>, batch: [Change<Int>]) -> Refusal {
   panic("the batch was taken")
 }
 
+test "a count that's too large is refused whole, unless the batch has work at a complete time" {
+  var graph = Graph<Int>.new()
+  a = graph.add_stage("A")
+  var tracker = Tracker.start(graph, [created(a, 0, Int.max_value())])
+  too_many = [created(a, 1), created(a, 0)]
+  expect "{refusal_of(tracker, too_many)}"
+    == "the batch was refused: change 1 makes a count too large for an Int"
+
+  expect tracker.apply(too_many) fails Refusal { position: 1, reason: :count_too_large }
+  expect tracker.apply([created(a, 0), created(a, -1)]) fails Refusal {
+    position: 1,
+    reason: :already_complete,
+  }
+
+  expect tracker.count(a, 1) == 0
+}
+
 test "a negative count's text covers a missing reminder, and too few items" {
   (graph, a, _) = a_to_b(3)
   tracker = Tracker.start(graph, [reminder_asked(a, 0)])

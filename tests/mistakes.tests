@@ -1,6 +1,6 @@
 // What happens when a user breaks the package's assumptions.
 
-import progress { Graph, NewConnection, StalledLoop, Tracker, created }
+import progress { Graph, Holdup, NewConnection, StalledLoop, Tracker, consumed, created }
 import random
 import sim
 import tasks
@@ -123,6 +123,23 @@ test "a loop isn't caught if earlier work at one of its stages hides the time th
   graph.connect(high, low, :add(0, 0))
   expect Tracker.start(graph, [created(low, pair(0, 0))]) succeeds
   expect Tracker.start(graph, [created(low, pair(0, 3))]) fails StalledLoop { stages: [low, high] }
+}
+
+test "a stalled loop that wasn't caught keeps its time open, with no work to blame" {
+  var graph = Graph<Pair>.new()
+  a = graph.add_stage("A")
+  b = graph.add_stage("B")
+  graph.connect(a, b, :raise_y(3))
+  graph.connect(b, a, :add(0, 0))
+  var tracker = Tracker.start(graph, [created(a, pair(0, 0))])
+  stuck = pair(0, 3)
+  tracker.watch(b, stuck)
+
+  tracker.apply([consumed(a, pair(0, 0)), created(b, stuck)])
+  tracker.apply([consumed(b, stuck)])
+  expect not tracker.is_complete(b, stuck)
+  expect tracker.holdups(b) == [Holdup { time: stuck, work: [] }]
+  expect tracker.collect().is_empty()
 }
 
 test "a connection that turns time back is a panic, and not an endless loop" {

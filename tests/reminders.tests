@@ -3,6 +3,7 @@ import progress {
   reminder_asked, reminder_finished,
 }
 import ./pairs { Pair, pair }
+import ./wide { early, late }
 
 pub fn reminder<T: Timestamp>(stage: Stage, time: T) -> Notice<T> {
   Notice { stage, time, kind: :reminder }
@@ -158,4 +159,19 @@ test "a reminder that's withdrawn is only handed over if it's asked for again" {
   tracker.apply([reminder_finished(b, 1), reminder_finished(b, 2)])
   tracker.apply([consumed(a, 0), reminder_asked(b, 2)])
   expect tracker.collect() == [reminder(b, 2)]
+}
+
+test "reminders that can't be compared come due when the last of those before them is finished" {
+  var graph = Graph<Pair>.new()
+  a = graph.add_stage("A")
+  var tracker = Tracker.start(graph, (late(100) + early(100)).map(time => reminder_asked(a, time)))
+  expect tracker.collect().sorted_by(notice => notice.time.x)
+    == early(100).map(time => reminder(a, time))
+
+  last = pair(50, 50)
+  tracker.apply(early(100).filter(time => time != last).map(time => reminder_finished(a, time)))
+  expect tracker.collect().is_empty()
+  tracker.apply([reminder_finished(a, last)])
+  expect tracker.collect().sorted_by(notice => notice.time.x)
+    == late(100).map(time => reminder(a, time))
 }

@@ -3,7 +3,8 @@ import progress {
   reminder_asked, reminder_finished,
 }
 import ./pairs { Pair, pair }
-import ./reminders { a_to_b }
+import ./reminders { a_to_b, reminder }
+import ./wide { early, lone_stage }
 
 pub fn watch<T: Timestamp>(stage: Stage, time: T) -> Notice<T> {
   Notice { stage, time, kind: :watch }
@@ -34,12 +35,12 @@ test "a watch waits for a reminder, which isn't handed over if it's finished fir
   (graph, a, b) = a_to_b(1)
   var tracker = Tracker.start(graph, [created(a, 4, 2), reminder_asked(a, 4)])
   tracker.watch(b, 5)
-  reminder = Work { stage: a, time: 4, count: 1, kind: :reminder }
+  reminder_work = Work { stage: a, time: 4, count: 1, kind: :reminder }
   expect tracker.count(a, 4) == 2
-  expect tracker.blockers(b, 5) == [Work { stage: a, time: 4, count: 2 }, reminder]
+  expect tracker.blockers(b, 5) == [Work { stage: a, time: 4, count: 2 }, reminder_work]
 
   tracker.apply([consumed(a, 4, 2)])
-  expect tracker.count(a, 4) == 0 and tracker.blockers(b, 5) == [reminder]
+  expect tracker.count(a, 4) == 0 and tracker.blockers(b, 5) == [reminder_work]
   expect tracker.notices_at(a) == [NoticeStatus { time: 4, kind: :reminder, is_due: true }]
   expect tracker.notices_at(b) == [NoticeStatus { time: 5, kind: :watch, is_due: false }]
 
@@ -63,4 +64,34 @@ test "a watch doesn't wait behind one that it can't be compared with" {
   tracker.apply([consumed(stage, pair(0, 0)), created(stage, pair(0, 1))])
   expect tracker.collect().sorted_by(notice => notice.time.x)
     == [watch(stage, pair(1, 0)), watch(stage, pair(2, 0))]
+}
+
+test "canceling an early watch and some that it hid leaves the others to come due" {
+  var (tracker, a) = lone_stage([pair(0, 0)])
+  for time in [pair(0, 1)] + early(100) { tracker.watch(a, time) }
+  for time in [pair(0, 1)] + early(100).filter(one => one.x % 2 == 1) {
+    tracker.cancel_watch(a, time)
+  }
+
+  kept = early(100).filter(time => time.x % 2 == 0).map(time => watch(a, time))
+  tracker.apply([consumed(a, pair(0, 0)), created(a, pair(50, 0))])
+  expect tracker.collect().sorted_by(notice => notice.time.x) == kept[..25]
+  tracker.apply([consumed(a, pair(50, 0))])
+  expect tracker.collect().sorted_by(notice => notice.time.x) == kept[25..]
+}
+
+test "a copy of a tracker has its own reminders and watches" {
+  var graph = Graph<Int>.new()
+  a = graph.add_stage("A")
+  var original = Tracker.start(graph, [reminder_asked(a, 5)])
+  original.watch(a, 5)
+  var copied = copy original
+
+  expect original.collect() == [reminder(a, 5)]
+  original.apply([reminder_finished(a, 5)])
+  expect original.collect() == [watch(a, 5)]
+
+  expect copied.frontier(a) == [5]
+  expect copied.collect() == [reminder(a, 5)]
+  expect copied.collect().is_empty()
 }
