@@ -1,10 +1,4 @@
-// Each connection is its source, its target and its delay.
-fn graph_of(stage_count: Size, connections: [(Int, Int, Int)]) -> Graph<Int> {
-  var graph = Graph<Int>.new()
-  stages = List.filled_by(stage_count, index => graph.add_stage("{index}"))
-  for (from, to, delay) in connections { graph.connect(stages[from], stages[to], delay) }
-  graph
-}
+import /tests/support/graphs { graph_of, link }
 
 fn update(
   edit frontiers: Frontiers<Int>,
@@ -17,7 +11,7 @@ fn update(
 }
 
 test "the quickest path sets the frontier" {
-  graph = graph_of(4, [(0, 1, 1), (0, 2, 5), (1, 3, 9), (2, 3, 2)])
+  (graph, _) = graph_of<Int>(4, [link(0, 1, 1), link(0, 2, 5), link(1, 3, 9), link(2, 3, 2)])
   var frontiers = Frontiers<Int>.new(4)
   expect update(edit frontiers, graph, [(0, 10, 1)]) == [0, 1, 2, 3]
   expect frontiers.earliest(3) == [17]
@@ -28,7 +22,7 @@ test "the quickest path sets the frontier" {
 }
 
 test "a loop empties when its last work goes" {
-  graph = graph_of(3, [(0, 1, 0), (1, 0, 1), (1, 1, 2), (1, 2, 0)])
+  (graph, _) = graph_of<Int>(3, [link(0, 1, 0), link(1, 0, 1), link(1, 1, 2), link(1, 2, 0)])
   var frontiers = Frontiers<Int>.new(3)
   _ = update(edit frontiers, graph, [(0, 0, 1)])
   expect update(edit frontiers, graph, [(0, 0, -1)]) == [0, 1, 2]
@@ -36,7 +30,7 @@ test "a loop empties when its last work goes" {
 }
 
 test "a loop jumps to its next work, without going round until it gets there" {
-  graph = graph_of(2, [(0, 1, 0), (1, 0, 1)])
+  (graph, _) = graph_of<Int>(2, [link(0, 1, 0), link(1, 0, 1)])
   var frontiers = Frontiers<Int>.new(2)
   _ = update(edit frontiers, graph, [(0, 0, 1), (1, 1 << 60, 1)])
   _ = update(edit frontiers, graph, [(0, 0, -1)])
@@ -44,7 +38,7 @@ test "a loop jumps to its next work, without going round until it gets there" {
 }
 
 test "work that moves along a pipeline doesn't disturb the stages ahead of it" {
-  graph = graph_of(4, [(0, 1, 0), (1, 2, 0), (2, 3, 0)])
+  (graph, _) = graph_of<Int>(4, [link(0, 1, 0), link(1, 2, 0), link(2, 3, 0)])
   var frontiers = Frontiers<Int>.new(4)
   _ = update(edit frontiers, graph, [(0, 5, 1)])
   expect update(edit frontiers, graph, [(0, 5, -1), (2, 5, 1)]) == [0, 1]

@@ -4,25 +4,9 @@ import progress {
   Graph, NewConnection, Refusal, Shortcut, StalledLoop, Timestamp, Tracker, Work, consumed, created,
   reminder_asked, reminder_finished,
 }
-import ./pairs { Pair, pair }
-import ./reminders { a_to_b, reminder }
-import ./watches { watch }
-
-// The numbers of the stages on the loop that stops this stage from being added, if there is one.
-pub fn stalled_stages<T: Timestamp>(
-  take tracker: Tracker<T>,
-  connections: [NewConnection<T>],
-) -> List<Int> {
-  var tried = take tracker
-  _ = tried.add_stage("", connections) catch e {
-    return match e {
-      StalledLoop(stalled) => stalled.stages.map(stage => stage.index)
-      Shortcut(_) => []
-    }
-  }
-
-  []
-}
+import ./support/graphs { a_to_b, stalled_stages }
+import ./support/notices { reminder, watch }
+import ./support/pairs { Pair, pair }
 
 test "a probe has its frontier at once, and is then like any other stage" {
   (graph, gate, wire) = a_to_b(3)

@@ -1,15 +1,13 @@
 import progress {
   Change, Graph, Refusal, Stage, Tracker, consumed, created, reminder_asked, reminder_finished,
 }
-import ./pairs { Pair, pair }
-import ./reminders { a_to_b }
+import ./support/graphs { a_to_b }
+import ./support/nested { Nested, nested }
+import ./support/pairs { Pair, pair }
 
 // A gate that leads to a probe, 3 ticks later. The gate holds 2 items at time 10.
 fn gate_and_probe() -> (Tracker<Int>, Stage, Stage) {
-  var graph = Graph<Int>.new()
-  gate = graph.add_stage("gate")
-  probe = graph.add_stage("probe")
-  graph.connect(gate, probe, 3)
+  (graph, gate, probe) = a_to_b(3)
   (Tracker.start(graph, [created(gate, 10, 2)]), gate, probe)
 }
 
@@ -33,6 +31,25 @@ test "a stage hasn't moved if work catches up with the time that it's held until
   var tracker = Tracker.start(graph, [created(source, pair(0, 2))])
   expect tracker.apply([consumed(source, pair(0, 2)), created(source, pair(0, 3))]) == [source]
   expect tracker.frontier(sink) == [pair(0, 3)]
+}
+
+test "an outer round isn't complete while the inner loop of an earlier one has work" {
+  var graph = Graph<Nested>.new()
+  head = graph.add_stage("head")
+  body = graph.add_stage("body")
+  graph.connect(head, body, :stay)
+  graph.connect(body, body, :next_inner)
+  graph.connect(body, head, :next_outer)
+
+  // Both items would come back to the head at the same time, with endless inner rounds between.
+  var tracker = Tracker.start(graph, [5, 1 << 60].map(inner => created(body, nested(0, 0, inner))))
+  expect tracker.holdups(head).map(holdup => (holdup.time, holdup.work.size))
+    == [(nested(0, 1, 0), 2)]
+  expect tracker.is_complete(head, nested(0, 0, Int.max_value()))
+
+  expect tracker.apply([consumed(body, nested(0, 0, 5))]) == [body]
+  expect tracker.apply([consumed(body, nested(0, 0, 1 << 60))]).size == 2
+  expect tracker.frontier(head).is_empty() and tracker.frontier(body).is_empty()
 }
 
 test "new work can't arrive sooner than the connections allow, or go against them" {

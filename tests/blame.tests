@@ -1,6 +1,5 @@
 import progress { Graph, Holdup, Stage, Tracker, Work, created, reminder_asked }
-import ./pairs { Pair, pair }
-import ./wide { early, late }
+import ./support/pairs { Pair, early, late, pair }
 
 test "work is blamed if it could arrive in time, however near it is" {
   var graph = Graph<Int>.new()

@@ -4,8 +4,8 @@ import progress { Graph, Holdup, NewConnection, StalledLoop, Tracker, consumed, 
 import random
 import sim
 import tasks
-import ./additions { stalled_stages }
-import ./pairs { Pair, pair }
+import ./support/graphs { Link, connections_of, graph_of, link, stalled_stages }
+import ./support/pairs { Pair, pair }
 
 test "tracking won't start if work can reach a loop with no delay" {
   var graph = Graph<Int>.new()
@@ -34,11 +34,11 @@ test "nor if a stage leads straight back to itself with no delay" {
 }
 
 // Whether one stage leads to another by at least one of these links.
-fn leads_to(links: [(Int, Int, Int)], from: Int, to: Int) -> Bool {
+fn leads_to(links: [Link<Int>], from: Int, to: Int) -> Bool {
   var reached: List<Int> = []
   for _ in links {
-    for (source, target, _) in links {
-      if source == from or reached.has(source) { reached.push_unique(target) }
+    for one in links {
+      if one.from == from or reached.has(one.from) { reached.push_unique(one.to) }
     }
   }
 
@@ -48,14 +48,13 @@ fn leads_to(links: [(Int, Int, Int)], from: Int, to: Int) -> Bool {
 test "with Int times, tracking starts unless work can reach a loop with no delay" (seed: u64) {
   var rng = random.new(seed)
   for _ in 0..50 {
-    var graph = Graph<Int>.new()
-    stages = List.filled_by(1 + rng.below(7), index => graph.add_stage("{index}"))
-    size = stages.size
-    links = List.filled_by(rng.below(12), _ => (rng.below(size), rng.below(size), rng.below(3)))
-    for (from, to, delay) in links { graph.connect(stages[from], stages[to], delay) }
+    size = 1 + rng.below(7)
+    links =
+      List.filled_by(rng.below(12), _ => link<Int>(rng.below(size), rng.below(size), rng.below(3)))
+    (graph, stages) = graph_of(size, links)
     work = List.filled_by(rng.below(3), _ => created(stages[rng.below(size)], rng.below(4)))
 
-    instant = links.filter(link => link.2 == 0)
+    instant = links.filter(one => one.step == 0)
     stuck = stages.filter(
       stage => leads_to(instant, stage.index, stage.index) and work.any(item => {
         item.stage == stage or leads_to(links, item.stage.index, stage.index)
@@ -67,7 +66,7 @@ test "with Int times, tracking starts unless work can reach a loop with no delay
       expect named.size > 0 and named.all(stage => stuck.has(stage))
       for at, stage in named {
         expect named.find(stage) == at
-        expect instant.has((stage.index, named[(at + 1) % named.size].index, 0))
+        expect instant.has(link(stage.index, named[(at + 1) % named.size].index, 0))
       }
 
       continue
@@ -82,34 +81,25 @@ test "with Int times, a new stage stalls just if work can reach a loop with no d
 ) {
   var rng = random.new(seed)
   for _ in 0..200 {
-    var graph = Graph<Int>.new()
-    stages = List.filled_by(1 + rng.below(6), index => graph.add_stage("{index}"))
-    added = stages.size
+    added = 1 + rng.below(6)
     links = List.filled_by(
       rng.below(14),
-      _ => (rng.below(added + 1), rng.below(added + 1), rng.below(4) / 2),
+      _ => link<Int>(rng.below(added + 1), rng.below(added + 1), rng.below(4) / 2),
     )
 
-    var connections = List<NewConnection<Int>>()
-    for (from, to, delay) in links {
-      match (from == added, to == added) {
-        (false, false) => graph.connect(stages[from], stages[to], delay)
-        (false, true) => connections.push(:from(stages[from], delay))
-        (true, false) => connections.push(:to(stages[to], delay))
-        (true, true) => connections.push(:to_itself(delay))
-      }
-    }
+    (graph, stages) = graph_of(added, links.filter(one => max(one.from, one.to) < added))
+    connections = connections_of(stages, links.filter(one => max(one.from, one.to) == added))
 
     // The old graph may have a stalled loop of its own, so long as no work reaches it.
     work = List.filled_by(rng.below(3), _ => created(stages[rng.below(added)], rng.below(4)))
     tracker = Tracker.start(graph, work) catch StalledLoop(_) { continue }
 
-    instant = links.filter(link => link.2 == 0)
+    instant = links.filter(one => one.step == 0)
     is_reached = work.any(item => leads_to(links, item.stage.index, added))
     named = stalled_stages(tracker, connections)
     expect named.last() == if is_reached and leads_to(instant, added, added) { added } else { none }
     for at, stage in named {
-      expect named.find(stage) == at and instant.has((stage, named[(at + 1) % named.size], 0))
+      expect named.find(stage) == at and instant.has(link(stage, named[(at + 1) % named.size], 0))
     }
   }
 }

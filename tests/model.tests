@@ -3,8 +3,7 @@
 // Timestamp functions.
 
 import progress { NoticeKind, Refusal, Timestamp, WorkKind }
-
-pub data Link<T: Timestamp> { from: Int, to: Int, step: T.Step }
+import ./support/graphs { Link }
 
 // Some items at one stage and time, or a reminder. In a batch, a negative count stands for
 // consuming them, or finishing it.

@@ -3,6 +3,7 @@
 
 import progress { Graph, Tracker, Work, created }
 import random
+import ./support/graphs { Link, graph_of, link }
 
 const gate_count = 10_000
 const deadline = 4 * gate_count
@@ -10,8 +11,7 @@ const output = 0
 
 type Net = bus | two_buses | clock_tree | long_wire
 
-// Each wire is its source, its target and its delay.
-type Circuit { size: Size = 1, wires: List<(Int, Int, Int)> = [] }
+type Circuit { size: Size = 1, wires: List<Link<Int>> = [] }
 
 fn Circuit.add(edit self) -> Int {
   @size += 1
@@ -20,7 +20,7 @@ fn Circuit.add(edit self) -> Int {
 
 fn Circuit.add_after(edit self, source: Int, delay: Int) -> Int {
   stage = @add()
-  @wires.push((source, stage, delay))
+  @wires.push(link(source, stage, delay))
   stage
 }
 
@@ -39,14 +39,14 @@ fn Circuit.add_net(edit self, net: Net) -> List<Int> {
 
 // The least delay from each stage to the output, found by working backward.
 fn Circuit.delays_to_output(self) -> Map<Int, Int> {
-  inputs = @wires.group_by(wire => wire.1)
+  inputs = @wires.group_by(wire => wire.to)
   var delays = Map<Int, Int>(), queue = Heap<(Int, Int)>()
   queue.push((0, output), (a, b) => a < b)
   while queue.pop((a, b) => a < b) is some((delay, stage)) {
     if delays.has(stage) { continue }
     delays[stage] = delay
-    for (source, _, step) in inputs.get(stage) else [] {
-      queue.push((delay + step, source), (a, b) => a < b)
+    for Link { from, step, .. } in inputs.get(stage) else [] {
+      queue.push((delay + step, from), (a, b) => a < b)
     }
   }
 
@@ -63,7 +63,7 @@ test "no kind of shared net makes blame search it for each item" {
   shared = circuit.add_net(net)
   length = if net == :long_wire { gate_count } else { 0 }
   slow = circuit.add_after(shared[shared.size - 1], deadline - gate_count / 4 - length)
-  circuit.wires.push((slow, output, 1))
+  circuit.wires.push(link(slow, output, 1))
 
   // A gate reaches the net through its drivers. Each of them has its own way to the output, which
   // is just in time for the gate's first item. Some gates have a much later item too.
@@ -73,23 +73,21 @@ test "no kind of shared net makes blame search it for each item" {
     for at in 0..driver_count { chain.push(circuit.add_after(chain[at], 1)) }
     for at, stage in chain {
       buffer = circuit.add_after(stage, deadline - time - at - 1)
-      circuit.wires.push((buffer, output, 1))
+      circuit.wires.push(link(buffer, output, 1))
     }
 
     circuit.wires.push(
-      (chain[driver_count], shared[if net == :two_buses { index % 2 } else { 0 }], 1)
+      link(chain[driver_count], shared[if net == :two_buses { index % 2 } else { 0 }], 1)
     )
     for source in if shared.size <= 2 { shared[..] } else { shared[index..=index] } {
-      circuit.wires.push((source, chain[0], gate_count))
+      circuit.wires.push(link(source, chain[0], gate_count))
     }
 
     items.push((chain[0], time))
     if rng.below(4) == 0 { items.push((chain[0], time + gate_count)) }
   }
 
-  var graph = Graph<Int>.new()
-  stages = List.filled_by(circuit.size, _ => graph.add_stage(""))
-  for (from, to, delay) in circuit.wires { graph.connect(stages[from], stages[to], delay) }
+  (graph, stages) = graph_of(circuit.size, circuit.wires)
   tracker = Tracker.start(graph, items.map(((gate, time)) => created(stages[gate], time)))
 
   delays = circuit.delays_to_output()

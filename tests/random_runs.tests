@@ -5,11 +5,12 @@ import progress {
   created, reminder_asked, reminder_finished,
 }
 import random { Rng }
-import ./drawn { Drawn }
-import ./model { Items, Link, Model, Request }
-import ./nested { Nested }
-import ./pairs { Pair }
-import ./watched { Watched, WatchedStep }
+import ./model { Items, Model, Request }
+import ./support/drawn { Drawn }
+import ./support/graphs { Link, connections_of, graph_of }
+import ./support/nested { Nested }
+import ./support/pairs { Pair }
+import ./support/traced { Traced, TracedStep }
 
 // Every loop has a link that doesn't go to a higher stage, so those always advance time.
 fn random_link<T: Drawn>(edit rng: Rng, stage_count: Int) -> Link<T> {
@@ -134,21 +135,21 @@ fn check_crossings<T: Drawn>(
   after: Tracker<T>,
   model_before: Model<T>,
 ) {
-  var graph = Graph<Watched<T>>.new()
-  stages = before.graph.stages().map(_ => graph.add_stage(""))
-  for Link { from, to, step } in model_before.links {
+  stages = before.graph.stages()
+  links = model_before.links.map(Link { from, to, step } => {
     expected = before.frontier(stages[from]) + after.frontier(stages[from])
-    graph.connect(stages[from], stages[to], WatchedStep<T> { step, expected })
-  }
+    Link<Traced<T>> { from, to, step: TracedStep<T> { step, expected } }
+  })
 
-  var tracker = Tracker.start(graph, with_watched_times(batch_of(stages, model_before.held)))
-  tracker.apply(with_watched_times(batch))
+  (graph, _) = graph_of(stages.size, links)
+  var tracker = Tracker.start(graph, with_traced_times(batch_of(stages, model_before.held)))
+  tracker.apply(with_traced_times(batch))
 }
 
-fn with_watched_times<T: Drawn>(batch: [Change<T>]) -> List<Change<Watched<T>>> {
+fn with_traced_times<T: Drawn>(batch: [Change<T>]) -> List<Change<Traced<T>>> {
   batch.map(Change { stage, time, delta, kind } => Change {
     stage,
-    time: Watched { time },
+    time: Traced { time },
     delta,
     kind,
   })
@@ -240,13 +241,7 @@ fn check_addition<T: Drawn>(edit rng: Rng, edit tracker: Tracker<T>, edit model:
   // A tie is on the edge of being a shortcut, and would be rare in a single draw.
   draws = List.filled_by(1 + rng.below(2) * 40, _ => random_new_links<T>(edit rng, added))
   links = draws.first_where(draw => has_tie(model, added, draw)) else draws[0]
-  connections: List<NewConnection<T>> = links.map(Link { from, to, step } => {
-    match (from == added, to == added) {
-      (true, true) => :to_itself(step)
-      (true, false) => :to(stages[to], step)
-      (false, _) => :from(stages[from], step)
-    }
-  })
+  connections = connections_of(stages, links)
 
   if model.add_stage(added, links) {
     expect tracker.add_stage("{added}", connections).index == added
@@ -290,10 +285,10 @@ fn random_start<T: Drawn>(edit rng: Rng, graph: Graph<T>, edit model: Model<T>) 
 }
 
 fn check_run<T: Drawn>(seed: u64, adds_stages: Bool) {
-  var rng = random.new(seed), graph = Graph<T>.new()
-  stages = List.filled_by(1 + rng.below(6), index => graph.add_stage("{index}"))
-  links = List.filled_by(rng.below(12), _ => random_link<T>(edit rng, stages.size))
-  for link in links { graph.connect(stages[link.from], stages[link.to], link.step) }
+  var rng = random.new(seed)
+  stage_count = 1 + rng.below(6)
+  links = List.filled_by(rng.below(12), _ => random_link<T>(edit rng, stage_count))
+  (graph, stages) = graph_of(stage_count, links)
 
   var model = Model { links }
   var tracker = random_start(edit rng, graph, edit model)

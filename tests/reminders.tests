@@ -2,20 +2,9 @@ import progress {
   Graph, Notice, NoticeStatus, Refusal, Stage, Timestamp, Tracker, Work, consumed, created,
   reminder_asked, reminder_finished,
 }
-import ./pairs { Pair, pair }
-import ./wide { early, late }
-
-pub fn reminder<T: Timestamp>(stage: Stage, time: T) -> Notice<T> {
-  Notice { stage, time, kind: :reminder }
-}
-
-pub fn a_to_b(delay: Int) -> (Graph<Int>, Stage, Stage) {
-  var graph = Graph<Int>.new()
-  a = graph.add_stage("a")
-  b = graph.add_stage("b")
-  graph.connect(a, b, delay)
-  (graph, a, b)
-}
+import ./support/graphs { a_to_b }
+import ./support/notices { reminder }
+import ./support/pairs { Pair, early, late, pair }
 
 test "a reminder keeps times open, and lets new work follow, until it's finished" {
   (graph, a, b) = a_to_b(2)

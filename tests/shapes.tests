@@ -3,10 +3,10 @@
 
 import progress { Graph, NewConnection, Stage, Timestamp, Tracker, consumed, created }
 import random
-import ./model { Link, Model }
-import ./pairs { Move, Pair, pair }
-import ./watches { watch }
-import ./wide { early, late, lone_stage }
+import ./model { Model }
+import ./support/graphs { Link, graph_of, link, lone_stage }
+import ./support/notices { watch }
+import ./support/pairs { Pair, early, late, pair }
 
 type Shape = row | rows | chain | two_chains | scattered
 
@@ -91,15 +91,14 @@ test "nor does any shape of watches that come due, beside others that don't" {
 type Route = straight | forked | looping | merging
 
 fn Route.links(self, n: Size) -> List<Link<Pair>> {
-  further: List<(Int, Int, Move)> = match self {
-    :straight => [(1, 2, :add(0, 0))]
-    :forked => [(1, 2, :add(0, 1)), (0, 2, :add(3 * n, 0))]
-    :looping => [(1, 2, :add(0, 0)), (1, 0, :add(1, 0)), (2, 1, :add(0, 1))]
-    :merging => [(1, 2, :raise_y(n + n / 4))]
+  further: List<Link<Pair>> = match self {
+    :straight => [link(1, 2, :add(0, 0))]
+    :forked => [link(1, 2, :add(0, 1)), link(0, 2, :add(3 * n, 0))]
+    :looping => [link(1, 2, :add(0, 0)), link(1, 0, :add(1, 0)), link(2, 1, :add(0, 1))]
+    :merging => [link(1, 2, :raise_y(n + n / 4))]
   }
 
-  [Link<Pair> { from: 0, to: 1, step: :add(n, n) }]
-    + further.map(((from, to, step)) => Link<Pair> { from, to, step })
+  [link<Pair>(0, 1, :add(n, n))] + further
 }
 
 test "nor does any way from wide work to a stage, when its holdups are asked for" {
@@ -107,9 +106,7 @@ test "nor does any way from wide work to a stage, when its holdups are asked for
   times = each(Shape.row, :scattered).times(n)
   model = Model { links: each(Route.all).links(n) }
 
-  var graph = Graph<Pair>.new()
-  stages = List.filled_by(3, _ => graph.add_stage(""))
-  for Link { from, to, step } in model.links { graph.connect(stages[from], stages[to], step) }
+  (graph, stages) = graph_of(3, model.links)
   tracker = Tracker.start(graph, times.map(time => created(stages[0], time)))
 
   arrivals = times.map(time => (time, model.arrivals(0, time, 2)))

@@ -3,9 +3,8 @@
 import progress {
   Graph, StalledLoop, Timestamp, Tracker, consumed, created, reminder_asked, reminder_finished,
 }
-import ./additions { stalled_stages }
-import ./reminders { a_to_b, reminder }
-import ./watches { watch }
+import ./support/graphs { a_to_b, stalled_stages }
+import ./support/notices { reminder, watch }
 
 test "times that are created latest first don't exhaust the stack" {
   var graph = Graph<Int>.new()

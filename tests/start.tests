@@ -1,5 +1,5 @@
 import progress { Graph, Refusal, Tracker, Work, consumed, created }
-import ./pairs { Pair, pair }
+import ./support/pairs { Pair, pair }
 
 test "work holds back its own stage and those after it, and no others" {
   var graph = Graph<Int>.new()

@@ -2,13 +2,9 @@ import progress {
   Notice, NoticeStatus, Graph, Refusal, Stage, Timestamp, Tracker, Work, consumed, created,
   reminder_asked, reminder_finished,
 }
-import ./pairs { Pair, pair }
-import ./reminders { a_to_b, reminder }
-import ./wide { early, lone_stage }
-
-pub fn watch<T: Timestamp>(stage: Stage, time: T) -> Notice<T> {
-  Notice { stage, time, kind: :watch }
-}
+import ./support/graphs { a_to_b, lone_stage }
+import ./support/notices { reminder, watch }
+import ./support/pairs { Pair, early, pair }
 
 test "a watch is handed over once its time is complete, and holds nothing back" {
   (graph, gate, probe) = a_to_b(3)

@@ -2,19 +2,9 @@
 
 import progress { Change, Graph, Holdup, NewConnection, Stage, Tracker, Work, consumed, created }
 import random
-import ./pairs { Pair, pair }
-import ./watches { watch }
-
-pub fn early(n: Size) -> List<Pair> { List.filled_by(n, x => pair(x, n - x)) }
-
-// Each of these is after every early time.
-pub fn late(n: Size) -> List<Pair> { List.filled_by(n, x => pair(x + n, 2 * n - x)) }
-
-pub fn lone_stage(times: [Pair]) -> (Tracker<Pair>, Stage) {
-  var graph = Graph<Pair>.new()
-  a = graph.add_stage("A")
-  (Tracker.start(graph, times.map(time => created(a, time))), a)
-}
+import ./support/graphs { lone_stage }
+import ./support/notices { watch }
+import ./support/pairs { Pair, early, late, pair }
 
 fn replacing(stage: Stage, gone: [Pair], new: [Pair]) -> List<Change<Pair>> {
   gone.map(time => consumed(stage, time)) + new.map(time => created(stage, time))

@@ -1,6 +1,6 @@
 // A time for a loop within a loop, written as a user of the package would write it.
 
-import progress { Graph, Timestamp, Tracker, consumed, created }
+import progress { Timestamp }
 
 // The outer round outranks the inner one, so (1, 9) is before (2, 0). Epochs overlap, so a late
 // round of one can't be compared with an early round of the next.
@@ -28,22 +28,3 @@ pub Nested is Timestamp {
 }
 
 pub fn nested(epoch: Int, outer: Int, inner: Int) -> Nested { Nested { epoch, outer, inner } }
-
-test "an outer round isn't complete while the inner loop of an earlier one has work" {
-  var graph = Graph<Nested>.new()
-  head = graph.add_stage("head")
-  body = graph.add_stage("body")
-  graph.connect(head, body, :stay)
-  graph.connect(body, body, :next_inner)
-  graph.connect(body, head, :next_outer)
-
-  // Both items would come back to the head at the same time, with endless inner rounds between.
-  var tracker = Tracker.start(graph, [5, 1 << 60].map(inner => created(body, nested(0, 0, inner))))
-  expect tracker.holdups(head).map(holdup => (holdup.time, holdup.work.size))
-    == [(nested(0, 1, 0), 2)]
-  expect tracker.is_complete(head, nested(0, 0, Int.max_value()))
-
-  expect tracker.apply([consumed(body, nested(0, 0, 5))]) == [body]
-  expect tracker.apply([consumed(body, nested(0, 0, 1 << 60))]).size == 2
-  expect tracker.frontier(head).is_empty() and tracker.frontier(body).is_empty()
-}

@@ -22,3 +22,9 @@ pub Pair is Timestamp {
 }
 
 pub fn pair(x: Int, y: Int) -> Pair { Pair { x, y } }
+
+// None of these n times can be compared with another.
+pub fn early(n: Size) -> List<Pair> { List.filled_by(n, x => pair(x, n - x)) }
+
+// These can't be compared with each other either, and each is after every early time.
+pub fn late(n: Size) -> List<Pair> { List.filled_by(n, x => pair(x + n, 2 * n - x)) }
