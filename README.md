@@ -209,8 +209,8 @@ A loop stalls at a time if it brings that time back unchanged. These rules hold 
 - `notices_at` lists nothing twice.
 - Neither a batch nor a collection goes through all that's waiting, on average over a run of 200,000.
 - A heap of 200,000 times doesn't exhaust the stack.
-- In a small graph, a call takes no worse than quadratic time, on thousands of times in several shapes and orders (tests/shapes.tests).
-- With Int times, `blockers` doesn't go through a shared bus, clock tree or long wire again for each item (tests/nets.tests).
+- In a small graph, a call takes no worse than quadratic time, on thousands of times in several shapes and orders (tests/large).
+- With Int times, `blockers` doesn't go through a shared bus, clock tree or long wire again for each item (tests/large/blockers.tests).
 - A refusal's text includes the true cause for the change that it names.
 - `Graph.stages`, the names of stages, and the text of the other failures.
 

@@ -1,4 +1,4 @@
-import progress { Graph, Holdup, Stage, Tracker, Work, created, reminder_asked }
+import progress { Graph, Holdup, Tracker, Work, created, reminder_asked }
 import ./support/pairs { Pair, early, late, pair }
 
 test "work is blamed if it could arrive in time, however near it is" {
@@ -76,31 +76,4 @@ test "a search doesn't go round a loop until a distant deadline" {
 
   tracker = Tracker.start(graph, [created(clock, 0), created(sink, 0)])
   expect tracker.blockers(sink, 1 << 60).map(work => work.stage) == [sink]
-}
-
-// Each gate leads through its own buffer to the output, and they all drive a bus and listen to it.
-fn gates_on_a_bus(count: Size) -> (Graph<Int>, List<Stage>, Stage) {
-  var graph = Graph<Int>.new()
-  output = graph.add_stage("output")
-  bus = graph.add_stage("bus")
-  gates = List.filled_by(count, _ => graph.add_stage("gate"))
-  for gate in gates {
-    buffer = graph.add_stage("buffer")
-    graph.connect(gate, buffer, 2)
-    graph.connect(buffer, output, 1)
-    graph.connect(gate, bus, 1)
-    graph.connect(bus, gate, 1)
-  }
-
-  (graph, gates, output)
-}
-
-test "blame doesn't go through a bus once for each of its gates" {
-  (graph, gates, output) = gates_on_a_bus(40_000)
-  time_count = each(1, 2)
-  items = gates.map(stage => Work { stage, time: stage.index % time_count, count: 1 })
-  tracker = Tracker.start(graph, items.map(item => created(item.stage, item.time)))
-
-  expect tracker.blockers(output, 3) == items.filter(item => item.time == 0)
-  expect tracker.blockers(output, 2).is_empty()
 }

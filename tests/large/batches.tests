@@ -1,10 +1,10 @@
-// Sizes that random runs don't reach. bench/main.stet goes further.
+// Starting and applying batches, with many stages, connections or times.
 
-import progress {
-  Graph, StalledLoop, Timestamp, Tracker, consumed, created, reminder_asked, reminder_finished,
-}
-import ./support/graphs { a_to_b, stalled_stages }
-import ./support/notices { reminder, watch }
+import progress { Graph, NewConnection, StalledLoop, Timestamp, Tracker, consumed, created }
+import random
+import ../support/graphs { lone_stage }
+import ../support/pairs { Pair, early, late }
+import ../support/shapes { Order, Shape, aside, by_x, has_earliest, replacing }
 
 test "times that are created latest first don't exhaust the stack" {
   var graph = Graph<Int>.new()
@@ -64,61 +64,45 @@ test "a stage with many outputs takes a batch of many times in either order" {
   expect tracker.frontier(sink).is_empty()
 }
 
-test "neither a batch nor a collection goes through every stage's reminder" {
-  var graph = Graph<Int>.new()
-  stages = List.filled_by(200_000, _ => graph.add_stage(""))
-  var tracker = Tracker.start(
-    graph,
-    stages.map(stage => created(stage, 0)) + stages.map(stage => reminder_asked(stage, 0)),
+test "one batch replaces a wide frontier, in any order" {
+  var (tracker, a) = lone_stage(early(5000))
+  forward = replacing(a, early(5000), late(5000))
+  var shuffled = copy forward, rng = random.new(1)
+  rng.shuffle(edit shuffled)
+
+  expect tracker.apply(each(forward, forward.reversed(), shuffled)) == [a]
+  expect by_x(tracker.frontier(a)) == late(5000)
+}
+
+test "tracking starts with a wide frontier after the times that it hides, and then shows them" {
+  var (tracker, a) = lone_stage(late(5000) + early(5000))
+  expect by_x(tracker.frontier(a)) == early(5000)
+  tracker.apply(replacing(a, early(5000), []))
+  expect by_x(tracker.frontier(a)) == late(5000)
+}
+
+test "no shape or order of work, connections or changes makes a call take cubic time" {
+  n = 2000
+  front = each(Shape.all).times(n)
+  order = each(Order.all)
+
+  var graph = Graph<Pair>.new()
+  a = graph.add_stage("A")
+  b = graph.add_stage("B")
+  graph.connect(a, b, :add(0, 0))
+  work = (aside(n) + late(n)).map(time => created(b, time)) + front.map(time => created(a, time))
+  var tracker = Tracker.start(graph, order.of(work))
+  expect has_earliest(tracker, b, front + aside(n))
+
+  // By the slower connection, each time is hidden by just some of the others.
+  connections: List<NewConnection<Pair>> = [:from(a, :add(0, n / 2)), :from(a, :add(0, 0))]
+  probe = tracker.add_stage("probe", order.of(connections))
+  expect has_earliest(tracker, probe, front)
+
+  tracker.apply(
+    order.of(front.map(time => consumed(a, time)) + late(n).map(time => created(a, time)))
   )
-  for stage in stages {
-    tracker.apply([consumed(stage, 0)])
-    expect tracker.collect() == [reminder(stage, 0)]
-  }
-}
-
-test "nor through all the reminders and watches at one stage" {
-  (graph, source, sink) = a_to_b(0)
-  times = List.filled_by(200_000, time => time)
-  var tracker =
-    Tracker.start(graph, times.map(time => reminder_asked(sink, time)) + [created(source, 0)])
-  for time in times { tracker.watch(sink, time) }
-  for time in times {
-    tracker.apply([consumed(source, time), created(source, time + 1)])
-    expect tracker.collect() == [reminder(sink, time)]
-    tracker.apply([reminder_finished(sink, time)])
-    expect tracker.collect() == [watch(sink, time)]
-  }
-}
-
-test "100,000 stages are added one after another" {
-  var graph = Graph<Int>.new()
-  var last = graph.add_stage("A")
-  var tracker = Tracker.start(graph, [created(last, 0)])
-  for _ in 0..100_000 { last = tracker.add_stage("", [:from(last, 1)]) }
-  expect tracker.frontier(last) == [100_000]
-}
-
-test "adding a probe doesn't go through its source's work or other connections" {
-  (graph, source, _) = a_to_b(0)
-  var tracker = Tracker.start(graph, List.filled_by(100_000, time => created(source, time)))
-  for delay in 0..100_000 {
-    probe = tracker.add_stage("", [:from(source, delay)])
-    expect tracker.frontier(probe) == [delay]
-  }
-}
-
-test "a probe doesn't search a long pipeline with no delays, and a stage that closes it does" {
-  var graph = Graph<Int>.new()
-  first = graph.add_stage("first")
-  var tracker = Tracker.start(graph, [created(first, 0)]), last = first
-  for _ in 1..50_000 { last = tracker.add_stage("", [:from(last, 0)]) }
-  for _ in 0..50_000 {
-    _ = tracker.add_stage("probe", [:from(first, 0), :to_itself(1)])
-  }
-
-  expect stalled_stages(tracker, [:to(first, 0), :from(last, 0)])
-    == List.filled_by(50_000, index => index) + [100_000]
+  expect has_earliest(tracker, probe, late(n)) and has_earliest(tracker, b, late(n) + aside(n))
 }
 
 // A time that owns memory, with a counter for each of any number of loops.

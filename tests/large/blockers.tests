@@ -1,9 +1,36 @@
-// Asks for blame in large circuits whose gates all share a net. There's time to search the net a
+// Asks for blockers in large circuits whose gates all share a net. There's time to search the net a
 // few dozen times, but not once for each gate.
 
-import progress { Graph, Tracker, Work, created }
+import progress { Graph, Stage, Tracker, Work, created }
 import random
-import ./support/graphs { Link, graph_of, link }
+import ../support/graphs { Link, graph_of, link }
+
+// Each gate leads through its own buffer to the output, and they all drive a bus and listen to it.
+fn gates_on_a_bus(count: Size) -> (Graph<Int>, List<Stage>, Stage) {
+  var graph = Graph<Int>.new()
+  out = graph.add_stage("output")
+  bus = graph.add_stage("bus")
+  gates = List.filled_by(count, _ => graph.add_stage("gate"))
+  for gate in gates {
+    buffer = graph.add_stage("buffer")
+    graph.connect(gate, buffer, 2)
+    graph.connect(buffer, out, 1)
+    graph.connect(gate, bus, 1)
+    graph.connect(bus, gate, 1)
+  }
+
+  (graph, gates, out)
+}
+
+test "blame doesn't go through a bus once for each of its gates" {
+  (graph, gates, out) = gates_on_a_bus(40_000)
+  time_count = each(1, 2)
+  items = gates.map(stage => Work { stage, time: stage.index % time_count, count: 1 })
+  tracker = Tracker.start(graph, items.map(item => created(item.stage, item.time)))
+
+  expect tracker.blockers(out, 3) == items.filter(item => item.time == 0)
+  expect tracker.blockers(out, 2).is_empty()
+}
 
 const gate_count = 10_000
 const deadline = 4 * gate_count
