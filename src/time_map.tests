@@ -35,7 +35,9 @@ test "the earliest keys are those that a search of all the keys finds" (points: 
   check_toggles(points)
 }
 
-test "they still are after a long run" (seed: u64) {
+test "the earliest keys are those that a search of all the keys finds, over a long run" (
+  seed: u64,
+) {
   var rng = random.new(seed)
   check_toggles(List.filled_by(300, _ => Point { x: rng.below(4), y: rng.below(4) }))
 }

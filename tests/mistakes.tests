@@ -26,7 +26,7 @@ test "tracking won't start if work can reach a loop with no delay" {
   panic("tracking started")
 }
 
-test "nor if a stage leads straight back to itself with no delay" {
+test "tracking won't start if a stage leads straight back to itself with no delay" {
   var graph = Graph<Int>.new()
   stage = graph.add_stage("stage")
   graph.connect(stage, stage, 0)
@@ -159,7 +159,7 @@ test "a watch at a stage from another graph goes by its number, and panics if th
   }) fails tasks.StopReport { .. }
 }
 
-test "so does a new stage's connection, for which its own number is out of range" {
+test "a connection to a stage from another graph goes by its number, which can't be the new one's" {
   sim.allow_panics(1)
   var graph = Graph<Int>.new(), other = Graph<Int>.new()
   own = graph.add_stage("own")

@@ -325,16 +325,16 @@ test "the tracker agrees with a search of every path" (seed: u64) {
 }
 
 // A quick test run only generates a few seeds.
-test "it also does for the first 200 seeds" {
+test "the tracker agrees with a search of every path, for the first 200 seeds" {
   order = each(Order.all)
   for seed in 0..200 { check_order(order, u64(seed)) }
 }
 
-test "it also does as stages are added" (seed: u64) {
+test "the tracker agrees with a search of every path as stages are added" (seed: u64) {
   for order in Order.all { check_order(order, seed, adds_stages: true) }
 }
 
-test "and for the first 100 seeds as stages are added" {
+test "the tracker agrees with a search of every path as stages are added, for the first 100 seeds" {
   order = each(Order.all)
   for seed in 0..100 { check_order(order, u64(seed), adds_stages: true) }
 }

@@ -17,7 +17,7 @@ test "times that are created latest first don't exhaust the stack" {
   expect tracker.frontier(stage) == [-199_998] and snapshot.frontier(stage) == [-199_999]
 }
 
-test "nor does a very long loop with no delay" {
+test "a very long loop with no delay is reported, and doesn't exhaust the stack" {
   var graph = Graph<Int>.new()
   stages = List.filled_by(100_000, _ => graph.add_stage(""))
   for index, stage in stages { graph.connect(stage, stages[(index + 1) % stages.size], 0) }

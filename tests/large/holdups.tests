@@ -34,7 +34,7 @@ fn Route.links(self, n: Size) -> List<Link<Pair>> {
   [link<Pair>(0, 1, :add(n, n))] + further
 }
 
-test "nor does any way from wide work to a stage, when its holdups are asked for" {
+test "no way from wide work to a stage makes its holdups take cubic time" {
   n = 2000
   times = each(Shape.row, :scattered).times(n)
   model = Model { links: each(Route.all).links(n) }

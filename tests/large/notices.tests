@@ -19,7 +19,7 @@ test "neither a batch nor a collection goes through every stage's reminder" {
   }
 }
 
-test "nor through all the reminders and watches at one stage" {
+test "neither a batch nor a collection goes through all the reminders and watches at one stage" {
   (graph, source, sink) = a_to_b(0)
   times = List.filled_by(200_000, time => time)
   var tracker =
@@ -47,7 +47,7 @@ test "watches that aren't due don't hold up a batch on a wide frontier" {
   expect tracker.collect().sorted_by(notice => notice.time.x) == watched.map(time => watch(a, time))
 }
 
-test "nor does any shape of watches that come due, beside others that don't" {
+test "no shape of watches that come due, beside others that don't, takes cubic time" {
   set_time_limit(60s)
   n = 4000
   front = each(Shape.all).times(n)
