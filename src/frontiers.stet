@@ -230,11 +230,15 @@ fn Frontiers.make(edit self, update: Update<T>, edit agenda: Agenda<T>) {
     }
   }
 
-  count(edit @reasons[update.stage], update, edit agenda)
+  update_reasons(edit @reasons[update.stage], update, edit agenda)
 }
 
 // Makes one update to a stage's reasons, and puts any changes to its frontier on the agenda.
-fn count<T: Timestamp>(edit reasons: TimeMap<T, Int>, update: Update<T>, edit agenda: Agenda<T>) {
+fn update_reasons<T: Timestamp>(
+  edit reasons: TimeMap<T, Int>,
+  update: Update<T>,
+  edit agenda: Agenda<T>,
+) {
   claim never panics except [add_reasons, "deep recursion"]
   claim terminates
   claim if has_no_zeros(old reasons) and update.delta != 0 { has_no_zeros(reasons) }

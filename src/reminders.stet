@@ -135,12 +135,12 @@ pub fn Reminders.collect(edit self) -> List<Notice<T>> {
   claim never panics
   claim terminates
   claim every place: Place<T> {
-    not @is_ready(place) and @is_waiting(place) == (old self).is_waiting(place)
+    not @is_due(place) and @is_waiting(place) == (old self).is_waiting(place)
   }
 
   claim result.all_distinct(notice => notice)
   claim every notice: Notice<T> {
-    result.has(notice) == (notice.kind == :reminder and (old self).is_ready(notice.place()))
+    result.has(notice) == (notice.kind == :reminder and (old self).is_due(notice.place()))
   }
 
   replace(edit @due, Set())
@@ -173,25 +173,23 @@ pub spec fn Reminders.is_waiting(self, place: Place<T>) -> Bool {
   @waiting.has((place.stage, place.time))
 }
 
-pub spec fn Reminders.is_ready(self, place: Place<T>) -> Bool {
-  @due.has((place.stage, place.time))
-}
+pub spec fn Reminders.is_due(self, place: Place<T>) -> Bool { @due.has((place.stage, place.time)) }
 
-pub spec fn Reminders.has(self, place: Place<T>) -> Bool { @is_waiting(place) or @is_ready(place) }
+pub spec fn Reminders.has(self, place: Place<T>) -> Bool { @is_waiting(place) or @is_due(place) }
 
-// Whether any reminder at this place is held, and is in the right one of the two sets.
+// Whether any reminder that's kept for this place is held, and is kept as due just if it stands
+// alone.
 pub spec fn Reminders.is_right_at(
   self,
   held: Held<T>,
   frontiers: Frontiers<T>,
   place: Place<T>,
 ) -> Bool {
-  (held.reminders.at(place.stage, place.time) > 0 or not @has(place))
-    and not (if stands_alone(held, frontiers, place) {
-      @is_waiting(place)
-    } else {
-      @is_ready(place)
-    })
+  if not @has(place) { return true }
+  should_be_due = stands_alone(held, frontiers, place)
+  held.reminders.at(place.stage, place.time) > 0
+    and @is_due(place) == should_be_due
+    and @is_waiting(place) != should_be_due
 }
 
 // Whether this place is as a batch's total for it should leave it.
@@ -204,7 +202,7 @@ pub spec fn Reminders.has_recorded(
 ) -> Bool {
   is_new = total is not none and counts.at(place.stage, place.time) == 0
   @is_waiting(place) == (total != 0 and (is_new or before.is_waiting(place)))
-    and @is_ready(place) == (total != 0 and before.is_ready(place))
+    and @is_due(place) == (total != 0 and before.is_due(place))
 }
 
 // Whether the only change is that some reminders that stand alone have stopped waiting.
@@ -217,7 +215,7 @@ pub spec fn Reminders.has_found(
   every place: Place<T> {
     @has(place) == before.has(place)
       and (before.is_waiting(place) or not @is_waiting(place))
-      and (before.is_ready(place) or not @is_ready(place) or stands_alone(held, frontiers, place))
+      and (before.is_due(place) or not @is_due(place) or stands_alone(held, frontiers, place))
   }
 }
 

@@ -1,6 +1,6 @@
 // Ties the counts of outstanding work to the frontiers that follow from them, and to what's due.
 
-part proofs/additions, proofs/due, proofs/notices, proofs/shortcuts, proofs/tracker
+part proofs/additions, proofs/due, proofs/notices, proofs/panics, proofs/shortcuts, proofs/tracker
 
 import ./agenda { Agenda, add_reasons }
 import ./blame { Holdup, Question, are_blockers }
@@ -14,7 +14,8 @@ import ./loops { StalledLoop, is_stuck, stalls, would_never_stall, would_stall }
 import ./notices { Notice, NoticeStatus }
 import ./paths {
   Place, Route, brings_work, carries, could_arrive, could_reach, gets_to, is_path, leads,
-  loops_advance, meets_all_assumptions, meets_assumptions, preserves_order, reminder_is_due,
+  loops_advance, meets_all_assumptions, meets_assumptions, never_turns_back, preserves_order,
+  reminder_is_due,
 }
 import ./reminders { Reminders, has_due_reminder, is_named, is_near, stands_alone }
 import ./shortcuts { Shortcut, is_shortcut }
@@ -98,7 +99,7 @@ pub fn Tracker.start(take graph: Graph<T>, initial: [Change<T>]) -> Tracker<T>
 pub fn Tracker.apply(edit self, batch: [Change<T>]) -> ignorable List<Stage> fails Refusal {
   require every change in batch { @graph.has(change.stage) }
 
-  // proved.stet shows that the first two only panic if an assumption is broken.
+  // proofs/panics.stet shows that the first two only panic if an assumption is broken.
   claim never panics except [Connection.arrival, Agenda.next, add_reasons, "deep recursion"]
 
   // A batch is refused exactly if it creates work at a closed time, or puts a count out of range.

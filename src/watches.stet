@@ -25,8 +25,8 @@ pub fn Watches.add(edit self, frontiers: Frontiers<T>, stage: Size, time: T) {
   claim every place: Place<T> {
     @is_waiting(place)
         == ((old self).is_waiting(place) or (place == added and is_open(frontiers, place)))
-      and @is_ready(place)
-        == ((old self).is_ready(place) or (place == added and not is_open(frontiers, place)))
+      and @is_due(place)
+        == ((old self).is_due(place) or (place == added and not is_open(frontiers, place)))
   }
 
   if frontiers.covers(stage, time) {
@@ -42,7 +42,7 @@ pub fn Watches.cancel(edit self, stage: Size, time: T) {
   claim terminates
   claim every place: Place<T> {
     @is_waiting(place) == ((old self).is_waiting(place) and place != Place { stage, time })
-      and @is_ready(place) == ((old self).is_ready(place) and place != Place { stage, time })
+      and @is_due(place) == ((old self).is_due(place) and place != Place { stage, time })
   }
 
   if edit @waiting.get(stage) is some(waiting) and waiting.get(time) is not none {
@@ -151,12 +151,12 @@ pub fn Watches.collect(edit self) -> List<Notice<T>> {
   claim never panics
   claim terminates
   claim every place: Place<T> {
-    not @is_ready(place) and @is_waiting(place) == (old self).is_waiting(place)
+    not @is_due(place) and @is_waiting(place) == (old self).is_waiting(place)
   }
 
   claim result.all_distinct(notice => notice)
   claim every notice: Notice<T> {
-    result.has(notice) == (notice.kind == :watch and (old self).is_ready(notice.place()))
+    result.has(notice) == (notice.kind == :watch and (old self).is_due(notice.place()))
   }
 
   var notices = List<Notice<T>>()
@@ -164,7 +164,7 @@ pub fn Watches.collect(edit self) -> List<Notice<T>> {
     invariant every notice: Notice<T> {
       notices.has(notice)
         == (notice.kind == :watch
-          and (old self).is_ready(notice.place())
+          and (old self).is_due(notice.place())
           and not _rest.has(notice.stage.index))
     }
 
@@ -182,7 +182,7 @@ pub fn Watches.statuses(self, stage: Size) -> List<NoticeStatus<T>> {
     result.has(status)
       == (status.kind == :watch
         and if status.is_due {
-          @is_ready(Place { stage, time: status.time })
+          @is_due(Place { stage, time: status.time })
         } else {
           @is_waiting(Place { stage, time: status.time })
         })
@@ -198,20 +198,24 @@ pub spec fn Watches.is_waiting(self, place: Place<T>) -> Bool {
   @waiting.get(place.stage) is some(times) and times.has(place.time)
 }
 
-pub spec fn Watches.is_ready(self, place: Place<T>) -> Bool {
+pub spec fn Watches.is_due(self, place: Place<T>) -> Bool {
   @due.get(place.stage) is some(times) and times.has(place.time)
 }
 
-pub spec fn Watches.has(self, place: Place<T>) -> Bool { @is_waiting(place) or @is_ready(place) }
+pub spec fn Watches.has(self, place: Place<T>) -> Bool { @is_waiting(place) or @is_due(place) }
 
 spec fn is_open<T: Timestamp>(frontiers: Frontiers<T>, place: Place<T>) -> Bool {
   has_at_or_before(frontiers.at(place.stage), place.time)
 }
 
-// Whether any watch at this place is at a stage that exists, and in the right one of the two maps.
+// Whether any watch at this place is at a stage that exists, and is kept as due just if its time is
+// complete.
 pub spec fn Watches.is_right_at(self, frontiers: Frontiers<T>, place: Place<T>) -> Bool {
-  (place.stage < frontiers.stage_count() or not @has(place))
-    and not (if is_open(frontiers, place) { @is_ready(place) } else { @is_waiting(place) })
+  if not @has(place) { return true }
+  should_be_due = not is_open(frontiers, place)
+  place.stage < frontiers.stage_count()
+    and @is_due(place) == should_be_due
+    and @is_waiting(place) != should_be_due
 }
 
 // Whether the only change is that some watches whose times are complete have stopped waiting.
@@ -219,7 +223,7 @@ pub spec fn Watches.has_found(self, before: Watches<T>, frontiers: Frontiers<T>)
   every place: Place<T> {
     @has(place) == before.has(place)
       and (before.is_waiting(place) or not @is_waiting(place))
-      and (before.is_ready(place) or not @is_ready(place) or not is_open(frontiers, place))
+      and (before.is_due(place) or not @is_due(place) or not is_open(frontiers, place))
   }
 }
 

@@ -80,8 +80,9 @@ pub fn Model.collect(edit self) -> List<Request<T>> {
   due
 }
 
-// Takes the first batch, or says why it's refused.
-pub fn Model.start(edit self, batch: [Items<T>]) -> Refusal? {
+// Makes a batch's changes, or says which count they'd put out of range. That's all there is to
+// taking the first batch.
+pub fn Model.change_counts(edit self, batch: [Items<T>]) -> Refusal? {
   all = @held + batch
   for position, change in batch {
     total = total_at(all, change)
@@ -110,7 +111,7 @@ pub fn Model.apply(edit self, batch: [Items<T>]) -> Refusal? {
     }
   }
 
-  @start(batch)
+  @change_counts(batch)
 }
 
 // Gives a new stage its links, unless that would reopen a complete time at one of the old stages,

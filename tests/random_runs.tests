@@ -276,7 +276,7 @@ fn random_start<T: Drawn>(edit rng: Rng, graph: Graph<T>, edit model: Model<T>) 
     }
 
     batch = batch_of(stages, changes)
-    refusal = model.start(changes) else return Tracker.start(graph, batch)
+    refusal = model.change_counts(changes) else return Tracker.start(graph, batch)
     expect Tracker.start(graph, batch) fails Refusal {
       position: refusal.position,
       reason: refusal.reason,

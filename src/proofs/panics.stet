@@ -1,11 +1,10 @@
+// Why the tracker doesn't panic on a graph that meets the assumptions.
+//
 // A claim that a call doesn't panic can't have a condition, so the tracker's claims let off two
 // functions whose panics depend on the spec's assumptions. The functions here call those two, and
 // state the assumptions as what they require. Nothing has to call them.
 
-import ./agenda { Agenda }
-import ./graph { Graph }
-import ./paths { Place, leads, never_turns_back }
-import ./timestamp { Timestamp, is_partial_order }
+part of tracker
 
 pub fn next_never_panics<T: Timestamp>(edit agenda: Agenda<T>) {
   proved require is_partial_order<T>()
