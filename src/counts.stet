@@ -33,18 +33,18 @@ Refusal is Shown {
 // enough to overflow an i128, so the order of its changes never matters.
 pub type Totals<T: Timestamp> = Map<(Size, T), i128>
 
-pub type Counts<T: Timestamp> { by_stage: List<Map<T, Int>> }
+pub type Counts<T: Timestamp> { pub readonly kind: WorkKind, by_stage: List<Map<T, Int>> }
   claim every counts in @by_stage {
     every _, count in counts { count > 0 }
   }
 
-pub fn Counts.new(stage_count: Size) -> Counts<T> {
-  claim result.stage_count() == stage_count
+pub fn Counts.new(kind: WorkKind, stage_count: Size) -> Counts<T> {
+  claim result.kind == kind and result.stage_count() == stage_count
   claim every s: Size {
     every t: T { result.at(s, t) == 0 }
   }
 
-  Counts { by_stage: List.filled_by(stage_count, _ => Map<T, Int>()) }
+  Counts { kind, by_stage: List.filled_by(stage_count, _ => Map<T, Int>()) }
 }
 
 pub fn Counts.add_stage(edit self) {
@@ -91,81 +91,77 @@ pub fn Counts.store(edit self, totals: Totals<T>) -> List<Update<T>> {
   updates
 }
 
-pub fn Counts.work_at(self, stage: Stage, kind: WorkKind) -> List<Work<T>> {
+pub fn Counts.work_at(self, stage: Stage) -> List<Work<T>> {
   claim has_no_repeats(result)
   claim every work in result {
     work.stage == stage
-      and work.kind == kind
+      and work.kind == @kind
       and work.count > 0
       and work.count == @at(stage.index, work.time)
   }
 
   claim every time: T {
-    if @at(stage.index, time) > 0 { is_listed(result, kind, stage.index, time) }
+    if @at(stage.index, time) > 0 { is_listed(result, @kind, stage.index, time) }
   }
 
-  @by_stage[stage.index].map((time, count) => Work { stage, time, count, kind })
+  @by_stage[stage.index].map((time, count) => Work { stage, time, count, kind: @kind })
 }
 
-// Works out the totals after a batch, if these are the counts of items.
-pub fn Counts.item_totals(self, batch: [Change<T>]) -> Totals<T> {
+// Works out what a batch would make of these counts. It passes over changes of the other kind.
+pub fn Counts.totals_after(self, batch: [Change<T>]) -> Totals<T> {
   proved require every change in batch { change.stage.index < @stage_count() }
   claim never panics
-  claim @are_item_totals(batch, result)
+  claim has_every_total(result, batch, @kind)
+  claim every s: Size {
+    every t: T { @at_after(result, s, t) == @after(batch, s, t) }
+  }
+
   claim every place, _ in result { place.0 < @stage_count() }
 
-  var totals = Map<(Size, T), i128>()
+  // Asking for a reminder sets its count, and comes before any finishing. The other changes add up.
+  var totals = if @kind == :reminder { asked_for(batch) } else { Map<(Size, T), i128>() }
+  spec asked = totals
   for done, Change { stage, time, delta, kind } in batch {
-    invariant @are_item_totals(batch[..done], totals)
+    invariant has_every_total(totals, batch[..done], @kind)
+    invariant every s: Size {
+      every t: T {
+        @at_after(totals, s, t)
+          == @at_after(asked, s, t) + match @kind {
+            :item => net_change(batch[..done], s, t)
+            :reminder => -finishes(batch[..done], s, t)
+          }
+      }
+    }
+
     invariant every place, total in totals {
       place.0 < @stage_count() and -(done + 1) * (1 << 63) <= total <= (done + 1) * (1 << 63)
     }
 
-    if kind == :item {
-      totals.get_or_insert((stage.index, time), @get(stage.index, time)) += delta
+    if kind == @kind {
+      added = if kind == :reminder { min(delta, 0) } else { delta }
+      totals.get_or_insert((stage.index, time), @get(stage.index, time)) += added
     }
   }
 
   totals
 }
 
-// The same, if these are the counts of reminders. All the asking is done before any finishing.
-pub fn Counts.reminder_totals(self, batch: [Change<T>]) -> Totals<T> {
-  proved require every change in batch { change.stage.index < @stage_count() }
+// Returns a total of 1 for each reminder that the batch asks for, however often it does.
+fn asked_for<T: Timestamp>(batch: [Change<T>]) -> Totals<T> {
   claim never panics
-  claim has_every_total(result, batch, :reminder)
+  claim every _, total in result { total == 1 }
   claim every s: Size {
-    every t: T { @at_after(result, s, t) == @reminders_after(batch, s, t) }
+    every t: T { result.has((s, t)) == asks(batch, s, t) }
   }
-
-  claim every place, _ in result { place.0 < @stage_count() }
 
   var totals = Map<(Size, T), i128>()
   for done, Change { stage, time, delta, kind } in batch {
-    invariant every place, total in totals { place.0 < @stage_count() and total == 1 }
+    invariant every _, total in totals { total == 1 }
     invariant every s: Size {
       every t: T { totals.has((s, t)) == asks(batch[..done], s, t) }
     }
 
     if kind == :reminder and delta > 0 { totals[(stage.index, time)] = 1 }
-  }
-
-  spec asked = totals
-  for done, Change { stage, time, delta, kind } in batch {
-    invariant has_every_total(totals, batch[..done], :reminder)
-    invariant every s: Size {
-      every t: T {
-        @at_after(totals, s, t) == @at_after(asked, s, t) - finishes(batch[..done], s, t)
-      }
-    }
-
-    invariant every place, total in totals {
-      place.0 < @stage_count() and -done * (1 << 63) <= total <= 1 << 63
-    }
-
-    if kind == :reminder {
-      totals.get_or_insert((stage.index, time), @get(stage.index, time)) += min(delta, 0)
-    }
   }
 
   totals
@@ -195,9 +191,14 @@ pub spec fn finishes<T: Timestamp>(batch: [Change<T>], stage: Size, time: T) -> 
   batch.sum(change => if change.is_at(:reminder, stage, time) { max(-change.delta, 0) } else { 0 })
 }
 
-// However often a reminder is asked for, there's then just one to finish.
-pub spec fn Counts.reminders_after(self, batch: [Change<T>], stage: Size, time: T) -> Int {
-  (if asks(batch, stage, time) { 1 } else { @at(stage, time) }) - finishes(batch, stage, time)
+// What a count would be after the batch. However often a reminder is asked for, there's then just
+// one to finish.
+pub spec fn Counts.after(self, batch: [Change<T>], stage: Size, time: T) -> Int {
+  match @kind {
+    :item => @at(stage, time) + net_change(batch, stage, time)
+    :reminder =>
+      (if asks(batch, stage, time) { 1 } else { @at(stage, time) }) - finishes(batch, stage, time)
+  }
 }
 
 pub spec fn has_no_repeats<T: Timestamp>(list: [Work<T>]) -> Bool {
@@ -242,14 +243,6 @@ pub spec fn has_every_total<T: Timestamp>(
 ) -> Bool {
   every change in batch {
     change.kind != kind or totals.has((change.stage.index, change.time))
-  }
-}
-
-pub spec fn Counts.are_item_totals(self, batch: [Change<T>], totals: Totals<T>) -> Bool {
-  has_every_total(totals, batch, :item) and every s: Size {
-    every t: T {
-      @at_after(totals, s, t) == @at(s, t) + net_change(batch, s, t)
-    }
   }
 }
 

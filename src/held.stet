@@ -2,12 +2,13 @@
 
 import ./agenda { Update }
 import ./counts {
-  Change, Counts, Reason, Refusal, Totals, Work, WorkKind, has_no_repeats, is_listed, net_change,
+  Change, Counts, Reason, Refusal, Totals, Work, WorkKind, has_no_repeats, is_listed,
 }
 import ./graph { stage_at }
 import ./timestamp { Timestamp }
 
 pub type Held<T: Timestamp> { pub readonly items: Counts<T>, pub readonly reminders: Counts<T> }
+  claim @items.kind == :item and @reminders.kind == :reminder
   claim every s: Size {
     every t: T { @reminders.at(s, t) <= 1 }
   }
@@ -23,7 +24,7 @@ pub fn Held.new(stage_count: Size) -> Held<T> {
     }
   }
 
-  Held { items: Counts.new(stage_count), reminders: Counts.new(stage_count) }
+  Held { items: Counts.new(:item, stage_count), reminders: Counts.new(:reminder, stage_count) }
 }
 
 pub fn Held.add_stage(edit self) {
@@ -49,11 +50,7 @@ pub fn Held.checked_outcome(self, batch: [Change<T>]) -> Outcome<T> fails Refusa
   claim if succeeds { @is_outcome_of(batch, result) and @can_store(result) }
   claim if fails Refusal { position, reason } { @is_first_out_of_range(batch, position, reason) }
 
-  outcome = Outcome {
-    items: @items.item_totals(batch),
-    reminders: @reminders.reminder_totals(batch),
-  }
-
+  outcome = Outcome { items: @items.totals_after(batch), reminders: @reminders.totals_after(batch) }
   for position, Change { stage, time, delta, kind } in batch {
     invariant every earlier in 0..position { @fault_of(batch, batch[earlier]) is none }
 
@@ -106,8 +103,8 @@ pub fn Held.work_in(self, stages: [Size]) -> List<Work<T>> {
   for done, stage in stages {
     invariant @are_held(all) and every work in all { stages[..done].has(work.stage.index) }
 
-    all.append(@items.work_at(stage_at(stage), :item))
-    all.append(@reminders.work_at(stage_at(stage), :reminder))
+    all.append(@items.work_at(stage_at(stage)))
+    all.append(@reminders.work_at(stage_at(stage)))
   }
 
   all
@@ -144,8 +141,8 @@ pub spec fn Held.kinds_at(self, stage: Size, time: T) -> Int {
 // What a count would be after the batch.
 pub spec fn Held.after(self, batch: [Change<T>], kind: WorkKind, stage: Size, time: T) -> Int {
   match kind {
-    :item => @items.at(stage, time) + net_change(batch, stage, time)
-    :reminder => @reminders.reminders_after(batch, stage, time)
+    :item => @items.after(batch, stage, time)
+    :reminder => @reminders.after(batch, stage, time)
   }
 }
 

@@ -444,7 +444,7 @@ pub fn Tracker.work_at(self, stage: Stage) -> List<Work<T>> {
     if @held.items.at(stage.index, time) > 0 { is_listed(result, :item, stage.index, time) }
   }
 
-  @held.items.work_at(stage, :item)
+  @held.items.work_at(stage)
 }
 
 // Lists the stage's reminders and watches, in no particular order, and says which are due.
@@ -462,7 +462,7 @@ pub fn Tracker.notices_at(self, stage: Stage) -> List<NoticeStatus<T>> {
     frontier_is_exact(self, stage.index, status.time)
   }
 
-  reminders = @held.reminders.work_at(stage, :reminder).map(Work { time, .. } => NoticeStatus {
+  reminders = @held.reminders.work_at(stage).map(Work { time, .. } => NoticeStatus {
     time,
     kind: :reminder,
     is_due: has_due_reminder(@held, @frontiers, stage.index, time),
