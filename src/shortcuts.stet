@@ -1,11 +1,10 @@
 // Keeps a new stage from taking back what the old stages have been told.
 
+import ./admission { admits, is_closed }
 import ./frontiers { Frontiers }
 import ./graph { Connection, NewConnection, Stage, are_within }
 import ./held { Held }
 import ./paths { Place }
-import ./reminders { has_due_reminder, stands_alone }
-import ./time_map { has_at_or_before }
 import ./timestamp { Timestamp }
 
 // The new connection at `position` could bring work to an old stage at a time that's complete
@@ -44,27 +43,11 @@ pub fn check<T: Timestamp>(
     }
 
     :to(stage, step) = connection else continue
-    if reopens(held, frontiers, Connection<T> { to: stage.index, step }, times) {
-      fail Shortcut { position, stage }
+    arrivals = Connection<T> { to: stage.index, step }.arrivals(times)
+    for time in arrivals {
+      if is_closed(held, frontiers, stage.index, time) { fail Shortcut { position, stage } }
     }
   }
-}
-
-// Whether the connection takes one of `times` to a complete time, or to a due reminder.
-fn reopens<T: Timestamp>(
-  held: Held<T>,
-  frontiers: Frontiers<T>,
-  connection: Connection<T>,
-  times: [T],
-) -> Bool {
-  proved require held.has_stages(frontiers.stage_count())
-    and connection.to < frontiers.stage_count()
-  claim never panics except [Connection.arrival]
-
-  connection.arrivals(times).any(time => {
-    not frontiers.covers(connection.to, time)
-      or has_due_reminder(held, frontiers, connection.to, time)
-  })
 }
 
 // Whether the connection takes one of `times` to an old stage where no new work may be.
@@ -76,7 +59,6 @@ pub spec fn is_shortcut<T: Timestamp>(
 ) -> Bool {
   connection is :to(stage, step) and any first in times {
     first.advance(step) is some(time)
-      and (not has_at_or_before(frontiers.at(stage.index), time)
-        or stands_alone(held, frontiers, Place { stage: stage.index, time }))
+      and not admits(held, frontiers, Place { stage: stage.index, time })
   }
 }

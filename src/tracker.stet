@@ -2,6 +2,7 @@
 
 part proofs/additions, proofs/due, proofs/notices, proofs/panics, proofs/shortcuts, proofs/tracker
 
+import ./admission
 import ./agenda { Agenda, add_reasons }
 import ./blame { Holdup, Question, are_blockers }
 import ./counts { Change, Refusal, Work, is_listed }
@@ -348,7 +349,7 @@ pub fn Tracker.is_complete(self, stage: Stage, time: T) -> Bool {
   not @frontiers.covers(stage.index, time)
 }
 
-// Whether new work is refused here, because the time is complete or only a due reminder holds it.
+// The claims of `apply` rest on this, so it says in the spec's words where new work is refused.
 fn Tracker.is_closed(self, stage: Stage, time: T) -> Bool {
   require @graph.has(stage)
   claim never panics
@@ -362,7 +363,7 @@ fn Tracker.is_closed(self, stage: Stage, time: T) -> Bool {
     due_is_exact(self, Place { stage: stage.index, time })
   }
 
-  @is_complete(stage, time) or has_due_reminder(@held, @frontiers, stage.index, time)
+  admission.is_closed(@held, @frontiers, stage.index, time)
 }
 
 // Returns the earliest times that may still reach the stage, in no particular order. None of them

@@ -166,9 +166,7 @@ spec fn Tracker.follows(self, before: Tracker<T>, batch: [Change<T>]) -> Bool {
   }
 }
 
-spec fn Tracker.admits(self, place: Place<T>) -> Bool {
-  @covers(place) and not stands_alone(@held, @frontiers, place)
-}
+spec fn Tracker.admits(self, place: Place<T>) -> Bool { admission.admits(@held, @frontiers, place) }
 
 proof fn new_work_was_covered<T: Timestamp>(
   before: Tracker<T>,
