@@ -1,30 +1,24 @@
 // A map whose keys are times, and which always knows the earliest of them.
 
-import ./forest { Node }
+import ./forest { Forest }
 import ./timestamp { Timestamp, is_partial_order }
 
 // Only a root can be found by its time, so when another key is removed, its node stays until it
 // comes to the top or the forest is rebuilt. `stale` counts the nodes that have been left like that
 // since the last rebuild.
-pub type TimeMap<T: Timestamp, V: Owned> {
-  entries: Map<T, V>,
-  roots: List<Node<T>>,
-  stale: Size,
-  next_number: Int,
-}
+pub type TimeMap<T: Timestamp, V: Owned> { entries: Map<T, V>, heap: Forest<T>, stale: Size }
   claim every time: T {
-    if @entries.has(time) { forest.holds(@roots, time) }
+    if @entries.has(time) { forest.holds(@heap.roots, time) }
   }
   claim if is_partial_order<T>() {
-    every root in @roots { @entries.has(root.time) }
+    every root in @heap.roots { @entries.has(root.time) }
   }
-  claim forest.are_incomparable(@roots)
   claim @stale <= @entries.size
 
 pub fn TimeMap.new() -> TimeMap<T, V> {
   claim result.frontier().is_empty() and every time: T { result.get(time) is none }
 
-  TimeMap { entries: Map(), roots: [], stale: 0, next_number: 0 }
+  TimeMap { entries: Map(), heap: Forest.new(), stale: 0 }
 }
 
 pub fn TimeMap.get(self, time: T) -> edit V? { @entries.get(time) }
@@ -39,7 +33,7 @@ pub fn TimeMap.keys(self) -> List<T> {
 pub fn TimeMap.earliest(self) -> List<T> {
   claim result == @frontier()
 
-  @roots.map(root => root.time)
+  @heap.roots.map(root => root.time)
 }
 
 // Returns one of the earliest keys.
@@ -56,36 +50,36 @@ pub fn TimeMap.first(self) -> T? {
     frontier_is_earliest(self)
   }
 
-  @roots.first()?.time
+  @heap.roots.first()?.time
 }
 
 // Returns one of the earliest keys that passes a test, and its position among them. It searches
 // from `start`, and then from the beginning. Removing a key seldom changes those before it, so a
 // caller that resumes there doesn't test them again each time.
-pub fn TimeMap.find_earliest(self, start: Size, passes: pure fn(T) -> Bool) -> (Size, T)? {
+pub fn TimeMap.find_earliest_where(self, start: Size, passes: pure fn(T) -> Bool) -> (Size, T)? {
   claim if result is some((_, time)) {
     @frontier().has(time) and passes(time)
   } else {
     every time in @frontier() { not passes(time) }
   }
 
-  split = min(start, @roots.size)
-  at = @roots[split..].find_where(root => passes(root.time)).map(offset => split + offset)
-    else try @roots[..split].find_where(root => passes(root.time))
-  (at, @roots[at].time)
+  split = min(start, @heap.roots.size)
+  at = @heap.roots[split..].find_where(root => passes(root.time)).map(offset => split + offset)
+    else try @heap.roots[..split].find_where(root => passes(root.time))
+  (at, @heap.roots[at].time)
 }
 
 pub fn TimeMap.is_earliest(self, time: T) -> Bool {
   claim result == @frontier().has(time)
 
-  @roots.any(root => root.time == time)
+  @heap.roots.any(root => root.time == time)
 }
 
 // Whether some key is at or before `time`.
 pub fn TimeMap.covers(self, time: T) -> Bool {
   claim result == has_at_or_before(@frontier(), time)
 
-  @roots.any(root => root.time.is_at_or_before(time))
+  @heap.roots.any(root => root.time.is_at_or_before(time))
 }
 
 // Adds a key that isn't in the map.
@@ -98,7 +92,7 @@ pub fn TimeMap.insert(edit self, time: T, take value: V) {
   }
 
   @entries[time] = value
-  forest.add(edit @roots, Node(time), edit @next_number)
+  @heap.add(time)
 }
 
 pub fn TimeMap.remove(edit self, time: T) {
@@ -110,17 +104,15 @@ pub fn TimeMap.remove(edit self, time: T) {
   }
 
   _ = @entries.swap_remove(time)
-  if @roots.find_where(root => root.time == time) is some(at) {
-    orphans = forest.live_trees(@roots.swap_remove(at), @entries)
-    forest.add_all(edit @roots, orphans, edit @next_number)
+  if @heap.roots.find_where(root => root.time == time) is some(at) {
+    @heap.remove_root(at, @entries)
   } else {
     @stale += 1
   }
 
   // Without this, a time that stayed put would keep every later one that came and went.
   if @stale > @entries.size {
-    @roots.clear()
-    forest.add_all(edit @roots, @entries.map((key, _) => Node(key)), edit @next_number)
+    @heap.rebuild(@entries)
     @stale = 0
   }
 }
@@ -154,7 +146,7 @@ pub spec fn TimeMap.times(self) -> [T] {
 
 pub spec fn TimeMap.size(self) -> Int { @entries.size }
 
-pub spec fn TimeMap.frontier(self) -> [T] { @roots.map(root => root.time) }
+pub spec fn TimeMap.frontier(self) -> [T] { @heap.roots.map(root => root.time) }
 
 pub spec fn has_at_or_before<T: Timestamp>(times: [T], time: T) -> Bool {
   any earlier in times { earlier.is_at_or_before(time) }
@@ -188,8 +180,8 @@ pub proof fn frontier_is_earliest<T: Timestamp, V: Owned>(map: TimeMap<T, V>) {
   claim every time: T {
     if map.has(time) { has_at_or_before(map.frontier(), time) }
   } by {
-    if map.roots.find_where(root => root.has(time)) is some(at) {
-      forest.top_is_earliest(map.roots[at], time)
+    if map.heap.roots.find_where(root => root.has(time)) is some(at) {
+      forest.top_is_earliest(map.heap.roots[at], time)
     }
   }
 }

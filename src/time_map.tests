@@ -1,4 +1,5 @@
 import random
+import ./forest { Node }
 
 type Coordinate = Int where 0 <= it <= 3
 
@@ -52,5 +53,5 @@ test "times that come and go behind one that stays don't pile up" {
     map.remove(time)
   }
 
-  expect map.earliest() == [0] and node_count(map.roots) <= 2
+  expect map.earliest() == [0] and node_count(map.heap.roots) <= 2
 }

@@ -137,7 +137,7 @@ fn take_complete<T: Timestamp>(
     // The loop ends. This stands for a `decreases`, which couldn't depend on the assumptions.
     invariant if is_partial_order<T>() { taken.size + waiting.size() <= (old waiting).size() }
 
-    (at, complete) = waiting.find_earliest(start, time => {
+    (at, complete) = waiting.find_earliest_where(start, time => {
       changed.any(from => from.is_at_or_before(time)) and not frontiers.covers(stage, time)
     }) else return taken
 
