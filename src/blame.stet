@@ -22,8 +22,9 @@ import ./paths {
   Place, Route, brings_work, could_arrive, could_reach, gets_to, is_path, leads, never_turns_back,
   preserves_order,
 }
-import ./time_map { has_at_or_before }
+import ./question { Question, in_time_means_open }
 import ./timestamp { Timestamp, is_partial_order }
+import ./upstream { open_stages_before, open_stages_for_any }
 import ./walk { Walk }
 
 // One of the times in a stage's frontier, and the work that could arrive there at that time.
@@ -44,7 +45,7 @@ type Search<T: Timestamp> {
 }
   claim @deadline == @question.goal.time
   claim every stage, _ in @bounds { stage < @question.graph.outgoing.size }
-  claim if @question.is_fair() { @question.agrees_with(@bounds) }
+  claim if @question.is_fair() { agrees_with(@question, @bounds) }
 
 // What one search found out, how many stages it visited, and the places that it visited and learned
 // nothing about.
@@ -81,7 +82,6 @@ pub fn blockers<T: Timestamp>(
   proof in_time_means_open(question)
   if not frontiers.covers(target, deadline) { return Blame { work: [], visits: 0 } }
   stages = open_stages_before(graph, frontiers, target, deadline)
-  proof search_stays_in(question, stages)
   var search = Search.new(stages, target, deadline, proof_only(question))
   suspects = held.work_in(stages)
   (is_blocker, visits) = search.judge(graph, suspects)
@@ -147,7 +147,7 @@ fn forecast_blockers<T: Timestamp>(
   spec goal = Place { stage: old forecast.target, time: deadline }
   spec question = Question { graph, frontiers, goal }
 
-  proved require identical(graph, forecast.graph) and question.is_within(forecast.stages)
+  proved require identical(graph, forecast.graph) and question.stays_in(forecast.stages.keys())
   proved require if question.is_fair() { question.expects(held) }
   proved require forecast.target < graph.outgoing.size
   proved require held.has_stages(graph.outgoing.size)
@@ -157,7 +157,6 @@ fn forecast_blockers<T: Timestamp>(
   claim if question.is_fair() { are_blockers(graph, held, goal, result) }
 
   stages = open_stages_before(graph, frontiers, forecast.target, deadline)
-  proof search_stays_in(question, stages)
   suspects = held.work_in(stages)
 
   var is_blocker = List<Bool>()
@@ -191,85 +190,6 @@ fn marked<T: Timestamp>(take suspects: List<Work<T>>, marks: [Bool]) -> List<Wor
   found
 }
 
-// Returns the target and the stages that lead to it, nearest first. Work can't get through a stage
-// that has finished with the deadline, so the search stops at those.
-fn open_stages_before<T: Timestamp>(
-  graph: Graph<T>,
-  frontiers: Frontiers<T>,
-  target: Size,
-  deadline: T,
-) -> List<Size> {
-  proved require target < graph.outgoing.size and frontiers.stage_count() == graph.outgoing.size
-  claim never panics
-  claim result.has(target) and result.all_distinct(stage => stage)
-  claim every stage in result { has_open_sources(graph, frontiers, deadline, result, stage) }
-
-  var stages: List<Size> = [target], seen = Set.of([target]), done = 0
-  while done < stages.size {
-    invariant 0 <= done <= stages.size
-      and stages.has(target)
-      and stages.all_distinct(stage => stage)
-    invariant every stage in stages { seen.has(stage) and stage < graph.outgoing.size }
-    invariant every stage in seen {
-      stages.has(stage) or not has_at_or_before(frontiers.at(stage), deadline)
-    }
-
-    invariant every i in 0..done {
-      stages[i] < graph.sources.size
-        and every source in graph.sources[stages[i]] { seen.has(source) }
-    }
-
-    spec before = stages
-    spec seen_before = seen
-    for at, source in graph.sources[stages[done]] {
-      invariant before.is_prefix_of(stages) and stages.all_distinct(stage => stage)
-      invariant every stage in stages { seen.has(stage) and stage < graph.outgoing.size }
-      invariant every stage in seen {
-        stages.has(stage) or not has_at_or_before(frontiers.at(stage), deadline)
-      }
-
-      invariant every stage in seen_before { seen.has(stage) }
-      invariant every other in graph.sources[before[done]][..at] { seen.has(other) }
-
-      prove connects(graph.outgoing, source, before[done])
-      if seen.add(source) and frontiers.covers(source, deadline) { stages.push(source) }
-    }
-
-    done += 1
-  }
-
-  stages
-}
-
-fn open_stages_for_any<T: Timestamp>(
-  graph: Graph<T>,
-  frontiers: Frontiers<T>,
-  target: Size,
-  deadlines: [T],
-) -> Set<Size> {
-  proved require target < graph.outgoing.size and frontiers.stage_count() == graph.outgoing.size
-  claim never panics
-  claim every stage in result { stage < graph.outgoing.size }
-  claim every time in deadlines {
-    Question { graph, frontiers, goal: Place { stage: target, time } }.is_within(result)
-  }
-
-  var all = Set<Size>()
-  for done, deadline in deadlines {
-    invariant every stage in all { stage < graph.outgoing.size }
-    invariant every time in deadlines[..done] {
-      Question { graph, frontiers, goal: Place { stage: target, time } }.is_within(all)
-    }
-
-    spec goal = Place { stage: target, time: deadline }
-    stages = open_stages_before(graph, frontiers, target, deadline)
-    proof search_stays_in(Question { graph, frontiers, goal }, stages)
-    all.extend(stages)
-  }
-
-  all
-}
-
 fn Search.new(
   stages: [Size],
   target: Size,
@@ -277,7 +197,7 @@ fn Search.new(
   take question: ProofOnly<Question<T>>,
 ) -> Search<T> {
   proved require question.goal == Place { stage: target, time: deadline }
-  proved require if question.is_fair() { question.stays_in(stages) }
+  proved require question.stays_in(stages)
   proved require stages.has(target)
     and every stage in stages { stage < question.graph.outgoing.size }
   claim never panics
@@ -400,11 +320,11 @@ fn Search.explore(edit self, graph: Graph<T>, start: Size, start_time: T) -> Fin
 
   var walk = Walk.new(start, start_time)
   while walk.next() is some((stage, time)) {
-    invariant question.is_walk_from(origin, walk) and @contains(walk)
+    invariant is_walk_from(question, origin, walk) and @contains(walk)
     invariant every s: Size {
       every t: T {
         if walk.has_visited(s, t) {
-          walk.has_found(s, t) and question.has_followed(walk, t, graph.connections_from(s))
+          walk.has_found(s, t) and has_followed(question, walk, t, graph.connections_from(s))
         }
       }
     }
@@ -439,19 +359,19 @@ fn Search.follow(
   origin: ProofOnly<Place<T>>,
 ) -> Bool {
   proved require identical(graph, @question.graph)
-  proved require @question.is_walk_from(origin, walk) and walk.has_found(stage, time)
+  proved require is_walk_from(@question, origin, walk) and walk.has_found(stage, time)
   proved require @contains(walk)
   claim never panics except [Connection.arrival, add_reasons]
   claim @contains(walk)
-  claim @question.is_walk_from(origin, walk) and walk.extends(old walk)
+  claim is_walk_from(@question, origin, walk) and walk.extends(old walk)
   claim if result and @question.is_fair() { @question.is_in_time(stage, time) }
   claim if not result {
-    @question.has_followed(walk, time, graph.connections_from(stage))
+    has_followed(@question, walk, time, graph.connections_from(stage))
   }
 
   for done, connection in graph.outgoing[stage] {
-    invariant @question.is_walk_from(origin, walk) and walk.extends(old walk) and @contains(walk)
-    invariant @question.has_followed(walk, time, graph.connections_from(stage)[..done])
+    invariant is_walk_from(@question, origin, walk) and walk.extends(old walk) and @contains(walk)
+    invariant has_followed(@question, walk, time, graph.connections_from(stage)[..done])
 
     arrival = connection.arrival(time) else continue
     proof paths.reaches_by_way_of(
@@ -498,7 +418,7 @@ fn Search.learn_path(edit self, came_from: Map<(Size, T), (Size, T)>, end: (Size
   loop {
     invariant @bounds.has(place.0) and has_same_stages(@bounds, old @bounds)
     invariant if question.is_fair() {
-      question.is_in_time(place.0, place.1) and question.agrees_with(@bounds)
+      question.is_in_time(place.0, place.1) and agrees_with(question, @bounds)
     }
 
     @bounds[place.0].learn_soon_enough(place.1)
@@ -527,11 +447,11 @@ fn Search.learn_too_late(edit self, visited: Map<Size, List<T>>) {
 
   for stage, times in visited {
     invariant has_same_stages(@bounds, old @bounds)
-    invariant if question.is_fair() { question.agrees_with(@bounds) }
+    invariant if question.is_fair() { agrees_with(question, @bounds) }
 
     for time in times {
       invariant has_same_stages(@bounds, old @bounds)
-      invariant if question.is_fair() { question.agrees_with(@bounds) }
+      invariant if question.is_fair() { agrees_with(question, @bounds) }
 
       @bounds[stage].learn_too_late(time)
     }

@@ -4,7 +4,7 @@ part proofs/additions, proofs/due, proofs/notices, proofs/panics, proofs/shortcu
 
 import ./admission
 import ./agenda { Agenda, add_reasons }
-import ./blame { Holdup, Question, are_blockers }
+import ./blame { Holdup, are_blockers }
 import ./counts { Change, Refusal, Work, is_listed }
 import ./frontiers {
   Frontiers, changed_stages_moved, frontier_follows_reasons, moved_stages, sole_reason_is_own,
@@ -18,6 +18,7 @@ import ./paths {
   loops_advance, meets_all_assumptions, meets_assumptions, never_turns_back, preserves_order,
   reminder_is_due,
 }
+import ./question { Question }
 import ./reminders { Reminders, has_due_reminder, is_named, is_near, stands_alone }
 import ./shortcuts { Shortcut, is_shortcut }
 import ./time_map { earliest_of, has_at_or_before, has_same_times, is_antichain }

@@ -2,97 +2,37 @@
 
 part of blame
 
-// Which work could reach the goal? A place is open if its stage hasn't finished with its time.
-pub spec data Question<T: Timestamp> { graph: Graph<T>, frontiers: Frontiers<T>, goal: Place<T> }
-
-spec fn Question.is_in_time(self, stage: Size, time: T) -> Bool {
-  could_reach(@graph, Place { stage, time }, @goal)
-}
-
-spec fn Question.is_open(self, stage: Size, time: T) -> Bool {
-  has_at_or_before(@frontiers.at(stage), time)
-}
-
-spec fn Question.are_open(self, places: [(Size, T)]) -> Bool {
-  every place in places {
-    place.0 < @graph.outgoing.size and (not @is_fair() or @is_open(place.0, place.1))
-  }
-}
-
-// What the search relies on: the spec's assumptions, and that open places only lead to open ones.
-pub spec fn Question.is_fair(self) -> Bool {
-  is_partial_order<T>()
-    and preserves_order(@graph)
-    and never_turns_back(@graph)
-    and every from: Place<T> {
-      every to: Place<T> {
-        if @is_open(from.stage, from.time) and leads(@graph, from, to) {
-          @is_open(to.stage, to.time)
-        }
-      }
-    }
-}
-
-pub spec fn Question.expects(self, held: Held<T>) -> Bool {
-  every stage: Size {
-    every time: T {
-      if held.has(stage, time) { @is_open(stage, time) }
-    }
-  }
-}
-
-spec fn Question.is_answer(self, stage: Size, time: T, answer: Bool) -> Bool {
-  not @is_fair() or answer == @is_in_time(stage, time)
-}
-
-// Whether these stages have all the open places that could reach the goal.
-spec fn Question.stays_in(self, stages: [Size]) -> Bool {
-  every stage: Size {
-    every time: T {
-      if @is_open(stage, time) and @is_in_time(stage, time) { stages.has(stage) }
-    }
-  }
-}
-
-// The same for a set, if the question is fair.
-spec fn Question.is_within(self, stages: Set<Size>) -> Bool {
-  not @is_fair() or every stage: Size {
-    every time: T {
-      if @is_open(stage, time) and @is_in_time(stage, time) { stages.has(stage) }
-    }
-  }
-}
-
 // Whether all that the bounds say is true, and they know that the goal itself is soon enough.
-spec fn Question.agrees_with(self, bounds: Map<Size, Bounds<T>>) -> Bool {
+spec fn agrees_with<T: Timestamp>(question: Question<T>, bounds: Map<Size, Bounds<T>>) -> Bool {
   (every stage: Size {
     every time: T {
       if bounds.get(stage) is some(known) {
-        not (if @is_in_time(stage, time) {
+        not (if question.is_in_time(stage, time) {
           known.too_late.has(time)
         } else {
           known.soon_enough.has(time)
         })
       } else {
-        not (@is_open(stage, time) and @is_in_time(stage, time))
+        not (question.is_open(stage, time) and question.is_in_time(stage, time))
       }
     }
   })
-    and bounds.get(@goal.stage) is some(at_goal)
-    and any known in at_goal.soon_enough { @goal.time.is_at_or_before(known) }
+    and bounds.get(question.goal.stage) is some(at_goal)
+    and any known in at_goal.soon_enough { question.goal.time.is_at_or_before(known) }
 }
 
 // Whether each place that the walk has found is somewhere short of the goal that work at the origin
 // could go.
-spec fn Question.is_walk_from(self, origin: Place<T>, walk: Walk<T>) -> Bool {
+spec fn is_walk_from<T: Timestamp>(question: Question<T>, origin: Place<T>, walk: Walk<T>) -> Bool {
   walk.has_found(origin.stage, origin.time)
-    and are_connected(@graph, walk.came_from)
+    and are_connected(question.graph, walk.came_from)
     and every stage: Size {
       every time: T {
-        if @is_fair() and walk.has_found(stage, time) {
-          @is_open(stage, time)
-            and not Place { stage, time }.meets(@goal)
-            and (@is_in_time(origin.stage, origin.time) or not @is_in_time(stage, time))
+        if question.is_fair() and walk.has_found(stage, time) {
+          question.is_open(stage, time)
+            and not Place { stage, time }.meets(question.goal)
+            and (question.is_in_time(origin.stage, origin.time)
+              or not question.is_in_time(stage, time))
         }
       }
     }
@@ -118,38 +58,18 @@ spec fn are_connected<T: Timestamp>(graph: Graph<T>, came_from: Map<(Size, T), (
 }
 
 // Whether the walk has found each place that's of any use, where these connections take `time`.
-spec fn Question.has_followed(self, walk: Walk<T>, time: T, connections: [Connection<T>]) -> Bool {
+spec fn has_followed<T: Timestamp>(
+  question: Question<T>,
+  walk: Walk<T>,
+  time: T,
+  connections: [Connection<T>],
+) -> Bool {
   every connection in connections {
-    if @is_fair()
+    if question.is_fair()
         and time.advance(connection.step) is some(arrival)
-        and @is_in_time(connection.to, arrival) {
+        and question.is_in_time(connection.to, arrival) {
       walk.has_found(connection.to, arrival)
     }
-  }
-}
-
-spec fn has_open_sources<T: Timestamp>(
-  graph: Graph<T>,
-  frontiers: Frontiers<T>,
-  deadline: T,
-  stages: [Size],
-  stage: Size,
-) -> Bool {
-  stage < graph.sources.size and every source in graph.sources[stage] {
-    stages.has(source) or not has_at_or_before(frontiers.at(source), deadline)
-  }
-}
-
-// If an open place could reach the goal, the goal is open too.
-proof fn in_time_means_open<T: Timestamp>(question: Question<T>) {
-  claim if question.is_fair() and not question.is_open(question.goal.stage, question.goal.time) {
-    question.stays_in([])
-  } by {
-    paths.dead_end_never_reaches(
-      question.graph,
-      question.goal,
-      place => question.is_open(place.stage, place.time),
-    )
   }
 }
 
@@ -159,7 +79,7 @@ proof fn open_work_keeps_to<T: Timestamp>(
   stages: Set<Size>,
   origin: Place<T>,
 ) {
-  require question.is_within(stages)
+  require question.stays_in(stages.keys())
   claim if question.is_fair() and question.is_open(origin.stage, origin.time) {
     keeps_to(question.graph, stages, origin, question.goal)
       and (origin.time.is_at_or_before(question.goal.time)
@@ -174,39 +94,6 @@ proof fn open_work_keeps_to<T: Timestamp>(
   }
 }
 
-// Open work outside the stages could only get into them from a stage that's open at the deadline.
-proof fn search_stays_in<T: Timestamp>(question: Question<T>, stages: [Size]) {
-  require stages.has(question.goal.stage)
-  require every stage in stages {
-    has_open_sources(question.graph, question.frontiers, question.goal.time, stages, stage)
-  }
-
-  claim if question.is_fair() { question.stays_in(stages) } by {
-    paths.later_than_goal_is_too_late(question.graph, question.goal)
-    prove every from: Place<T> {
-      every to: Place<T> {
-        if question.is_open(from.stage, from.time)
-            and leads(question.graph, from, to)
-            and could_reach(question.graph, to, question.goal)
-            and stages.has(to.stage) {
-          stages.has(from.stage)
-        }
-      }
-    } by {
-      // Time only rises, so a stage that's open at `from` is open at the deadline.
-      prove from.time.is_at_or_before(question.goal.time)
-      prove connects(question.graph.outgoing, from.stage, to.stage)
-      prove question.graph.sources[to.stage].has(from.stage)
-    }
-
-    paths.dead_end_never_reaches(
-      question.graph,
-      question.goal,
-      place => question.is_open(place.stage, place.time) and not stages.has(place.stage),
-    )
-  }
-}
-
 // The walk followed the same connection from an earlier time, and found a place no later than `to`.
 proof fn passed_after_one_connection<T: Timestamp>(
   question: Question<T>,
@@ -217,7 +104,7 @@ proof fn passed_after_one_connection<T: Timestamp>(
 ) {
   require question.is_fair(), early.is_at_or_before(from.time), leads(question.graph, from, to)
   require could_reach(question.graph, to, question.goal)
-  require question.has_followed(walk, early, question.graph.connections_from(from.stage))
+  require has_followed(question, walk, early, question.graph.connections_from(from.stage))
   require every t: T {
     if walk.has_found(to.stage, t) { walk.has_passed(to.stage, t) }
   }
@@ -239,11 +126,11 @@ proof fn passed_after_one_connection<T: Timestamp>(
 
 // A walk that runs out of places has shown that none of them is soon enough, and nor is any later.
 proof fn walk_is_dead_end<T: Timestamp>(question: Question<T>, origin: Place<T>, walk: Walk<T>) {
-  require question.is_walk_from(origin, walk)
+  require is_walk_from(question, origin, walk)
   require every s: Size {
     every t: T {
       if walk.has_visited(s, t) {
-        walk.has_found(s, t) and question.has_followed(walk, t, question.graph.connections_from(s))
+        walk.has_found(s, t) and has_followed(question, walk, t, question.graph.connections_from(s))
       }
     }
   }
