@@ -22,10 +22,10 @@ import ./paths {
   Place, Route, brings_work, could_arrive, could_reach, gets_to, is_path, leads, never_turns_back,
   preserves_order,
 }
-import ./question { Question, in_time_means_open }
+import ./question { Question, in_time_means_open, open_work_stays_open }
 import ./timestamp { Timestamp, is_partial_order }
 import ./upstream { open_stages_before, open_stages_for_any }
-import ./walk { Walk }
+import ./walk { Walk, are_connected, explore, is_ahead_of }
 
 // One of the times in a stage's frontier, and the work that could arrive there at that time.
 pub data Holdup<T: Timestamp> { time: T, work: List<Work<T>> }
@@ -318,74 +318,27 @@ fn Search.explore(edit self, graph: Graph<T>, start: Size, start_time: T) -> Fin
 
   if @verdict(start, start_time) is some(is_in_time) { return Finding { is_in_time } }
 
-  var walk = Walk.new(start, start_time)
-  while walk.next() is some((stage, time)) {
-    invariant is_walk_from(question, origin, walk) and @contains(walk)
-    invariant every s: Size {
-      every t: T {
-        if walk.has_visited(s, t) {
-          walk.has_found(s, t) and has_followed(question, walk, t, graph.connections_from(s))
-        }
-      }
-    }
-
-    if @follow(graph, stage, time, edit walk, proof_only(origin)) {
-      @learn_path(walk.came_from, (stage, time))
-      return Finding {
-        is_in_time: true,
-        visits: walk.visited.size,
-        detours: @undecided(walk.visited),
-      }
-    }
-  }
-
-  proof walk_is_dead_end(question, origin, walk)
+  proof open_work_stays_open(question, origin)
+  walk = explore(graph, start, start_time, _ => true, (stage, time) => @verdict(stage, time))
   prove every stage, times in walk.visited {
     every time in times { walk.has_visited(stage, time) }
   }
 
+  if walk.end is some(end) {
+    proof paths.reaches_by_way_of_any(graph, Place { stage: end.0, time: end.1 }, question.goal)
+    proof visits_are_open(question, origin, walk)
+    @learn_path(walk.came_from, end)
+    return Finding {
+      is_in_time: true,
+      visits: walk.visited.size,
+      detours: @undecided(walk.visited),
+    }
+  }
+
+  prove if question.is_fair() { not walk.has_passed(question.goal.stage, question.goal.time) }
+  prove if question.is_fair() { not question.is_in_time(start, start_time) }
   @learn_too_late(walk.visited)
   Finding { is_in_time: false, visits: walk.visited.size }
-}
-
-// Returns true if a connection takes work from here to a place that's known to be soon enough.
-// Otherwise it adds those that need a search to the walk.
-fn Search.follow(
-  self,
-  graph: Graph<T>,
-  stage: Size,
-  time: T,
-  edit walk: Walk<T>,
-  origin: ProofOnly<Place<T>>,
-) -> Bool {
-  proved require identical(graph, @question.graph)
-  proved require is_walk_from(@question, origin, walk) and walk.has_found(stage, time)
-  proved require @contains(walk)
-  claim never panics except [Connection.arrival, add_reasons]
-  claim @contains(walk)
-  claim is_walk_from(@question, origin, walk) and walk.extends(old walk)
-  claim if result and @question.is_fair() { @question.is_in_time(stage, time) }
-  claim if not result {
-    has_followed(@question, walk, time, graph.connections_from(stage))
-  }
-
-  for done, connection in graph.outgoing[stage] {
-    invariant is_walk_from(@question, origin, walk) and walk.extends(old walk) and @contains(walk)
-    invariant has_followed(@question, walk, time, graph.connections_from(stage)[..done])
-
-    arrival = connection.arrival(time) else continue
-    proof paths.reaches_by_way_of(
-      graph,
-      Place { stage, time },
-      Place { stage: connection.to, time: arrival },
-      @question.goal,
-    )
-    verdict = @verdict(connection.to, arrival)
-    if verdict == true { return true }
-    if verdict is none { walk.add((stage, time), (connection.to, arrival)) }
-  }
-
-  false
 }
 
 // Returns the places that it would still take a search to tell about.

@@ -1,14 +1,12 @@
 // Follows work all the way to one stage, and remembers when it could arrive. A search for blockers
 // can stop sooner, but what it learns is only of use for its own deadline.
 
-part proofs/forecast
-
 import ./agenda { Agenda, add_reasons }
 import ./graph { Connection, Graph }
-import ./paths { Place, could_reach, leads, preserves_order }
+import ./paths { Place, could_reach, preserves_order }
 import ./time_map { has_at_or_before }
 import ./timestamp { Timestamp, is_partial_order }
-import ./walk { Walk }
+import ./walk { explore }
 
 // Work is only followed through `stages`.
 pub type Forecast<T: Timestamp> {
@@ -65,49 +63,8 @@ fn earliest_arrivals<T: Timestamp>(
   claim never panics except [Connection.arrival, Agenda.next, add_reasons, "deep recursion"]
   claim foretells(graph, stages, origin, target, result)
 
-  var walk = Walk.new(start, start_time)
-  while walk.next() is some((stage, time)) {
-    invariant every s: Size {
-      every t: T {
-        if walk.has_visited(s, t) {
-          walk.has_found(s, t) and has_followed(walk, stages, t, graph.connections_from(s))
-        }
-      }
-    }
-
-    follow(graph, stages, stage, time, edit walk, proof_only(origin))
-  }
-
-  proof walk_foretells(graph, stages, origin, target, walk)
+  walk = explore(graph, start, start_time, stage => stages.has(stage), (_, _) => none)
   walk.visits_to(target)
-}
-
-fn follow<T: Timestamp>(
-  graph: Graph<T>,
-  stages: Set<Size>,
-  stage: Size,
-  time: T,
-  edit walk: Walk<T>,
-  origin: ProofOnly<Place<T>>,
-) {
-  proved require comes_from(graph, origin, walk) and walk.has_found(stage, time)
-  claim never panics except [Connection.arrival, add_reasons]
-  claim comes_from(graph, origin, walk) and walk.extends(old walk)
-  claim has_followed(walk, stages, time, graph.connections_from(stage))
-
-  for connection in graph.outgoing[stage] {
-    invariant comes_from(graph, origin, walk) and walk.extends(old walk)
-
-    if stages.has(connection.to) and connection.arrival(time) is some(arrival) {
-      proof leads_further(
-        graph,
-        origin,
-        Place { stage, time },
-        Place { stage: connection.to, time: arrival },
-      )
-      walk.add((stage, time), (connection.to, arrival))
-    }
-  }
 }
 
 // Whether the two are for the same graph, stages and target.
@@ -126,6 +83,21 @@ pub spec fn keeps_to<T: Timestamp>(
   is_partial_order<T>() and preserves_order(graph) and every place: Place<T> {
     if could_reach(graph, origin, place) and could_reach(graph, place, goal) {
       stages.has(place.stage)
+    }
+  }
+}
+
+// Whether these times say which deadlines work at the origin could meet at the target.
+spec fn foretells<T: Timestamp>(
+  graph: Graph<T>,
+  stages: Set<Size>,
+  origin: Place<T>,
+  target: Size,
+  times: [T],
+) -> Bool {
+  every time: T {
+    if keeps_to(graph, stages, origin, Place { stage: target, time }) {
+      has_at_or_before(times, time) == could_reach(graph, origin, Place { stage: target, time })
     }
   }
 }

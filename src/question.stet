@@ -71,3 +71,15 @@ pub proof fn in_time_means_open<T: Timestamp>(question: Question<T>) {
     )
   }
 }
+
+pub proof fn open_work_stays_open<T: Timestamp>(question: Question<T>, origin: Place<T>) {
+  claim every place: Place<T> {
+    if question.is_fair()
+        and question.is_open(origin.stage, origin.time)
+        and could_reach(question.graph, origin, place) {
+      question.is_open(place.stage, place.time)
+    }
+  } by {
+    in_time_means_open(Question { ..question, goal: place })
+  }
+}

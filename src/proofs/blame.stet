@@ -21,55 +21,27 @@ spec fn agrees_with<T: Timestamp>(question: Question<T>, bounds: Map<Size, Bound
     and any known in at_goal.soon_enough { question.goal.time.is_at_or_before(known) }
 }
 
-// Whether each place that the walk has found is somewhere short of the goal that work at the origin
-// could go.
-spec fn is_walk_from<T: Timestamp>(question: Question<T>, origin: Place<T>, walk: Walk<T>) -> Bool {
-  walk.has_found(origin.stage, origin.time)
-    and are_connected(question.graph, walk.came_from)
-    and every stage: Size {
-      every time: T {
-        if question.is_fair() and walk.has_found(stage, time) {
-          question.is_open(stage, time)
-            and not Place { stage, time }.meets(question.goal)
-            and (question.is_in_time(origin.stage, origin.time)
-              or not question.is_in_time(stage, time))
-        }
-      }
-    }
-}
-
-// Whether the search has bounds for each stage that the walk has been to.
-spec fn Search.contains(self, walk: Walk<T>) -> Bool {
-  (every _, source in walk.came_from { @bounds.has(source.0) }) and every stage: Size {
-    every time: T {
-      if walk.has_found(stage, time) { @bounds.has(stage) }
-    }
-  }
-}
-
 spec fn has_same_stages<T: Timestamp>(a: Map<Size, Bounds<T>>, b: Map<Size, Bounds<T>>) -> Bool {
   every stage: Size { a.has(stage) == b.has(stage) }
 }
 
-spec fn are_connected<T: Timestamp>(graph: Graph<T>, came_from: Map<(Size, T), (Size, T)>) -> Bool {
-  every to, from in came_from {
-    leads(graph, Place { stage: from.0, time: from.1 }, Place { stage: to.0, time: to.1 })
-  }
-}
-
-// Whether the walk has found each place that's of any use, where these connections take `time`.
-spec fn has_followed<T: Timestamp>(
-  question: Question<T>,
-  walk: Walk<T>,
-  time: T,
-  connections: [Connection<T>],
-) -> Bool {
-  every connection in connections {
-    if question.is_fair()
-        and time.advance(connection.step) is some(arrival)
-        and question.is_in_time(connection.to, arrival) {
-      walk.has_found(connection.to, arrival)
+proof fn visits_are_open<T: Timestamp>(question: Question<T>, origin: Place<T>, walk: Walk<T>) {
+  require question.is_open(origin.stage, origin.time) or not question.is_fair()
+  require every stage: Size {
+    every time: T {
+      if walk.has_visited(stage, time) {
+        is_ahead_of(question.graph, origin, Place { stage, time })
+      }
     }
+  }
+
+  claim every stage: Size {
+    every time: T {
+      if question.is_fair() and walk.has_visited(stage, time) { question.is_open(stage, time) }
+    }
+  } by {
+    paths.reaches_by_staying(question.graph, Place { stage, time }, Place { stage, time })
+    open_work_stays_open(question, origin)
   }
 }
 
@@ -86,89 +58,8 @@ proof fn open_work_keeps_to<T: Timestamp>(
         or not question.is_in_time(origin.stage, origin.time))
   } by {
     paths.later_than_goal_is_too_late(question.graph, question.goal)
-    prove every place: Place<T> {
-      if could_reach(question.graph, origin, place) { question.is_open(place.stage, place.time) }
-    } by {
-      in_time_means_open(Question { ..question, goal: place })
-    }
+    open_work_stays_open(question, origin)
   }
-}
-
-// The walk followed the same connection from an earlier time, and found a place no later than `to`.
-proof fn passed_after_one_connection<T: Timestamp>(
-  question: Question<T>,
-  walk: Walk<T>,
-  early: T,
-  from: Place<T>,
-  to: Place<T>,
-) {
-  require question.is_fair(), early.is_at_or_before(from.time), leads(question.graph, from, to)
-  require could_reach(question.graph, to, question.goal)
-  require has_followed(question, walk, early, question.graph.connections_from(from.stage))
-  require every t: T {
-    if walk.has_found(to.stage, t) { walk.has_passed(to.stage, t) }
-  }
-
-  claim walk.has_passed(to.stage, to.time)
-
-  if question.graph.connections_from(from.stage)
-        .first_where(c => c.to == to.stage and from.time.advance(c.step) == to.time)
-      is some(connection) {
-    if early.advance(connection.step) is some(arrival) {
-      sooner = Place { stage: to.stage, time: arrival }
-      prove sooner.meets(to)
-      prove could_reach(question.graph, sooner, question.goal) by {
-        paths.earlier_reaches_too(question.graph, question.goal)
-      }
-    }
-  }
-}
-
-// A walk that runs out of places has shown that none of them is soon enough, and nor is any later.
-proof fn walk_is_dead_end<T: Timestamp>(question: Question<T>, origin: Place<T>, walk: Walk<T>) {
-  require is_walk_from(question, origin, walk)
-  require every s: Size {
-    every t: T {
-      if walk.has_visited(s, t) {
-        walk.has_found(s, t) and has_followed(question, walk, t, question.graph.connections_from(s))
-      }
-    }
-  }
-
-  require every s: Size {
-    every t: T {
-      if is_partial_order<T>() and walk.has_found(s, t) { walk.has_passed(s, t) }
-    }
-  }
-
-  claim every s: Size {
-    every t: T {
-      if question.is_fair() and walk.has_found(s, t) { not question.is_in_time(s, t) }
-    }
-  }
-
-  if not question.is_fair() { return }
-  prove every from: Place<T> {
-    every to: Place<T> {
-      if walk.has_passed(from.stage, from.time)
-          and leads(question.graph, from, to)
-          and could_reach(question.graph, to, question.goal) {
-        walk.has_passed(to.stage, to.time)
-      }
-    }
-  } by {
-    if walk.times_at(from.stage).first_where(time => time.is_at_or_before(from.time))
-        is some(early) {
-      prove walk.has_visited(from.stage, early)
-      passed_after_one_connection(question, walk, early, from, to)
-    }
-  }
-
-  paths.dead_end_never_reaches(
-    question.graph,
-    question.goal,
-    place => walk.has_passed(place.stage, place.time),
-  )
 }
 
 // Whether `found` has just the suspects that are marked, and repeats none unless they do.

@@ -26,6 +26,16 @@ pub proof fn reaches_by_way_of<T: Timestamp>(
   }
 }
 
+pub proof fn reaches_by_way_of_any<T: Timestamp>(graph: Graph<T>, from: Place<T>, goal: Place<T>) {
+  claim every next: Place<T> {
+    if leads(graph, from, next) and could_reach(graph, next, goal) {
+      could_reach(graph, from, goal)
+    }
+  } by {
+    reaches_by_way_of(graph, from, next, goal)
+  }
+}
+
 pub proof fn reaches_along<T: Timestamp>(graph: Graph<T>, places: [Place<T>], goal: Place<T>) {
   require is_path(graph, places), could_reach(graph, places[places.size - 1], goal)
   decreases places.size
