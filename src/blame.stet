@@ -1,27 +1,24 @@
 // Finds the work that could reach a stage at or before a deadline.
+//
+// The suspects are all the work in the stages upstream (upstream.stet), and a Judge says which of
+// them could arrive in time. It does that by a search (search.stet and detours.stet), or else by a
+// forecast (forecast.stet). Both of those follow work by a walk (walk.stet).
 
 part proofs/blame
 
 import ./agenda { Agenda, add_reasons }
 import ./counts { Work, WorkKind, has_no_repeats, is_listed }
-import ./forecast { Forecast, keeps_to }
 import ./frontiers { Frontiers }
-import ./graph { Connection, Graph, connects }
+import ./graph { Connection, Graph }
 import ./held { Held }
-import ./paths {
-  Place, Route, brings_work, could_arrive, could_reach, gets_to, is_path, leads, never_turns_back,
-  preserves_order,
-}
-import ./question { Question, in_time_means_open, open_work_stays_open }
-import ./search { Search }
-import ./timestamp { Timestamp, is_partial_order }
-import ./upstream { open_stages_before, open_stages_for_any }
+import ./judge { Judge }
+import ./paths { Place, could_arrive, could_reach }
+import ./question { Question, in_time_means_open }
+import ./timestamp { Timestamp }
+import ./upstream { open_stages_before }
 
 // One of the times in a stage's frontier, and the work that could arrive there at that time.
 pub data Holdup<T: Timestamp> { time: T, work: List<Work<T>> }
-
-// The blockers for one deadline, and how many stages the items' searches visited in all.
-pub data Blame<T: Timestamp> { work: List<Work<T>>, visits: Int }
 
 pub fn blockers<T: Timestamp>(
   graph: Graph<T>,
@@ -29,7 +26,7 @@ pub fn blockers<T: Timestamp>(
   frontiers: Frontiers<T>,
   target: Size,
   deadline: T,
-) -> Blame<T> {
+) -> List<Work<T>> {
   spec goal = Place { stage: target, time: deadline }
   spec question = Question { graph, frontiers, goal }
 
@@ -38,26 +35,15 @@ pub fn blockers<T: Timestamp>(
   proved require held.has_stages(graph.outgoing.size)
     and frontiers.stage_count() == graph.outgoing.size
   claim never panics except [Connection.arrival, Agenda.next, add_reasons, "deep recursion"]
-  claim if question.is_fair() { are_blockers(graph, held, goal, result.work) }
+  claim if question.is_fair() { are_blockers(graph, held, goal, result) }
 
   proof in_time_means_open(question)
-  if not frontiers.covers(target, deadline) { return Blame { work: [], visits: 0 } }
-  stages = open_stages_before(graph, frontiers, target, deadline)
-  var search = Search.new(stages, target, deadline, proof_only(question))
-  suspects = held.work_in(stages)
-  is_blocker = search.judge(graph, suspects)
-
-  spec all = suspects
-  found = marked(suspects, is_blocker)
-  proof marked_are_blockers(question, held, stages, all, is_blocker, found)
-  Blame { work: found, visits: search.visits }
+  if not frontiers.covers(target, deadline) { return [] }
+  var judge = Judge.new(graph, held, frontiers, target, later_deadlines: [])
+  find_blockers(graph, held, frontiers, target, deadline, edit judge)
 }
 
 // Returns each time in the target's frontier, with its blockers.
-//
-// Items that can't be compared teach a search nothing about each other, and then each deadline
-// searches from them all again. So once that has cost as much as a forecast of every item would,
-// the other deadlines use one.
 pub fn holdups<T: Timestamp>(
   graph: Graph<T>,
   held: Held<T>,
@@ -76,62 +62,42 @@ pub fn holdups<T: Timestamp>(
   claim result.map(holdup => holdup.time) == frontiers.at(target)
   claim every holdup in result { explains(graph, held, frontiers, target, holdup) }
 
-  // The first deadline always gets a search, so a frontier of one time costs no more than that.
   deadlines = frontiers.earliest(target)
-  stages = open_stages_for_any(graph, frontiers, target, deadlines[min(1, deadlines.size)..])
-  var visits_left = i128(stages.size) * held.work_in(stages.keys()).size
-  var forecast = Forecast.new(graph, stages, target), found = List<Holdup<T>>()
+  var judge = Judge.new(graph, held, frontiers, target, deadlines[min(1, deadlines.size)..])
+  var found = List<Holdup<T>>()
   for done, time in deadlines {
     invariant found.map(holdup => holdup.time) == deadlines[..done]
 
-    if visits_left >= 0 {
-      Blame { work, visits } = take blockers(graph, held, frontiers, target, time)
-      visits_left -= visits
-      found.push(Holdup { time, work })
-    } else {
-      work = forecast_blockers(graph, held, frontiers, edit forecast, time)
-      found.push(Holdup { time, work })
-    }
+    work = find_blockers(graph, held, frontiers, target, time, edit judge)
+    found.push(Holdup { time, work })
   }
 
   found
 }
 
-// Returns the same list as `blockers`, in the same order.
-fn forecast_blockers<T: Timestamp>(
+fn find_blockers<T: Timestamp>(
   graph: Graph<T>,
   held: Held<T>,
   frontiers: Frontiers<T>,
-  edit forecast: Forecast<T>,
+  target: Size,
   deadline: T,
+  edit judge: Judge<T>,
 ) -> List<Work<T>> {
-  spec goal = Place { stage: old forecast.target, time: deadline }
+  spec goal = Place { stage: target, time: deadline }
   spec question = Question { graph, frontiers, goal }
 
-  proved require identical(graph, forecast.graph) and question.stays_in(forecast.stages.keys())
+  proved require judge.can_answer(question)
   proved require if question.is_fair() { question.expects(held) }
-  proved require forecast.target < graph.outgoing.size
+  proved require target < graph.outgoing.size
   proved require held.has_stages(graph.outgoing.size)
     and frontiers.stage_count() == graph.outgoing.size
   claim never panics except [Connection.arrival, Agenda.next, add_reasons, "deep recursion"]
-  claim forecast.is_like(old forecast)
+  claim judge.forecast.is_like(old judge.forecast)
   claim if question.is_fair() { are_blockers(graph, held, goal, result) }
 
-  stages = open_stages_before(graph, frontiers, forecast.target, deadline)
+  stages = open_stages_before(graph, frontiers, target, deadline)
   suspects = held.work_in(stages)
-
-  var is_blocker = List<Bool>()
-  for done, Work { stage, time, .. } in suspects {
-    invariant forecast.is_like(old forecast) and is_blocker.size == done
-    invariant every i in 0..done {
-      question.is_answer(suspects[i].stage.index, suspects[i].time, is_blocker[i])
-    }
-
-    proof open_work_keeps_to(question, forecast.stages, Place { stage: stage.index, time })
-    is_blocker.push(
-      time.is_at_or_before(deadline) and forecast.is_in_time(graph, stage.index, time, deadline)
-    )
-  }
+  is_blocker = judge.decide(graph, stages, suspects, deadline, proof_only(question))
 
   spec all = suspects
   found = marked(suspects, is_blocker)

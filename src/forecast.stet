@@ -2,8 +2,10 @@
 // can stop sooner, but what it learns is only of use for its own deadline.
 
 import ./agenda { Agenda, add_reasons }
+import ./counts { Work }
 import ./graph { Connection, Graph }
 import ./paths { Place, could_reach, preserves_order }
+import ./question { Question, open_work_stays_open }
 import ./time_map { has_at_or_before }
 import ./timestamp { Timestamp, is_partial_order }
 import ./walk { explore }
@@ -27,8 +29,39 @@ pub fn Forecast.new(graph: Graph<T>, take stages: Set<Size>, target: Size) -> Fo
   Forecast { graph: proof_only(graph), stages, target, arrivals: Map() }
 }
 
+// Says for each suspect whether it could arrive in time.
+pub fn Forecast.judge(
+  edit self,
+  graph: Graph<T>,
+  suspects: [Work<T>],
+  deadline: T,
+  question: ProofOnly<Question<T>>,
+) -> List<Bool> {
+  proved require identical(graph, @graph) and identical(graph, question.graph)
+  proved require question.goal == Place { stage: @target, time: deadline }
+  proved require question.stays_in(@stages.keys()) and question.are_suspects(suspects)
+  claim never panics except [Connection.arrival, Agenda.next, add_reasons, "deep recursion"]
+  claim @is_like(old self)
+  claim question.are_answers(suspects, result)
+
+  var is_blocker = List<Bool>()
+  for done, Work { stage, time, .. } in suspects {
+    invariant @is_like(old self) and is_blocker.size == done
+    invariant every i in 0..done {
+      question.is_answer(suspects[i].stage.index, suspects[i].time, is_blocker[i])
+    }
+
+    proof open_work_keeps_to(question, @stages, Place { stage: stage.index, time })
+    is_blocker.push(
+      time.is_at_or_before(deadline) and @is_in_time(graph, stage.index, time, deadline)
+    )
+  }
+
+  is_blocker
+}
+
 // Whether work at this stage and time could reach the target at or before the deadline.
-pub fn Forecast.is_in_time(edit self, graph: Graph<T>, stage: Size, time: T, deadline: T) -> Bool {
+fn Forecast.is_in_time(edit self, graph: Graph<T>, stage: Size, time: T, deadline: T) -> Bool {
   spec origin = Place { stage, time }
   spec goal = Place { stage: old @target, time: deadline }
 
@@ -74,7 +107,7 @@ pub spec fn Forecast.is_like(self, other: Forecast<T>) -> Bool {
 
 // What a forecast relies on: connections preserve order, and each way from the origin to the goal
 // is within the stages.
-pub spec fn keeps_to<T: Timestamp>(
+spec fn keeps_to<T: Timestamp>(
   graph: Graph<T>,
   stages: Set<Size>,
   origin: Place<T>,
@@ -99,5 +132,22 @@ spec fn foretells<T: Timestamp>(
     if keeps_to(graph, stages, origin, Place { stage: target, time }) {
       has_at_or_before(times, time) == could_reach(graph, origin, Place { stage: target, time })
     }
+  }
+}
+
+// Open work only gets to open places, so its ways to the goal are within the stages.
+proof fn open_work_keeps_to<T: Timestamp>(
+  question: Question<T>,
+  stages: Set<Size>,
+  origin: Place<T>,
+) {
+  require question.stays_in(stages.keys())
+  claim if question.is_fair() and question.is_open(origin.stage, origin.time) {
+    keeps_to(question.graph, stages, origin, question.goal)
+      and (origin.time.is_at_or_before(question.goal.time)
+        or not question.is_in_time(origin.stage, origin.time))
+  } by {
+    paths.later_than_goal_is_too_late(question.graph, question.goal)
+    open_work_stays_open(question, origin)
   }
 }

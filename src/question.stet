@@ -1,5 +1,6 @@
 // The words that the claims about blame share. Nothing here is compiled.
 
+import ./counts { Work }
 import ./frontiers { Frontiers }
 import ./graph { Graph }
 import ./held { Held }
@@ -48,6 +49,18 @@ pub spec fn Question.expects(self, held: Held<T>) -> Bool {
 
 pub spec fn Question.is_answer(self, stage: Size, time: T, answer: Bool) -> Bool {
   not @is_fair() or answer == @is_in_time(stage, time)
+}
+
+pub spec fn Question.are_suspects(self, list: [Work<T>]) -> Bool {
+  every work in list {
+    work.stage.index < @graph.outgoing.size
+      and (not @is_fair() or @is_open(work.stage.index, work.time))
+  }
+}
+
+pub spec fn Question.are_answers(self, suspects: [Work<T>], answers: [Bool]) -> Bool {
+  answers.size == suspects.size
+    and every i, work in suspects { @is_answer(work.stage.index, work.time, answers[i]) }
 }
 
 // Whether these stages have all the open places that could reach the goal, if the question is fair.

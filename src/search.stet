@@ -55,14 +55,9 @@ pub fn Search.new(
 pub fn Search.judge(edit self, graph: Graph<T>, suspects: [Work<T>]) -> List<Bool> {
   spec question = old @question
 
-  proved require identical(graph, question.graph)
-  proved require every work in suspects {
-    if question.is_fair() { question.is_open(work.stage.index, work.time) }
-  }
-
+  proved require identical(graph, question.graph) and question.are_suspects(suspects)
   claim never panics except [Connection.arrival, Agenda.next, add_reasons, "deep recursion"]
-  claim result.size == suspects.size
-  claim every i, work in suspects { question.is_answer(work.stage.index, work.time, result[i]) }
+  claim question.are_answers(suspects, result)
 
   // In rising order, each of a stage's items would be later than all that are known to be soon
   // enough, and need a search of its own. In a shuffled order, few of them do.

@@ -400,7 +400,7 @@ pub fn Tracker.blockers(self, stage: Stage, time: T) -> List<Work<T>> {
   }
 
   proof question_is_fair(self, Place { stage: stage.index, time })
-  blame.blockers(@graph, @held, @frontiers, stage.index, time).work
+  blame.blockers(@graph, @held, @frontiers, stage.index, time)
 }
 
 // Says what holds the stage back: each time in its frontier, with the work that's responsible.

@@ -2,23 +2,6 @@
 
 part of blame
 
-// Open work only gets to open places, so its ways to the goal are within the stages.
-proof fn open_work_keeps_to<T: Timestamp>(
-  question: Question<T>,
-  stages: Set<Size>,
-  origin: Place<T>,
-) {
-  require question.stays_in(stages.keys())
-  claim if question.is_fair() and question.is_open(origin.stage, origin.time) {
-    keeps_to(question.graph, stages, origin, question.goal)
-      and (origin.time.is_at_or_before(question.goal.time)
-        or not question.is_in_time(origin.stage, origin.time))
-  } by {
-    paths.later_than_goal_is_too_late(question.graph, question.goal)
-    open_work_stays_open(question, origin)
-  }
-}
-
 // Whether `found` has just the suspects that are marked, and repeats none unless they do.
 spec fn are_marked<T: Timestamp>(suspects: [Work<T>], marks: [Bool], found: [Work<T>]) -> Bool {
   suspects.size <= marks.size
@@ -42,8 +25,7 @@ proof fn marked_are_blockers<T: Timestamp>(
   require if question.is_fair() { question.expects(held) and question.stays_in(stages) }
   require held.are_held(suspects), are_marked(suspects, marks, found)
   require every stage in stages { held.is_all_listed(suspects, stage) }
-
-  require every i, work in suspects { question.is_answer(work.stage.index, work.time, marks[i]) }
+  require question.are_answers(suspects, marks)
   claim if question.is_fair() { are_blockers(question.graph, held, question.goal, found) }
 
   if not question.is_fair() { return }
