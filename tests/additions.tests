@@ -1,8 +1,8 @@
 // Adding a stage while tracking is under way.
 
 import progress {
-  Graph, NewConnection, Refusal, Shortcut, StalledLoop, Timestamp, Tracker, Work, consumed, created,
-  reminder_asked, reminder_finished,
+  Graph, Refusal, Shortcut, StalledLoop, Tracker, Work, consumed, created, reminder_asked,
+  reminder_finished,
 }
 import ./support/graphs { a_to_b, stalled_stages }
 import ./support/notices { reminder, watch }

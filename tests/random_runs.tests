@@ -1,8 +1,8 @@
 // Runs random batches on random graphs, and compares the tracker with the model after each one.
 
 import progress {
-  Change, Graph, NewConnection, NoticeStatus, Refusal, Shortcut, Stage, Tracker, Work, consumed,
-  created, reminder_asked, reminder_finished,
+  Change, Graph, NoticeStatus, Refusal, Shortcut, Stage, Tracker, Work, consumed, created,
+  reminder_asked, reminder_finished,
 }
 import random { Rng }
 import ./model { Items, Model, Request }

@@ -1,6 +1,6 @@
 import progress {
-  Graph, Notice, NoticeStatus, Refusal, Stage, Timestamp, Tracker, Work, consumed, created,
-  reminder_asked, reminder_finished,
+  Graph, NoticeStatus, Refusal, Stage, Tracker, Work, consumed, created, reminder_asked,
+  reminder_finished,
 }
 import ./support/graphs { a_to_b }
 import ./support/notices { reminder }

@@ -1,6 +1,6 @@
 import progress {
-  Notice, NoticeStatus, Graph, Refusal, Stage, Timestamp, Tracker, Work, consumed, created,
-  reminder_asked, reminder_finished,
+  Notice, NoticeStatus, Graph, Refusal, Tracker, Work, consumed, created, reminder_asked,
+  reminder_finished,
 }
 import ./support/graphs { a_to_b, lone_stage }
 import ./support/notices { reminder, watch }
