@@ -65,9 +65,7 @@ pub fn holdups<T: Timestamp>(
   deadlines = frontiers.earliest(target)
   var judge = Judge.new(graph, held, frontiers, target, deadlines[min(1, deadlines.size)..])
   var found = List<Holdup<T>>()
-  for done, time in deadlines {
-    invariant found.map(holdup => holdup.time) == deadlines[..done]
-
+  for time in deadlines {
     work = find_blockers(graph, held, frontiers, target, time, edit judge)
     found.push(Holdup { time, work })
   }

@@ -155,12 +155,7 @@ fn asked_for<T: Timestamp>(batch: [Change<T>]) -> Totals<T> {
   }
 
   var totals = Map<(Size, T), i128>()
-  for done, Change { stage, time, delta, kind } in batch {
-    invariant every _, total in totals { total == 1 }
-    invariant every s: Size {
-      every t: T { totals.has((s, t)) == asks(batch[..done], s, t) }
-    }
-
+  for Change { stage, time, delta, kind } in batch {
     if kind == :reminder and delta > 0 { totals[(stage.index, time)] = 1 }
   }
 

@@ -119,6 +119,17 @@ pub fn Frontiers.add_stage(edit self, graph: Graph<T>, arrivals: [T]) {
     }
   }
 
+  // Without this step, the proof needs the longer search.
+  prove every s in 0..graph.outgoing.size {
+    every t: T {
+      if is_partial_order<T>() {
+        @own_reasons(graph, s, t) + updates.sum(update => update.at(s, t)) >= 0
+      }
+    }
+  } by {
+    prove @own_reasons(graph, s, t) == (old self).own_reasons(graph, s, t)
+  }
+
   _ = @apply(graph, updates)
 }
 

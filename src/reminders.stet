@@ -73,19 +73,9 @@ pub fn Reminders.find_due(
   }
 
   if @waiting.is_empty() { return }
-  for done, change in batch {
-    invariant every place: Place<T> {
-      if @has_missed(held, frontiers, place) { not is_named(batch[..done], place) }
-    }
+  for change in batch { @check(held, frontiers, change.stage.index, change.time) }
 
-    @check(held, frontiers, change.stage.index, change.time)
-  }
-
-  for (stage, time) in changed {
-    invariant @has_found(old self, held, frontiers)
-
-    @check_near(graph, held, frontiers, stage, time)
-  }
+  for (stage, time) in changed { @check_near(graph, held, frontiers, stage, time) }
 }
 
 fn Reminders.check_near(

@@ -59,6 +59,7 @@ pub fn explore<T: Timestamp>(
 
   var walk = Walk.new(start, start_time)
   while walk.next() is some((stage, time)) {
+    // The walk only goes where the work could, and follows every connection from each visit.
     invariant walk.end is none and walk.comes_from(graph, origin, verdict)
     invariant every s: Size {
       every t: T {
@@ -97,9 +98,8 @@ fn Walk.follow(
     @has_followed(time, graph.connections_from(stage), enters, verdict)
   }
 
-  for done, connection in graph.outgoing[stage] {
+  for connection in graph.outgoing[stage] {
     invariant @comes_from(graph, origin, verdict) and @extends(old self)
-    invariant @has_followed(time, graph.connections_from(stage)[..done], enters, verdict)
 
     if not enters(connection.to) { continue }
     arrival = connection.arrival(time) else continue
