@@ -1,7 +1,16 @@
 # progress
-Counts outstanding work in a graph of stages and loops, and works out which times each stage has finished with. Times need only be partially ordered. A stream processor can use it to close iterative computations, and a circuit simulator to learn when a component's inputs are final.
+This package tells a program when one of its parts has seen all that it will ever see for some time. You describe how work can move between the parts, and report work as it comes and goes. The package says which times each part has finished with, and which work is holding up the rest. A stream processor can use it to close iterative computations, and a circuit simulator to learn when a component's inputs are final.
 
-Add it to your project with `stet add PATH/TO/progress local/progress`, and then:
+## The words that it uses
+- A **stage** is a place where work can wait, such as an operator or a gate. Stages are joined by one-way connections to make a graph, which may have loops.
+- An **item** is one piece of outstanding work, such as a message or an event. It's at one stage, and has a time. The package only counts items, and you keep what's in them.
+- A **time** is a plain number, or a type of your own that need only be partially ordered. Each connection has a **step**, such as a delay, that says what it does to the time of work that crosses it.
+- A time is **complete** at a stage when no outstanding work could arrive there at or before it. The stage's own work counts.
+- A stage's **frontier** is the earliest times that may still reach it. With plain numbers it has one time at most, but times that can't be compared may share a frontier.
+- A **batch** is a list of changes that you report together.
+
+## Tracking work
+Add the package to your project with `stet add PATH/TO/progress local/progress`. Then build a graph, start a tracker with the first items, and report each batch as it happens.
 
 ```stet
 import local/progress { Graph, Tracker, consumed, created }
@@ -25,24 +34,19 @@ fn main() {
 }
 ```
 
-| Call | What it does |
-|-|-|
-| `Tracker.start(graph, changes)` | Starts with work anywhere. All later work has to follow from it, so give each source an item at the first time that it may produce. |
-| `apply(changes)` | Takes a batch whole, and returns the stages whose frontiers moved. Or it fails with a `Refusal`, which names a change and a reason. Its text gives each cause that the reason may have. |
-| `add_stage(name, connections)` | Adds a stage while tracking is under way, and returns it. Or it fails with `StalledLoop` or `Shortcut`. |
-| `is_complete(stage, time)` | Says whether no outstanding work could arrive at the stage at or before the time. The stage's own work counts. |
-| `frontier(stage)` | Returns the earliest times that may still reach the stage. It's empty if none can. |
-| `blockers(stage, time)` | Returns all the work that could arrive at or before the time. Each entry's `kind` is `:item` or `:reminder`. |
-| `holdups(stage)` | Returns each time in the frontier, with its blockers. |
-| `count(stage, time)`, `work_at(stage)` | Say which items the stage holds. They leave out reminders. |
-| `watch(stage, time)`, `cancel_watch(stage, time)` | Set or cancel a watch. |
-| `collect()` | Hands over the reminders and watches that have come due, once each and in any order. Each `Notice` has a `stage`, a `time` and a `kind`, which is `:reminder` or `:watch`. |
-| `notices_at(stage)` | Lists the stage's reminders and watches, and says which are due. It changes nothing. |
+`Tracker.start(graph, changes)` may put work anywhere, and all later work has to follow from it. So give each source an item at the first time that it may produce. If a component's inputs and outputs finish separately, give each its own stage.
 
-A batch is a list of `created`, `consumed`, `reminder_asked` and `reminder_finished`, each with a stage and a time. The first two take a count as a third argument. If a component's inputs and outputs finish separately, give each its own stage.
+`apply(changes)` takes a batch whole, and returns the stages whose frontiers moved. Make each change with `created` or `consumed`, which take a stage, a time, and a count if it isn't 1. If the batch creates work that doesn't follow from work still held, or puts a count out of range, it fails with a `Refusal` and changes nothing. That names a change and a reason, and its text gives each cause that the reason may have.
+
+You can ask these questions at any point:
+- `is_complete(stage, time)` says whether the time is complete at the stage.
+- `frontier(stage)` returns the stage's frontier. It's empty if no work can reach the stage.
+- `blockers(stage, time)` returns all the work that could arrive at the stage at or before the time, from the nearest stages first. That only counts connections through stages that haven't finished with the time, so the order may change with the time that you ask about.
+- `holdups(stage)` returns each time in the frontier, with its blockers.
+- `count(stage, time)` and `work_at(stage)` say which items the stage holds.
 
 ## Reminders and watches
-You don't have to poll. A stage that waits for all its input and then sends something asks for a **reminder**. An observer that sends nothing sets a **watch**.
+You don't have to poll. A stage that waits for all its input and then sends something asks for a **reminder**. An observer that sends nothing sets a **watch**. `collect()` hands over those that have come due, once each and in any order. Each is a `Notice` with a `stage`, a `time` and a `kind`, which is `:reminder` or `:watch`.
 
 ```stet
 import local/progress { Graph, Tracker, consumed, created, reminder_asked, reminder_finished }
@@ -75,21 +79,22 @@ fn main() {
 }
 ```
 
-| | A reminder | A watch |
-|-|-|-|
-| It's set | in any batch, where it's judged like creating an item. | outside any batch, and is never refused. |
-| Is it outstanding work? | Yes. It keeps times open, lets new work follow, and is blamed. | No. |
-| It's due when | no item and no other reminder could arrive at its stage at or before its time. | its time is complete at its stage. |
-| Once it's collected | it stays until you finish it. | it's gone, and may be set again. |
-| To withdraw it | finish it. That's refused as `:negative_count` if it isn't there. | cancel it. That does nothing if it isn't there. |
+**A reminder is outstanding work,** as an item is. It keeps times open, and lets new work follow from it. `blockers` lists it with the `kind` `:reminder` in place of `:item`, but `count` and `work_at` leave it out.
+- Ask for one with `reminder_asked(stage, time)` in any batch, where it's judged like creating an item. A stage and time has one reminder at most.
+- It's due when no item and no other reminder could arrive at its stage at or before its time. That can happen where no frontier moves, so collect even if `apply` returns no stages.
+- It stays after it's collected, until a batch has `reminder_finished(stage, time)`. That also withdraws one that isn't due, and is refused as `:negative_count` if there's none.
+- In a batch, asking counts before finishing, whatever their order. So finishing a reminder and then asking for it again in the same batch leaves none.
+- Once it's due, creating an item or asking again at just its stage and time is refused as `:already_complete`, even in the batch that finishes it. `is_complete` stays false there until the reminder is finished.
 
-- Collect even if `apply` returns no stages, since a reminder can come due where no frontier moves.
-- Once a reminder is due, creating an item or asking again at just its stage and time is refused as `:already_complete`, even in the batch that finishes it. `is_complete` stays false there until the reminder is finished.
+**A watch isn't work,** so it holds nothing back.
+- Set one with `watch(stage, time)`, outside any batch. It's never refused.
+- It's due when its time is complete at its stage. Once it's collected it's gone, and may be set again.
+- Withdraw it with `cancel_watch(stage, time)`, which does nothing if it isn't there.
 
-demo/main.stet uses both kinds. Run it with `stet run demo/main.stet`.
+`notices_at(stage)` lists a stage's reminders and watches, and says which are due. It changes nothing.
 
 ## Attaching a probe, or any other stage
-You can add a stage to a running tracker, in one call outside any batch. Give its name and all its connections.
+You can add a stage to a running tracker, outside any batch. Give `add_stage` its name and all its connections.
 
 ```stet
 import local/progress { Graph, Tracker, consumed, created }
@@ -115,20 +120,17 @@ fn main() {
 
 Each connection is `:from(stage, step)`, `:to(stage, step)` or `:to_itself(step)`, and there may be any number of each. So a worker between two stages has `[:from(a, 2), :to(b, 2)]`. The new stage has the next number and holds nothing, and `tracker.graph` shows it. No old stage's frontier moves, so there's nobody to wake.
 
-A call that fails changes nothing, and uses up no number. One with only `:from` connections never fails.
+A call that fails changes nothing, and uses up no number. One with only `:from` connections never fails. There are two failures:
+- `StalledLoop` means that a loop through the new stage brings a time in its frontier back unchanged. The loop lists the new stage last, by the number that it would have had.
+- `Shortcut` means that work could go by the new stage and reach an old one at a time that's complete there, or whose reminder is due. That would take back what you've been told. It names the first connection at fault, and the old stage.
 
-| The failure | Why |
-|-|-|
-| `StalledLoop` | A loop through the new stage brings a time in its frontier back unchanged. The loop lists the new stage last, by the number that it would have had. |
-| `Shortcut` | Work could go by the new stage and reach an old one at a time that's complete there, or whose reminder is due. That would take back what you've been told. It names the first connection at fault, and the old stage. |
-
-So a worker can't be quicker than the way that it joins, unless other work is keeping those times open. To leave room for one, hold an early item at the stage that it will join, and consume it once the worker is added.
+So a worker can't be quicker than the way that it joins, unless other work is keeping those times open, and it can't bring work to a stage whose frontier is empty. To leave room for one, hold an early item at the stage that it will join, and consume it once the worker is added.
 
 ## Your own times
-`Int` comes ready to use, with delays on its connections. For another type, say how it's compared, and what a connection does to it:
+`Int` comes ready to use, with delays as its steps. For another type, say how it's compared, and what a connection does to it. `advance` returns none if work can't get through.
 
 ```stet
-import local/progress { Timestamp }
+import local/progress { Graph, Timestamp, Tracker, created }
 
 data Time { epoch: Int, round: Int }
 type Edge = forward | repeat
@@ -143,19 +145,35 @@ Time is Timestamp {
     }
   }
 }
+
+fn main() {
+  var graph = Graph<Time>.new()
+  body = graph.add_stage("body")
+  graph.connect(body, body, :repeat)
+
+  // Neither of these is before the other, so both are in the frontier.
+  slow = Time { epoch: 0, round: 5 }
+  fresh = Time { epoch: 1, round: 0 }
+  tracker = Tracker.start(graph, [created(body, slow), created(body, fresh)])
+  Console.print("{tracker.frontier(body).size}")  // 2
+  Console.print("{tracker.is_complete(body, Time { epoch: 0, round: 4 })}")  // true
+}
 ```
 
-`advance` returns none if work can't get through. demo/main.stet is a small stream processor with times like these, and shows how to leave a loop. The answers rest on four assumptions:
+demo/main.stet is a small stream processor with times like these. It shows how to leave a loop, and uses a reminder and a watch. Run it with `stet run demo/main.stet`.
 
-| Assumption | Whether it's checked |
-|-|-|
-| `is_at_or_before` is a partial order. | No. |
-| Connections preserve order: if a time gets through, so does each earlier one, and it doesn't come out later. | No. |
-| No connection turns time back. | Each time a connection is followed. It's a panic. |
-| Every loop strictly advances time. | In part. `start` fails with `StalledLoop` if a loop brings a time back unchanged, and that time is in the first frontier of each of its stages. That catches a loop with no delay that work can reach. It misses one that only stalls at other times, even if one of its stages has such a time in its frontier. That time may then never be complete, with no work to blame. `add_stage` checks the loops through the new stage, at the times in its frontier. |
+## What it assumes
+The answers rest on four assumptions, and meeting them is up to you. `start` and `add_stage` can succeed on a graph that doesn't, and then a time may be called complete too early, or never.
+1. **`is_at_or_before` is a partial order.** This isn't checked.
+2. **Connections preserve order.** If a time gets through, so does each earlier one, and it doesn't come out later. This isn't checked either.
+3. **No connection turns time back.** This is checked each time a connection is followed, and breaking it is a panic.
+4. **Every loop strictly advances time.** This is checked in part.
+   - `start` fails with `StalledLoop` if a loop brings a time back unchanged, and that time is in the first frontier of each of its stages. That catches a loop with no delay that work can reach.
+   - It misses a loop that only stalls at other times, even if one of its stages has such a time in its frontier. Once work has been there, that time is never complete, and `holdups` shows it with no work to blame.
+   - `add_stage` checks the loops through the new stage, at the times in its frontier.
 
 ## What's proved
-These are proved of the code itself, for any timestamp type and any graph that meet the assumptions. Meeting them is up to you: `start` and `add_stage` can succeed on a graph that doesn't, and then a time may be called complete too early, or never. The proofs also suppose that your two functions return, and that memory doesn't run out. "Work" is items and reminders, and src/paths.stet defines the other words.
+These rules are proved of the code itself, for any timestamp type and any graph that meet the assumptions. The proofs also suppose that your two functions return, and that memory doesn't run out. "Work" is items and reminders, and src/paths.stet defines the other words.
 
 **The answers**
 - A time is complete at a stage exactly when no path could bring outstanding work there at or before it. A frontier is exactly the earliest times that a path could bring.
@@ -171,7 +189,7 @@ These are proved of the code itself, for any timestamp type and any graph that m
 - `reminder_asked` and `reminder_finished` report just the stage and time that they're given. A stage and time has one reminder at most, and in a batch asking counts before finishing.
 
 **Reminders and watches**
-- `collect` hands over exactly those that are due and haven't been handed over, once each. "Due" is by a search of every path, as in the table above.
+- `collect` hands over exactly those that are due and haven't been handed over, once each. "Due" is by a search of every path, as described above.
 - A reminder or watch is never lost: it waits for `collect` until it's handed over, finished or canceled.
 - A due reminder stays due until it's finished. If only reminders are outstanding, at least one is due.
 - Setting a watch, canceling one and collecting change no count and no frontier.
@@ -200,7 +218,7 @@ A loop stalls at a time if it brings that time back unchanged. These rules hold 
 - `apply`, `start` and `add_stage` are proved to end piece by piece: checking and storing the changes, passing them on (src/proofs/settling.stet), finding what's due, and searching for a stalled loop. Only plain `for` loops join the pieces, but no claim covers a whole call.
 
 ## What's only tested
-- `blockers` and `holdups` end, and list the nearest stages first.
+- `blockers` and `holdups` end. They list the nearest stages first, counting only connections through stages that haven't finished with the deadline.
 - A batch only passes on the frontiers that it starts and ends with, whatever the order of its changes.
 - With Int times, `start` catches every loop with no delay that work can reach.
 - With Int times, `add_stage` catches every such loop through the new stage, and names no stage twice.
@@ -212,7 +230,7 @@ A loop stalls at a time if it brings that time back unchanged. These rules hold 
 - In a small graph, a call takes no worse than quadratic time, on thousands of times in several shapes and orders (tests/large).
 - With Int times, `blockers` doesn't go through a shared bus, clock tree or long wire again for each item (tests/large/blockers.tests).
 - A refusal's text includes the true cause for the change that it names.
-- `Graph.stages`, the names of stages, and the text of the other failures.
+- `Graph.stages` lists the stages in order, each stage keeps its name, and the other failures have the right text.
 
 Random graphs, batches, new stages, watches and collections are also compared with a model that searches every path (tests/random_runs.tests). They use Int times, pairs, and times for a loop within a loop, with counts from 0 to the largest Int. Nothing limits how long a call takes, apart from the tests of large inputs.
 
@@ -224,15 +242,12 @@ Random graphs, batches, new stages, watches and collections are also compared wi
 - Thousands of times that can't be compared with each other are slow, since each is compared with the rest. In a small graph, one call takes quadratic time at worst, which is a second or a few for 10,000. That's so even if every frontier is narrow, as when one batch has them at different stages, or an earlier time hides them at one stage. It goes for reminders and watches too: if a stage's watches can't be compared then all are earliest, and each batch that moves the stage tries them all.
 - `blockers` and `holdups` search the graph and the work upstream, so ask them when you want an explanation, and not after every batch. With Int times, one item's search settles most of the others, even if they share a bus. Items whose times can't be compared each need their own.
 
-**What can still take minutes.** These all have times that can't be compared with each other.
+**What can still take minutes.** These inputs all have times that can't be compared with each other:
+- Tens of thousands of such times are slow in any graph. Starting with 50,000 and replacing them in one batch takes about two minutes.
+- Thousands of them are slow if they reach hundreds of stages, since each stage pays for its own frontier. Starting with 5,000 and replacing them takes about two minutes in a pipeline of 200 stages.
+- `blockers` and `holdups` are slow for thousands of such items that each pass through hundreds of stages, or share a bus. Starting with 4,000, and asking for the holdups 500 stages on, takes over three minutes. Holdups take 20 seconds if 1,000 gates on a bus each have one such item.
+- A run of batches is slow if each moves the one earlier item that hides thousands of them. With 3,000 hidden, each batch takes 30 ms, so 3,000 batches take a minute and a half.
 
-| The input | For example |
-|-|-|
-| Tens of thousands of such times, in any graph. | Starting with 50,000 and replacing them in one batch takes about two minutes. |
-| Thousands of them that reach hundreds of stages, since each stage pays for its own frontier. | Starting with 5,000 and replacing them takes about two minutes in a pipeline of 200 stages. |
-| `blockers` or `holdups`, for thousands of such items that each pass through hundreds of stages, or share a bus. | Starting with 4,000, and asking for the holdups 500 stages on, takes over three minutes. Holdups take 20 seconds if 1,000 gates on a bus each have one such item. |
-| A run of batches, each of which moves the one earlier item that hides thousands of them. | With 3,000 hidden, each batch takes 30 ms, so 3,000 batches take a minute and a half. |
-
-With Int times, no call is known to take minutes in a graph of up to 100,000 or so stages and items. But nothing rules out a large graph in which `blockers` searches much of it again for each item. And a run of calls can take minutes: adding a worker with no delay beside each connection of a pipeline with no delays takes about three and a half for 100,000 stages, since each call searches for a stalled loop.
+With Int times, no one call is known to take minutes in a graph of up to 100,000 or so stages and items, though nothing rules out a large graph in which `blockers` searches much of it again for each item. A run of calls can be slow if each searches for a stalled loop. In a pipeline of 100,000 stages with no delays, adding a worker with no delay beside each connection takes over three minutes in all.
 
 bench/main.stet times graphs of up to a million stages or times. On one core, moving an item to the next stage takes about a microsecond, and consuming an event in a random circuit of 100,000 gates takes 50 to 90. A reminder and a watch together take about 3, from setting them to finishing with them. Adding a stage takes about 1.

@@ -386,7 +386,9 @@ pub fn Tracker.frontier(self, stage: Stage) -> List<T> {
 }
 
 // Returns all the work that could arrive at the stage at or before `time`, from the nearest stages
-// first. The time will be complete when that work, and what follows from it, has gone or moved on.
+// first. That only counts connections through stages that haven't finished with `time`.
+//
+// The time will be complete when that work, and what follows from it, has gone or moved on.
 pub fn Tracker.blockers(self, stage: Stage, time: T) -> List<Work<T>> {
   require @graph.has(stage)
   claim never panics except [Connection.arrival, Agenda.next, add_reasons, "deep recursion"]
