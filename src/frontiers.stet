@@ -113,21 +113,17 @@ pub fn Frontiers.add_stage(edit self, graph: Graph<T>, arrivals: [T]) {
   @reasons.push(TimeMap.new())
   proof empty_stage_changes_nothing(self, old self, graph)
   updates = arrivals.map(time => Update { stage, time, delta: 1 })
-  prove every s: Size {
-    every t: T {
-      updates.sum(update => update.at(s, t)) == if s == stage { arrivals.count_of(t) } else { 0 }
-    }
-  }
 
-  // Without this step, the proof needs the longer search.
-  prove every s in 0..graph.outgoing.size {
-    every t: T {
-      if is_partial_order<T>() {
+  // Without these steps, the proof needs the longer search.
+  proof arrivals_add_up(stage, arrivals, updates)
+  prove if is_partial_order<T>() { @can_afford(graph, updates) } by {
+    prove every s in 0..@stage_count() {
+      every t: T {
         @own_reasons(graph, s, t) + updates.sum(update => update.at(s, t)) >= 0
       }
+    } by {
+      prove @own_reasons(graph, s, t) == (old self).own_reasons(graph, s, t)
     }
-  } by {
-    prove @own_reasons(graph, s, t) == (old self).own_reasons(graph, s, t)
   }
 
   _ = @apply(graph, updates)

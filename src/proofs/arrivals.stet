@@ -195,3 +195,12 @@ pub proof fn fed_in_larger<T: Timestamp>(
     )
   }
 }
+
+proof fn arrivals_add_up<T: Timestamp>(stage: Size, arrivals: [T], updates: [Update<T>]) {
+  require updates == arrivals.map(time => Update { stage, time, delta: 1 })
+  claim every s: Size {
+    every t: T {
+      updates.sum(update => update.at(s, t)) == if s == stage { arrivals.count_of(t) } else { 0 }
+    }
+  }
+}
